@@ -1,0 +1,76 @@
+// The three dyes, the eight colors that they make, and who wants which.
+
+pub table Dye | label: Str {
+  turmeric    | "Turmeric"
+  madder      | "Madder"
+  indigo      | "Indigo"
+}
+
+// Each dye has one bath, so a color is also the record of the baths that a patch has met.
+pub table Color | label: Str | has_turmeric: Bool | has_madder: Bool | has_indigo: Bool {
+  cream         | "Cream"    | false              | false            | false
+  yellow        | "Yellow"   | true               | false            | false
+  red           | "Red"      | false              | true             | false
+  blue          | "Blue"     | false              | false            | true
+  orange        | "Orange"   | true               | true             | false
+  green         | "Green"    | true               | false            | true
+  purple        | "Purple"   | false              | true             | true
+  black         | "Black"    | true               | true             | true
+}
+
+// No two colors are made from the same dyes.
+claim every a: Color {
+  every b: Color {
+    a == b or (any dye: Dye { a.has(dye) != b.has(dye) })
+  }
+}
+
+pub fn Color.has(self, dye: Dye) -> Bool {
+  match dye {
+    :turmeric => @has_turmeric
+    :madder => @has_madder
+    :indigo => @has_indigo
+  }
+}
+
+pub fn Color.dyed(self, dye: Dye) -> Color {
+  claim every other: Dye { result.has(other) == (other == dye or @has(other)) }
+
+  mix(
+    @has_turmeric or dye == :turmeric,
+    @has_madder or dye == :madder,
+    @has_indigo or dye == :indigo,
+  )
+}
+
+table mix(turmeric: Bool, madder: Bool, indigo: Bool) -> Color {
+  false | false | false => :cream
+  true  | false | false => :yellow
+  false | true  | false => :red
+  false | false | true  => :blue
+  true  | true  | false => :orange
+  true  | false | true  => :green
+  false | true  | true  => :purple
+  true  | true  | true  => :black
+}
+
+// The color that a dye gives to undyed cloth.
+pub fn Dye.color(self) -> Color { Color.cream.dyed(self) }
+
+// One player wants the colors of a single dye, and the other wants those of two.
+pub table Side | label: Str | targets: [Color; 3] {
+  pure         | "Pure"     | [:yellow, :red, :blue]
+  blend        | "Blend"    | [:orange, :green, :purple]
+}
+
+claim every color: Color {
+  Side.pure.targets.has(color) == (Dye.all.count(dye => color.has(dye)) == 1)
+    and Side.blend.targets.has(color) == (Dye.all.count(dye => color.has(dye)) == 2)
+}
+
+pub fn Side.other(self) -> Side {
+  if self == :pure { :blend } else { :pure }
+}
+
+// Cream and black are nobody's.
+pub fn Color.owner(self) -> Side? { Side.all.first_where(side => side.targets.has(self)) }

@@ -1,0 +1,27 @@
+// Places on the cloth, which is a square of patches numbered row by row.
+
+pub const width = 9
+pub const patch_count = width * width
+
+pub type Spot = Int where 0 <= it < patch_count
+
+pub fn column_of(spot: Spot) -> Int { spot % width }
+pub fn row_of(spot: Spot) -> Int { spot / width }
+
+// This is none beyond the cloth's edge.
+pub fn spot_at(column: Int, row: Int) -> Spot? {
+  claim (result is not none) == (0 <= column < width and 0 <= row < width)
+  claim if result is some(spot) { column_of(spot) == column and row_of(spot) == row }
+
+  if 0 <= column < width and 0 <= row < width { row * width + column } else { none }
+}
+
+pub fn shifted(spot: Spot, right: Int, down: Int) -> Spot? {
+  spot_at(column_of(spot) + right, row_of(spot) + down)
+}
+
+// Columns are lettered from the left and rows are numbered from the top, so the middle is E5.
+pub fn name_of(spot: Spot) -> Text { "{Char(u8(65 + column_of(spot)))}{row_of(spot) + 1}" }
+
+expect name_of(0) == "A1" and name_of(11) == "C2" and name_of(80) == "I9"
+expect shifted(8, 1, 0) is none and shifted(8, -1, 1) == 16
