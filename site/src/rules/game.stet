@@ -1,0 +1,156 @@
+// A game from the undyed cloth to the boil. Nothing else can make or change one.
+import ./cloth { Cloth, Mask, Patch, Tool }
+import ./colors { Dye, Side }
+import ./grid { Spot }
+import ./motifs { Motif, Turns }
+
+pub const bath_count = 3
+pub const moves_per_round = 8
+
+pub type Baths = List<Dye>
+  where it.size == bath_count and it[0] != it[1] and it[0] != it[2] and it[1] != it[2]
+
+pub data Move { tool: Tool, motif: Motif, turns: Turns, spot: Spot }
+
+pub type Step = press(Move) | dip | boil
+
+pub type Phase = working(Side) | ready_to_dip(Dye) | ready_to_boil | boiled
+
+pub type Refusal = out_of_order | stamp_is_used | changes_nothing
+
+pub type Game {
+  pub readonly baths: Baths,
+  pub readonly opener: Side,
+  pub readonly cloth: Cloth,
+  // Where the wax was during each bath so far.
+  pub readonly resists: List<Mask>,
+  // The moves since the last bath.
+  pub readonly moves: List<Move>,
+  pub readonly is_boiled: Bool,
+}
+  claim @resists.size <= bath_count and @moves.size <= moves_per_round
+  claim if @is_boiled { @resists.size == bath_count }
+  // A patch records exactly the baths that it met while unwaxed.
+  claim every spot: Spot {
+    every bath in 0..bath_count {
+      @cloth[spot].color.has(@baths[bath]) == (bath < @resists.size and not @resists[bath][spot])
+    }
+  }
+
+pub fn Game.new(baths: Baths, opener: Side, wax: Mask) -> Game {
+  Game { baths, opener, cloth: cloth.undyed(wax), resists: [], moves: [], is_boiled: false }
+}
+
+pub fn Game.baths_done(self) -> Int { @resists.size }
+
+pub fn Game.baths_to_come(self) -> [Dye] { @baths[@resists.size..] }
+
+pub fn Game.phase(self) -> Phase {
+  if @is_boiled { return :boiled }
+  if @baths_done() == bath_count { return :ready_to_boil }
+  if @moves.size == moves_per_round { return :ready_to_dip(@baths[@baths_done()]) }
+  :working(@side_of_move(@moves.size))
+}
+
+// Moves are counted from 0 in each round.
+pub fn Game.side_of_move(self, number: Int) -> Side {
+  if number % 2 == 0 { @opener } else { @opener.other() }
+}
+
+// Each stamp can be used once between baths, by whoever takes it first.
+pub fn Game.has_stamp(self, motif: Motif) -> Bool { not @moves.any(move => move.motif == motif) }
+
+pub fn Move.footprint(self) -> List<Spot> { @motif.footprint(@turns, @spot) }
+
+pub fn Game.changed_by(self, move: Move) -> List<Spot> {
+  move.footprint().filter(spot => @cloth[spot].takes(move.tool))
+}
+
+// This is none if the step is allowed.
+pub fn Game.refusal_of(self, step: Step) -> Refusal? {
+  match (step, @phase()) {
+    (:press(move), :working(_)) if not @has_stamp(move.motif) => :stamp_is_used
+    (:press(move), :working(_)) if @changed_by(move).is_empty() => :changes_nothing
+    (:press(_), :working(_)) | (:dip, :ready_to_dip(_)) | (:boil, :ready_to_boil) => none
+    else => :out_of_order
+  }
+}
+
+pub fn Game.play(edit self, step: Step) {
+  claim fails == ((old self).refusal_of(step) is not none)
+  claim if fails { identical(self, old self) }
+
+  // The order of the baths never changes.
+  claim @baths == old @baths
+
+  // Only a bath changes a color, so scraping never removes dye, and nor does boiling.
+  claim if step != :dip {
+    every spot: Spot { @cloth[spot].color == old @cloth[spot].color }
+  }
+
+  // No step of any kind takes a dye out.
+  claim every spot: Spot {
+    every dye: Dye {
+      if old @cloth[spot].color.has(dye) { @cloth[spot].color.has(dye) }
+    }
+  }
+
+  // What's on record for a bath is the wax that was really there, and it's never rewritten.
+  claim @resists
+    == if succeeds and step == :dip {
+      old @resists + [cloth.wax_on(old @cloth)]
+    } else {
+      old @resists
+    }
+
+  // The players alternate.
+  claim if succeeds and (old self).phase() is :working(side) { @phase() != :working(side) }
+
+  if @refusal_of(step) is some(refusal) { fail refusal }
+  match step {
+    :press(move) => {
+      @cloth = cloth.stamped(@cloth, move.tool, move.footprint())
+      @moves.push(move)
+    }
+    :dip => {
+      dye = @baths[@resists.size]
+      @resists.push(cloth.wax_on(@cloth))
+      @cloth = @cloth.map(patch => patch.dipped(dye))
+      @moves.clear()
+    }
+    :boil => {
+      @cloth = @cloth.map(patch => Patch { color: patch.color })
+      @is_boiled = true
+    }
+  }
+}
+
+// The game after these steps, leaving out any that it refuses.
+pub fn Game.after(self, steps: [Step]) -> Game {
+  var game = self
+  for step in steps {
+    game.play(step) catch _ { continue }
+  }
+
+  game
+}
+
+// Every move that the player may make. Two may have the same effect.
+pub fn Game.legal_moves(self) -> List<Move> {
+  var moves = List<Move>()
+  if @phase() is not :working(_) { return moves }
+  for motif in Motif.all.filter(motif => @has_stamp(motif)) {
+    for turns in 0..4 {
+      for spot in 0..grid.patch_count {
+        under = motif.footprint(turns, spot)
+        for tool in Tool.all {
+          if under.any(at => @cloth[at].takes(tool)) {
+            moves.push(Move { tool, motif, turns, spot })
+          }
+        }
+      }
+    }
+  }
+
+  moves
+}

@@ -1,0 +1,86 @@
+import random
+import ./helpers { at, game_with_wax, play_at_random, random_game, random_step }
+
+fn press(tool: Tool, motif: Motif, name: Str) -> Step {
+  :press(Move { tool, motif, turns: 0, spot: at(name) })
+}
+
+fn names_where(game: Game, is_wanted: fn(Patch) -> Bool) -> Text {
+  List
+    .filled_by(81, spot => spot)
+    .filter(spot => is_wanted(game.cloth[spot]))
+    .map(spot => grid.name_of(spot))
+    .join(" ")
+}
+
+test "a stamp changes and pins only the patches that need it" {
+  var game = game_with_wax("E5 A1 B1")
+  game.play(press(:wax, :flower, "E5"))
+  game.play(press(:scrape, :bud, "A1"))
+  expect names_where(game, patch => patch.is_waxed) == "E4 D5 E5 F5 E6"
+  expect names_where(game, patch => patch.is_pinned) == "A1 B1 E4 D5 F5 E6"
+}
+
+test "a move can't be undone until the next bath" {
+  var game = game_with_wax("")
+  game.play(press(:wax, :flower, "E5"))
+  expect game.play(press(:scrape, :bud, "E5")) fails Refusal.changes_nothing
+  var rng = random.new(1)
+  play_at_random(edit game, edit rng, 8)
+  game.play(press(:scrape, :flower, "E5"))
+  expect game.cloth[at("E5")] == Patch { color: :cream, is_waxed: false, is_pinned: true }
+}
+
+test "a stamp is used once in a round, and steps come in order" {
+  var game = game_with_wax("")
+  game.play(press(:wax, :reed, "B1"))
+  expect game.play(press(:wax, :reed, "B5")) fails Refusal.stamp_is_used
+  expect game.play(:dip) fails Refusal.out_of_order
+  expect game.play(:boil) fails Refusal.out_of_order
+}
+
+test "a game is three rounds of eight alternating moves, and then the boil" (seed: u32) {
+  var rng = random.new(seed)
+  var game = random_game(edit rng)
+  for dye in copy game.baths {
+    for number in 0..8 {
+      expect game.phase()
+        == :working(if number % 2 == 0 { game.opener } else { game.opener.other() })
+      play_at_random(edit game, edit rng, 1)
+    }
+
+    expect game.phase() == :ready_to_dip(dye)
+    expect game.legal_moves().is_empty()
+    game.play(:dip)
+  }
+
+  expect game.phase() == :ready_to_boil
+  game.play(:boil)
+  expect game.phase() == :boiled and names_where(game, patch => patch.is_waxed) == ""
+  expect game.play(:boil) fails Refusal.out_of_order
+}
+
+test "each patch ends with the dyes that a watcher saw it meet" (seed: u32) {
+  var rng = random.new(seed)
+  var game = random_game(edit rng), met = Set<(Int, Dye)>()
+  while not game.is_boiled {
+    if game.phase() is :ready_to_dip(dye) {
+      for spot, patch in game.cloth {
+        if not patch.is_waxed { met.add((spot, dye)) }
+      }
+    }
+
+    play_at_random(edit game, edit rng, 1)
+  }
+
+  for spot, patch in game.cloth {
+    expect Dye.all.all(dye => patch.color.has(dye) == met.has((spot, dye)))
+  }
+}
+
+test "the list of legal moves has just those that are accepted" (seed: u32, move: Move) {
+  var rng = random.new(seed)
+  var game = random_game(edit rng)
+  play_at_random(edit game, edit rng, rng.below(28))
+  expect game.legal_moves().has(move) == (game.refusal_of(:press(move)) is none)
+}

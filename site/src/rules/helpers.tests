@@ -1,0 +1,46 @@
+import random
+import ./colors { Dye }
+import ./game { Game, Move, Step }
+import ./grid { Spot }
+import ./motifs
+
+// The spot that has a name such as "E5".
+pub fn at(name: Str) -> Spot { (Int(name[1]) - Int('1')) * 9 + Int(name[0]) - Int('A') }
+
+// The baths are turmeric, madder and indigo, and Pure opens.
+pub fn game_with_wax(names: Str) -> Game {
+  waxed = names.words().list().map(name => at(name))
+  Game([:turmeric, :madder, :indigo], :pure, List.filled_by(81, spot => waxed.has(spot)))
+}
+
+pub fn random_game(edit rng: random.Rng) -> Game {
+  var baths: List<Dye> = [:turmeric, :madder, :indigo]
+  rng.shuffle(edit baths)
+  Game(
+    baths,
+    if rng.chance(0.5) { :pure } else { :blend },
+    List.filled_by(81, _ => rng.chance(0.5)),
+  )
+}
+
+// Any step that the game allows and, if it's a move, that `is_wanted` accepts.
+pub fn random_step(game: Game, edit rng: random.Rng, is_wanted: fn(Move) -> Bool) -> Step {
+  if game.phase() is :ready_to_dip(_) { return :dip }
+  if game.phase() is not :working(_) { return :boil }
+  for _ in 0..100_000 {
+    move = Move {
+      tool: if rng.chance(0.5) { :wax } else { :scrape },
+      motif: motifs.Motif.all[rng.below(9)],
+      turns: rng.below(4),
+      spot: rng.below(81),
+    }
+
+    if game.refusal_of(:press(move)) is none and is_wanted(move) { return :press(move) }
+  }
+
+  panic("there's no such move")
+}
+
+pub fn play_at_random(edit game: Game, edit rng: random.Rng, steps: Int) {
+  for _ in 0..steps { game.play(random_step(game, edit rng, _ => true)) }
+}
