@@ -1,8 +1,9 @@
 // A game from the undyed cloth to the boil. Nothing else can make or change one.
 import ./cloth { Cloth, Mask, Patch, Tool }
-import ./colors { Dye, Side }
+import ./colors { Color, Dye, Side }
 import ./grid { Spot }
 import ./motifs { Motif, Turns }
+import ./reach
 
 pub const bath_count = 3
 pub const moves_per_round = 8
@@ -60,6 +61,21 @@ pub fn Game.side_of_move(self, number: Int) -> Side {
 // Each stamp can be used once between baths, by whoever takes it first.
 pub fn Game.has_stamp(self, motif: Motif) -> Bool { not @moves.any(move => move.motif == motif) }
 
+// Whether some way of playing on, by both players, would leave this patch with this color.
+pub fn Game.can_reach(self, spot: Spot, target: Color) -> Bool {
+  // After the last bath, a patch can reach its own color and no other.
+  claim if @baths_done() == bath_count { result == (target == @cloth[spot].color) }
+
+  // Once a round's moves are used up, every patch is as good as pinned.
+  patch = @cloth[spot]
+  is_pinned = patch.is_pinned or @moves.size == moves_per_round
+  reach.can_reach(Patch { ..patch, is_pinned }, @baths_to_come(), target)
+}
+
+pub fn Game.forecast(self) -> List<Color> {
+  @cloth.map(patch => reach.forecast(patch, @baths_to_come()))
+}
+
 pub fn Move.footprint(self) -> List<Spot> { @motif.footprint(@turns, @spot) }
 
 pub fn Game.changed_by(self, move: Move) -> List<Spot> {
@@ -103,6 +119,13 @@ pub fn Game.play(edit self, step: Step) {
       old @resists
     }
 
+  // A color that's out of reach stays out of reach.
+  claim every spot: Spot {
+    every color: Color {
+      if @can_reach(spot, color) { (old self).can_reach(spot, color) }
+    }
+  }
+
   // The players alternate.
   claim if succeeds and (old self).phase() is :working(side) { @phase() != :working(side) }
 
@@ -127,8 +150,19 @@ pub fn Game.play(edit self, step: Step) {
 
 // The game after these steps, leaving out any that it refuses.
 pub fn Game.after(self, steps: [Step]) -> Game {
+  // However the game goes on, no patch ends with a color that was called out of its reach.
+  claim if result.is_boiled {
+    every spot: Spot { @can_reach(spot, result.cloth[spot].color) }
+  }
+
   var game = self
   for step in steps {
+    invariant every spot: Spot {
+      every color: Color {
+        if game.can_reach(spot, color) { @can_reach(spot, color) }
+      }
+    }
+
     game.play(step) catch _ { continue }
   }
 

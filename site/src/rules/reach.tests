@@ -1,0 +1,66 @@
+import random
+import ./game { Game, Move }
+import ./grid { Spot }
+import ./helpers { play_at_random, random_game, random_step }
+
+fn reachable(patch: Patch, baths: [Dye]) -> List<Color> {
+  Color.all.filter(color => can_reach(patch, baths, color))
+}
+
+test "dye that's in stays in, and a bath that's missed is gone" {
+  expect reachable(Patch {}, [:turmeric, :madder, :indigo]).size == 8
+  expect reachable(Patch { color: :yellow }, [:madder, :indigo])
+    == [:yellow, :orange, :green, :black]
+  expect reachable(Patch { is_waxed: true }, [:indigo]) == [:cream, :blue]
+  expect reachable(Patch { color: :green }, []) == [:green]
+}
+
+test "a pin decides the next bath, and no later one" {
+  expect reachable(Patch { is_waxed: true, is_pinned: true }, [:madder, :indigo]) == [:cream, :blue]
+  expect reachable(Patch { is_pinned: true }, [:madder, :indigo]) == [:red, :purple]
+}
+
+test "red takes three chores when madder is the middle bath" {
+  expect chores(Patch {}, [:turmeric, :madder, :indigo], :red) == [
+    Chore { tool: :wax, before: :turmeric },
+    Chore { tool: :scrape, before: :madder },
+    Chore { tool: :wax, before: :indigo },
+  ]
+  expect chores(Patch { color: :red }, [:indigo], :purple).is_empty()
+}
+
+// Both players do the patch's chores as they fall due, and otherwise leave it alone.
+fn steer(edit game: Game, edit rng: random.Rng, spot: Spot, target: Color) {
+  while not game.is_boiled {
+    to_come = game.baths_to_come()
+    is_due = chores(game.cloth[spot], to_come, target).any(chore => chore.before == to_come[0])
+    step = random_step(game, edit rng, move => game.changed_by(move).has(spot) == is_due)
+    game.play(step)
+  }
+}
+
+test "every color that's called reachable is reached by real moves" (seed: u32, spot: Spot) {
+  var rng = random.new(seed)
+  var game = random_game(edit rng)
+  play_at_random(edit game, edit rng, rng.below(29))
+  targets = Color.all.filter(color => game.can_reach(spot, color))
+  expect not targets.is_empty()
+  for target in targets {
+    var steered = copy game
+    steer(edit steered, edit rng, spot, target)
+    expect steered.cloth[spot].color == target
+  }
+}
+
+test "a patch that nobody touches ends as it was forecast" (seed: u32, spot: Spot) {
+  var rng = random.new(seed)
+  var game = random_game(edit rng)
+  play_at_random(edit game, edit rng, rng.below(29))
+  expected = game.forecast()[spot]
+  while not game.is_boiled {
+    step = random_step(game, edit rng, move => not game.changed_by(move).has(spot))
+    game.play(step)
+  }
+
+  expect game.cloth[spot].color == expected
+}
