@@ -5,6 +5,8 @@ pub const patch_count = width * width
 
 pub type Spot = Int where 0 <= it < patch_count
 
+pub const spots: List<Spot> = List.filled_by(patch_count, spot => Spot(spot))
+
 pub fn column_of(spot: Spot) -> Int { spot % width }
 pub fn row_of(spot: Spot) -> Int { spot / width }
 
@@ -19,6 +21,13 @@ pub fn spot_at(column: Int, row: Int) -> Spot? {
 pub fn shifted(spot: Spot, right: Int, down: Int) -> Spot? {
   spot_at(column_of(spot) + right, row_of(spot) + down)
 }
+
+const neighbor_lists = List.filled_by(patch_count, spot => {
+  [(0, -1), (1, 0), (0, 1), (-1, 0)].filter_map(((right, down)) => shifted(spot, right, down))
+})
+
+// The patches that share an edge with this one. Touching at a corner doesn't count.
+pub fn neighbors(spot: Spot) -> [Spot] { neighbor_lists[spot] }
 
 // Columns are lettered from the left and rows are numbered from the top, so the middle is E5.
 pub fn name_of(spot: Spot) -> Text { "{Char(u8(65 + column_of(spot)))}{row_of(spot) + 1}" }
