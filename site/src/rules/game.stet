@@ -61,15 +61,18 @@ pub fn Game.side_of_move(self, number: Int) -> Side {
 // Each stamp can be used once between baths, by whoever takes it first.
 pub fn Game.has_stamp(self, motif: Motif) -> Bool { not @moves.any(move => move.motif == motif) }
 
+// Once a round's moves are used up, every patch is as good as pinned.
+pub fn Game.standing_of(self, spot: Spot) -> Patch {
+  patch = @cloth[spot]
+  Patch { ..patch, is_pinned: patch.is_pinned or @moves.size == moves_per_round }
+}
+
 // Whether some way of playing on, by both players, would leave this patch with this color.
 pub fn Game.can_reach(self, spot: Spot, target: Color) -> Bool {
   // After the last bath, a patch can reach its own color and no other.
   claim if @baths_done() == bath_count { result == (target == @cloth[spot].color) }
 
-  // Once a round's moves are used up, every patch is as good as pinned.
-  patch = @cloth[spot]
-  is_pinned = patch.is_pinned or @moves.size == moves_per_round
-  reach.can_reach(Patch { ..patch, is_pinned }, @baths_to_come(), target)
+  reach.can_reach(@standing_of(spot), @baths_to_come(), target)
 }
 
 pub fn Game.forecast(self) -> List<Color> {

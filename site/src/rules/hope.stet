@@ -1,0 +1,41 @@
+// How much the computer player hopes for from each patch, and when it gives up on one.
+import ./cloth { Patch }
+import ./colors { Color, Dye, Side }
+import ./game { Game, Step }
+import ./grid { Spot }
+import ./reach
+
+// A target that takes more work is worth less, but it's never worth nothing.
+table hope_after(chores: Size) -> Int {
+  0    => 20
+  1    => 12
+  2    => 6
+  else => 2
+}
+
+fn hope_of(patch: Patch, baths: [Dye], target: Color) -> Int {
+  if not reach.can_reach(patch, baths, target) { return 0 }
+  hope_after(reach.chores(patch, baths, target).size)
+}
+
+// What a patch is worth to a side, when `baths` are still to come.
+pub fn hope_for(side: Side, patch: Patch, baths: [Dye]) -> Int {
+  claim result >= 0
+  claim (result == 0) == every target in side.targets { not reach.can_reach(patch, baths, target) }
+
+  side.targets.sum(target => hope_of(patch, baths, target))
+}
+
+pub fn has_given_up(side: Side, game: Game, spot: Spot) -> Bool {
+  claim result == every target in side.targets { not game.can_reach(spot, target) }
+
+  hope_for(side, game.standing_of(spot), game.baths_to_come()) == 0
+}
+
+// No way of playing on would have won a patch that was given up.
+pub proof fn loses_nothing_by_giving_up(side: Side, game: Game, spot: Spot, steps: [Step]) {
+  require has_given_up(side, game, spot)
+
+  spec ending = game.after(steps)
+  claim if ending.is_boiled { not side.targets.has(ending.cloth[spot].color) }
+}
