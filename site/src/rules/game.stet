@@ -6,7 +6,15 @@ import ./motifs { Motif, Turns }
 import ./reach
 
 pub const bath_count = 3
-pub const moves_per_round = 8
+
+// The rounds get shorter. If the last were as long as the others, all that was built in the second
+// could be stolen in it.
+pub table moves_in_round(baths_done: Int) -> Int {
+  0    => 8
+  1    => 6
+  2    => 4
+  else => 0
+}
 
 pub type Baths = List<Dye>
   where it.size == bath_count and it[0] != it[1] and it[0] != it[2] and it[1] != it[2]
@@ -29,7 +37,7 @@ pub type Game {
   pub readonly moves: List<Move>,
   pub readonly is_boiled: Bool,
 }
-  claim @resists.size <= bath_count and @moves.size <= moves_per_round
+  claim @resists.size <= bath_count and @moves.size <= moves_in_round(@resists.size)
   claim if @is_boiled { @resists.size == bath_count }
   // A patch records exactly the baths that it met while unwaxed.
   claim every spot: Spot {
@@ -46,10 +54,12 @@ pub fn Game.baths_done(self) -> Int { @resists.size }
 
 pub fn Game.baths_to_come(self) -> [Dye] { @baths[@resists.size..] }
 
+pub fn Game.moves_left(self) -> Int { moves_in_round(@resists.size) - @moves.size }
+
 pub fn Game.phase(self) -> Phase {
   if @is_boiled { return :boiled }
   if @baths_done() == bath_count { return :ready_to_boil }
-  if @moves.size == moves_per_round { return :ready_to_dip(@baths[@baths_done()]) }
+  if @moves_left() == 0 { return :ready_to_dip(@baths[@baths_done()]) }
   :working(@side_of_move(@moves.size))
 }
 
@@ -64,7 +74,7 @@ pub fn Game.has_stamp(self, motif: Motif) -> Bool { not @moves.any(move => move.
 // Once a round's moves are used up, every patch is as good as pinned.
 pub fn Game.standing_of(self, spot: Spot) -> Patch {
   patch = @cloth[spot]
-  Patch { ..patch, is_pinned: patch.is_pinned or @moves.size == moves_per_round }
+  Patch { ..patch, is_pinned: patch.is_pinned or @moves_left() == 0 }
 }
 
 // Whether some way of playing on, by both players, would leave this patch with this color.

@@ -39,11 +39,11 @@ test "a stamp is used once in a round, and steps come in order" {
   expect game.play(:boil) fails Refusal.out_of_order
 }
 
-test "a game is three rounds of eight alternating moves, and then the boil" (seed: u32) {
+test "a game is rounds of eight, six and four alternating moves, and then the boil" (seed: u32) {
   var rng = random.new(seed)
   var game = random_game(edit rng)
-  for dye in copy game.baths {
-    for number in 0..8 {
+  for round, dye in copy game.baths {
+    for number in 0..[8, 6, 4][round] {
       expect game.phase()
         == :working(if number % 2 == 0 { game.opener } else { game.opener.other() })
       play_at_random(edit game, edit rng, 1)
@@ -81,6 +81,6 @@ test "each patch ends with the dyes that a watcher saw it meet" (seed: u32) {
 test "the list of legal moves has just those that are accepted" (seed: u32, move: Move) {
   var rng = random.new(seed)
   var game = random_game(edit rng)
-  play_at_random(edit game, edit rng, rng.below(28))
+  play_at_random(edit game, edit rng, rng.below(23))
   expect game.legal_moves().has(move) == (game.refusal_of(:press(move)) is none)
 }

@@ -42,7 +42,7 @@ fn steer(edit game: Game, edit rng: random.Rng, spot: Spot, target: Color) {
 test "every color that's called reachable is reached by real moves" (seed: u32, spot: Spot) {
   var rng = random.new(seed)
   var game = random_game(edit rng)
-  play_at_random(edit game, edit rng, rng.below(29))
+  play_at_random(edit game, edit rng, rng.below(23))
   targets = Color.all.filter(color => game.can_reach(spot, color))
   expect not targets.is_empty()
   for target in targets {
@@ -55,7 +55,7 @@ test "every color that's called reachable is reached by real moves" (seed: u32, 
 test "a patch that nobody touches ends as it was forecast" (seed: u32, spot: Spot) {
   var rng = random.new(seed)
   var game = random_game(edit rng)
-  play_at_random(edit game, edit rng, rng.below(29))
+  play_at_random(edit game, edit rng, rng.below(23))
   expected = game.forecast()[spot]
   while not game.is_boiled {
     step = random_step(game, edit rng, move => not game.changed_by(move).has(spot))

@@ -25,6 +25,12 @@ test "only the largest area of a color counts, and corners and far edges don't j
   expect found.leader() == :pure
 }
 
+test "coverage settles a tie, but doesn't outweigh the score" {
+  tied = tally(picture_of("yy.oo.o" + ".".repeat(74)))
+  expect tied.coverage(:pure) == 2 and tied.coverage(:blend) == 3 and tied.leader() == :blend
+  expect tally(picture_of("yy.o.o.o" + ".".repeat(73))).leader() == :pure
+}
+
 test "an undyed cloth is a tie" { expect tally(List.filled(81, Color.cream)).leader() is none }
 
 // Every patch starts with its own label, and takes a like neighbor's lower one until none can.
