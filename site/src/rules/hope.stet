@@ -5,9 +5,12 @@ import ./game { Game, Step }
 import ./grid { Spot }
 import ./reach
 
+// The hope for a target that a patch will reach if it's left alone.
+pub const on_course = 20
+
 // A target that takes more work is worth less, but it's never worth nothing.
 table hope_after(chores: Size) -> Int {
-  0    => 20
+  0    => on_course
   1    => 12
   2    => 6
   else => 2
