@@ -168,7 +168,7 @@ pub fn Game.after(self, steps: [Step]) -> Game {
     every spot: Spot { @can_reach(spot, result.cloth[spot].color) }
   }
 
-  var game = self
+  var game = copy self
   for step in steps {
     invariant every spot: Spot {
       every color: Color {

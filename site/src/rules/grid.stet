@@ -30,7 +30,9 @@ const neighbor_lists = List.filled_by(patch_count, spot => {
 pub fn neighbors(spot: Spot) -> [Spot] { neighbor_lists[spot] }
 
 // Columns are lettered from the left and rows are numbered from the top, so the middle is E5.
-pub fn name_of(spot: Spot) -> Text { "{Char(u8(65 + column_of(spot)))}{row_of(spot) + 1}" }
+pub fn name_of(spot: Spot) -> Text { "{letter_of(column_of(spot))}{row_of(spot) + 1}" }
+
+pub fn letter_of(column: Int) -> Str { "ABCDEFGHI"[column..column + 1] }
 
 expect name_of(0) == "A1" and name_of(11) == "C2" and name_of(80) == "I9"
 expect shifted(8, 1, 0) is none and shifted(8, -1, 1) == 16

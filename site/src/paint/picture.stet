@@ -1,0 +1,26 @@
+// Whole pictures of the cloth.
+import browser
+import ../rules/colors { Color }
+import ../rules/game { Game }
+import ../rules/grid
+import ./fabric
+import ./pen { fresh_pen }
+import ./wax
+
+pub fn paint_cloth(canvas: HTMLCanvasElement, game: Game) {
+  pen = fresh_pen(canvas) else return
+  hem_color = hem_color_of(game)
+  fabric.paint_hem(pen, hem_color)
+  fabric.paint_colors(pen, game.cloth.map(patch => patch.color))
+  fabric.paint_weave(pen)
+  if game.is_boiled { return }
+  wax.paint_wax(pen, grid.spots.filter(spot => game.cloth[spot].is_waxed))
+  fabric.paint_guides(pen, hem_color)
+  for spot in grid.spots.filter(spot => game.cloth[spot].is_pinned) { wax.paint_pin(pen, spot) }
+}
+
+fn hem_color_of(game: Game) -> Color {
+  var color = Color.cream
+  for dye in game.baths[..game.baths_done()] { color = color.dyed(dye) }
+  color
+}
