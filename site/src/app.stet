@@ -1,20 +1,14 @@
-import browser
-import ./paint/picture
-import ./rules/designs { Design }
-import ./rules/game { Game }
+import widgets/toasts
+import ./views/bench { Bench }
+import ./views/board { Board }
 
 view Page() {
-  game = Game([:turmeric, :madder, :indigo], :pure, Design.ceplok.wax())
-
-  <main>
-    <canvas
-      id="cloth"
-      width="1400"
-      height="1400"
-      style.width="600px"
-      role="img"
-      aria-label="The cloth"
-      on.mount={picture.paint_cloth(element, game)}
-    ></canvas>
+  <main class="dark workshop">
+    <header class="masthead">
+      <h1>"Wax " <i>"before the"</i> " Dye"</h1>
+    </header>
+    <div class="table"><Board/></div>
+    <div class="right"><Bench/></div>
+    <toasts.ToastList/>
   </main>
 }

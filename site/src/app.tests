@@ -1,8 +1,92 @@
-import test_tabs { css, open_tab }
+import test_tabs { BrowserTab, css, open_tab, wait }
+import ./players {
+  click_patch, colors_on, line_up, open_game, place_in, play, point_at, saved, tap_patch,
+}
+import ./rules/game { Move }
+import ./rules/helpers { at }
 
-test "the page draws an undyed cloth with wax on it" with test_tabs {
-  tab = open_tab("/")
-  waxed = tab.color_at(css("#cloth"), 60.0, 60.0)
-  bare = tab.color_at(css("#cloth"), 180.0, 60.0)
-  expect bare.b > 190 and waxed.b < bare.b - 20
+with test_tabs
+
+fn prompt(tab: BrowserTab) -> Text { tab.texts(css(".bench h2")).join("") }
+
+test "a whole game by mouse ends with the cloth that was worked out for it" {
+  set_time_limit(120s)
+  tab = open_game(0)
+  for line in players.script { play(tab, line) }
+  expect colors_on(tab, "#cloth") == players.finished_cloth
+}
+
+fn looks_waxed(tab: BrowserTab, name: Str) -> Bool {
+  (x, y) = place_in(tab, name, across: 0.35, down: 0.65)
+  tab.color_at(css("#cloth"), x, y).b < 180
+}
+
+test "wax is drawn where it's put, and goes where it's scraped" {
+  tab = open_game(0)
+  expect looks_waxed(tab, "A2") and not looks_waxed(tab, "F5")
+  play(tab, "Wax Flower E5")
+  expect prompt(tab) == "Blend to move" and tab.is_disabled("Flower")
+  play(tab, "Scrape Bud A1")
+  expect not looks_waxed(tab, "A2") and looks_waxed(tab, "F5")
+}
+
+test "a move that would change nothing is explained, and costs no turn" {
+  tab = open_game(1)
+  play(tab, "Scrape Bird C1")
+  expect tab.is_visible("There's no wax to scrape there. Move the stamp, or choose Wax.")
+  play(tab, "Wax Bird A1")
+  expect tab.is_visible("There's no bare patch to wax there. Move the stamp, or choose Scrape.")
+  expect prompt(tab) == "Blend to move" and saved(tab).steps.size == 1
+}
+
+test "a double click makes one move" {
+  tab = open_game(0)
+  point_at(tab, "D1")
+  tab.double_click(css("#marks"))
+  expect saved(tab).steps.size == 1
+}
+
+test "a press that slides off its patch is called off, and the right button only turns the stamp" {
+  tab = open_game(0)
+  line_up(tab, "Wax Hook D1")
+  tab.pointer_down()
+  point_at(tab, "E5")
+  tab.pointer_up()
+  tab.right_click(css("#marks"))
+  expect saved(tab).steps.is_empty()
+  click_patch(tab, "E5")
+  expect saved(tab).steps == [:press(Move { tool: :wax, motif: :hook, turns: 1, spot: at("E5") })]
+}
+
+test "a finger aims with one tap and presses with another" {
+  tab = open_game(0)
+  tap_patch(tab, "D1")
+  tap_patch(tab, "E4")
+  expect saved(tab).steps.is_empty()
+  tap_patch(tab, "E4")
+  expect saved(tab).steps == [:press(Move { tool: :wax, motif: :flower, turns: 0, spot: at("E4") })]
+}
+
+test "the arrow keys stop at the cloth's edge, and Enter presses" {
+  tab = open_game(0)
+  tab.focus("The cloth")
+  for _ in 0..7 { tab.press("left") }
+  tab.press("up")
+  tab.press("enter")
+  expect saved(tab).steps == [:press(Move { tool: :wax, motif: :flower, turns: 0, spot: at("A4") })]
+}
+
+test "the cloth takes no move while it waits for a bath" {
+  tab = open_game(8)
+  click_patch(tab, "D1")
+  expect prompt(tab) == "Time for the turmeric bath" and saved(tab).steps.size == 8
+  expect tab.is_visible("39 bare patches will take the dye. The wax keeps it out of the rest.")
+}
+
+test "a game survives a reload, and is the same in a second tab" {
+  tab = open_game(0)
+  other = open_tab("/")
+  play(tab, "Wax Flower E5")
+  tab.reload()
+  expect prompt(tab) == "Blend to move" and prompt(other) == "Blend to move"
 }

@@ -1,4 +1,5 @@
 // What wax, the scraper and dye do to the cloth.
+import json { Json }
 import ./colors { Color, Dye }
 import ./grid { Spot, patch_count }
 
@@ -6,6 +7,8 @@ pub table Tool | label: Str {
   wax          | "Wax"
   scrape       | "Scrape"
 }
+
+pub Tool is Json
 
 // A patch that has been waxed or scraped is pinned until the next bath, so that the other player
 // can't simply undo the move.

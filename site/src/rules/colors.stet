@@ -1,10 +1,13 @@
 // The three dyes, the eight colors that they make, and who wants which.
+import json { Json }
 
 pub table Dye | label: Str {
   turmeric    | "Turmeric"
   madder      | "Madder"
   indigo      | "Indigo"
 }
+
+pub Dye is Json
 
 // Each dye has one bath, so a color is also the record of the baths that a patch has met.
 pub table Color | label: Str | has_turmeric: Bool | has_madder: Bool | has_indigo: Bool {
@@ -62,6 +65,8 @@ pub table Side | label: Str | targets: [Color; 3] {
   pure         | "Pure"     | [:yellow, :red, :blue]
   blend        | "Blend"    | [:orange, :green, :purple]
 }
+
+pub Side is Json
 
 claim every color: Color {
   Side.pure.targets.has(color) == (Dye.all.count(dye => color.has(dye)) == 1)

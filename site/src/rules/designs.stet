@@ -1,4 +1,5 @@
 // The traditional designs that are already in wax when a game begins.
+import json { Json }
 import ./cloth { Mask }
 
 // About half of each is waxed, since the two sides need wax and bare cloth equally.
@@ -9,6 +10,8 @@ pub table Design | label: Str | meaning: Str | rows: Str {
   tumpal         | "Tumpal"   | "Peaks"      | "######### .###.###. ..#...#.. ......... ##.###.## ......... ..#...#.. .###.###. #########"
   poleng         | "Poleng"   | "Checks"     | "...###... ...###... ...###... ###...### ###.#.### ###...### ...###... ...###... ...###..."
 }
+
+pub Design is Json
 
 pub fn Design.wax(self) -> Mask { @rows.replace(" ", "").bytes.map(mark => mark == '#') }
 

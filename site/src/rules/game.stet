@@ -1,4 +1,5 @@
 // A game from the undyed cloth to the boil. Nothing else can make or change one.
+import json { Json }
 import ./cloth { Cloth, Mask, Patch, Tool }
 import ./colors { Color, Dye, Side }
 import ./grid { Spot }
@@ -21,7 +22,11 @@ pub type Baths = List<Dye>
 
 pub data Move { tool: Tool, motif: Motif, turns: Turns, spot: Spot }
 
+pub Move is Json
+
 pub type Step = press(Move) | dip | boil
+
+pub Step is Json
 
 pub type Phase = working(Side) | ready_to_dip(Dye) | ready_to_boil | boiled
 

@@ -5,6 +5,7 @@ pub const patch_count = width * width
 
 pub type Spot = Int where 0 <= it < patch_count
 
+pub const middle: Spot = patch_count / 2
 pub const spots: List<Spot> = List.filled_by(patch_count, spot => Spot(spot))
 
 pub fn column_of(spot: Spot) -> Int { spot % width }

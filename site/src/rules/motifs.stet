@@ -1,4 +1,5 @@
 // The stamps that both players share.
+import json { Json }
 import ./grid { Spot }
 
 // A shape's rows are separated by spaces. The O is the part that's held over the chosen patch.
@@ -13,6 +14,8 @@ pub table Motif | label: Str | shape: Str {
   reed          | "Reed"     | "#O##"
   bird          | "Bird"     | "#. O#"
 }
+
+pub Motif is Json
 
 // How many quarter turns a stamp has been given, clockwise.
 pub type Turns = Int where 0 <= it < 4

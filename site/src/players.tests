@@ -1,0 +1,134 @@
+// What the page tests do at the table, and one whole game whose outcome was worked out separately.
+import json
+import test_tabs { BrowserTab, css, open_blank_tab, wait }
+import ./paint/patterns
+import ./rules/cloth { Tool }
+import ./rules/colors { Color }
+import ./rules/game { Move, Step }
+import ./rules/grid { Spot }
+import ./rules/helpers { at }
+import ./rules/history { History, Setup }
+import ./rules/motifs { Motif }
+
+// It's played on the Ceplok design, with turmeric, madder and indigo, and Pure opens.
+pub const script: List<Text> = [
+  "Wax Flower E5", "Scrape Bud A1", "Wax Bird B3", "Scrape Reed E8", "Wax Fern G1",
+  "Scrape Hook I4", "Wax Leaf B7", "Scrape Boat E2",
+  "Dip in turmeric",
+  "Wax Bud H7", "Scrape Flower E5", "Wax Boat B2", "Scrape Leaf B6", "Wax Hook G8",
+  "Scrape Bird G3",
+  "Dip in madder",
+  "Scrape Bud B4", "Wax Reed E8", "Wax Fern E5", "Scrape Hook H7",
+  "Dip in indigo",
+  "Boil the cloth",
+]
+
+// Each color is its first letter, except that black is k and cream is a dot.
+pub const finished_cloth = """
+  ykyk.....
+  y.ykkkpk.
+  k...k.pkk
+  kbbkpk..k
+  .pkrrrk.k
+  kppkrk.bk
+  kp..k..gy
+  ..koooygb
+  ..kk.ky..
+  """
+
+fn step_of(line: Str) -> Step {
+  if line.starts_with("Dip") { return :dip }
+  if line.starts_with("Boil") { return :boil }
+  words = line.words().list()
+  :press(Move {
+    tool: Tool.from_name(words[0].lower_ascii()) else panic("no such tool"),
+    motif: Motif.from_name(words[1].lower_ascii()) else panic("no such stamp"),
+    turns: 0,
+    spot: at(words[2]),
+  })
+}
+
+// Opens the page with so many of the script's steps already taken.
+pub fn open_game(steps: Int, setup: Setup = Setup {}) -> BrowserTab {
+  tab = open_blank_tab()
+  tab.store(:local, "game", json.encode(History {
+    setup,
+    steps: script[..steps].map(line => step_of(line)),
+  }))
+
+  tab.visit("/")
+  tab
+}
+
+pub fn saved(tab: BrowserTab) -> History {
+  json.try_decode<History>(tab.stored(:local, "game") else "") else panic("no game is saved")
+}
+
+// Where a place in a patch is on the canvas. `across` and `down` run from 0 to 1.
+pub fn place_in(tab: BrowserTab, name: Str, across: F64 = 0.5, down: F64 = 0.5) -> (F64, F64) {
+  place_on(tab.bounding_box(css("#cloth")).width, at(name), across, down)
+}
+
+fn place_on(width: F64, spot: Spot, across: F64, down: F64) -> (F64, F64) {
+  (width * (0.5 + F64(spot % 9) + across) / 10.0, width * (0.5 + F64(spot / 9) + down) / 10.0)
+}
+
+pub fn point_at(tab: BrowserTab, name: Str) {
+  (x, y) = place_in(tab, name)
+  tab.point_at(css("#marks"), x, y)
+}
+
+pub fn click_patch(tab: BrowserTab, name: Str) {
+  point_at(tab, name)
+  tab.pointer_down()
+  tab.pointer_up()
+}
+
+pub fn tap_patch(tab: BrowserTab, name: Str) {
+  (x, y) = place_in(tab, name)
+  tab.finger_down(css("#marks"), x, y)
+  tab.finger_up()
+}
+
+// Lines up a move such as "Wax Flower E5", without making it.
+pub fn line_up(tab: BrowserTab, line: Str) {
+  words = line.words().list()
+  tab.click(words[0])
+  if tab.attribute(words[1], "aria-pressed") != "true" { tab.click(words[1]) }
+  point_at(tab, words[2])
+}
+
+pub fn play(tab: BrowserTab, line: Str) {
+  if step_of(line) is :press(_) {
+    line_up(tab, line)
+    tab.pointer_down()
+    tab.pointer_up()
+  } else {
+    tab.click(line)
+  }
+}
+
+// Reads a canvas that has no wax on it back into letters. Every pattern leaves some of these
+// places clear, so the pixel that's nearest to any color's ground decides.
+pub fn colors_on(tab: BrowserTab, canvas: Str) -> Text {
+  width = tab.bounding_box(css(canvas)).width
+  letters = grid.spots.map(spot => {
+    guesses = [(0.33, 0.5), (0.2, 0.35)].map(((across, down)) => {
+      (x, y) = place_on(width, spot, across, down)
+      pixel = tab.color_at(css(canvas), x, y)
+      Color.all.map(color => (distance(pixel, color), Int(color))).min() else panic("no colors")
+    })
+
+    (_, nearest) = guesses.min() else panic("no guesses")
+    Text(".yrbogpk"[nearest..nearest + 1])
+  })
+
+  letters.chunks(9).map(row => row.join("")).join("\n")
+}
+
+fn distance(pixel: test_tabs.TestColor, color: Color) -> Int {
+  ground = patterns.look_of(color).ground[1..].parse_digits(16) else panic("it isn't in hex")
+  (pixel.r - ground / 65536).abs()
+    + (pixel.g - ground / 256 % 256).abs()
+    + (pixel.b - ground % 256).abs()
+}

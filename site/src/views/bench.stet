@@ -1,0 +1,87 @@
+// The workbench, which has whatever there is to do next.
+import icons { Icon }
+import ../rules/cloth { Tool }
+import ../rules/colors { Dye, Side }
+import ../rules/motifs { Motif, Turns }
+import ../state/hand
+import ../state/session
+
+pub view Bench() {
+  <section class="panel bench" aria-label="Workbench" tabindex="-1">
+    match session.phase {
+      :working(side) => <Working side={side}/>
+      :ready_to_dip(dye) => <ReadyToDip dye={dye}/>
+      :ready_to_boil => <ReadyToBoil/>
+      :boiled => <h2>"The cloth is boiled clean"</h2>
+    }
+  </section>
+}
+
+view Working(side: Side) {
+  <h2 role="status">"{side.label} to move"</h2>
+  <div class="tools">
+    <div class="segmented" role="group" aria-label="Tool">
+      for tool in Tool.all {
+        <button aria-pressed={hand.tool == tool} on.click={hand.choose_tool(tool)}>
+          <Icon name={if tool == :wax { icons.droplet } else { icons.eraser }}/>
+          {tool.label}
+        </button>
+      }
+    </div>
+    <button on.click={hand.turn()}><Icon name={icons.rotate_cw}/>"Turn"</button>
+  </div>
+  <div class="stamps" role="group" aria-label="Stamps">
+    for motif in Motif.all {
+      <button
+        class="plain"
+        aria-pressed={hand.motif == motif}
+        disabled={not session.game.has_stamp(motif)}
+        on.click={if hand.motif == motif { hand.turn() } else { hand.choose_motif(motif) }}
+      >
+        <Stamp motif={motif} turns={hand.turns}/>
+        <span>{motif.label}</span>
+      </button>
+    }
+  </div>
+}
+
+view Stamp(motif: Motif, turns: Turns) {
+  offsets = motif.offsets(turns)
+  left = middle_of(offsets.map(offset => offset.right)) - 2.1
+  top = middle_of(offsets.map(offset => offset.down)) - 2.1
+
+  <svg viewBox="{left} {top} 4.2 4.2" aria-hidden="true">
+    for i, offset in offsets key i {
+      <rect
+        x={F64(offset.right) - 0.46}
+        y={F64(offset.down) - 0.46}
+        width="0.92"
+        height="0.92"
+        rx="0.24"
+      />
+    }
+    <circle r="0.17"/>
+  </svg>
+}
+
+fn middle_of(numbers: [Int]) -> F64 { F64((numbers.min() else 0) + (numbers.max() else 0)) / 2.0 }
+
+view ReadyToDip(dye: Dye) {
+  bare = session.game.cloth.count(patch => not patch.is_waxed)
+
+  <h2 role="status">"Time for the {dye.name} bath"</h2>
+  <p>
+    "{bare.with_noun("bare patch", "bare patches")} will take the dye. The wax keeps it out of the rest."
+  </p>
+  <button class="primary next" autofocus on.click={session.take_step(:dip)}>
+    "Dip in {dye.name}"
+  </button>
+}
+
+view ReadyToBoil() {
+  <h2 role="status">"The dyeing is done"</h2>
+  <p>"Boiling lifts the wax, and leaves every dye where it is."</p>
+  <button class="primary next" autofocus on.click={session.take_step(:boil)}>
+    "Boil the cloth"
+  </button>
+}

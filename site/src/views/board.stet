@@ -1,0 +1,81 @@
+// The cloth, on two canvases. The lower has the cloth itself, and is painted only when the game
+// changes. The upper has whatever follows the pointer.
+import browser
+import ../paint/marks
+import ../paint/outline { Point }
+import ../paint/pen { fresh_pen }
+import ../paint/picture
+import ../rules/grid { Spot }
+import ../state/hand
+import ../state/session
+
+const resolution = 1400
+
+pub view Board() {
+  var pressed_on: Spot? = none
+
+  live latest_change = session.history.latest_change()
+
+  task paint_cloth {
+    restart on session.game
+
+    await next_draw()
+    picture.paint_cloth(document.element("canvas#cloth"), session.game)
+  }
+
+  task paint_marks {
+    restart on session.game, hand.move
+
+    await next_draw()
+    pen = fresh_pen(document.element("canvas#marks")) else return
+    marks.paint_latest_change(pen, @latest_change)
+    if hand.move is some(move) { marks.paint_stamp(pen, session.game, move) }
+  }
+
+  // A stamp is only pressed where it has been aimed. A mouse aims by hovering, and a finger by its
+  // first tap. Sliding to another patch before letting go calls the press off.
+  fn release(event: PointerEvent) {
+    spot = spot_under(event)
+    if replace(edit @pressed_on, none) != spot { return }
+    if hand.cursor == spot { hand.press() } else { hand.aim(spot) }
+  }
+
+  <div class="board">
+    <canvas id="cloth" width={resolution} height={resolution} aria-hidden="true"></canvas>
+    <canvas
+      id="marks"
+      width={resolution}
+      height={resolution}
+      role="application"
+      aria-label="The cloth"
+      aria-description="The arrow keys move the stamp, and Enter presses it."
+      tabindex="0"
+      on.pointerdown={
+        @pressed_on = if event.button == 0 and not event.ctrl { spot_under(event) } else { none }
+      }
+      on.pointermove={if not event.touch { hand.aim(spot_under(event)) }}
+      on.pointerleave={if not event.touch and not event.pen { hand.aim(none) }}
+      on.pointerup={release(event)}
+      on.contextmenu.prevent={hand.turn()}
+      on.keydown={steer(event)}
+    ></canvas>
+  </div>
+}
+
+fn spot_under(event: PointerEvent) -> Spot? {
+  scale = outline.picture_size / event.width
+  outline.spot_under(Point { x: event.x * scale, y: event.y * scale })
+}
+
+fn steer(event: KeyEvent) {
+  match event.key {
+    "ArrowLeft" => hand.nudge(-1, 0)
+    "ArrowRight" => hand.nudge(1, 0)
+    "ArrowUp" => hand.nudge(0, -1)
+    "ArrowDown" => hand.nudge(0, 1)
+    "Enter" | " " => hand.press()
+    else => return
+  }
+
+  event.prevent_default()
+}
