@@ -54,8 +54,16 @@ body {
   grid-area: table;
 }
 
+.left {
+  grid-area: left;
+}
+
 .right {
   grid-area: right;
+}
+
+.left,
+.right {
   display: grid;
   gap: 0.75rem;
 }
@@ -81,6 +89,7 @@ h1 i {
 
 .panel h2 {
   margin: 0;
+  font-family: var(--font-heading);
   font-size: 1.25rem;
   line-height: 1.2;
 }
@@ -90,4 +99,20 @@ h1 i {
   color: var(--muted-foreground);
   font-size: 0.85rem;
   line-height: 1.35;
+}
+
+.pure {
+  --side: #f3cf85;
+}
+
+.blend {
+  --side: #a9d6e5;
+}
+
+.swatch {
+  flex: none;
+  width: var(--swatch-size, 1.4rem);
+  height: var(--swatch-size, 1.4rem);
+  border-radius: 22%;
+  box-shadow: 0 0 0 1px rgb(255 255 255 / 0.22);
 }

@@ -1,9 +1,14 @@
 // Marks that are laid over the cloth to help the players, and aren't part of it.
 import browser
 import ../rules/cloth { Tool }
+import ../rules/colors { Color }
 import ../rules/game { Game, Move }
 import ../rules/grid { Spot }
-import ./pen { Pen, apart, fill, path_round, stroke }
+import ../rules/reach
+import ../rules/score { Tally }
+import ./fabric
+import ./outline
+import ./pen { Pen, apart, circle, fill, path_round, stroke }
 
 // A pale line with a dark edge shows on every color.
 pub fn paint_outline(pen: Pen, path: Path2D, width: F64) {
@@ -26,6 +31,23 @@ pub fn paint_stamp(pen: Pen, game: Game, move: Move) {
   fill(pen, path_round(idle, 0.0, 0.25), "rgb(20 16 30 / 0.3)")
   fill(pen, path_round(changed, 0.0, 0.25), glow_of(move.tool))
   paint_outline(pen, footprint, 5.0)
+  for spot in changed {
+    paint_heading(pen, spot, reach.forecast(game.cloth[spot].worked(), game.baths_to_come()))
+  }
+}
+
+// A bead of the color that a patch would be heading for, if that's anyone's target.
+fn paint_heading(pen: Pen, spot: Spot, color: Color) {
+  if color.owner() is none { return }
+  bead = circle(outline.center_of(spot), 33.0)
+  fabric.paint_color(pen, color, [spot], bead)
+  stroke(pen, bead, "#fffaf0", 3.0)
+}
+
+pub fn paint_largest_areas(pen: Pen, tally: Tally, width: F64) {
+  for color in Color.all.filter(color => color.owner() is not none) {
+    paint_outline(pen, path_round(tally.largest_area(color), 1.0, 0.2), width)
+  }
 }
 
 table glow_of(tool: Tool) -> Str {

@@ -3,7 +3,9 @@ import browser
 import ../rules/colors { Color }
 import ../rules/game { Game }
 import ../rules/grid
+import ../rules/score
 import ./fabric
+import ./marks
 import ./pen { fresh_pen }
 import ./wax
 
@@ -17,6 +19,13 @@ pub fn paint_cloth(canvas: HTMLCanvasElement, game: Game) {
   wax.paint_wax(pen, grid.spots.filter(spot => game.cloth[spot].is_waxed))
   fabric.paint_guides(pen, hem_color)
   for spot in grid.spots.filter(spot => game.cloth[spot].is_pinned) { wax.paint_pin(pen, spot) }
+}
+
+pub fn paint_forecast(canvas: HTMLCanvasElement, picture: [Color]) {
+  pen = fresh_pen(canvas) else return
+  fabric.paint_hem(pen, :black)
+  fabric.paint_colors(pen, picture)
+  marks.paint_largest_areas(pen, score.tally(picture), 14.0)
 }
 
 fn hem_color_of(game: Game) -> Color {

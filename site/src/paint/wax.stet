@@ -10,10 +10,10 @@ pub fn paint_wax(pen: Pen, spots: [Spot]) {
   stroke_shifted(pen, pool, 3.0, "rgb(50 25 0 / 0.3)", 7.0)
   apart(pen, () => {
     pen.global_composite_operation = :multiply
-    fill(pen, pool, "#f0cd96")
+    fill(pen, pool, "#f2d49a")
   })
 
-  fill(pen, pool, "rgb(255 244 220 / 0.36)")
+  fill(pen, pool, "rgb(255 244 220 / 0.3)")
   apart(pen, () => {
     pen.clip(pool)
     for width in [34.0, 24.0, 14.0] {

@@ -1,5 +1,6 @@
 // The workbench, which has whatever there is to do next.
 import icons { Icon }
+import ../rules/advice { advice }
 import ../rules/cloth { Tool }
 import ../rules/colors { Dye, Side }
 import ../rules/motifs { Motif, Turns }
@@ -19,6 +20,7 @@ pub view Bench() {
 
 view Working(side: Side) {
   <h2 role="status">"{side.label} to move"</h2>
+  <p class="advice">{advice(side, session.game.baths, session.game.baths_done())}</p>
   <div class="tools">
     <div class="segmented" role="group" aria-label="Tool">
       for tool in Tool.all {

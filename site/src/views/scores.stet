@@ -1,0 +1,81 @@
+// Each side's targets and score, and a small picture of where the cloth is heading.
+import browser
+import ../paint/picture
+import ../rules/colors { Color, Side }
+import ../rules/score
+import ../state/hand
+import ../state/session
+import ./swatch { Swatch }
+
+live tally = score.tally(session.game.forecast())
+
+// The same, if the move that's being lined up were made.
+live aimed_forecast =
+  session.game.after(if hand.move is some(move) { [:press(move)] } else { [] }).forecast()
+
+live aimed_tally = score.tally(@aimed_forecast)
+
+pub view ScoreCard(side: Side) {
+  points = @tally.score(side)
+  change = @aimed_tally.score(side) - points
+
+  <section
+    class="panel score {side.name}"
+    class.moving={session.phase == :working(side)}
+    aria-label={side.label}
+  >
+    <header>
+      <div>
+        <h2>{side.label}</h2>
+        <p>
+          if side == :pure { "Wants one dye only" } else { "Wants exactly two dyes" }
+        </p>
+      </div>
+      if change != 0 {
+        <span class="change">
+          if change > 0 { "+{change}" } else { "−{-change}" }
+        </span>
+      }
+      <strong class="points">"{points}"</strong>
+    </header>
+    <ul>
+      for color in side.targets {
+        <li><Target color={color}/></li>
+      }
+    </ul>
+  </section>
+}
+
+view Target(color: Color) {
+  <div class="target">
+    <Swatch color={color}/>
+    <b>"{@tally.largest_area(color).size}"</b>
+    <span class="name">{color.label}</span>
+    <small>
+      for dye in session.game.baths.filter(dye => color.has(dye)) { <span>"{dye.name} "</span> }
+    </small>
+  </div>
+}
+
+pub view Forecast() {
+  task paint {
+    restart on @aimed_forecast
+
+    await next_draw()
+    picture.paint_forecast(document.element("canvas#forecast"), @aimed_forecast)
+  }
+
+  <section class="panel forecast">
+    <canvas
+      id="forecast"
+      width="500"
+      height="500"
+      role="img"
+      aria-label="The forecast cloth"
+    ></canvas>
+    <div>
+      <h2>"Forecast"</h2>
+      <p>"The boiled cloth, if nobody touched it again. The scores count its outlined areas."</p>
+    </div>
+  </section>
+}

@@ -1,0 +1,37 @@
+import test_tabs { BrowserTab, css }
+import ../players { colors_on, line_up, open_game, play }
+import ../rules/history { Setup }
+
+with test_tabs
+
+fn areas(tab: BrowserTab) -> List<Text> { tab.texts(css(".target b")) }
+
+test "the cards show the largest area of each color, and their sums" {
+  tab = open_game(22)
+  expect tab.texts(css(".target .name")) == ["Yellow", "Red", "Blue", "Orange", "Green", "Purple"]
+  expect areas(tab) == ["2", "4", "2", "3", "2", "4"]
+  expect tab.texts(css(".points")) == ["8", "9"]
+}
+
+test "a recipe lists its dyes in the order of the baths" {
+  tab = open_game(0, setup: Setup { baths: [:indigo, :madder, :turmeric] })
+  expect tab.texts(css(".target small"))
+    == ["turmeric", "madder", "indigo", "madder turmeric", "indigo turmeric", "indigo madder"]
+  expect tab.texts(css(".baths b")) == ["Indigo", "Madder", "Turmeric", "Boil"]
+}
+
+test "the forecast follows the stamp, and says what a move would gain and cost" {
+  set_time_limit(60s)
+  tab = open_game(19)
+  expect tab.texts(css(".points")) == ["11", "7"] and tab.count(css(".change")) == 0
+  line_up(tab, "Scrape Hook H7")
+  expect tab.texts(css(".change")) == ["−3", "+2"]
+  expect colors_on(tab, "#forecast") == players.finished_cloth
+}
+
+test "the beads count down the moves before each bath" {
+  tab = open_game(11)
+  expect tab.texts(css(".baths [aria-current] b")) == ["Madder"]
+  expect tab.count(css(".beads i")) == 18 and tab.count(css(".beads .spent")) == 10
+  expect tab.attribute(css("[aria-current] .beads"), "aria-label") == "4 of 6 moves left"
+}
