@@ -1,13 +1,11 @@
 import test_tabs { BrowserTab, css, open_tab, wait }
 import ./players {
-  click_patch, colors_on, line_up, open_game, place_in, play, point_at, saved, tap_patch,
+  click_patch, colors_on, line_up, open_game, place_in, play, point_at, prompt, saved, tap_patch,
 }
 import ./rules/game { Move }
 import ./rules/helpers { at }
 
 with test_tabs
-
-fn prompt(tab: BrowserTab) -> Text { tab.texts(css(".bench h2")).join("") }
 
 test "a whole game by mouse ends with the cloth that was worked out for it" {
   set_time_limit(120s)

@@ -3,11 +3,11 @@ import json
 import test_tabs { BrowserTab, css, open_blank_tab, wait }
 import ./paint/patterns
 import ./rules/cloth { Tool }
-import ./rules/colors { Color }
+import ./rules/colors { Color, Side }
 import ./rules/game { Move, Step }
 import ./rules/grid { Spot }
 import ./rules/helpers { at }
-import ./rules/history { History, Setup }
+import ./rules/history { Computer, History, Setup }
 import ./rules/motifs { Motif }
 
 // It's played on the Ceplok design, with turmeric, madder and indigo, and Pure opens.
@@ -49,7 +49,7 @@ fn step_of(line: Str) -> Step {
 }
 
 // Opens the page with so many of the script's steps already taken.
-pub fn open_game(steps: Int, setup: Setup = Setup {}) -> BrowserTab {
+pub fn open_game(steps: Int, setup: Setup = Setup { computer: none }) -> BrowserTab {
   tab = open_blank_tab()
   tab.store(:local, "game", json.encode(History {
     setup,
@@ -59,6 +59,10 @@ pub fn open_game(steps: Int, setup: Setup = Setup {}) -> BrowserTab {
   tab.visit("/")
   tab
 }
+
+pub fn against(side: Side) -> Setup { Setup { computer: Computer { side, skill: :apprentice } } }
+
+pub fn prompt(tab: BrowserTab) -> Text { tab.texts(css(".bench h2")).join("") }
 
 pub fn saved(tab: BrowserTab) -> History {
   json.try_decode<History>(tab.stored(:local, "game") else "") else panic("no game is saved")

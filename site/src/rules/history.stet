@@ -5,19 +5,35 @@ import ./colors { Side }
 import ./designs { Design }
 import ./game { Baths, Game, Step }
 import ./grid { Spot }
+import ./opponent { Skill }
 
+pub data Computer { side: Side, skill: Skill }
+
+// The defaults are the game that a newcomer gets.
 pub data Setup {
   design: Design = :ceplok,
   baths: Baths = [:turmeric, :madder, :indigo],
   opener: Side = :pure,
+  // This is none when two people share the screen.
+  computer: Computer? = Computer { side: :blend, skill: :apprentice },
+  seed: u32 = 0,
 }
 
 pub data History { setup: Setup = Setup {}, steps: List<Step> = [] }
 
+pub Computer is Json
 pub Setup is Json
 pub History is Json
 
 pub fn Setup.new_game(self) -> Game { Game(@baths, @opener, @design.wax()) }
+
+pub fn Setup.is_person(self, side: Side) -> Bool { @computer?.side != side }
+
+// How a side's player is named in the middle of a sentence.
+pub fn Setup.player_of(self, side: Side) -> Text {
+  computer = @computer else return side.label
+  if computer.side == side { "the {computer.skill.name}" } else { "you" }
+}
 
 pub fn History.game(self) -> Game { @setup.new_game().after(@steps) }
 
@@ -25,4 +41,24 @@ pub fn History.game(self) -> Game { @setup.new_game().after(@steps) }
 pub fn History.latest_change(self) -> List<Spot> {
   some(:press(move)) = @steps.last() else return []
   @setup.new_game().after(@steps[..@steps.size - 1]).changed_by(move)
+}
+
+// The same position always gets the same answer, whichever tab asks.
+pub fn History.seed_for_next_move(self) -> Int { Int(@setup.seed) * 100 + @steps.size }
+
+// Goes back to before the last move that a person made in this round. A bath can't be undone.
+pub fn History.undone(self) -> History? {
+  now = @game()
+  for size in reverse 0..@steps.size {
+    earlier = History { setup: @setup, steps: @steps[..size] }
+    game = earlier.game()
+    if game.baths_done() < now.baths_done() { break }
+    if game.moves.size < now.moves.size
+        and game.phase() is :working(side)
+        and @setup.is_person(side) {
+      return earlier
+    }
+  }
+
+  none
 }

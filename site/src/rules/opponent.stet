@@ -1,4 +1,5 @@
 // The computer player. It judges a cloth by what each patch can still become.
+import json { Json }
 import random
 import ./cloth { Cloth, Patch }
 import ./colors { Color, Dye, Side }
@@ -15,6 +16,8 @@ pub table Skill | label: Str   | whim: Int | second_thoughts: Size {
   artisan       | "Artisan"    | 1         | 0
   master        | "Master"     | 0         | 12
 }
+
+pub Skill is Json
 
 // A patch in a largest area counts this many times over. Areas matter more as the boil gets near.
 table area_weight(baths_to_come: Size) -> Int {

@@ -4,15 +4,21 @@ import ../rules/cloth { Tool }
 import ../rules/game { Move }
 import ../rules/grid { Spot }
 import ../rules/motifs { Motif, Turns }
+import ./computer
 import ./session
+
+// A stamp that's resting stays where it is until it's moved or pressed. One that's hovering follows
+// the mouse.
+type Grip = lifted | hovering | resting
 
 pub var tool = Tool.wax
 pub var turns: Turns = 0
 var preferred = Motif.flower
 var last_spot = grid.middle
-var is_aimed = false
+var grip = Grip.lifted
 
-pub live cursor = if @is_aimed { some(@last_spot) } else { none }
+pub live cursor = if @grip == :lifted { none } else { some(@last_spot) }
+pub live is_resting = @grip == :resting
 
 // Once a stamp has been used, the hand takes the first that's left.
 pub live motif = if session.game.has_stamp(@preferred) {
@@ -31,18 +37,27 @@ pub fn choose_tool(tool: Tool) { @tool = tool }
 pub fn choose_motif(motif: Motif) { @preferred = motif }
 pub fn turn() { @turns = (@turns + 1) % 4 }
 
-pub fn aim(spot: Spot?) {
-  @is_aimed = spot is not none
+pub fn lift() { @grip = :lifted }
+
+pub fn hover_over(spot: Spot?) {
+  @grip = if spot is none { :lifted } else { :hovering }
   @last_spot = spot else @last_spot
+}
+
+pub fn rest_on(spot: Spot) {
+  @grip = :resting
+  @last_spot = spot
 }
 
 // The first nudge only brings the cursor back to where it last was.
 pub fn nudge(right: Int, down: Int) {
-  if @is_aimed {
-    @last_spot = grid.shifted(@last_spot, right, down) else @last_spot
-  }
-
-  @is_aimed = true
+  rest_on(
+    if @grip == :lifted {
+      @last_spot
+    } else {
+      grid.shifted(@last_spot, right, down) else @last_spot
+    }
+  )
 }
 
 pub fn press() {
@@ -53,7 +68,19 @@ pub fn press() {
   }
 
   session.take_step(:press(chosen))
-  @is_aimed = false
+  lift()
+}
+
+// Lines up the move that the master would make.
+pub action suggest() {
+  skip if running
+
+  if session.mover is none { return }
+  asked = session.history
+  hint = (await computer.think(asked.game(), :master, 0)) else return
+  if session.history != asked { return }
+  (@tool, @preferred, @turns) = (hint.tool, hint.motif, hint.turns)
+  rest_on(hint.spot)
 }
 
 fn why_nothing_changes(move: Move) -> Str {

@@ -69,3 +69,12 @@
   min-height: 3rem;
   font-size: 1.05rem;
 }
+
+.extras {
+  display: flex;
+  gap: 0.15rem;
+}
+
+.confirm {
+  flex: 1;
+}

@@ -3,6 +3,7 @@ import icons { Icon }
 import ../rules/advice { advice }
 import ../rules/cloth { Tool }
 import ../rules/colors { Dye, Side }
+import ../rules/grid
 import ../rules/motifs { Motif, Turns }
 import ../state/hand
 import ../state/session
@@ -18,9 +19,22 @@ pub view Bench() {
   </section>
 }
 
+fn whose_move(side: Side) -> Text {
+  computer = session.setup.computer else return "{side.label} to move"
+  if computer.side == side { "The {computer.skill.name}'s move" } else { "Your move" }
+}
+
 view Working(side: Side) {
-  <h2 role="status">"{side.label} to move"</h2>
-  <p class="advice">{advice(side, session.game.baths, session.game.baths_done())}</p>
+  advised = if session.setup.is_person(side) { side } else { side.other() }
+
+  <h2 role="status">{whose_move(side)}</h2>
+  <p class="advice">{advice(advised, session.game.baths, session.game.baths_done())}</p>
+  <Tools/>
+  <Stamps/>
+  <Extras/>
+}
+
+view Tools() {
   <div class="tools">
     <div class="segmented" role="group" aria-label="Tool">
       for tool in Tool.all {
@@ -32,6 +46,9 @@ view Working(side: Side) {
     </div>
     <button on.click={hand.turn()}><Icon name={icons.rotate_cw}/>"Turn"</button>
   </div>
+}
+
+view Stamps() {
   <div class="stamps" role="group" aria-label="Stamps">
     for motif in Motif.all {
       <button
@@ -45,6 +62,32 @@ view Working(side: Side) {
       </button>
     }
   </div>
+}
+
+view Extras() {
+  <div class="extras">
+    <Undo/>
+    <button
+      class="ghost small"
+      disabled={session.mover is none}
+      aria-busy={hand.suggest.running}
+      on.click={hand.suggest()}
+    >
+      <Icon name={icons.lightbulb}/>
+      "Hint"
+    </button>
+    if hand.is_resting and hand.move is some(move) {
+      <button class="primary small confirm" on.click={hand.press()}>
+        "{move.tool.label} at {grid.name_of(move.spot)}"
+      </button>
+    }
+  </div>
+}
+
+view Undo() {
+  <button class="ghost small" disabled={not session.can_undo} on.click={session.undo()}>
+    <Icon name={icons.undo_2}/>"Undo"
+  </button>
 }
 
 view Stamp(motif: Motif, turns: Turns) {
@@ -78,6 +121,7 @@ view ReadyToDip(dye: Dye) {
   <button class="primary next" autofocus on.click={session.take_step(:dip)}>
     "Dip in {dye.name}"
   </button>
+  <div class="extras"><Undo/></div>
 }
 
 view ReadyToBoil() {

@@ -6,6 +6,7 @@ import ../paint/outline { Point }
 import ../paint/pen { fresh_pen }
 import ../paint/picture
 import ../rules/grid { Spot }
+import ../state/computer
 import ../state/hand
 import ../state/session
 
@@ -14,6 +15,7 @@ const resolution = 1400
 pub view Board() {
   var pressed_on: Spot? = none
 
+  live aimed = if computer.intended is some(move) { some(move) } else { hand.move }
   live latest_change = session.history.latest_change()
 
   task paint_cloth {
@@ -24,20 +26,20 @@ pub view Board() {
   }
 
   task paint_marks {
-    restart on session.game, hand.move
+    restart on session.game, @aimed
 
     await next_draw()
     pen = fresh_pen(document.element("canvas#marks")) else return
     marks.paint_latest_change(pen, @latest_change)
-    if hand.move is some(move) { marks.paint_stamp(pen, session.game, move) }
+    if @aimed is some(move) { marks.paint_stamp(pen, session.game, move) }
   }
 
   // A stamp is only pressed where it has been aimed. A mouse aims by hovering, and a finger by its
   // first tap. Sliding to another patch before letting go calls the press off.
   fn release(event: PointerEvent) {
-    spot = spot_under(event)
-    if replace(edit @pressed_on, none) != spot { return }
-    if hand.cursor == spot { hand.press() } else { hand.aim(spot) }
+    spot = replace(edit @pressed_on, none) else return
+    if spot_under(event) != spot { return }
+    if hand.cursor == spot { hand.press() } else { hand.rest_on(spot) }
   }
 
   <div class="board">
@@ -53,8 +55,8 @@ pub view Board() {
       on.pointerdown={
         @pressed_on = if event.button == 0 and not event.ctrl { spot_under(event) } else { none }
       }
-      on.pointermove={if not event.touch { hand.aim(spot_under(event)) }}
-      on.pointerleave={if not event.touch and not event.pen { hand.aim(none) }}
+      on.pointermove={if not event.touch { hand.hover_over(spot_under(event)) }}
+      on.pointerleave={if not event.touch and not event.pen { hand.lift() }}
       on.pointerup={release(event)}
       on.contextmenu.prevent={hand.turn()}
       on.keydown={steer(event)}

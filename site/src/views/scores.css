@@ -23,6 +23,11 @@
   color: var(--side);
 }
 
+.score h2 small {
+  color: var(--foreground);
+  font: 0.85rem var(--font-sans);
+}
+
 .points {
   font: 600 2.3rem / 1 var(--font-heading);
   font-variant-numeric: lining-nums;

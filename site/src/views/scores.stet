@@ -26,7 +26,11 @@ pub view ScoreCard(side: Side) {
   >
     <header>
       <div>
-        <h2>{side.label}</h2>
+        <h2>
+          {side.label} if session.setup.computer is not none {
+            <small>" · {session.setup.player_of(side)}"</small>
+          }
+        </h2>
         <p>
           if side == :pure { "Wants one dye only" } else { "Wants exactly two dyes" }
         </p>
