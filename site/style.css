@@ -33,7 +33,7 @@ body {
 
   display: grid;
   grid-template:
-    "masthead baths tools" 3.75rem
+    "masthead baths menu" 3.75rem
     "left table right" 1fr
     / 18.5rem var(--cloth-size) 18.5rem;
   gap: 0.75rem 1.25rem;
@@ -48,6 +48,13 @@ body {
 .masthead {
   grid-area: masthead;
   align-self: center;
+}
+
+.menu {
+  grid-area: menu;
+  align-self: center;
+  display: flex;
+  justify-content: end;
 }
 
 .table {
@@ -115,4 +122,13 @@ h1 i {
   height: var(--swatch-size, 1.4rem);
   border-radius: 22%;
   box-shadow: 0 0 0 1px rgb(255 255 255 / 0.22);
+}
+
+dialog {
+  width: fit-content;
+  max-width: calc(100vw - 1.5rem);
+}
+
+dialog h2 {
+  font: 600 1.6rem / 1.2 var(--font-heading);
 }

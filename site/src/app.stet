@@ -1,16 +1,25 @@
+import icons { Icon }
 import widgets/toasts
 import ./rules/colors { Side }
 import ./state/session
 import ./views/baths { Baths }
 import ./views/bench { Bench }
 import ./views/board { Board }
+import ./views/new_cloth { NewCloth }
 import ./views/scores { Forecast, ScoreCard }
 
 view Page() {
+  var is_setting_up = false
+
   <main class="dark workshop">
     <header class="masthead">
       <h1>"Wax " <i>"before the"</i> " Dye"</h1>
     </header>
+    <nav class="menu">
+      <button class="ghost" aria-label="New cloth" on.click={@is_setting_up = true}>
+        <Icon name={icons.scissors}/><span>"New cloth"</span>
+      </button>
+    </nav>
     <Baths/>
     <div class="left">
       for side in Side.all { <ScoreCard side={side}/> }
@@ -18,6 +27,7 @@ view Page() {
     </div>
     <div class="table"><Board/></div>
     <div class="right"><Bench/></div>
+    if @is_setting_up { <NewCloth on.close={@is_setting_up = false}/> }
     <toasts.ToastList/>
   </main>
 }

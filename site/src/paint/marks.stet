@@ -7,8 +7,10 @@ import ../rules/grid { Spot }
 import ../rules/reach
 import ../rules/score { Tally }
 import ./fabric
-import ./outline
+import ./outline { Point }
 import ./pen { Pen, apart, circle, fill, path_round, stroke }
+
+const targets = Color.all.filter(color => color.owner() is not none)
 
 // A pale line with a dark edge shows on every color.
 pub fn paint_outline(pen: Pen, path: Path2D, width: F64) {
@@ -45,9 +47,26 @@ fn paint_heading(pen: Pen, spot: Spot, color: Color) {
 }
 
 pub fn paint_largest_areas(pen: Pen, tally: Tally, width: F64) {
-  for color in Color.all.filter(color => color.owner() is not none) {
+  for color in targets {
     paint_outline(pen, path_round(tally.largest_area(color), 1.0, 0.2), width)
   }
+}
+
+pub fn paint_area_sizes(pen: Pen, tally: Tally) {
+  pen.font = "700 36px system-ui, sans-serif"
+  for color in targets {
+    area = tally.largest_area(color)
+    center = outline.center_of(area.get(area.size / 2) else continue)
+    paint_badge(pen, center, "{area.size}")
+  }
+}
+
+fn paint_badge(pen: Pen, center: Point, text: Str) {
+  disc = circle(center, 26.0)
+  fill(pen, disc, "#fffaf0")
+  stroke(pen, disc, "#14101e", 3.0)
+  pen.fill_style = "#14101e"
+  pen.fill_text(text, center.x, center.y + 2.0)
 }
 
 table glow_of(tool: Tool) -> Str {

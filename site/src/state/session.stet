@@ -1,7 +1,10 @@
 // The game that's being played. It's kept in the browser, and is the same in every tab.
+import random
 import storage
+import ../rules/colors { Dye, Side }
+import ../rules/designs { Design }
 import ../rules/game { Step }
-import ../rules/history { History }
+import ../rules/history { Computer, History, Setup }
 
 live saved = storage.slot("game", History {})
 
@@ -24,4 +27,19 @@ pub live can_undo = @history.undone() is not none
 
 pub fn undo() {
   if @history.undone() is some(earlier) { @saved.set(earlier) }
+}
+
+pub live is_under_way = not @history.steps.is_empty() and not @game.is_boiled
+
+pub fn begin(design: Design, computer: Computer?, opener: Side) {
+  seed = u32(Random.below(1_000_000))
+  var baths: List<Dye> = Dye.all, rng = random.new(seed)
+  rng.shuffle(edit baths)
+  @saved.set(History { setup: Setup { design, baths, opener, computer, seed } })
+}
+
+// The same players go on to the next design, and the other one opens.
+pub fn play_again() {
+  design = Design.all[(Int(@setup.design) + 1) % Design.all.size]
+  begin(design, @setup.computer, @setup.opener.other())
 }

@@ -5,6 +5,8 @@ import ../rules/cloth { Tool }
 import ../rules/colors { Dye, Side }
 import ../rules/grid
 import ../rules/motifs { Motif, Turns }
+import ../rules/score
+import ../rules/verdict { verdict }
 import ../state/hand
 import ../state/session
 
@@ -14,7 +16,7 @@ pub view Bench() {
       :working(side) => <Working side={side}/>
       :ready_to_dip(dye) => <ReadyToDip dye={dye}/>
       :ready_to_boil => <ReadyToBoil/>
-      :boiled => <h2>"The cloth is boiled clean"</h2>
+      :boiled => <Boiled/>
     }
   </section>
 }
@@ -130,4 +132,12 @@ view ReadyToBoil() {
   <button class="primary next" autofocus on.click={session.take_step(:boil)}>
     "Boil the cloth"
   </button>
+}
+
+view Boiled() {
+  words = verdict(session.setup, score.tally(session.game.forecast()))
+
+  <h2 role="status">{words.headline}</h2>
+  <p>{words.detail}</p>
+  <button class="primary next" on.click={session.play_again()}>"Play again"</button>
 }

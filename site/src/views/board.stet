@@ -6,6 +6,7 @@ import ../paint/outline { Point }
 import ../paint/pen { fresh_pen }
 import ../paint/picture
 import ../rules/grid { Spot }
+import ../rules/score
 import ../state/computer
 import ../state/hand
 import ../state/session
@@ -30,6 +31,12 @@ pub view Board() {
 
     await next_draw()
     pen = fresh_pen(document.element("canvas#marks")) else return
+    if session.game.is_boiled {
+      tally = score.tally(session.game.forecast())
+      marks.paint_largest_areas(pen, tally, 5.0)
+      marks.paint_area_sizes(pen, tally)
+    }
+
     marks.paint_latest_change(pen, @latest_change)
     if @aimed is some(move) { marks.paint_stamp(pen, session.game, move) }
   }

@@ -1,0 +1,72 @@
+form {
+  width: 31rem;
+  max-width: 100%;
+}
+
+fieldset {
+  display: grid;
+  grid-template-columns: repeat(auto-fit, minmax(6.6rem, 1fr));
+  gap: 0.4rem;
+  margin: 0;
+  padding: 0;
+  border: 0;
+}
+
+fieldset.designs {
+  grid-template-columns: repeat(auto-fit, minmax(4.4rem, 1fr));
+}
+
+legend {
+  margin-bottom: 0.4rem;
+}
+
+.choice {
+  position: relative;
+  display: grid;
+  grid-template-columns: 1fr;
+  justify-items: center;
+  gap: 0.25rem;
+  margin: 0;
+  padding: 0.55rem 0.4rem;
+  border-radius: 10px;
+  background: var(--well);
+  text-align: center;
+}
+
+.choice > * {
+  grid-column: 1;
+}
+
+.choice:has(:checked) {
+  box-shadow: inset 0 0 0 2px var(--wax);
+}
+
+.choice:has(:focus-visible) {
+  outline: 2px solid var(--foreground);
+}
+
+/* The radio button covers its card unseen, so the whole card takes the click. */
+.choice input {
+  position: absolute;
+  inset: 0;
+  width: 100%;
+  height: 100%;
+  margin: 0;
+  opacity: 0;
+  cursor: pointer;
+}
+
+.targets {
+  --swatch-size: 2rem;
+
+  display: flex;
+  gap: 0.3rem;
+}
+
+svg {
+  width: 100%;
+  max-width: 4.5rem;
+  border-radius: 4px;
+  background: #f3ead4;
+  fill: #b47a34;
+}

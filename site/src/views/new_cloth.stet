@@ -1,0 +1,118 @@
+// Sets up the next game.
+import widgets/dialog
+import ../rules/colors { Side }
+import ../rules/designs { Design }
+import ../rules/grid
+import ../rules/history { Computer }
+import ../rules/opponent { Skill }
+import ../state/session
+import ./swatch { Swatch }
+
+pub view NewCloth(on.close) {
+  // This is none for a game against a friend.
+  var skill = session.setup.computer?.skill
+  var side = if session.setup.is_person(:pure) { Side.pure } else { Side.blend }
+  var design = session.setup.design
+
+  fn begin() {
+    computer = @skill.map(skill => Computer { side: @side.other(), skill })
+    session.begin(@design, computer, @side)
+    on.close()
+  }
+
+  <dialog.Dialog aria-label="A new cloth" on.close={on.close()}>
+    <form on.submit={begin()}>
+      <h2>"A new cloth"</h2>
+      <fieldset>
+        <legend>"Play against"</legend>
+        for choice in Skill.all {
+          <Choice
+            group="opponent"
+            label={choice.label}
+            is_chosen={@skill == choice}
+            on.choose={@skill = choice}
+          >
+            <small>{temper_of(choice)}</small>
+          </Choice>
+        }
+        <Choice
+          group="opponent"
+          label="A friend"
+          is_chosen={@skill is none}
+          on.choose={@skill = none}
+        >
+          <small>"On this screen"</small>
+        </Choice>
+      </fieldset>
+      <fieldset>
+        <legend>
+          if @skill is none { "The side that moves first" } else { "Your side" }
+        </legend>
+        for choice in Side.all {
+          <Choice
+            group="side"
+            label={choice.label}
+            is_chosen={@side == choice}
+            on.choose={@side = choice}
+          >
+            <span class="targets">
+              for color in choice.targets { <Swatch color={color}/> }
+            </span>
+          </Choice>
+        }
+      </fieldset>
+      <fieldset class="designs">
+        <legend>"The design that's already in wax"</legend>
+        for choice in Design.all {
+          <Choice
+            group="design"
+            label={choice.label}
+            is_chosen={@design == choice}
+            on.choose={@design = choice}
+          >
+            <Thumbnail design={choice}/>
+            <small>{choice.meaning}</small>
+          </Choice>
+        }
+      </fieldset>
+      <p class="muted">
+        "The order of the baths is drawn by lot."
+        if session.is_under_way { " The game that's under way will be lost." }
+      </p>
+      <footer>
+        <button type="button" on.click={on.close()}>"Cancel"</button>
+        <button class="primary">"Begin"</button>
+      </footer>
+    </form>
+  </dialog.Dialog>
+}
+
+table temper_of(skill: Skill) -> Str {
+  :apprentice => "Easygoing"
+  :artisan    => "Careful"
+  :master     => "Thinks ahead"
+}
+
+view Choice(group: HtmlName, label: Str, is_chosen: Bool, on.choose, children: view()) {
+  <label class="choice">
+    <input
+      type="radio"
+      name={group}
+      aria-label={label}
+      checked={is_chosen}
+      on.change={on.choose()}
+    />
+    <b>{label}</b>
+    children()
+  </label>
+}
+
+view Thumbnail(design: Design) {
+  <svg viewBox="-0.4 -0.4 9.8 9.8" aria-hidden="true">
+    for spot, is_waxed in design.wax() key spot {
+      if is_waxed {
+        <rect x={grid.column_of(spot)} y={grid.row_of(spot)} width="1" height="1" rx="0.3"/>
+      }
+    }
+  </svg>
+}
