@@ -29,7 +29,7 @@ body {
   --primary-foreground: var(--night);
 
   /* The cloth is as large as the window's height and the two side columns allow. */
-  --cloth-size: clamp(22rem, min(100dvh - 6.5rem, 100vw - 42rem), 56rem);
+  --cloth-size: clamp(22rem, min(100dvh - 8.75rem, 100vw - 42rem), 56rem);
 
   display: grid;
   grid-template:

@@ -1,11 +1,15 @@
 import icons { Icon }
 import widgets/toasts
+import widgets/tooltips
 import ./rules/colors { Side }
+import ./state/hand
 import ./state/session
 import ./views/baths { Baths }
 import ./views/bench { Bench }
 import ./views/board { Board }
+import ./views/caption { Caption }
 import ./views/new_cloth { NewCloth }
+import ./views/patch_card { PatchCard }
 import ./views/scores { Forecast, ScoreCard }
 
 view Page() {
@@ -25,9 +29,10 @@ view Page() {
       for side in Side.all { <ScoreCard side={side}/> }
       if not session.game.is_boiled { <Forecast/> }
     </div>
-    <div class="table"><Board/></div>
-    <div class="right"><Bench/></div>
+    <div class="table"><Board/><Caption/></div>
+    <div class="right"><Bench/><PatchCard spot={hand.last_spot}/></div>
     if @is_setting_up { <NewCloth on.close={@is_setting_up = false}/> }
     <toasts.ToastList/>
+    <tooltips.Tooltips/>
   </main>
 }

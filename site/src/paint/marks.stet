@@ -4,6 +4,7 @@ import ../rules/cloth { Tool }
 import ../rules/colors { Color }
 import ../rules/game { Game, Move }
 import ../rules/grid { Spot }
+import ../rules/lens { Lens }
 import ../rules/reach
 import ../rules/score { Tally }
 import ./fabric
@@ -34,13 +35,13 @@ pub fn paint_stamp(pen: Pen, game: Game, move: Move) {
   fill(pen, path_round(changed, 0.0, 0.25), glow_of(move.tool))
   paint_outline(pen, footprint, 5.0)
   for spot in changed {
-    paint_heading(pen, spot, reach.forecast(game.cloth[spot].worked(), game.baths_to_come()))
+    heading = reach.forecast(game.cloth[spot].worked(), game.baths_to_come())
+    if targets.has(heading) { paint_bead(pen, spot, heading) }
   }
 }
 
-// A bead of the color that a patch would be heading for, if that's anyone's target.
-fn paint_heading(pen: Pen, spot: Spot, color: Color) {
-  if color.owner() is none { return }
+// A bead shows the target that a patch is heading for.
+fn paint_bead(pen: Pen, spot: Spot, color: Color) {
   bead = circle(outline.center_of(spot), 33.0)
   fabric.paint_color(pen, color, [spot], bead)
   stroke(pen, bead, "#fffaf0", 3.0)
@@ -53,7 +54,6 @@ pub fn paint_largest_areas(pen: Pen, tally: Tally, width: F64) {
 }
 
 pub fn paint_area_sizes(pen: Pen, tally: Tally) {
-  pen.font = "700 36px system-ui, sans-serif"
   for color in targets {
     area = tally.largest_area(color)
     center = outline.center_of(area.get(area.size / 2) else continue)
@@ -61,10 +61,33 @@ pub fn paint_area_sizes(pen: Pen, tally: Tally) {
   }
 }
 
+pub fn paint_cursor(pen: Pen, spot: Spot) { paint_outline(pen, path_round([spot], 3.0, 0.2), 3.0) }
+
+// Shades all that the lens leaves out. For a color, each patch that's left shows how far off it is.
+pub fn paint_lens(pen: Pen, game: Game, held: Lens) {
+  shown = lens.spots_in(held, game)
+  fill(
+    pen,
+    path_round(grid.spots.filter(spot => not shown.has(spot)), 0.0, 0.2),
+    "rgb(16 20 40 / 0.8)",
+  )
+  :reaching(color) = held else return
+  if game.baths_to_come().is_empty() { return }
+  for spot in shown {
+    distance = lens.distance(game, spot, color) else continue
+    if distance == 0 {
+      paint_bead(pen, spot, color)
+    } else {
+      paint_badge(pen, outline.center_of(spot), "{distance}")
+    }
+  }
+}
+
 fn paint_badge(pen: Pen, center: Point, text: Str) {
   disc = circle(center, 26.0)
   fill(pen, disc, "#fffaf0")
   stroke(pen, disc, "#14101e", 3.0)
+  pen.font = "700 34px system-ui, sans-serif"
   pen.fill_style = "#14101e"
   pen.fill_text(text, center.x, center.y + 2.0)
 }

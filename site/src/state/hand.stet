@@ -14,7 +14,7 @@ type Grip = lifted | hovering | resting
 pub var tool = Tool.wax
 pub var turns: Turns = 0
 var preferred = Motif.flower
-var last_spot = grid.middle
+pub var last_spot = grid.middle
 var grip = Grip.lifted
 
 pub live cursor = if @grip == :lifted { none } else { some(@last_spot) }

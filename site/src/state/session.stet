@@ -16,6 +16,10 @@ pub live phase = @game.phase()
 // The side that someone at this screen may move now.
 pub live mover = if @phase is :working(side) and @setup.is_person(side) { some(side) } else { none }
 
+// The side that advice is for: a lone player's own, or else whichever moves next.
+pub live advised =
+  @setup.computer.map(computer => computer.side.other()) else @game.side_of_move(@game.moves.size)
+
 // Does nothing if the rules refuse the step, or if another tab has moved the game on meanwhile.
 pub fn take_step(step: Step) {
   if @game.refusal_of(step) is not none { return }

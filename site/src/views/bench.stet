@@ -27,10 +27,8 @@ fn whose_move(side: Side) -> Text {
 }
 
 view Working(side: Side) {
-  advised = if session.setup.is_person(side) { side } else { side.other() }
-
   <h2 role="status">{whose_move(side)}</h2>
-  <p class="advice">{advice(advised, session.game.baths, session.game.baths_done())}</p>
+  <p class="advice">{advice(session.advised, session.game.baths, session.game.baths_done())}</p>
   <Tools/>
   <Stamps/>
   <Extras/>

@@ -10,6 +10,7 @@ import ../rules/score
 import ../state/computer
 import ../state/hand
 import ../state/session
+import ../state/viewing
 
 const resolution = 1400
 
@@ -27,18 +28,24 @@ pub view Board() {
   }
 
   task paint_marks {
-    restart on session.game, @aimed
+    restart on session.game, @aimed, hand.cursor, viewing.lens
 
     await next_draw()
     pen = fresh_pen(document.element("canvas#marks")) else return
-    if session.game.is_boiled {
+    if viewing.lens is some(lens) {
+      marks.paint_lens(pen, session.game, lens)
+    } else if session.game.is_boiled {
       tally = score.tally(session.game.forecast())
       marks.paint_largest_areas(pen, tally, 5.0)
       marks.paint_area_sizes(pen, tally)
     }
 
     marks.paint_latest_change(pen, @latest_change)
-    if @aimed is some(move) { marks.paint_stamp(pen, session.game, move) }
+    if @aimed is some(move) {
+      marks.paint_stamp(pen, session.game, move)
+    } else if hand.cursor is some(spot) {
+      marks.paint_cursor(pen, spot)
+    }
   }
 
   // A stamp is only pressed where it has been aimed. A mouse aims by hovering, and a finger by its

@@ -72,6 +72,25 @@ li {
   text-align: start;
 }
 
+.target:hover {
+  background: rgb(255 255 255 / 0.09);
+}
+
+.target[aria-pressed="true"] {
+  box-shadow: inset 0 0 0 2px var(--side);
+}
+
+.lost-cause {
+  justify-self: start;
+  margin-block: -0.15rem -0.25rem;
+  color: var(--muted-foreground);
+  font-size: 0.78rem;
+}
+
+.lost-cause[aria-pressed="true"] {
+  color: var(--side);
+}
+
 .target b {
   font-size: 1.15rem;
   text-align: center;

@@ -2,9 +2,11 @@
 import browser
 import ../paint/picture
 import ../rules/colors { Color, Side }
+import ../rules/lens
 import ../rules/score
 import ../state/hand
 import ../state/session
+import ../state/viewing
 import ./swatch { Swatch }
 
 live tally = score.tally(session.game.forecast())
@@ -47,18 +49,40 @@ pub view ScoreCard(side: Side) {
         <li><Target color={color}/></li>
       }
     </ul>
+    if not session.game.is_boiled { <LostCause side={side}/> }
   </section>
 }
 
 view Target(color: Color) {
-  <div class="target">
+  <button
+    class="plain target"
+    aria-pressed={viewing.lens == :reaching(color)}
+    on.click={viewing.toggle(:reaching(color))}
+  >
     <Swatch color={color}/>
     <b>"{@tally.largest_area(color).size}"</b>
     <span class="name">{color.label}</span>
     <small>
       for dye in session.game.baths.filter(dye => color.has(dye)) { <span>"{dye.name} "</span> }
     </small>
-  </div>
+  </button>
+}
+
+view LostCause(side: Side) {
+  count = lens.spots_in(:given_up_by(side), session.game).size
+  patches = count.with_noun("patch", "patches")
+
+  <button
+    class="link lost-cause"
+    aria-pressed={viewing.lens == :given_up_by(side)}
+    on.click={viewing.toggle(:given_up_by(side))}
+  >
+    if session.setup.is_person(side) {
+      "{patches} out of reach"
+    } else {
+      "Has given up on {patches}"
+    }
+  </button>
 }
 
 pub view Forecast() {

@@ -1,0 +1,38 @@
+// Questions that a player can ask about the whole cloth at once.
+import ./colors { Color, Side }
+import ./game { Game }
+import ./grid { Spot }
+import ./hope
+import ./reach
+
+pub type Lens = reaching(Color) | given_up_by(Side)
+
+// The patches that a lens picks out.
+pub fn spots_in(lens: Lens, game: Game) -> List<Spot> {
+  grid.spots.filter(spot => match lens {
+    :reaching(color) => game.can_reach(spot, color)
+    :given_up_by(side) => hope.has_given_up(side, game, spot)
+  })
+}
+
+// How many times a patch has to be waxed or scraped to reach a color. This is none if it can't.
+pub fn distance(game: Game, spot: Spot, color: Color) -> Int? {
+  claim (result is none) == not game.can_reach(spot, color)
+
+  if not game.can_reach(spot, color) { return none }
+  reach.chores(game.cloth[spot], game.baths_to_come(), color).size
+}
+
+// Such as "wax now, scrape before indigo", for a color that the patch can reach.
+pub fn directions(game: Game, spot: Spot, color: Color) -> Text {
+  baths = game.baths_to_come()
+  chores = reach.chores(game.cloth[spot], baths, color)
+  if chores.is_empty() { return "leave it as it is" }
+  chores
+    .map(chore => if chore.before == baths[0] {
+      "{chore.tool.name} now"
+    } else {
+      "{chore.tool.name} before {chore.before.name}"
+    })
+    .join(", ")
+}

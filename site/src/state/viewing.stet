@@ -1,0 +1,18 @@
+// The lens that's held over the cloth, if any.
+import ../rules/lens { Lens }
+import ./session
+
+pub var lens: Lens? = none
+
+pub fn toggle(chosen: Lens) {
+  @lens = if @lens == chosen { none } else { chosen }
+}
+
+pub fn clear() { @lens = none }
+
+// A lens would hide the boiled cloth, and a new one.
+task put_away {
+  restart on session.setup, session.game.is_boiled
+
+  clear()
+}

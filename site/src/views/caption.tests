@@ -1,0 +1,36 @@
+import test_tabs { BrowserTab, css }
+import ../players { against, open_game, place_in }
+
+with test_tabs
+
+fn caption(tab: BrowserTab) -> Text { tab.texts(css(".caption p")).join("") }
+
+fn is_shaded(tab: BrowserTab, name: Str) -> Bool {
+  (x, y) = place_in(tab, name, across: 0.2, down: 0.8)
+  tab.color_at(css("#marks"), x, y).a > 150
+}
+
+test "the last move is told with the patches that it really changed" {
+  expect caption(open_game(1)) == "Last move: Pure waxed 4 patches with the flower at E5."
+  expect caption(open_game(2, setup: against(:blend)))
+    == "Last move: the apprentice scraped 3 patches with the bud at A1."
+}
+
+test "choosing a color shades the patches that can't reach it, until it's chosen again" {
+  tab = open_game(16)
+  tab.click(css(".target", showing: "Green"))
+  expect caption(tab).starts_with("9 patches can still end green.")
+  expect is_shaded(tab, "B1") and not is_shaded(tab, "A1")
+  tab.click(css(".target", showing: "Green"))
+  expect not is_shaded(tab, "B1")
+}
+
+test "the computer's card counts what it has given up, and shows where" {
+  tab = open_game(16, setup: against(:blend))
+  expect tab.texts(css(".lost-cause")) == ["30 patches out of reach", "Has given up on 31 patches"]
+  tab.click("Has given up on 31 patches")
+  expect caption(tab) == "31 patches can no longer reach any of Blend's colors."
+  expect is_shaded(tab, "A1") and not is_shaded(tab, "B2")
+  tab.click("Show all")
+  expect not is_shaded(tab, "A1")
+}
