@@ -88,3 +88,14 @@ test "a game survives a reload, and is the same in a second tab" {
   tab.reload()
   expect prompt(tab) == "Blend to move" and prompt(other) == "Blend to move"
 }
+
+test "the boiled cloth can be saved as a picture" {
+  set_time_limit(120s)
+  tab = open_game(22)
+  tab.click("Save a picture of it")
+
+  // The browser encodes it in real time, which the test's clock doesn't wait for.
+  while tab.downloads().is_empty() { wait(10ms) }
+  expect tab.downloads().map(file => file.name) == ["batik-ceplok.png"]
+  expect tab.downloads()[0].body[1..4] == "PNG".bytes
+}

@@ -56,6 +56,7 @@ pub fn open_game(steps: Int, setup: Setup = Setup { computer: none }) -> Browser
     steps: script[..steps].map(line => step_of(line)),
   }))
 
+  tab.set_frame_rate(10)
   tab.visit("/")
   tab
 }
@@ -109,15 +110,16 @@ pub fn play(tab: BrowserTab, line: Str) {
     tab.pointer_up()
   } else {
     tab.click(line)
+    wait(3s)
   }
 }
 
-// Reads a canvas that has no wax on it back into letters. Every pattern leaves some of these
-// places clear, so the pixel that's nearest to any color's ground decides.
+// Reads a canvas that has no wax on it back into letters. Every pattern, and the crackle, leaves
+// some of these places clear, so the pixel that's nearest to any color's ground decides.
 pub fn colors_on(tab: BrowserTab, canvas: Str) -> Text {
   width = tab.bounding_box(css(canvas)).width
   letters = grid.spots.map(spot => {
-    guesses = [(0.33, 0.5), (0.2, 0.35)].map(((across, down)) => {
+    guesses = [(0.33, 0.5), (0.2, 0.35), (0.8, 0.65)].map(((across, down)) => {
       (x, y) = place_on(width, spot, across, down)
       pixel = tab.color_at(css(canvas), x, y)
       Color.all.map(color => (distance(pixel, color), Int(color))).min() else panic("no colors")

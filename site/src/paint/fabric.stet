@@ -1,11 +1,12 @@
 // The cloth itself: its hem, its colors and their patterns, and its weave.
 import browser
+import math { pi }
 import random
 import ../rules/colors { Color }
 import ../rules/grid { Spot }
 import ./outline { hem, patch_size, picture_size }
 import ./patterns { look_of }
-import ./pen { Pen, apart, fill, path_round, stroke }
+import ./pens { Pen, apart, fill, path_round, stroke }
 
 // The hem is never waxed, so it has the color of every bath so far.
 pub fn paint_hem(pen: Pen, color: Color) {
@@ -24,6 +25,22 @@ pub fn paint_hem(pen: Pen, color: Color) {
   apart(pen, () => {
     pen.set_line_dash([9, 9])
     stroke(pen, stitches, look.ink, 2.0)
+  })
+}
+
+// A row of spearheads along each side of the hem, in these colors by turns.
+pub fn paint_border(pen: Pen, colors: [Color]) {
+  apart(pen, () => {
+    for _ in 0..4 {
+      for i in 0..27 {
+        spearhead = Path2D("M{hem + F64(i) * patch_size / 3.0 + 4.0} 39h25l-12.5-23Z")
+        fill(pen, spearhead, look_of(colors[i % colors.size]).ground)
+        stroke(pen, spearhead, look_of(:cream).ground, 1.5)
+      }
+
+      pen.translate(picture_size, 0)
+      pen.rotate(pi / 2.0)
+    }
   })
 }
 

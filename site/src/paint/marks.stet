@@ -9,7 +9,7 @@ import ../rules/reach
 import ../rules/score { Tally }
 import ./fabric
 import ./outline { Point }
-import ./pen { Pen, apart, circle, fill, path_round, stroke }
+import ./pens { Pen, apart, circle, fill, path_round, stroke }
 
 const targets = Color.all.filter(color => color.owner() is not none)
 
@@ -42,9 +42,15 @@ pub fn paint_stamp(pen: Pen, game: Game, move: Move) {
 
 // A bead shows the target that a patch is heading for.
 fn paint_bead(pen: Pen, spot: Spot, color: Color) {
-  bead = circle(outline.center_of(spot), 33.0)
-  fabric.paint_color(pen, color, [spot], bead)
-  stroke(pen, bead, "#fffaf0", 3.0)
+  center = outline.center_of(spot)
+  bead = circle(center, 52.0)
+  apart(pen, () => {
+    pen.translate(center.x, center.y)
+    pen.scale(0.64, 0.64)
+    pen.translate(-center.x, -center.y)
+    fabric.paint_color(pen, color, [spot], bead)
+    stroke(pen, bead, "#fffaf0", 5.0)
+  })
 }
 
 pub fn paint_largest_areas(pen: Pen, tally: Tally, width: F64) {
@@ -69,7 +75,7 @@ pub fn paint_lens(pen: Pen, game: Game, held: Lens) {
   fill(
     pen,
     path_round(grid.spots.filter(spot => not shown.has(spot)), 0.0, 0.2),
-    "rgb(16 20 40 / 0.8)",
+    "rgb(26 34 84 / 0.84)",
   )
   :reaching(color) = held else return
   if game.baths_to_come().is_empty() { return }

@@ -12,6 +12,8 @@ pub fn Point.toward(self, other: Point, share: F64) -> Point {
   Point { x: @x + (other.x - @x) * share, y: @y + (other.y - @y) * share }
 }
 
+pub fn Point.distance_to(self, other: Point) -> F64 { (other.x - @x).hypot(other.y - @y) }
+
 pub fn center_of(spot: Spot) -> Point {
   Point {
     x: hem + patch_size * (F64(grid.column_of(spot)) + 0.5),

@@ -2,7 +2,7 @@
 import browser
 import ../rules/grid { Spot }
 import ./outline { Point }
-import ./pen { Pen, apart, circle, fill, path_round, stroke }
+import ./pens { Pen, apart, circle, fill, path_round, stroke }
 
 // Wax tints pale cloth and clouds dark cloth, so it shows on both and hides neither.
 pub fn paint_wax(pen: Pen, spots: [Spot]) {
@@ -10,14 +10,14 @@ pub fn paint_wax(pen: Pen, spots: [Spot]) {
   stroke_shifted(pen, pool, 3.0, "rgb(50 25 0 / 0.3)", 7.0)
   apart(pen, () => {
     pen.global_composite_operation = :multiply
-    fill(pen, pool, "#f2d49a")
+    fill(pen, pool, "#f2d89e")
   })
 
   fill(pen, pool, "rgb(255 244 220 / 0.3)")
   apart(pen, () => {
     pen.clip(pool)
     for width in [34.0, 24.0, 14.0] {
-      stroke_shifted(pen, pool, -3.0, "rgb(170 100 20 / 0.15)", width)
+      stroke_shifted(pen, pool, -3.0, "rgb(160 108 24 / 0.14)", width)
     }
 
     stroke_shifted(pen, pool, 6.0, "rgb(255 250 230 / 0.3)", 12.0)

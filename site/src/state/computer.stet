@@ -3,15 +3,16 @@ import worker
 import ../rules/game { Game, Move }
 import ../rules/opponent { Skill }
 import ./session
+import ./vat
 
 pub var intended: Move? = none
 
 task take_turn {
-  restart on session.history
+  restart on session.history, vat.is_busy
 
   @intended = none
   computer = session.setup.computer else return
-  if session.phase != :working(computer.side) { return }
+  if vat.is_busy or session.phase != :working(computer.side) { return }
   game = session.game
   seed = session.history.seed_for_next_move()
   await sleep(500ms)

@@ -6,6 +6,7 @@ import ../rules/grid { Spot }
 import ../rules/motifs { Motif, Turns }
 import ./computer
 import ./session
+import ./vat
 
 // A stamp that's resting stays where it is until it's moved or pressed. One that's hovering follows
 // the mouse.
@@ -27,7 +28,7 @@ pub live motif = if session.game.has_stamp(@preferred) {
   Motif.all.first_where(motif => session.game.has_stamp(motif)) else @preferred
 }
 
-pub live move = if session.mover is not none and @cursor is some(spot) {
+pub live move = if session.mover is not none and not vat.is_busy and @cursor is some(spot) {
   some(Move { tool: @tool, motif: @motif, turns: @turns, spot })
 } else {
   none

@@ -1,5 +1,7 @@
 // The workbench, which has whatever there is to do next.
+import browser
 import icons { Icon }
+import widgets/toasts
 import ../rules/advice { advice }
 import ../rules/cloth { Tool }
 import ../rules/colors { Dye, Side }
@@ -9,10 +11,12 @@ import ../rules/score
 import ../rules/verdict { verdict }
 import ../state/hand
 import ../state/session
+import ../state/vat
 
 pub view Bench() {
   <section class="panel bench" aria-label="Workbench" tabindex="-1">
     match session.phase {
+      _ if vat.plunge is some(plunge) => <Plunging dye={plunge.dye}/>
       :working(side) => <Working side={side}/>
       :ready_to_dip(dye) => <ReadyToDip dye={dye}/>
       :ready_to_boil => <ReadyToBoil/>
@@ -118,18 +122,20 @@ view ReadyToDip(dye: Dye) {
   <p>
     "{bare.with_noun("bare patch", "bare patches")} will take the dye. The wax keeps it out of the rest."
   </p>
-  <button class="primary next" autofocus on.click={session.take_step(:dip)}>
-    "Dip in {dye.name}"
-  </button>
+  <button class="primary next" autofocus on.click={vat.immerse(dye)}>"Dip in {dye.name}"</button>
   <div class="extras"><Undo/></div>
+}
+
+view Plunging(dye: Dye?) {
+  <h2 role="status">
+    if dye is some(kind) { "In the {kind.name} bath…" } else { "Boiling off the wax…" }
+  </h2>
 }
 
 view ReadyToBoil() {
   <h2 role="status">"The dyeing is done"</h2>
   <p>"Boiling lifts the wax, and leaves every dye where it is."</p>
-  <button class="primary next" autofocus on.click={session.take_step(:boil)}>
-    "Boil the cloth"
-  </button>
+  <button class="primary next" autofocus on.click={vat.immerse(none)}>"Boil the cloth"</button>
 }
 
 view Boiled() {
@@ -138,4 +144,16 @@ view Boiled() {
   <h2 role="status">{words.headline}</h2>
   <p>{words.detail}</p>
   <button class="primary next" on.click={session.play_again()}>"Play again"</button>
+  <button on.click={await save_picture()}>
+    <Icon name={icons.download}/>"Save a picture of it"
+  </button>
+}
+
+fn save_picture() {
+  picture = (await document.element("canvas#cloth").blob("image/png")) else {
+    toasts.show("This browser couldn't make the picture.", kind: :error)
+    return
+  }
+
+  Files.download(File([picture], "batik-{session.setup.design.name}.png", type: "image/png"))
 }

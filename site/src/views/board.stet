@@ -1,15 +1,17 @@
 // The cloth, on two canvases. The lower has the cloth itself, and is painted only when the game
 // changes. The upper has whatever follows the pointer.
 import browser
+import ../paint/liquid
 import ../paint/marks
 import ../paint/outline { Point }
-import ../paint/pen { fresh_pen }
+import ../paint/pens { fresh_pen }
 import ../paint/picture
 import ../rules/grid { Spot }
 import ../rules/score
 import ../state/computer
 import ../state/hand
 import ../state/session
+import ../state/vat
 import ../state/viewing
 
 const resolution = 1400
@@ -21,17 +23,22 @@ pub view Board() {
   live latest_change = session.history.latest_change()
 
   task paint_cloth {
-    restart on session.game
+    restart on session.history
 
     await next_draw()
-    picture.paint_cloth(document.element("canvas#cloth"), session.game)
+    picture.paint_cloth(document.element("canvas#cloth"), session.game, session.setup.seed)
   }
 
   task paint_marks {
-    restart on session.game, @aimed, hand.cursor, viewing.lens
+    restart on session.game, @aimed, hand.cursor, viewing.lens, vat.plunge
 
     await next_draw()
     pen = fresh_pen(document.element("canvas#marks")) else return
+    if vat.plunge is some(plunge) {
+      liquid.paint_liquid(pen, plunge.dye, plunge.depth(), plunge.seconds)
+      return
+    }
+
     if viewing.lens is some(lens) {
       marks.paint_lens(pen, session.game, lens)
     } else if session.game.is_boiled {

@@ -1,4 +1,5 @@
 .caption {
+  position: relative;
   display: flex;
   align-items: center;
   justify-content: center;
