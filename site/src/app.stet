@@ -1,25 +1,39 @@
 import icons { Icon }
+import storage
 import widgets/toasts
 import widgets/tooltips
 import ./rules/colors { Side }
 import ./state/hand
+import ./state/keys
 import ./state/session
 import ./views/baths { Baths }
 import ./views/bench { Bench }
 import ./views/board { Board }
 import ./views/caption { Caption }
+import ./views/guide { Guide }
 import ./views/new_cloth { NewCloth }
 import ./views/patch_card { PatchCard }
 import ./views/scores { Forecast, ScoreCard }
 
 view Page() {
   var is_setting_up = false
+  var is_reading_guide = false
 
-  <main class="dark workshop">
+  live has_read_guide = storage.slot("has_read_guide", false)
+
+  fn close_guide() {
+    @is_reading_guide = false
+    @has_read_guide.set(true)
+  }
+
+  <main class="dark workshop" on.keydown={keys.press(event)}>
     <header class="masthead">
       <h1>"Wax " <i>"before the"</i> " Dye"</h1>
     </header>
     <nav class="menu">
+      <button class="ghost" aria-label="How to play" on.click={@is_reading_guide = true}>
+        <Icon name={icons.book_open}/><span>"How to play"</span>
+      </button>
       <button class="ghost" aria-label="New cloth" on.click={@is_setting_up = true}>
         <Icon name={icons.scissors}/><span>"New cloth"</span>
       </button>
@@ -32,6 +46,7 @@ view Page() {
     <div class="table"><Board/><Caption/></div>
     <div class="right"><Bench/><PatchCard spot={hand.last_spot}/></div>
     if @is_setting_up { <NewCloth on.close={@is_setting_up = false}/> }
+    if @is_reading_guide or not @has_read_guide.value { <Guide on.close={close_guide()}/> }
     <toasts.ToastList/>
     <tooltips.Tooltips/>
   </main>

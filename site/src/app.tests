@@ -99,3 +99,12 @@ test "the boiled cloth can be saved as a picture" {
   expect tab.downloads().map(file => file.name) == ["batik-ceplok.png"]
   expect tab.downloads()[0].body[1..4] == "PNG".bytes
 }
+
+test "a newcomer gets the guide once, and then a game against the apprentice" {
+  tab = open_tab("/")
+  tab.click("To the cloth")
+  tab.reload()
+  expect not tab.is_visible("To the cloth") and prompt(tab) == "Your move"
+  tab.click("How to play")
+  expect tab.is_visible("To the cloth")
+}

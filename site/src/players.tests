@@ -56,6 +56,7 @@ pub fn open_game(steps: Int, setup: Setup = Setup { computer: none }) -> Browser
     steps: script[..steps].map(line => step_of(line)),
   }))
 
+  tab.store(:local, "has_read_guide", "true")
   tab.set_frame_rate(10)
   tab.visit("/")
   tab

@@ -36,6 +36,12 @@ pub live move = if session.mover is not none and not vat.is_busy and @cursor is 
 
 pub fn choose_tool(tool: Tool) { @tool = tool }
 pub fn choose_motif(motif: Motif) { @preferred = motif }
+
+pub fn take_next_motif() {
+  left = Motif.all.filter(motif => session.game.has_stamp(motif))
+  @preferred = left[((left.find(@motif) else 0) + 1) % left.size]
+}
+
 pub fn turn() { @turns = (@turns + 1) % 4 }
 
 pub fn lift() { @grip = :lifted }

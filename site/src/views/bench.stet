@@ -48,7 +48,9 @@ view Tools() {
         </button>
       }
     </div>
-    <button on.click={hand.turn()}><Icon name={icons.rotate_cw}/>"Turn"</button>
+    <button data-tip="Or right-click the cloth" data-tip-keys="T" on.click={hand.turn()}>
+      <Icon name={icons.rotate_cw}/>"Turn"
+    </button>
   </div>
 }
 

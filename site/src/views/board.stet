@@ -80,7 +80,8 @@ pub view Board() {
       on.pointerleave={if not event.touch and not event.pen { hand.lift() }}
       on.pointerup={release(event)}
       on.contextmenu.prevent={hand.turn()}
-      on.keydown={steer(event)}
+      on.keydown.enter.prevent={hand.press()}
+      on.keydown.space.prevent={hand.press()}
     ></canvas>
   </div>
 }
@@ -88,17 +89,4 @@ pub view Board() {
 fn spot_under(event: PointerEvent) -> Spot? {
   scale = outline.picture_size / event.width
   outline.spot_under(Point { x: event.x * scale, y: event.y * scale })
-}
-
-fn steer(event: KeyEvent) {
-  match event.key {
-    "ArrowLeft" => hand.nudge(-1, 0)
-    "ArrowRight" => hand.nudge(1, 0)
-    "ArrowUp" => hand.nudge(0, -1)
-    "ArrowDown" => hand.nudge(0, 1)
-    "Enter" | " " => hand.press()
-    else => return
-  }
-
-  event.prevent_default()
 }

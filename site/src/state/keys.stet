@@ -1,0 +1,53 @@
+// The keyboard. These work wherever the focus is, except in a dialog.
+import widgets/shortcuts { Command }
+import ./hand
+import ./session
+
+pub type Action = wax | scrape | next_stamp | turn | hint | undo
+
+pub const commands: List<Command<Action>> = [
+  Command { id: :wax, label: "Wax", keys: "w" },
+  Command { id: :scrape, label: "Scrape", keys: "s" },
+  Command { id: :next_stamp, label: "Next stamp", keys: "n" },
+  Command { id: :turn, label: "Turn the stamp", keys: "t" },
+  Command { id: :hint, label: "Hint", keys: "h" },
+  Command { id: :undo, label: "Undo", keys: "u" },
+]
+
+var listener = shortcuts.Listener()
+
+pub fn press(event: KeyEvent) {
+  if direction_of(event.key) is some((right, down))
+      and not (event.alt or event.ctrl or event.meta) {
+    event.prevent_default()
+    hand.nudge(right, down)
+    focus_cloth()
+  } else if @listener.press(event, commands) is some(action) {
+    run(action)
+    focus_cloth()
+  }
+}
+
+// Enter then presses the stamp, and not whichever button was last clicked.
+fn focus_cloth() {
+  if session.mover is not none { Window.focus("marks") }
+}
+
+table direction_of(key: Str) -> (Int, Int)? {
+  "ArrowLeft"  => (-1, 0)
+  "ArrowRight" => (1, 0)
+  "ArrowUp"    => (0, -1)
+  "ArrowDown"  => (0, 1)
+  else         => none
+}
+
+fn run(action: Action) {
+  match action {
+    :wax => hand.choose_tool(:wax)
+    :scrape => hand.choose_tool(:scrape)
+    :next_stamp => hand.take_next_motif()
+    :turn => hand.turn()
+    :hint => hand.suggest()
+    :undo => session.undo()
+  }
+}

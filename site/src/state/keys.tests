@@ -1,0 +1,39 @@
+import test_tabs { BrowserTab, wait }
+import ../players { open_game, prompt, saved }
+import ../rules/game { Move }
+import ../rules/helpers { at }
+
+with test_tabs
+
+fn type_keys(tab: BrowserTab, keys: Str) {
+  for key in keys.words() { tab.press(key) }
+}
+
+test "a move can be made by keys alone, and Next passes over a used stamp" {
+  tab = open_game(5)
+  type_keys(tab, "s n n n t up up up up enter")
+  expect saved(tab).steps[5..]
+    == [:press(Move { tool: :scrape, motif: :hook, turns: 1, spot: at("E2") })]
+  type_keys(tab, "u")
+  expect saved(tab).steps.size == 5
+}
+
+test "Enter presses a hint, dips the cloth, and presses again in the next round" {
+  tab = open_game(7)
+  type_keys(tab, "h")
+  wait(1s)
+  type_keys(tab, "enter enter")
+  expect prompt(tab) == "In the turmeric bath…"
+  wait(3s)
+  type_keys(tab, "h")
+  wait(1s)
+  type_keys(tab, "enter")
+  expect saved(tab).steps.size == 10
+}
+
+test "the keys do nothing behind a dialog" {
+  tab = open_game(5)
+  tab.click("New cloth")
+  type_keys(tab, "u")
+  expect saved(tab).steps.size == 5
+}

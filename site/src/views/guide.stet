@@ -1,0 +1,65 @@
+// The rules, in three pictures.
+import browser
+import widgets/dialog
+import widgets/shortcuts
+import ../paint/picture
+import ../rules/colors { Color, Side }
+import ../rules/sample
+import ../state/keys
+import ./swatch { Swatch }
+
+pub view Guide(on.close) {
+  <dialog.Dialog aria-label="How to play" on.close={on.close()}>
+    <div class="guide">
+      <h2 tabindex="-1" autofocus>"Two players, one cloth, three baths of dye"</h2>
+      <ol>
+        <Stage steps={2} title="Wax or scrape">
+          "Take turns to press a small stamp. Each stamp is used once a round, and the patches that it changes are pinned until the next bath."
+        </Stage>
+        <Stage steps={16} title="Dip">
+          "After each round the cloth goes into a bath. Bare patches take the dye, and waxed ones don't. Scraping never takes dye out."
+        </Stage>
+        <Stage steps={22} title="Boil">
+          "The wax melts away. You score the largest connected area of each of your three colors, and corners don't connect."
+        </Stage>
+      </ol>
+      <ul>
+        <Palette title="Pure wants one dye only" colors={Side.pure.targets}/>
+        <Palette title="Blend wants exactly two" colors={Side.blend.targets}/>
+        <Palette title="Nobody wants none, or all" colors={[Color.cream, :black]}/>
+      </ul>
+      <details>
+        <summary>"Controls and keys"</summary>
+        <p>
+          "Click the cloth to press the stamp, and right-click to turn it. With a finger, tap once to aim and again to press. "
+          "The arrow keys move the stamp, and Enter presses it."
+        </p>
+        <shortcuts.Sheet commands={keys.commands}/>
+      </details>
+      <button class="primary" on.click={on.close()}>"To the cloth"</button>
+    </div>
+  </dialog.Dialog>
+}
+
+view Stage(steps: Int, title: Str, children: view()) {
+  <li>
+    <canvas
+      width="560"
+      height="560"
+      aria-hidden="true"
+      on.mount={picture.paint_cloth(element, sample.after(steps), 0)}
+    ></canvas>
+    <div><h3>{title}</h3><p>children()</p></div>
+  </li>
+}
+
+view Palette(title: Str, colors: [Color]) {
+  <li>
+    <b>{title}</b>
+    <div>
+      for color in colors {
+        <figure><Swatch color={color}/><figcaption>{color.label}</figcaption></figure>
+      }
+    </div>
+  </li>
+}
