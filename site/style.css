@@ -11,6 +11,10 @@
   --wax: #f0c46c;
 }
 
+html {
+  background: var(--night);
+}
+
 body {
   background: radial-gradient(ellipse at 50% 40%, #26305a, var(--night) 75%) fixed var(--night);
 }
@@ -131,4 +135,55 @@ dialog {
 
 dialog h2 {
   font: 600 1.6rem / 1.2 var(--font-heading);
+}
+
+/* On a tablet, the scores move below the cloth. */
+@media (width < 68rem) {
+  .workshop {
+    --cloth-size: minmax(0, max(100dvh - 9rem, 22rem));
+
+    grid-template:
+      "masthead menu" auto
+      "baths right" 3.5rem
+      "table right" auto
+      "left left" 1fr
+      / var(--cloth-size) 18.5rem;
+    gap: 0.6rem 1rem;
+  }
+
+  .left {
+    grid-template-columns: repeat(auto-fit, minmax(15rem, 1fr));
+  }
+}
+
+/* On a phone, the scores, the cloth and the workbench share the first screen. */
+@media (width < 44rem) {
+  .workshop {
+    grid-template:
+      "masthead menu" auto
+      "baths baths" auto
+      "pure blend" auto
+      "table table" auto
+      "right right" auto
+      "forecast forecast" 1fr
+      / minmax(0, 1fr) minmax(0, 1fr);
+    gap: 0.4rem;
+    padding: 0.25rem 0.5rem 1rem;
+  }
+
+  .left {
+    display: contents;
+  }
+
+  h1 {
+    font-size: 1.45rem;
+  }
+
+  .menu span {
+    display: none;
+  }
+
+  .panel {
+    padding: 0.5rem 0.6rem;
+  }
 }

@@ -108,3 +108,23 @@ test "a newcomer gets the guide once, and then a game against the apprentice" {
   tab.click("How to play")
   expect tab.is_visible("To the cloth")
 }
+
+test "the page fits every width, and a phone shows the cloth and the stamps together" {
+  tab = open_game(12, setup: players.against(:blend))
+  for width in [320, 390, 720, 1100, 1280] {
+    tab.resize(width, 800)
+    expect not tab.overflows_horizontally(css("html"))
+  }
+
+  tab.resize(390, 800)
+  stamps = tab.bounding_box(css(".stamps"))
+  expect stamps.y + stamps.height <= 800.0
+}
+
+test "the game goes on when the browser won't save it" {
+  tab = open_tab("/")
+  tab.set_storage_full(true)
+  tab.click("To the cloth")
+  click_patch(tab, "D1")
+  expect prompt(tab) == "The apprentice's move"
+}

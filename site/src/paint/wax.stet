@@ -9,8 +9,8 @@ pub fn paint_wax(pen: Pen, spots: [Spot]) {
   pool = path_round(spots, 6.0, 0.36)
   stroke_shifted(pen, pool, 3.0, "rgb(50 25 0 / 0.3)", 7.0)
   apart(pen, () => {
-    pen.global_composite_operation = :multiply
-    fill(pen, pool, "#f2d89e")
+    pen.global_composite_operation = :darken
+    fill(pen, pool, "#e6c482")
   })
 
   fill(pen, pool, "rgb(255 244 220 / 0.3)")

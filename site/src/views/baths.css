@@ -72,3 +72,34 @@ b {
 .beads .spent {
   opacity: 0.2;
 }
+
+@media (width < 76rem) {
+  li {
+    gap: 0.3rem;
+    padding-inline: 0.25rem;
+    font-size: 0.78rem;
+  }
+
+  .vat {
+    width: 1.6rem;
+  }
+
+  .beads {
+    gap: 2px;
+  }
+
+  .beads i {
+    width: 6px;
+    height: 6px;
+  }
+}
+
+@media (width < 24rem) {
+  .baths {
+    gap: 0.2rem;
+  }
+
+  .vat {
+    width: 1rem;
+  }
+}

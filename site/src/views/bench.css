@@ -78,3 +78,33 @@
 .confirm {
   flex: 1;
 }
+
+/* On a phone the stamps come first, in one row, to be near the cloth. */
+@media (width < 44rem) {
+  .bench {
+    gap: 0.4rem;
+  }
+
+  .bench h2 {
+    font-size: 1.05rem;
+  }
+
+  .advice {
+    order: 1;
+  }
+
+  .stamps {
+    grid-template-columns: repeat(9, minmax(0, 1fr));
+    gap: 0.15rem;
+  }
+
+  .stamps button {
+    min-width: 0;
+    font-size: 0.6rem;
+  }
+
+  .stamps svg {
+    width: 100%;
+    height: 2.1rem;
+  }
+}

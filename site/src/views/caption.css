@@ -18,3 +18,13 @@ p {
 button {
   flex: none;
 }
+
+@media (width < 44rem) {
+  .caption {
+    min-height: 2.1rem;
+  }
+
+  p {
+    font-size: 0.75rem;
+  }
+}

@@ -113,5 +113,7 @@ button {
   button {
     position: sticky;
     bottom: 0;
+    width: 100%;
+    box-shadow: 0 0 0 0.75rem var(--popover);
   }
 }

@@ -13,7 +13,7 @@ fieldset {
 }
 
 fieldset.designs {
-  grid-template-columns: repeat(auto-fit, minmax(4.4rem, 1fr));
+  grid-template-columns: repeat(5, minmax(0, 1fr));
 }
 
 legend {
@@ -69,4 +69,15 @@ svg {
   border-radius: 4px;
   background: #f3ead4;
   fill: #b47a34;
+}
+
+@media (width < 34rem) {
+  .designs .choice {
+    padding-inline: 0.25rem;
+    font-size: 0.72rem;
+  }
+
+  .designs small {
+    display: none;
+  }
 }

@@ -87,6 +87,11 @@ li {
   font-size: 0.78rem;
 }
 
+.lost-cause:disabled {
+  opacity: 1;
+  text-decoration: none;
+}
+
 .lost-cause[aria-pressed="true"] {
   color: var(--side);
 }
@@ -127,4 +132,84 @@ li {
 .forecast p {
   margin-top: 0.25rem;
   font-size: 0.78rem;
+}
+
+/* A tall window has room for the forecast at the column's full width. */
+@media (width >= 68rem) and (height >= 54rem) {
+  .forecast {
+    grid-template-columns: 1fr;
+  }
+}
+
+@media (width < 44rem) {
+  .score {
+    gap: 0.25rem;
+    padding: 0.35rem 0.45rem;
+  }
+
+  .score.pure {
+    grid-area: pure;
+  }
+
+  .score.blend {
+    grid-area: blend;
+  }
+
+  .forecast {
+    grid-area: forecast;
+  }
+
+  .score header {
+    gap: 0.2rem;
+  }
+
+  .score header div {
+    min-width: 0;
+  }
+
+  .score h2 {
+    overflow: hidden;
+    font-size: 1rem;
+    text-overflow: ellipsis;
+    white-space: nowrap;
+  }
+
+  .score h2 small,
+  .lost-cause,
+  .change {
+    font-size: 0.7rem;
+  }
+
+  .score header p,
+  .target small {
+    display: none;
+  }
+
+  .points {
+    font-size: 1.4rem;
+  }
+
+  ul {
+    gap: 0.2rem;
+  }
+
+  .target {
+    --swatch-size: 1.4rem;
+
+    padding: 0.25rem;
+  }
+
+  .target b {
+    font-size: 0.9rem;
+  }
+
+  .target .name {
+    margin-top: 0.1rem;
+    font-size: 0.68rem;
+  }
+
+  .lost-cause {
+    min-height: 0;
+    margin-block: 0;
+  }
 }

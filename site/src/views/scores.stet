@@ -37,12 +37,12 @@ pub view ScoreCard(side: Side) {
           if side == :pure { "Wants one dye only" } else { "Wants exactly two dyes" }
         </p>
       </div>
+      <strong class="points">"{points}"</strong>
       if change != 0 {
         <span class="change">
           if change > 0 { "+{change}" } else { "−{-change}" }
         </span>
       }
-      <strong class="points">"{points}"</strong>
     </header>
     <ul>
       for color in side.targets {
@@ -74,13 +74,15 @@ view LostCause(side: Side) {
 
   <button
     class="link lost-cause"
+    disabled={count == 0}
     aria-pressed={viewing.lens == :given_up_by(side)}
     on.click={viewing.toggle(:given_up_by(side))}
   >
-    if session.setup.is_person(side) {
-      "{patches} out of reach"
-    } else {
-      "Has given up on {patches}"
+    match (session.setup.is_person(side), count) {
+      (true, 0) => "Every patch is in reach"
+      (true, _) => "{patches} out of reach"
+      (false, 0) => "Has given up on none"
+      (false, _) => "Has given up on {patches}"
     }
   </button>
 }
