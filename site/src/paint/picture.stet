@@ -18,7 +18,7 @@ pub fn paint_cloth(canvas: HTMLCanvasElement, game: Game, seed: Int) {
   if game.is_boiled { paint_finish(pen, game, seed) }
   fabric.paint_weave(pen)
   if game.is_boiled { return }
-  wax.paint_wax(pen, grid.spots.filter(spot => game.cloth[spot].is_waxed))
+  wax.paint_wax(pen, game.cloth)
   fabric.paint_guides(pen, hem_color)
   for spot in grid.spots.filter(spot => game.cloth[spot].is_pinned) { wax.paint_pin(pen, spot) }
 }

@@ -1,16 +1,20 @@
 // What lies on top of the cloth until it's boiled.
 import browser
+import ../rules/cloth { Cloth }
 import ../rules/grid { Spot }
 import ./outline { Point }
 import ./pens { Pen, apart, circle, fill, path_round, stroke }
 
-// Wax tints pale cloth and clouds dark cloth, so it shows on both and hides neither.
-pub fn paint_wax(pen: Pen, spots: [Spot]) {
+// Wax tints undyed cloth and clouds dyed cloth, so it shows on both and hides neither.
+pub fn paint_wax(pen: Pen, cloth: Cloth) {
+  spots = grid.spots.filter(spot => cloth[spot].is_waxed)
+  undyed = spots.filter(spot => cloth[spot].color == :cream)
   pool = path_round(spots, 6.0, 0.36)
   stroke_shifted(pen, pool, 3.0, "rgb(50 25 0 / 0.3)", 7.0)
   apart(pen, () => {
-    pen.global_composite_operation = :darken
-    fill(pen, pool, "#e6c482")
+    pen.clip(pool)
+    pen.global_composite_operation = :multiply
+    fill(pen, path_round(undyed, 0.0, 0.2), "#f1d29a")
   })
 
   fill(pen, pool, "rgb(255 244 220 / 0.3)")

@@ -31,6 +31,10 @@ fn latest_news() -> Text {
     return "Wherever wax kept a bath out, a little dye crept in through its cracks."
   }
 
+  if session.history.steps.is_empty() and session.mover is not none {
+    return "Choose Wax or Scrape and a stamp, and then press it onto the cloth."
+  }
+
   move = session.game.moves.last()
     else return "Choose one of the six target colors to see where it can still be reached."
   player = session.setup.player_of(session.game.side_of_move(session.game.moves.size - 1))
