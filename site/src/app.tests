@@ -2,6 +2,8 @@ import test_tabs { BrowserTab, css, open_tab, wait }
 import ./players {
   click_patch, colors_on, line_up, open_game, place_in, play, point_at, prompt, saved, tap_patch,
 }
+import ./paint/patterns
+import ./rules/colors { Color }
 import ./rules/game { Move }
 import ./rules/helpers { at }
 
@@ -12,6 +14,37 @@ test "a whole game by mouse ends with the cloth that was worked out for it" {
   tab = open_game(0)
   for line in players.script { play(tab, line) }
   expect colors_on(tab, "#cloth") == players.finished_cloth
+}
+
+test "each color is drawn with its pattern" {
+  tab = open_game(22)
+  lines = [
+    (Color.cream, "B2", 0.27, 0.27),
+    (:yellow, "C1", 0.5, 0.5),
+    (:red, "E5", 0.5, 0.5),
+    (:blue, "C4", 0.5, 0.5),
+    (:orange, "F8", 0.5, 0.25),
+    (:green, "H7", 0.25, 0.75),
+    (:purple, "G2", 0.165, 0.365),
+    (:black, "E2", 0.25, 0.25),
+  ]
+  for (color, name, across, down) in lines {
+    (x, y) = place_in(tab, name, across: across, down: down)
+    pixel = tab.color_at(css("#cloth"), x, y)
+    look = patterns.look_of(color)
+    expect players.distance(pixel, look.ink) < players.distance(pixel, look.ground)
+  }
+}
+
+test "the boiled cloth has each largest area marked, and no other" {
+  tab = open_game(22)
+  marked = ["A2", "C2", "B4", "C4", "E8", "G3", "H6", "I8"].filter(name => {
+    (x, y) = place_in(tab, name, across: 0.5, down: 0.99)
+    tab.color_at(css("#marks"), x, y).a > 200
+  })
+
+  // H6 is marked along its lower edge only, which is the top of the green area.
+  expect marked == ["A2", "B4", "C4", "E8", "H6"]
 }
 
 fn looks_waxed(tab: BrowserTab, name: Str) -> Bool {
@@ -127,4 +160,9 @@ test "the game goes on when the browser won't save it" {
   tab.click("To the cloth")
   click_patch(tab, "D1")
   expect prompt(tab) == "The apprentice's move"
+}
+
+test "random clicking never breaks the page" {
+  set_time_limit(120s)
+  open_game(each(0, 19), setup: players.against(:blend)).run_random_steps(40)
 }

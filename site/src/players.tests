@@ -123,7 +123,8 @@ pub fn colors_on(tab: BrowserTab, canvas: Str) -> Text {
     guesses = [(0.33, 0.5), (0.2, 0.35), (0.8, 0.65)].map(((across, down)) => {
       (x, y) = place_on(width, spot, across, down)
       pixel = tab.color_at(css(canvas), x, y)
-      Color.all.map(color => (distance(pixel, color), Int(color))).min() else panic("no colors")
+      Color.all.map(color => (distance(pixel, patterns.look_of(color).ground), Int(color))).min()
+        else panic("no colors")
     })
 
     (_, nearest) = guesses.min() else panic("no guesses")
@@ -133,9 +134,8 @@ pub fn colors_on(tab: BrowserTab, canvas: Str) -> Text {
   letters.chunks(9).map(row => row.join("")).join("\n")
 }
 
-fn distance(pixel: test_tabs.TestColor, color: Color) -> Int {
-  ground = patterns.look_of(color).ground[1..].parse_digits(16) else panic("it isn't in hex")
-  (pixel.r - ground / 65536).abs()
-    + (pixel.g - ground / 256 % 256).abs()
-    + (pixel.b - ground % 256).abs()
+// How far a pixel is from a color such as "#b02f2c".
+pub fn distance(pixel: test_tabs.TestColor, hex: Str) -> Int {
+  rgb = hex[1..].parse_digits(16) else panic("it isn't in hex")
+  (pixel.r - rgb / 65536).abs() + (pixel.g - rgb / 256 % 256).abs() + (pixel.b - rgb % 256).abs()
 }

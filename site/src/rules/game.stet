@@ -144,6 +144,15 @@ pub fn Game.play(edit self, step: Step) {
     }
   }
 
+  // A move leaves alone whatever is pinned or isn't under its stamp.
+  claim if step is :press(move) {
+    every spot: Spot {
+      if old @cloth[spot].is_pinned or not move.footprint().has(spot) {
+        @cloth[spot] == old @cloth[spot]
+      }
+    }
+  }
+
   // The players alternate.
   claim if succeeds and (old self).phase() is :working(side) { @phase() != :working(side) }
 

@@ -10,8 +10,10 @@ test "the opponent has a legal move whenever it's someone's turn" (seed: u32, is
   if chosen is some(move) { expect game.refusal_of(:press(move)) is none }
 }
 
-test "each kind of patch has its own price" (patch: Patch) {
-  expect patch_of(kind_of(patch)) == patch
+test "the search prices a patch by the hope that each side has for it" (patch: Patch, side: Side) {
+  baths = [Dye.madder, :indigo, :turmeric][each(0..3)..]
+  expect Prices(side, baths).of_patch[kind_of(patch)]
+    == hope_for(side, patch, baths) - hope_for(side.other(), patch, baths)
 }
 
 fn lead_after(game: Game, move: Move, side: Side) -> Int {

@@ -49,3 +49,23 @@ test "a hint lines up a move that gains, and waits to be pressed" {
   tab.click(css(".confirm"))
   expect saved(tab).steps.size == 17 and tab.texts(css(".pure .points")) != before
 }
+
+test "someone who follows every hint beats the apprentice" {
+  set_time_limit(180s)
+  tab = open_game(0, setup: against(:blend))
+  for moves in [4, 3, 2] {
+    for _ in 0..moves {
+      tab.click("Hint")
+      wait(100ms)
+      tab.click(css(".confirm"))
+      wait(2s)
+    }
+
+    tab.click(css(".next"))
+    wait(3s)
+  }
+
+  tab.click("Boil the cloth")
+  wait(3s)
+  expect prompt(tab).starts_with("You win") and saved(tab).steps.size == 22
+}

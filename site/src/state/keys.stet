@@ -2,6 +2,7 @@
 import widgets/shortcuts { Command }
 import ./hand
 import ./session
+import ./vat
 
 pub type Action = wax | scrape | next_stamp | turn | hint | undo
 
@@ -48,6 +49,6 @@ fn run(action: Action) {
     :next_stamp => hand.take_next_motif()
     :turn => hand.turn()
     :hint => hand.suggest()
-    :undo => session.undo()
+    :undo => if not vat.is_busy { session.undo() }
   }
 }

@@ -1,4 +1,4 @@
-import test_tabs { css, wait }
+import test_tabs { css, open_tab, wait }
 import ../players { against, click_patch, open_game, place_in, prompt, saved }
 
 with test_tabs
@@ -32,6 +32,24 @@ test "a cloth that's begun during a dip isn't dyed by it" {
   tab.click("Begin")
   wait(4s)
   expect saved(tab).steps.is_empty() and prompt(tab) == "Pure to move"
+}
+
+test "Undo can't take back the last move once the cloth is going in" {
+  tab = open_game(8)
+  tab.click("Dip in turmeric")
+  tab.press("u")
+  wait(3s)
+  expect saved(tab).steps.size == 9
+}
+
+test "two tabs that dip at nearly the same time give the cloth one bath" {
+  tab = open_game(8)
+  other = open_tab("/")
+  tab.click("Dip in turmeric")
+  wait(500ms)
+  other.click("Dip in turmeric")
+  wait(4s)
+  expect saved(tab).steps.size == 9 and prompt(other) == "Pure to move"
 }
 
 test "with reduced motion, a dip takes no time" {
