@@ -65,6 +65,8 @@ test "a move that would change nothing is explained, and costs no turn" {
   tab = open_game(1)
   play(tab, "Scrape Bird C1")
   expect tab.is_visible("There's no wax to scrape there. Move the stamp, or choose Wax.")
+  play(tab, "Scrape Bird F5")
+  expect tab.is_visible("Pinned patches can't be changed until after the next bath.")
   play(tab, "Wax Bird A1")
   expect tab.is_visible("There's no bare patch to wax there. Move the stamp, or choose Scrape.")
   expect prompt(tab) == "Blend to move" and saved(tab).steps.size == 1

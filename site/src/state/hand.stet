@@ -1,6 +1,6 @@
 // The move that a player is lining up: the tool, the stamp and where it's held.
 import widgets/toasts
-import ../rules/cloth { Tool }
+import ../rules/cloth { Patch, Tool }
 import ../rules/game { Move }
 import ../rules/grid { Spot }
 import ../rules/motifs { Motif, Turns }
@@ -91,7 +91,9 @@ pub action suggest() {
 }
 
 fn why_nothing_changes(move: Move) -> Str {
-  if move.footprint().all(spot => session.game.cloth[spot].is_pinned) {
+  under = move.footprint().map(spot => session.game.cloth[spot])
+  is_held_by_pin = under.any(patch => Patch { ..patch, is_pinned: false }.takes(move.tool))
+  if is_held_by_pin or under.all(patch => patch.is_pinned) {
     return "Pinned patches can't be changed until after the next bath."
   }
 
