@@ -31,7 +31,11 @@ pub fn Patch.dipped(self, dye: Dye) -> Patch {
 
 pub fn undyed(wax: Mask) -> Cloth { wax.map(is_waxed => Patch { is_waxed }) }
 
-pub fn wax_on(cloth: Cloth) -> Mask { cloth.map(patch => patch.is_waxed) }
+pub fn wax_on(cloth: Cloth) -> Mask {
+  claim every spot: Spot { result[spot] == cloth[spot].is_waxed }
+
+  cloth.map(patch => patch.is_waxed)
+}
 
 // Uses the tool on each of these patches that will take it.
 pub fn stamped(cloth: Cloth, tool: Tool, spots: [Spot]) -> Cloth {

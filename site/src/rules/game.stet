@@ -52,6 +52,12 @@ pub type Game {
   }
 
 pub fn Game.new(baths: Baths, opener: Side, wax: Mask) -> Game {
+  claim result.baths == baths and result.phase() == :working(opener)
+  claim result.resists.is_empty() and result.moves.is_empty()
+  claim every spot: Spot {
+    result.cloth[spot] == Patch { color: :cream, is_waxed: wax[spot], is_pinned: false }
+  }
+
   Game { baths, opener, cloth: cloth.undyed(wax), resists: [], moves: [], is_boiled: false }
 }
 
@@ -62,6 +68,12 @@ pub fn Game.baths_to_come(self) -> [Dye] { @baths[@resists.size..] }
 pub fn Game.moves_left(self) -> Int { moves_in_round(@resists.size) - @moves.size }
 
 pub fn Game.phase(self) -> Phase {
+  claim (result is :working(_)) == (@resists.size < 3 and @moves.size < [8, 6, 4][@resists.size])
+  claim if result is :working(side) { (side == @opener) == (@moves.size % 2 == 0) }
+  claim if result is :ready_to_dip(dye) { dye == @baths[@resists.size] }
+  claim (result == :ready_to_boil) == (@resists.size == 3 and not @is_boiled)
+  claim (result == :boiled) == @is_boiled
+
   if @is_boiled { return :boiled }
   if @baths_done() == bath_count { return :ready_to_boil }
   if @moves_left() == 0 { return :ready_to_dip(@baths[@baths_done()]) }
@@ -97,11 +109,29 @@ pub fn Game.forecast(self) -> List<Color> {
 pub fn Move.footprint(self) -> List<Spot> { @motif.footprint(@turns, @spot) }
 
 pub fn Game.changed_by(self, move: Move) -> List<Spot> {
+  claim every spot: Spot {
+    result.has(spot) == (move.footprint().has(spot) and @cloth[spot].takes(move.tool))
+  }
+
   move.footprint().filter(spot => @cloth[spot].takes(move.tool))
 }
 
 // This is none if the step is allowed.
 pub fn Game.refusal_of(self, step: Step) -> Refusal? {
+  // A move needs a turn, a stamp that's unused in this round, and a patch that it would change.
+  claim if step is :press(move) {
+    (result is none)
+      == (@phase() is :working(_)
+        and (every earlier in @moves { earlier.motif != move.motif })
+        and (any spot in move.footprint() {
+          not @cloth[spot].is_pinned and @cloth[spot].is_waxed != (move.tool == :wax)
+        }))
+  }
+
+  // Nobody can pass, by dipping or boiling early.
+  claim if step == :dip { (result is none) == (@phase() is :ready_to_dip(_)) }
+  claim if step == :boil { (result is none) == (@phase() == :ready_to_boil) }
+
   match (step, @phase()) {
     (:press(move), :working(_)) if not @has_stamp(move.motif) => :stamp_is_used
     (:press(move), :working(_)) if @changed_by(move).is_empty() => :changes_nothing
@@ -153,6 +183,33 @@ pub fn Game.play(edit self, step: Step) {
     }
   }
 
+  // The rest of what's under the stamp ends waxed or scraped, and is pinned if that changed it.
+  claim if succeeds and step is :press(move) {
+    every spot in move.footprint() {
+      if not old @cloth[spot].is_pinned {
+        @cloth[spot].is_waxed == (move.tool == :wax)
+          and @cloth[spot].is_pinned == (@cloth[spot].is_waxed != old @cloth[spot].is_waxed)
+      }
+    }
+  }
+
+  // A move uses up one turn and its stamp, and a bath gives the stamps back.
+  claim @opener == old @opener
+  claim if succeeds and step is :press(move) { @moves == old @moves + [move] }
+  claim if succeeds and step == :dip { @moves.is_empty() }
+
+  // A bath takes the pins out and leaves the wax on. Only the boil melts it.
+  claim if succeeds and step == :dip {
+    every spot: Spot {
+      not @cloth[spot].is_pinned and @cloth[spot].is_waxed == old @cloth[spot].is_waxed
+    }
+  }
+
+  claim @is_boiled == (old @is_boiled or (succeeds and step == :boil))
+  claim if succeeds and step == :boil {
+    every spot: Spot { not @cloth[spot].is_waxed }
+  }
+
   // The players alternate.
   claim if succeeds and (old self).phase() is :working(side) { @phase() != :working(side) }
 
@@ -198,20 +255,51 @@ pub fn Game.after(self, steps: [Step]) -> Game {
 
 // Every move that the player may make. Two may have the same effect.
 pub fn Game.legal_moves(self) -> List<Move> {
+  claim every move: Move { result.has(move) == (@refusal_of(:press(move)) is none) }
+
+  if @phase() is not :working(_) { return [] }
   var moves = List<Move>()
-  if @phase() is not :working(_) { return moves }
-  for motif in Motif.all.filter(motif => @has_stamp(motif)) {
-    for turns in 0..4 {
-      for spot in 0..grid.patch_count {
-        under = motif.footprint(turns, spot)
-        for tool in Tool.all {
-          if under.any(at => @cloth[at].takes(tool)) {
-            moves.push(Move { tool, motif, turns, spot })
-          }
-        }
+  for at, motif in Motif.all {
+    invariant every move: Move {
+      moves.has(move) == (Int(move.motif) < at and @has_stamp(move.motif) and changes(move, @cloth))
+    }
+
+    if @has_stamp(motif) { moves.append(moves_with(motif, @cloth)) }
+  }
+
+  moves
+}
+
+// Every way of pressing one stamp that would change the cloth.
+fn moves_with(motif: Motif, cloth: Cloth) -> List<Move> {
+  claim every move: Move {
+    result.has(move) == (move.motif == motif and changes(move, cloth))
+  }
+
+  var moves = List<Move>()
+  for turns in 0..4 {
+    invariant lists_up_to(moves, motif, cloth, turns, 0)
+
+    for spot in 0..grid.patch_count {
+      invariant lists_up_to(moves, motif, cloth, turns, spot)
+
+      under = motif.footprint(turns, spot)
+      for tool in Tool.all {
+        if under.any(at => cloth[at].takes(tool)) { moves.push(Move { tool, motif, turns, spot }) }
       }
     }
   }
 
   moves
+}
+
+spec fn changes(move: Move, cloth: Cloth) -> Bool {
+  any spot in move.footprint() { cloth[spot].takes(move.tool) }
+}
+
+spec fn lists_up_to(moves: [Move], motif: Motif, cloth: Cloth, turns: Int, spot: Int) -> Bool {
+  every move: Move {
+    is_tried = move.turns < turns or (move.turns == turns and move.spot < spot)
+    moves.has(move) == (move.motif == motif and is_tried and changes(move, cloth))
+  }
 }

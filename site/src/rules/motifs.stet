@@ -47,5 +47,13 @@ pub fn Motif.offsets(self, turns: Turns) -> [Offset] { turned_offsets[Int(self)]
 
 // The patches under the stamp when it's held over `spot`. It may hang over the cloth's edge.
 pub fn Motif.footprint(self, turns: Turns, spot: Spot) -> List<Spot> {
+  // Each part lands at its own distance from the part that's held, so none wraps round an edge.
+  claim every under: Spot {
+    result.has(under) == @offsets(turns).has(Offset {
+      right: grid.column_of(under) - grid.column_of(spot),
+      down: grid.row_of(under) - grid.row_of(spot),
+    })
+  }
+
   @offsets(turns).filter_map(offset => grid.shifted(spot, offset.right, offset.down))
 }
