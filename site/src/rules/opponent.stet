@@ -32,7 +32,9 @@ data Option { move: Move, worth: Int }
 
 // What each kind of patch is worth to a side in this round, less what it's worth to the other.
 // A search looks these up millions of times, so they're worked out once.
-type Prices { next_bath: Dye, of_patch: List<Int>, in_area: List<Int> }
+type Prices { side: Side, baths: List<Dye>, of_patch: List<Int>, in_area: List<Int> }
+  claim @of_patch.size == Color.all.size * 4
+  claim every patch: Patch { @of_patch[kind_of(patch)] == advantage(@side, patch, @baths) }
 
 fn kind_of(patch: Patch) -> Int {
   Int(patch.color) * 4
@@ -49,8 +51,11 @@ fn advantage(side: Side, patch: Patch, baths: [Dye]) -> Int {
 }
 
 fn Prices.new(side: Side, baths: [Dye]) -> Prices {
+  claim result.side == side and result.baths == baths
+
   Prices {
-    next_bath: baths[0],
+    side,
+    baths,
     of_patch: List.filled_by(Color.all.size * 4, kind => advantage(side, patch_of(kind), baths)),
     in_area: Color.all.map(color => {
       dipped = Patch { color, is_waxed: not color.has(baths[0]) }
@@ -61,24 +66,89 @@ fn Prices.new(side: Side, baths: [Dye]) -> Prices {
 
 // Every patch counts by itself, and so do the largest areas that the next bath would make.
 fn Prices.worth_of(self, cloth: Cloth) -> Int {
-  tally = score.tally(cloth.map(patch => patch.dipped(@next_bath).color))
-  cloth.sum(patch => @of_patch[kind_of(patch)])
-    + Color.all.sum(color => tally.largest_area(color).size * @in_area[Int(color)])
+  // No patch is left out, and each counts for just the hope that the two sides have for it.
+  claim result
+    == cloth.sum(patch => hope_for(@side, patch, @baths) - hope_for(@side.other(), patch, @baths))
+      + @worth_of_areas(cloth)
+
+  cloth.sum(patch => @of_patch[kind_of(patch)]) + @worth_of_areas(cloth)
+}
+
+fn Prices.worth_of_areas(self, cloth: Cloth) -> Int {
+  tally = score.tally(cloth.map(patch => patch.dipped(@baths[0]).color))
+  Color.all.sum(color => tally.largest_area(color).size * @in_area[Int(color)])
+}
+
+spec fn is_allowed(move: Move, game: Game) -> Bool { game.refusal_of(:press(move)) is none }
+
+spec fn worth_after(move: Move, game: Game, prices: Prices) -> Int {
+  prices.worth_of(cloth.stamped(game.cloth, move.tool, move.footprint()))
 }
 
 // Of the moves that change the same patches with the same stamp, this keeps one.
 fn options_in(game: Game, prices: Prices) -> List<Option> {
+  claim every option in result {
+    is_allowed(option.move, game) and option.worth == worth_after(option.move, game, prices)
+  }
+
+  // No move is overlooked, wherever on the cloth it is.
+  claim every move: Move {
+    if is_allowed(move, game) {
+      any option in result { is_alike(option.move, move, game) }
+    }
+  }
+
   var options = List<Option>(), tried = Set<(Motif, List<Spot>)>()
-  for move in game.legal_moves() {
-    changed = game.changed_by(move).sorted()
-    if not tried.add((move.motif, copy changed)) { continue }
+  moves = game.legal_moves()
+  for at, move in moves {
+    invariant every option in options {
+      is_allowed(option.move, game) and option.worth == worth_after(option.move, game, prices)
+    }
+
+    invariant every effect in tried {
+      any option in options { effect_of(option.move, game) == effect }
+    }
+
+    invariant every earlier in moves[..at] { tried.has(effect_of(earlier, game)) }
+
+    if not tried.add(effect_of(move, game)) { continue }
     options.push(Option {
       move,
-      worth: prices.worth_of(cloth.stamped(game.cloth, move.tool, changed)),
+      worth: prices.worth_of(cloth.stamped(game.cloth, move.tool, move.footprint())),
     })
   }
 
+  prove every move in moves {
+    any option in options { is_alike(option.move, move, game) }
+  } by {
+    prove every option in options {
+      if effect_of(option.move, game) == effect_of(move, game) { is_alike(option.move, move, game) }
+    } by {
+      same_effect_is_alike(option.move, move, game)
+    }
+  }
+
   options
+}
+
+fn effect_of(move: Move, game: Game) -> (Motif, List<Spot>) {
+  claim result.0 == move.motif
+  claim every spot: Spot {
+    result.1.has(spot) == (move.footprint().has(spot) and game.cloth[spot].takes(move.tool))
+  }
+
+  (move.motif, game.changed_by(move).sorted())
+}
+
+// They use up the same stamp, and leave the same cloth.
+spec fn is_alike(a: Move, b: Move, game: Game) -> Bool {
+  a.motif == b.motif
+    and cloth.stamped(game.cloth, a.tool, a.footprint())
+      == cloth.stamped(game.cloth, b.tool, b.footprint())
+}
+
+proof fn same_effect_is_alike(a: Move, b: Move, game: Game) {
+  claim if effect_of(a, game) == effect_of(b, game) { is_alike(a, b, game) }
 }
 
 // What a move comes to once both players have gone on greedily for a while.
@@ -93,16 +163,69 @@ fn lasting_worth(game: Game, move: Move, prices: Prices) -> Int {
   prices.worth_of(ahead.cloth)
 }
 
+fn whim_of(skill: Skill, game: Game) -> Int {
+  skill.whim * hope.on_course * area_weight(game.baths_to_come().size)
+}
+
 // This is none if it's nobody's move.
 pub fn choose_move(game: Game, skill: Skill, seed: Int) -> Move? {
+  claim (result is none) == every move: Move { not is_allowed(move, game) }
+  claim if result is some(move) { is_allowed(move, game) }
+
+  // It passes over a move that's worth more, by more than its whim, only on second thoughts: it
+  // played that move out, and its own choice lasted at least as well.
+  claim if result is some(chosen) and game.phase() is :working(side) {
+    prices = Prices(side, game.baths_to_come())
+    every move: Move {
+      if is_allowed(move, game)
+          and worth_after(move, game, prices)
+            > worth_after(chosen, game, prices) + whim_of(skill, game) {
+        skill.second_thoughts > 0 and any tried: Move {
+          is_alike(tried, move, game)
+            and lasting_worth(game, tried, prices) <= lasting_worth(game, chosen, prices)
+        }
+      }
+    }
+  }
+
   :working(side) = game.phase() else return none
-  baths = game.baths_to_come()
-  prices = Prices(side, baths)
-  whim = 1 + skill.whim * hope.on_course * area_weight(baths.size)
-  var rng = random.new(seed), options = options_in(game, prices)
-  for edit option in options { option.worth += rng.below(whim) }
-  options.sort_by(option => -option.worth)
+  prices = Prices(side, game.baths_to_come())
+  options = ranked(game, prices, whim_of(skill, game), seed)
   shortlist = options[..min(skill.second_thoughts, options.size)]
   lasting = shortlist.max_by(option => lasting_worth(game, option.move, prices))
   (lasting else try options.first()).move
+}
+
+// The options from best to worst, once chance has added up to `whim` to each.
+fn ranked(game: Game, prices: Prices, whim: Int, seed: Int) -> List<Option> {
+  claim every option in result {
+    is_allowed(option.move, game)
+      and 0 <= option.worth - worth_after(option.move, game, prices) <= whim
+  }
+
+  claim every move: Move {
+    if is_allowed(move, game) {
+      any option in result { is_alike(option.move, move, game) }
+    }
+  }
+
+  claim every later in 0..result.size {
+    every earlier in 0..later { result[earlier].worth >= result[later].worth }
+  }
+
+  var rng = random.new(seed), options = options_in(game, prices)
+  spec plain = options
+  for at in 0..options.size {
+    invariant options.size == plain.size
+    invariant every i in 0..plain.size {
+      options[i].move == plain[i].move
+        and plain[i].worth <= options[i].worth
+        and options[i].worth <= plain[i].worth + (if i < at { whim } else { 0 })
+    }
+
+    options[at].worth += rng.below(whim + 1)
+  }
+
+  options.sort_by(option => -option.worth)
+  options
 }

@@ -1,4 +1,5 @@
 import ./designs { Design }
+import ./grid
 import ./helpers { play_at_random, random_game }
 
 test "the opponent has a legal move whenever it's someone's turn" (seed: u32, is_careful: Bool) {
@@ -14,6 +15,70 @@ test "the search prices a patch by the hope that each side has for it" (patch: P
   baths = [Dye.madder, :indigo, :turmeric][each(0..3)..]
   expect Prices(side, baths).of_patch[kind_of(patch)]
     == hope_for(side, patch, baths) - hope_for(side.other(), patch, baths)
+}
+
+// What a game's cloth is worth, with no table of prices.
+fn plain_worth(side: Side, game: Game) -> Int {
+  baths = game.baths_to_come()
+  dipped = game.cloth.map(patch => patch.dipped(baths[0]))
+  tally = score.tally(dipped.map(patch => patch.color))
+  weight = [2, 4, 12][game.baths_done()]
+  grid.spots.sum(spot => {
+    is_in_area = tally.largest_area(dipped[spot].color).has(spot)
+    Side.all.sum(player => {
+      alone = hope_for(player, game.cloth[spot], baths)
+      joined = if is_in_area { weight * hope_for(player, dipped[spot], baths[1..]) } else { 0 }
+      if player == side { alone + joined } else { -alone - joined }
+    })
+  })
+}
+
+// A game in which someone is to move, in a round that's counted from 0.
+fn game_in_round(round: Int, edit rng: random.Rng) -> Game {
+  var game = random_game(edit rng)
+  play_at_random(edit game, edit rng, [0, 9, 16][round] + rng.below([8, 6, 4][round]))
+  game
+}
+
+test "every patch of a largest area adds the hope that it will have after the bath" (
+  seed: u32,
+  side: Side,
+) {
+  var rng = random.new(seed)
+  for round in 0..3 {
+    game = game_in_round(round, edit rng)
+    expect Prices(side, game.baths_to_come()).worth_of(game.cloth) == plain_worth(side, game)
+  }
+}
+
+test "second thoughts play on for three moves, each the best for whoever makes it" {
+  set_time_limit(120s)
+  var rng = random.new(each(0..2))
+  game = game_in_round(each(0..3), edit rng)
+  :working(side) = game.phase() else panic("someone is to move")
+  prices = Prices(side, game.baths_to_come())
+  move = rng.choice(game.legal_moves()) else panic("there's always a move")
+  var ahead = game.after([:press(move)])
+  for _ in 0..3 {
+    :working(mover) = ahead.phase() else break
+    own = Prices(mover, ahead.baths_to_come())
+    replies = ahead.legal_moves().map(reply => ahead.after([:press(reply)]))
+    ahead = replies.max_by(reply => own.worth_of(reply.cloth)) else panic("there's always a move")
+  }
+
+  expect lasting_worth(game, move, prices) == plain_worth(side, ahead)
+}
+
+test "the master plays out the twelve moves that look best, and makes the one that lasts" {
+  set_time_limit(120s)
+  var rng = random.new(4)
+  game = game_in_round(each(0..3), edit rng)
+  :working(side) = game.phase() else panic("someone is to move")
+  prices = Prices(side, game.baths_to_come())
+  best_looking =
+    options_in(game, prices).sorted_by(option => -option.worth)[..12].map(option => option.move)
+  expect choose_move(game, :master, 0)
+    == best_looking.max_by(move => lasting_worth(game, move, prices))
 }
 
 fn lead_after(game: Game, move: Move, side: Side) -> Int {
