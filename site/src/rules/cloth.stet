@@ -48,6 +48,8 @@ pub fn stamped(cloth: Cloth, tool: Tool, spots: [Spot]) -> Cloth {
       }
   }
 
+  claim result.count(patch => patch.is_pinned) <= cloth.count(patch => patch.is_pinned) + spots.size
+
   var after = cloth
   for spot in spots {
     if cloth[spot].takes(tool) { after[spot] = cloth[spot].worked() }

@@ -6,6 +6,8 @@ import ./grid { Spot }
 import ./motifs { Motif, Turns }
 import ./reach
 
+part proofs/game
+
 pub const bath_count = 3
 
 // The rounds get shorter. If the last were as long as the others, all that was built in the second
@@ -44,6 +46,8 @@ pub type Game {
 }
   claim @resists.size <= bath_count and @moves.size <= moves_in_round(@resists.size)
   claim if @is_boiled { @resists.size == bath_count }
+  // No stamp pins more than five patches, so there's always room to move.
+  claim @cloth.count(patch => patch.is_pinned) <= 5 * @moves.size
   // A patch records exactly the baths that it met while unwaxed.
   claim every spot: Spot {
     every bath in 0..bath_count {
@@ -230,6 +234,50 @@ pub fn Game.play(edit self, step: Step) {
       @is_boiled = true
     }
   }
+}
+
+// The game after one step, or none if that's refused.
+fn Game.then(self, step: Step) -> Game? {
+  claim (result is none) == (@refusal_of(step) is not none)
+  claim never panics
+  claim terminates
+
+  var game = copy self
+  game.play(step) catch _ { return none }
+  game
+}
+
+// Whether some steps, all of them allowed, lead to a boiled cloth on which the patch has this
+// color.
+spec fn Game.can_end_with(self, spot: Spot, color: Color) -> Bool {
+  decreases @steps_left()
+
+  if @is_boiled { return @cloth[spot].color == color }
+  any step: Step { @then(step) is some(next) and next.can_end_with(spot, color) }
+}
+
+// The colors that are called reachable are just those that the players can really bring about.
+pub proof fn reach_is_exact(game: Game, spot: Spot, color: Color) {
+  decreases game.steps_left()
+  claim game.can_reach(spot, color) == game.can_end_with(spot, color)
+
+  if not game.is_boiled {
+    if game.can_reach(spot, color) { can_keep_in_reach(game, spot, color) }
+    prove every step: Step {
+      if game.then(step) is some(next) {
+        next.can_reach(spot, color) == next.can_end_with(spot, color)
+      }
+    } by {
+      if game.then(step) is some(next) { reach_is_exact(next, spot, color) }
+    }
+  }
+}
+
+// There's no passing, so whoever's turn it is has to have a move.
+pub proof fn is_never_stuck(game: Game) {
+  claim (game.phase() is :working(_)) == any move: Move { game.refusal_of(:press(move)) is none }
+
+  if game.phase() is :working(_) { can_spare(game, 0) }
 }
 
 // The game after these steps, leaving out any that it refuses.

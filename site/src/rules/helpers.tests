@@ -1,8 +1,17 @@
 import random
 import ./colors { Dye }
-import ./game { Game, Move, Step }
+import ./game { Baths, Game, Move, Step }
 import ./grid { Spot }
 import ./motifs
+
+pub const bath_orders: List<Baths> = [
+  [:turmeric, :madder, :indigo],
+  [:turmeric, :indigo, :madder],
+  [:madder, :turmeric, :indigo],
+  [:madder, :indigo, :turmeric],
+  [:indigo, :turmeric, :madder],
+  [:indigo, :madder, :turmeric],
+]
 
 // The spot that has a name such as "E5".
 pub fn at(name: Str) -> Spot { (Int(name[1]) - Int('1')) * 9 + Int(name[0]) - Int('A') }

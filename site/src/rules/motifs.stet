@@ -55,5 +55,9 @@ pub fn Motif.footprint(self, turns: Turns, spot: Spot) -> List<Spot> {
     })
   }
 
+  // A stamp is small, which leaves room to work on one patch and spare another.
+  claim result.size <= 5 and result.has(spot)
+  claim every under in result { (under - spot).abs() <= 19 }
+
   @offsets(turns).filter_map(offset => grid.shifted(spot, offset.right, offset.down))
 }

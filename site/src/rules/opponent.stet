@@ -3,7 +3,7 @@ import json { Json }
 import random
 import ./cloth { Cloth, Patch }
 import ./colors { Color, Dye, Side }
-import ./game { Game, Move }
+import ./game { Game, Move, is_never_stuck }
 import ./grid { Spot }
 import ./hope { hope_for }
 import ./motifs { Motif }
@@ -169,7 +169,7 @@ fn whim_of(skill: Skill, game: Game) -> Int {
 
 // This is none if it's nobody's move.
 pub fn choose_move(game: Game, skill: Skill, seed: Int) -> Move? {
-  claim (result is none) == every move: Move { not is_allowed(move, game) }
+  claim (result is not none) == (game.phase() is :working(_))
   claim if result is some(move) { is_allowed(move, game) }
 
   // It passes over a move that's worth more, by more than its whim, only on second thoughts: it
@@ -189,6 +189,7 @@ pub fn choose_move(game: Game, skill: Skill, seed: Int) -> Move? {
   }
 
   :working(side) = game.phase() else return none
+  proof is_never_stuck(game)
   prices = Prices(side, game.baths_to_come())
   options = ranked(game, prices, whim_of(skill, game), seed)
   shortlist = options[..min(skill.second_thoughts, options.size)]

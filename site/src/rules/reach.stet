@@ -30,7 +30,20 @@ pub fn chores(patch: Patch, baths: [Dye], target: Color) -> List<Chore> {
 
 // The color that a patch ends with if nobody touches it again.
 pub fn forecast(patch: Patch, baths: [Dye]) -> Color {
+  claim every dye: Dye {
+    result.has(dye) == (patch.color.has(dye) or (baths.has(dye) and not patch.is_waxed))
+  }
+
   var dipped = patch
-  for dye in baths { dipped = dipped.dipped(dye) }
+  for done, dye in baths {
+    invariant dipped.is_waxed == patch.is_waxed
+    invariant every other: Dye {
+      dipped.color.has(other)
+        == (patch.color.has(other) or (baths[..done].has(other) and not patch.is_waxed))
+    }
+
+    dipped = dipped.dipped(dye)
+  }
+
   dipped.color
 }

@@ -1,7 +1,7 @@
 import random
 import ./game { Game, Move }
 import ./grid { Spot }
-import ./helpers { play_at_random, random_game, random_step }
+import ./helpers { bath_orders, play_at_random, random_game, random_step }
 
 fn reachable(patch: Patch, baths: [Dye]) -> List<Color> {
   Color.all.filter(color => can_reach(patch, baths, color))
@@ -27,6 +27,31 @@ test "red takes three chores when madder is the middle bath" {
     Chore { tool: :wax, before: :indigo },
   ]
   expect chores(Patch { color: :red }, [:indigo], :purple).is_empty()
+}
+
+test "the chores bring every patch to each color in its reach, in every order of the baths" {
+  order = each(bath_orders)
+  done = each(0..=3)
+  start = Patch {
+    color: each(Color.all),
+    is_waxed: each(false, true),
+    is_pinned: each(false, true),
+  }
+
+  if order[done..].any(dye => start.color.has(dye)) { return }
+  for target in reachable(start, order[done..]) {
+    var patch = start, left = chores(start, order[done..], target)
+    for dye in order[done..] {
+      if left.first()?.before == dye {
+        expect patch.takes(left.remove(0).tool)
+        patch = patch.worked()
+      }
+
+      patch = patch.dipped(dye)
+    }
+
+    expect left.is_empty() and patch.color == target
+  }
 }
 
 // Both players do the patch's chores as they fall due, and otherwise leave it alone.
