@@ -28,7 +28,15 @@ const neighbor_lists = List.filled_by(patch_count, spot => {
 })
 
 // The patches that share an edge with this one. Touching at a corner doesn't count.
-pub fn neighbors(spot: Spot) -> [Spot] { neighbor_lists[spot] }
+pub fn neighbors(spot: Spot) -> [Spot] {
+  claim every other: Spot { result.has(other) == share_an_edge(spot, other) }
+
+  neighbor_lists[spot]
+}
+
+pub spec fn share_an_edge(a: Spot, b: Spot) -> Bool {
+  (column_of(a) - column_of(b)).abs() + (row_of(a) - row_of(b)).abs() == 1
+}
 
 // Columns are lettered from the left and rows are numbered from the top, so the middle is E5.
 pub fn name_of(spot: Spot) -> Text { "{letter_of(column_of(spot))}{row_of(spot) + 1}" }
