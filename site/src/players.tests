@@ -48,14 +48,18 @@ fn step_of(line: Str) -> Step {
   })
 }
 
-// Opens the page with so many of the script's steps already taken.
-pub fn open_game(steps: Int, setup: Setup = Setup { computer: none }) -> BrowserTab {
-  tab = open_blank_tab()
-  tab.store(:local, "game", json.encode(History {
-    setup,
-    steps: script[..steps].map(line => step_of(line)),
-  }))
+// A game with so many of the script's steps already taken.
+pub fn scripted(steps: Int, setup: Setup = Setup { computer: none }) -> History {
+  History { setup, steps: script[..steps].map(line => step_of(line)) }
+}
 
+pub fn open_game(steps: Int, setup: Setup = Setup { computer: none }) -> BrowserTab {
+  open_saved(json.encode(scripted(steps, setup: setup)))
+}
+
+pub fn open_saved(text: Str) -> BrowserTab {
+  tab = open_blank_tab()
+  tab.store(:local, "game", text)
   tab.store(:local, "has_read_guide", "true")
   tab.set_frame_rate(10)
   tab.visit("/")

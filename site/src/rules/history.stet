@@ -39,8 +39,14 @@ pub fn History.game(self) -> Game { @setup.new_game().after(@steps) }
 
 // The patches that the last move changed, until the next bath.
 pub fn History.latest_change(self) -> List<Spot> {
-  some(:press(move)) = @steps.last() else return []
-  @setup.new_game().after(@steps[..@steps.size - 1]).changed_by(move)
+  var game = @setup.new_game(), changed = List<Spot>()
+  for step in @steps {
+    changes = if step is :press(move) { game.changed_by(move) } else { [] }
+    game.play(step) catch _ { continue }
+    changed = changes
+  }
+
+  changed
 }
 
 // The same position always gets the same answer, whichever tab asks.

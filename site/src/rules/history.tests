@@ -1,4 +1,5 @@
 import random
+import ./game { Move }
 import ./helpers { random_step }
 
 fn moves(count: Int) -> List<Step> {
@@ -33,4 +34,14 @@ test "a damaged save loses only the steps that the rules refuse, and can still b
   damaged = moves(2) + [:boil, :dip]
   expect History { steps: damaged }.game() == History { steps: moves(2) }.game()
   expect steps_after_undo(none, damaged) == 1
+}
+
+test "a refused step at the end of a damaged save isn't shown as the last move" {
+  steps = moves(2)
+  :press(last) = steps[1] else panic("it's a move")
+  expected = History { steps }.latest_change()
+  expect expected == History { steps: steps[..1] }.game().changed_by(last)
+  for refused in [Step.dip, :press(Move { ..last, tool: :wax, spot: 3 })] {
+    expect History { steps: steps + [refused] }.latest_change() == expected
+  }
 }

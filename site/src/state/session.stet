@@ -29,8 +29,11 @@ pub fn take_step(step: Step) {
 
 pub live can_undo = @history.undone() is not none
 
+// Does nothing if another tab has moved the game on meanwhile, since that may be past a bath.
 pub fn undo() {
-  if @history.undone() is some(earlier) { @saved.set(earlier) }
+  seen = @history
+  earlier = seen.undone() else return
+  @saved.change(it => if it == seen { it = earlier })
 }
 
 pub live is_under_way = not @history.steps.is_empty() and not @game.is_boiled
