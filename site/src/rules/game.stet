@@ -280,15 +280,24 @@ pub proof fn is_never_stuck(game: Game) {
   if game.phase() is :working(_) { can_spare(game, 0) }
 }
 
+pub spec fn Game.replayed(self, steps: [Step]) -> Game {
+  last = steps.last() else return self
+  before = @replayed(steps[..steps.size - 1])
+  before.then(last) else before
+}
+
 // The game after these steps, leaving out any that it refuses.
 pub fn Game.after(self, steps: [Step]) -> Game {
+  claim result == @replayed(steps)
+
   // However the game goes on, no patch ends with a color that was called out of its reach.
   claim if result.is_boiled {
     every spot: Spot { @can_reach(spot, result.cloth[spot].color) }
   }
 
   var game = copy self
-  for step in steps {
+  for done, step in steps {
+    invariant game == @replayed(steps[..done])
     invariant every spot: Spot {
       every color: Color {
         if game.can_reach(spot, color) { @can_reach(spot, color) }

@@ -3,7 +3,7 @@
 import json { Json }
 import ./colors { Side }
 import ./designs { Design }
-import ./game { Baths, Game, Step }
+import ./game { Baths, Game, Step, only_baths_dye }
 import ./grid { Spot }
 import ./opponent { Skill }
 
@@ -54,6 +54,19 @@ pub fn History.seed_for_next_move(self) -> Int { Int(@setup.seed) * 100 + @steps
 
 // Goes back to before the last move that a person made in this round. A bath can't be undone.
 pub fn History.undone(self) -> History? {
+  claim if result is some(earlier) {
+    earlier.setup == @setup
+      and earlier.steps.size < @steps.size
+      and earlier.steps == @steps[..earlier.steps.size]
+  }
+
+  // Undo never takes dye out.
+  claim if result is some(earlier) {
+    every spot: Spot {
+      earlier.game().cloth[spot].color == @game().cloth[spot].color
+    }
+  }
+
   now = @game()
   for size in reverse 0..@steps.size {
     earlier = History { setup: @setup, steps: @steps[..size] }
@@ -62,6 +75,7 @@ pub fn History.undone(self) -> History? {
     if game.moves.size < now.moves.size
         and game.phase() is :working(side)
         and @setup.is_person(side) {
+      proof only_baths_dye(@setup.new_game(), @steps, size)
       return earlier
     }
   }

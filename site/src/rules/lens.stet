@@ -9,6 +9,13 @@ pub type Lens = reaching(Color) | given_up_by(Side)
 
 // The patches that a lens picks out.
 pub fn spots_in(lens: Lens, game: Game) -> List<Spot> {
+  claim every spot: Spot {
+    result.has(spot) == match lens {
+      :reaching(color) => game.can_reach(spot, color)
+      :given_up_by(side) => every target in side.targets { not game.can_reach(spot, target) }
+    }
+  }
+
   grid.spots.filter(spot => match lens {
     :reaching(color) => game.can_reach(spot, color)
     :given_up_by(side) => hope.has_given_up(side, game, spot)

@@ -1,4 +1,4 @@
-// Why a game never gets stuck, and why every color that's called reachable can be reached.
+// Why a game never gets stuck, why each reachable color can be reached, and why Undo keeps the dye.
 part of game
 
 spec fn Game.steps_left(self) -> Int {
@@ -96,4 +96,18 @@ proof fn can_keep_in_reach(game: Game, spot: Spot, color: Color) {
   } else {
     prove keeps_in_reach(game, :dip, spot, color)
   }
+}
+
+// Steps that include no bath change no color.
+pub proof fn only_baths_dye(game: Game, steps: [Step], count: Int) {
+  require 0 <= count <= steps.size
+
+  spec earlier = game.replayed(steps[..count])
+  spec later = game.replayed(steps)
+  claim earlier.baths_done() <= later.baths_done()
+  claim if earlier.baths_done() == later.baths_done() {
+    every spot: Spot { earlier.cloth[spot].color == later.cloth[spot].color }
+  }
+
+  if count < steps.size { only_baths_dye(game, steps[..steps.size - 1], count) }
 }
