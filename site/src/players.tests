@@ -3,8 +3,8 @@ import json
 import test_tabs { BrowserTab, css, open_blank_tab, wait }
 import ./paint/patterns
 import ./rules/cloth { Tool }
-import ./rules/colors { Color, Side }
-import ./rules/game { Move, Step }
+import ./rules/colors { Color, Dye, Side }
+import ./rules/game { Baths, Move, Step }
 import ./rules/grid { Spot }
 import ./rules/helpers { at }
 import ./rules/history { Computer, History, Setup }
@@ -36,6 +36,24 @@ pub const finished_cloth = """
   ..kk.ky..
   """
 
+// Whether the script leaves a patch bare for the first, second or third bath, counted from 0.
+pub fn is_bare_for(bath: Int, spot: Spot) -> Bool {
+  ["yogk", "ropk", "bgpk"][bath].has(finished_cloth.replace("\n", "")[spot])
+}
+
+// The color that the script gives a patch in these baths, which may be only the first few.
+pub fn color_after(baths: [Dye], spot: Spot) -> Color {
+  Color.all.first_where(color => Dye.all.all(dye => {
+    color.has(dye) == (baths.find(dye) is some(bath) and is_bare_for(bath, spot))
+  })) else panic("every mix is a color")
+}
+
+// One patch for each way of meeting the three baths.
+pub const one_of_each: List<Text> = ["B2", "C1", "E5", "C4", "F8", "H7", "G2", "E2"]
+
+// How many steps of the script it takes to get through no bath, one, two and all three.
+pub const steps_through = [0, 9, 16, 21]
+
 fn step_of(line: Str) -> Step {
   if line.starts_with("Dip") { return :dip }
   if line.starts_with("Boil") { return :boil }
@@ -64,6 +82,12 @@ pub fn open_saved(text: Str) -> BrowserTab {
   tab.set_frame_rate(10)
   tab.visit("/")
   tab
+}
+
+// Moves an open page to another point in the script, as a second tab would.
+pub fn skip_to(tab: BrowserTab, steps: Int, baths: Baths) {
+  tab.store(:local, "game", json.encode(scripted(steps, setup: Setup { baths, computer: none })))
+  wait(200ms)
 }
 
 pub fn against(side: Side) -> Setup { Setup { computer: Computer { side, skill: :apprentice } } }

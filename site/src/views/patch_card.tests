@@ -1,5 +1,7 @@
 import test_tabs { BrowserTab, css }
-import ../players { open_game, point_at }
+import ../players { color_after, is_bare_for, one_of_each, open_game, point_at, skip_to }
+import ../rules/colors { Color }
+import ../rules/helpers { at, bath_orders }
 
 with test_tabs
 
@@ -30,4 +32,44 @@ test "scraping leaves the dye in, and a patch is given up only when it's lost" {
   expect tab.texts(css(".record li")) == ["Turmeric taken", "Madder kept out", "Indigo to come"]
   expect reachable(tab) == "Green"
   expect tab.texts(css(".given-up")) == ["None of Pure's colors can be reached here."]
+}
+
+// What the card should say of one bath, and the class that styles it.
+fn fate_of(spot: Spot, bath: Int, baths_done: Int) -> (Str, Str) {
+  if bath >= baths_done { return ("to come", "to_come") }
+  if is_bare_for(bath, spot) { ("taken", "taken") } else { ("kept out", "resisted") }
+}
+
+test "a patch's record and futures follow the baths that it met bare, in every order" {
+  set_time_limit(120s)
+  baths = each(bath_orders)
+  tab = open_game(0)
+  for (steps, done) in [(0, 0), (9, 1), (16, 2), (21, 3), (22, 3)] {
+    skip_to(tab, steps, baths)
+    for name in one_of_each {
+      point_at(tab, name)
+      now = color_after(baths[..done], at(name))
+      expect tab.texts(css(".patch h2")) == ["Patch {name}"]
+      expect tab.texts(css(".patch .state"))[0].cut(',').0 == now.label
+      for bath, dye in baths {
+        (words, class) = fate_of(at(name), bath, done)
+        expect tab.texts(css(".record li:nth-child({bath + 1}).{class}")) == ["{dye.label} {words}"]
+      }
+
+      futures = Color.all.filter(color => baths[..done].all(dye => color.has(dye) == now.has(dye)))
+      expect reachable(tab)
+        == if done == 3 { "" } else { futures.map(color => color.label).join(" ") }
+    }
+  }
+}
+
+test "the directions name the baths in the order that they come" {
+  tab = open_game(0)
+  skip_to(tab, 0, [:indigo, :turmeric, :madder])
+  point_at(tab, "D1")
+  expect tab.texts(css(".plans li")) == [
+    "Yellow: wax now, scrape before turmeric, wax before madder",
+    "Red: wax now, scrape before madder",
+    "Blue: wax before turmeric",
+  ]
 }

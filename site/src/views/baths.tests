@@ -1,0 +1,40 @@
+import test_tabs { css, wait }
+import ../paint/patterns { look_of }
+import ../players { distance, open_game, place_in, prompt, skip_to, steps_through }
+import ../rules/advice { advice }
+import ../rules/helpers { bath_orders }
+import ../rules/history { Setup }
+
+with test_tabs
+
+test "the page announces each bath in the game's order, and dips the cloth in that dye" {
+  set_time_limit(120s)
+  baths = each(bath_orders)
+  tab = open_game(0)
+  for round, dye in baths {
+    ground = look_of(dye.color()).ground
+    skip_to(tab, steps_through[round], baths)
+    expect tab.texts(css(".baths b")) == baths.map(bath => Text(bath.label)) + ["Boil"]
+    expect tab.texts(css(".baths [aria-current] b")) == [dye.label]
+    expect tab.attribute(css(".baths [aria-current] ellipse:last-of-type"), "fill") == ground
+    expect tab.count(css(".baths .done")) == round
+    expect tab.texts(css(".advice")) == [advice(:pure, baths, round)]
+
+    skip_to(tab, steps_through[round + 1] - 1, baths)
+    expect prompt(tab) == "Time for the {dye.name} bath"
+    tab.click("Dip in {dye.name}")
+    wait(1300ms)
+    expect prompt(tab) == "In the {dye.name} bath…"
+    (x, y) = place_in(tab, "A2")
+    liquid = tab.color_at(css("#marks"), x, y)
+    expect baths.min_by(bath => distance(liquid, look_of(bath.color()).ground)) == dye
+    wait(2s)
+  }
+}
+
+test "the beads show whose each move is, whichever side opens" {
+  tab = open_game(0, setup: Setup { opener: :blend, computer: none })
+  expect tab.count(css(".beads .blend:nth-child(odd)")) == 9
+  expect tab.count(css(".beads .pure:nth-child(even)")) == 9
+  expect prompt(tab) == "Blend to move" and tab.texts(css(".moving h2")) == ["Blend"]
+}
