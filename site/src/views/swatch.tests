@@ -1,0 +1,69 @@
+import test_tabs { BrowserTab, css }
+import ../players { one_of_each, open_game, point_at }
+import ../rules/colors { Side }
+
+with test_tabs
+
+// The color whose ground and pattern a swatch has, if it has both and the pattern is drawn on top.
+fn color_of(tab: BrowserTab, swatch: Str) -> Color? {
+  lines = css("{swatch} > rect + path:last-child")
+  width = try (try tab.attribute(lines, "stroke-width")).to_float()
+  if not tab.is_visible(lines) or tab.attribute(lines, "fill") != "none" { return none }
+  Color.all.first_where(color => {
+    look = look_of(color)
+    tab.attribute(css("{swatch} > rect"), "fill") == look.ground
+      and tab.attribute(lines, "d") == look.pattern.path
+      and tab.attribute(lines, "stroke") == look.ink
+      and look.pattern.line_width <= width <= 2.0 * look.pattern.line_width
+  })
+}
+
+// The names of the colors that are shown, one in each of these rows.
+fn shown_in(tab: BrowserTab, rows: Str) -> List<Text> {
+  List.filled_by(tab.count(css(rows)), row => {
+    Text(color_of(tab, "{rows}:nth-child({row + 1}) .swatch")?.label else "no color")
+  })
+}
+
+test "each swatch beside the cloth has the ground and the pattern of the color that's named" {
+  tab = open_game(9)
+  expect shown_in(tab, ".score.pure li") == ["Yellow", "Red", "Blue"]
+  expect shown_in(tab, ".score.blend li") == ["Orange", "Green", "Purple"]
+  expect shown_in(tab, ".reach li") == tab.texts(css(".reach li"))
+  expect color_of(tab, ".patch header .swatch") == :cream
+
+  // That's all of them.
+  expect tab.count(css(".swatch")) == 3 + 3 + 8 + 1
+}
+
+test "a patch's card has the swatch of the color that the patch is now" {
+  tab = open_game(9)
+  point_at(tab, "E2")
+  expect color_of(tab, ".patch header .swatch") == :yellow
+  boiled = open_game(22)
+  for i, name in one_of_each {
+    point_at(boiled, name)
+    expect color_of(boiled, ".patch header .swatch") == Color.all[i]
+  }
+}
+
+test "the guide shows all eight colors, each with its own swatch" {
+  tab = open_game(0)
+  tab.click("How to play")
+  for i, names in ["Yellow Red Blue", "Orange Green Purple", "Cream Black"] {
+    figures = ".guide > ul > li:nth-child({i + 1}) figure"
+    expect tab.texts(css(figures)).join(" ") == names
+    expect shown_in(tab, figures).join(" ") == names
+  }
+}
+
+test "the choice of a side shows the swatches of its targets" {
+  tab = open_game(0)
+  tab.click("New cloth")
+  for side in Side.all {
+    for i, color in side.targets {
+      expect color_of(tab, "[aria-label={side.label}] ~ .targets .swatch:nth-child({i + 1})")
+        == color
+    }
+  }
+}
