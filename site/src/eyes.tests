@@ -55,7 +55,7 @@ const waxed_grounds = [
 ]
 
 // The weave and the folds darken the cloth by up to a fifth.
-fn shaded_distance(pixel: TestColor, hex: Str) -> Int {
+pub fn shaded_distance(pixel: TestColor, hex: Str) -> Int {
   relit = [100, 93, 86, 80].map(light => {
     TestColor { r: pixel.r * 100 / light, g: pixel.g * 100 / light, b: pixel.b * 100 / light }
   })

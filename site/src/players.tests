@@ -54,14 +54,15 @@ pub const one_of_each: List<Text> = ["B2", "C1", "E5", "C4", "F8", "H7", "G2", "
 // How many steps of the script it takes to get through no bath, one, two and all three.
 pub const steps_through = [0, 9, 16, 21]
 
-fn step_of(line: Str) -> Step {
+// A move may end with its number of turns, as in "Wax Hook B6 1".
+pub fn step_of(line: Str) -> Step {
   if line.starts_with("Dip") { return :dip }
   if line.starts_with("Boil") { return :boil }
   words = line.words().list()
   :press(Move {
     tool: Tool.from_name(words[0].lower_ascii()) else panic("no such tool"),
     motif: Motif.from_name(words[1].lower_ascii()) else panic("no such stamp"),
-    turns: 0,
+    turns: if words.size > 3 { Int(words[3][0] - '0') } else { 0 },
     spot: at(words[2]),
   })
 }

@@ -1,7 +1,7 @@
 import test_tabs { css }
-import ../eyes { eye_on, patches_where }
+import ../eyes { Eye, eye_on, patches_where, shaded_distance }
 import ../players {
-  color_after, is_bare_for, line_up, one_of_each, open_game, skip_to, steps_through,
+  color_after, distance, is_bare_for, line_up, one_of_each, open_game, skip_to, steps_through,
 }
 import ../rules/designs { Design }
 import ../rules/helpers { at, bath_orders }
@@ -61,4 +61,67 @@ test "the forecast shows every patch with its color and its pattern" {
   baths = each(rotations)
   eye = eye_on(open_game(20, setup: Setup { baths, computer: none }), "#forecast")
   expect patches_where(spot => not eye.sees(spot, color_after(baths, spot))) == []
+}
+
+// The color whose ground is nearest, at a place that's measured from the picture's top left corner.
+fn ground_at(eye: Eye, x: Int, y: Int) -> Color? {
+  pixel = eye.pixel(0, x - 50, y - 50)
+  Color.all.min_by(color => shaded_distance(pixel, look_of(color).ground))
+}
+
+test "the hem takes every bath, and its border shows their order once it's boiled" {
+  set_time_limit(120s)
+  baths = each(bath_orders)
+  tab = open_game(0)
+  eye = eye_on(tab, "#cloth")
+  for (steps, done) in [(0, 0), (8, 0), (9, 1), (16, 2), (21, 3), (22, 3)] {
+    skip_to(tab, steps, baths)
+
+    // E2 is bare for every bath, as the hem is.
+    for (x, y) in [(25, 25), (975, 25), (25, 975), (975, 975)] {
+      expect ground_at(eye, x, y) == color_after(baths[..done], at("E2"))
+    }
+  }
+
+  for i, dye in baths { expect ground_at(eye, 66 + 100 * i / 3, 32) == dye.color() }
+}
+
+test "the pins are in just the patches that this round has changed" {
+  set_time_limit(120s)
+  tab = open_game(11)
+  eye = eye_on(tab, "#cloth")
+  expect patches_where(spot => distance(eye.pixel(spot, 76, 31), "#4fd0c0") < 90)
+    == ["E4", "D5", "E5", "F5", "E6", "H7", "I7", "H8"]
+}
+
+// How much red, green and blue light some patches give back, along a line through each.
+fn light_from(eye: Eye, names: Str) -> (Int, Int, Int) {
+  pixels = names.words()
+    .list()
+    .flat_map(name => List.filled_by(40, i => eye.pixel(at(name), 10 + 2 * i, 50)))
+  (pixels.sum(it => it.r), pixels.sum(it => it.g), pixels.sum(it => it.b))
+}
+
+test "the crackle has the dye of a bath that was kept out, and spares patches that met them all" {
+  set_time_limit(120s)
+  baths = each(rotations)
+  tab = open_game(21, setup: Setup { baths, computer: none })
+  eye = eye_on(tab, "#cloth")
+
+  // All of these are bare for the last bath, so the boil changes only their crackle.
+  groups = ["B5 B6 C6 B7 G2 G3", "H7 H8", "D2 E2 F2"]
+  before = groups.map(names => light_from(eye, names))
+  skip_to(tab, 22, baths)
+  after = groups.map(names => light_from(eye, names))
+  for bath in 0..2 {
+    (was, now) = (before[bath], after[bath])
+    kept = [F64(now.0) / F64(was.0), F64(now.1) / F64(was.1), F64(now.2) / F64(was.2)]
+    expect match baths[bath] {
+      :turmeric => kept[0] > kept[1] > kept[2]
+      :madder => kept[0] > kept[1] and kept[1] - kept[2] < kept[0] - kept[1]
+      :indigo => kept[0] < kept[1] < kept[2]
+    }
+  }
+
+  expect after[2] == before[2]
 }

@@ -1,0 +1,75 @@
+import json
+import test_tabs { css }
+import ../eyes { Eye, eye_on, patches_where }
+import ../numerals { number_on }
+import ../players { color_after, is_bare_for, line_up, open_game, open_saved, step_of }
+import ../rules/helpers { at, bath_orders }
+import ../rules/history { History, Setup }
+
+with test_tabs
+
+// Every number on the cloth, with the color of the patch that it's on.
+fn badges(eye: Eye, picture: [Color]) -> List<Text> {
+  grid.spots.filter_map(spot => "{picture[spot].name} {try number_on(eye, spot)}").sorted()
+}
+
+test "the boiled cloth has each largest area's size painted on it" {
+  set_time_limit(120s)
+  picture = grid.spots.map(spot => color_after(bath_orders[0], spot))
+  expect badges(eye_on(open_game(22), "#marks"), picture)
+    == ["blue 2", "green 2", "orange 3", "purple 4", "red 4", "yellow 2"]
+}
+
+// It's played on the Parang design, and Blend opens.
+const lopsided_game: List<Text> = [
+  "Scrape Wave C8 1", "Wax Hook B6 1", "Scrape Boat C5 1", "Wax Bud C4", "Scrape Fern E5",
+  "Wax Leaf F4 1", "Scrape Bird G4 3", "Wax Flower F2", "Dip",
+  "Scrape Boat D3 1", "Wax Wave E7 1", "Scrape Flower C5", "Wax Leaf B8", "Scrape Fern A6 3",
+  "Wax Hook G4 1", "Dip",
+  "Scrape Wave E7 1", "Wax Boat B6", "Scrape Leaf B8", "Wax Reed D3 1", "Dip", "Boil",
+]
+
+test "a size may have two digits, and a color that's missing has none" {
+  set_time_limit(120s)
+  history = History {
+    setup: Setup { design: :parang, opener: :blend, computer: none },
+    steps: lopsided_game.map(line => step_of(line)),
+  }
+
+  tab = open_saved(json.encode(history))
+  expect tab.texts(css(".target b")) == ["4", "9", "0", "0", "10", "1"]
+  expect badges(eye_on(tab, "#marks"), history.game().forecast())
+    == ["green 10", "purple 1", "red 9", "yellow 4"]
+}
+
+test "a color's lens numbers each patch with the waxings and scrapings that it would take" {
+  set_time_limit(120s)
+  tab = open_game(1)
+  tab.click(css(".target", showing: "Red"))
+  eye = eye_on(tab, "#marks")
+
+  // A1 is waxed and D1 is bare. E4 has just been waxed.
+  expect ["A1", "D1", "E4"].map(name => number_on(eye, at(name)) else 0) == [2, 3, 2]
+  tab.click(css(".target", showing: "Yellow"))
+  expect ["A1", "D1", "E4"].map(name => number_on(eye, at(name)) else 0) == [2, 1, 0]
+}
+
+test "before the last bath, a color's lens leaves just the patches that met the right two" {
+  set_time_limit(120s)
+  tab = open_game(16, setup: Setup { baths: [:indigo, :turmeric, :madder], computer: none })
+  tab.click(css(".target", showing: "Purple"))
+  eye = eye_on(tab, "#marks")
+  expect patches_where(spot => eye.pixel(spot, 20, 80).a < 150)
+    == patches_where(spot => is_bare_for(0, spot) and not is_bare_for(1, spot))
+}
+
+test "the stamp lights the patches that it would change, and dims the rest of its shape" {
+  set_time_limit(120s)
+  tab = open_game(0)
+  tab.click("Turn")
+  line_up(tab, "Wax Hook E3")
+  eye = eye_on(tab, "#marks")
+  pixels = grid.spots.map(spot => eye.pixel(spot, 20, 80))
+  expect patches_where(spot => pixels[spot].a > 50 and pixels[spot].r > 200) == ["E3", "D4"]
+  expect patches_where(spot => pixels[spot].a > 50 and pixels[spot].r < 50) == ["D3", "F3"]
+}
