@@ -1,5 +1,6 @@
 import test_tabs { BrowserTab, css, open_tab, wait }
-import ../players { against, click_patch, open_game, play, prompt, saved }
+import ../players { against, click_patch, open_game, play, prompt, saved, scripted }
+import ../rules/history { Computer, Setup }
 
 with test_tabs
 
@@ -12,6 +13,27 @@ test "the computer answers a move, and the cloth takes no click meanwhile" {
   expect saved(tab).steps.size == 1
   wait(2s)
   expect prompt(tab) == "Your move" and saved(tab).steps.size == 2
+}
+
+test "the page makes the move that the search chooses, at the level that was set" {
+  set_time_limit(120s)
+  setup = Setup {
+    baths: [:madder, :indigo, :turmeric],
+    computer: Computer { side: :blend, skill: each(Skill.all) },
+    seed: 3,
+  }
+
+  before = scripted(3, setup: setup)
+  moves = Skill.all.filter_map(
+    skill => opponent.choose_move(before.game(), skill, before.seed_for_next_move())
+  )
+
+  // Each level would make a different move here.
+  expect moves[0] != moves[1] and moves[1] != moves[2] and moves[0] != moves[2]
+  tab = open_game(3, setup: setup)
+  wait(3s)
+  skill = setup.computer?.skill else panic("it was set")
+  expect saved(tab).steps == before.steps + [:press(moves[Int(skill)])]
 }
 
 test "Undo stops a move that the computer was about to make" {

@@ -44,3 +44,18 @@ test "the result names the winner, and in a rematch the other side opens" {
   tab.click("Play again")
   expect prompt(tab) == "The apprentice's move" and saved(tab).setup.design == :parang
 }
+
+test "each new cloth draws its order of the baths afresh" {
+  set_time_limit(120s)
+  tab = open_game(0)
+  var first_baths = Set<Text>()
+  for _ in 0..10 {
+    tab.click("New cloth")
+    tab.click("Begin")
+    shown = tab.texts(css(".baths b"))[..3]
+    expect shown == saved(tab).setup.baths.map(dye => Text(dye.label))
+    first_baths.add(shown[0])
+  }
+
+  expect first_baths.size == 3
+}
