@@ -298,6 +298,8 @@ pub fn Game.after(self, steps: [Step]) -> Game {
   var game = copy self
   for done, step in steps {
     invariant game == @replayed(steps[..done])
+
+    // What's in reach only ever shrinks.
     invariant every spot: Spot {
       every color: Color {
         if game.can_reach(spot, color) { @can_reach(spot, color) }
@@ -335,8 +337,6 @@ fn moves_with(motif: Motif, cloth: Cloth) -> List<Move> {
 
   var moves = List<Move>()
   for turns in 0..4 {
-    invariant lists_up_to(moves, motif, cloth, turns, 0)
-
     for spot in 0..grid.patch_count {
       invariant lists_up_to(moves, motif, cloth, turns, spot)
 

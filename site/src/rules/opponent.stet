@@ -217,7 +217,6 @@ fn ranked(game: Game, prices: Prices, whim: Int, seed: Int) -> List<Option> {
   var rng = random.new(seed), options = options_in(game, prices)
   spec plain = options
   for at in 0..options.size {
-    invariant options.size == plain.size
     invariant every i in 0..plain.size {
       options[i].move == plain[i].move
         and plain[i].worth <= options[i].worth

@@ -35,12 +35,8 @@ pub fn forecast(patch: Patch, baths: [Dye]) -> Color {
   }
 
   var dipped = patch
-  for done, dye in baths {
+  for dye in baths {
     invariant dipped.is_waxed == patch.is_waxed
-    invariant every other: Dye {
-      dipped.color.has(other)
-        == (patch.color.has(other) or (baths[..done].has(other) and not patch.is_waxed))
-    }
 
     dipped = dipped.dipped(dye)
   }

@@ -28,10 +28,9 @@ pub fn tally(picture: [Color]) -> Tally {
   var counts = List.filled(Color.all.size, 0)
   var is_seen = [false; patch_count]
   for spot, color in picture {
-    invariant areas.size == Color.all.size and counts.size == Color.all.size
     invariant is_closed(is_seen, picture) and every earlier in 0..spot { is_seen[earlier] }
-    invariant every kind: Color { counts[Int(kind)] == picture[..spot].count(it => it == kind) }
-    invariant every kind: Color { is_area(areas[Int(kind)], picture, kind) }
+
+    // No area among the patches that have been seen is larger than the one that's kept.
     invariant every start: Spot {
       if is_seen[start] {
         has_no_area_above(areas[Int(picture[start])].size, start, picture)
@@ -76,7 +75,6 @@ fn area_around(start: Spot, picture: [Color], edit is_seen: [Bool; patch_count])
   var area: List<Spot> = [start], next = 0
   is_seen[start] = true
   while next < area.size {
-    invariant area.has(start) and is_area(area, picture, picture[start])
     invariant has_marked(area, before, is_seen) and has_searched(area, next, picture, is_seen)
 
     spec here = area[next]

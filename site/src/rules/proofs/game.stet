@@ -24,7 +24,6 @@ proof fn has_room(game: Game, spot: Spot) {
 
   low = max(spot - 19, 0)
   high = min(spot + 20, grid.patch_count)
-  prove game.cloth == game.cloth[..low] + game.cloth[low..high] + game.cloth[high..]
   prove game.cloth[..low].count(patch => patch.is_pinned) < low
     or game.cloth[high..].count(patch => patch.is_pinned) < grid.patch_count - high
 }
