@@ -24,8 +24,10 @@ test "the advice follows the order of the baths" {
     == "Lay the ground. Waxed patches can still end yellow or red, and bare ones blue."
   expect advice(:blend, baths, 0)
     == "Lay the ground. Bare patches can still end green or purple, and waxed ones orange."
-  expect advice(:pure, baths, 1).starts_with("Wax blue patches to keep them blue.")
-  expect advice(:blend, baths, 1).starts_with("Scrape cream patches to send them toward orange.")
+  expect advice(:pure, baths, 1)
+    == "Wax blue patches to keep them blue. Cream that's scraped may be caught later as yellow."
+  expect advice(:blend, baths, 1)
+    == "Scrape cream patches to send them toward orange. Waxed blue may be turned purple later."
   expect advice(:pure, baths, 2)
     == "Scrape cream patches to make them red, or wax yellow ones to keep them yellow."
   expect advice(:blend, baths, 2)

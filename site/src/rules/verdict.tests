@@ -16,5 +16,10 @@ test "a tie is explained" {
     detail: "It's 1 all, but Pure has more patches in its colors: 2 to 1.",
   }
 
+  expect verdict(Setup {}, top_row([:green, :red, :green])) == Verdict {
+    headline: "The apprentice wins by a thread",
+    detail: "It's 1 all, but Blend has more patches in its colors: 2 to 1.",
+  }
+
   expect verdict(Setup {}, top_row([:red, :green])).headline == "A draw, 1 all"
 }
