@@ -75,7 +75,8 @@ fn Prices.worth_of(self, cloth: Cloth) -> Int {
 }
 
 fn Prices.worth_of_areas(self, cloth: Cloth) -> Int {
-  tally = score.tally(cloth.map(patch => patch.dipped(@baths[0]).color))
+  next_bath = @baths[0]
+  tally = score.tally(cloth.map(patch => patch.dipped(next_bath).color))
   Color.all.sum(color => tally.largest_area(color).size * @in_area[Int(color)])
 }
 
@@ -105,17 +106,17 @@ fn options_in(game: Game, prices: Prices) -> List<Option> {
       is_allowed(option.move, game) and option.worth == worth_after(option.move, game, prices)
     }
 
-    invariant every effect in tried {
-      any option in options { effect_of(option.move, game) == effect }
+    invariant every known in tried {
+      any option in options { effect_of(option.move, game) == known }
     }
 
     invariant every earlier in moves[..at] { tried.has(effect_of(earlier, game)) }
 
-    if not tried.add(effect_of(move, game)) { continue }
-    options.push(Option {
-      move,
-      worth: prices.worth_of(cloth.stamped(game.cloth, move.tool, move.footprint())),
-    })
+    effect = effect_of(move, game)
+    if not tried.add(effect) { continue }
+    after = cloth.stamped(game.cloth, move.tool, effect.1)
+    prove after == cloth.stamped(game.cloth, move.tool, move.footprint())
+    options.push(Option { move, worth: prices.worth_of(after) })
   }
 
   prove every move in moves {
