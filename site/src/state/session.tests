@@ -22,10 +22,12 @@ test "a move in a tab that has fallen behind isn't made on the newer cloth" {
   move_on_unheard(tab, 9)
   click_patch(tab, "D2")
   expect saved(tab) == scripted(9)
+  expect tab.texts(css(".baths [aria-current] b")) == ["Madder"]
 }
 
-test "a save that repeats a bath gives way to a new game" {
-  damaged = json.encode(scripted(12)).replace("madder", "turmeric")
+test "a save that repeats a bath, or has a move off the cloth, gives way to a new game" {
+  (good, bad) = each(("madder", "turmeric"), (`"spot":40`, `"spot":81`))
+  damaged = json.encode(scripted(12)).replace(good, bad)
   tab = open_saved(damaged)
   expect tab.texts(css(".baths b")) == ["Turmeric", "Madder", "Indigo", "Boil"]
   expect prompt(tab) == "Your move" and tab.count(css(".beads .spent")) == 0
