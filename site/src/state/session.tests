@@ -25,6 +25,23 @@ test "a move in a tab that has fallen behind isn't made on the newer cloth" {
   expect tab.texts(css(".baths [aria-current] b")) == ["Madder"]
 }
 
+test "Play again in a tab that has fallen behind doesn't wipe the game that's under way" {
+  tab = open_game(22)
+  move_on_unheard(tab, 11)
+  tab.click("Play again")
+  expect saved(tab) == scripted(11)
+}
+
+test "a new cloth in a tab that has fallen behind warns before it replaces a game" {
+  tab = open_game(0)
+  tab.click("New cloth")
+  move_on_unheard(tab, 11)
+  tab.click("Begin")
+  expect saved(tab) == scripted(11) and tab.has_text(css("dialog"), "will be lost")
+  tab.click("Begin")
+  expect saved(tab).steps.is_empty() and tab.count(css("dialog")) == 0
+}
+
 test "a save that repeats a bath, or has a move off the cloth, gives way to a new game" {
   (good, bad) = each(("madder", "turmeric"), (`"spot":40`, `"spot":81`))
   damaged = json.encode(scripted(12)).replace(good, bad)
