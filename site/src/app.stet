@@ -15,15 +15,20 @@ import ./views/new_cloth { NewCloth }
 import ./views/patch_card { PatchCard }
 import ./views/scores { Forecast, ScoreCard }
 
+// No handler can write over a game that its tab hasn't seen, by going around `session.save`.
+claim never uses Storage.set except [session.save, remember_guide]
+
+live has_read_guide = storage.slot("has_read_guide", false)
+
+fn remember_guide() { @has_read_guide.set(true) }
+
 view Page() {
   var is_setting_up = false
   var is_reading_guide = false
 
-  live has_read_guide = storage.slot("has_read_guide", false)
-
   fn close_guide() {
     @is_reading_guide = false
-    @has_read_guide.set(true)
+    remember_guide()
   }
 
   <main class="dark workshop" on.keydown={keys.press(event)}>

@@ -20,20 +20,27 @@ pub live mover = if @phase is :working(side) and @setup.is_person(side) { some(s
 pub live advised =
   @setup.computer.map(computer => computer.side.other()) else @game.side_of_move(@game.moves.size)
 
-// Does nothing if the rules refuse the step, or if another tab has moved the game on meanwhile.
+// If another tab has changed the game meanwhile, this only catches up with it, and returns false.
+pub fn save(next: History) -> Bool {
+  seen = @history
+  @saved.change(it => {
+    if it != seen { return false }
+    it = next
+    true
+  })
+}
+
+// Does nothing if the rules refuse the step.
 pub fn take_step(step: Step) {
   if @game.refusal_of(step) is not none { return }
-  seen = @history
-  @saved.change(it => if it == seen { it.steps.push(step) })
+  _ = save(History { setup: @setup, steps: @history.steps + [step] })
 }
 
 pub live can_undo = @history.undone() is not none
 
-// Does nothing if another tab has moved the game on meanwhile, since that may be past a bath.
 pub fn undo() {
-  seen = @history
-  earlier = seen.undone() else return
-  @saved.change(it => if it == seen { it = earlier })
+  earlier = @history.undone() else return
+  _ = save(earlier)
 }
 
 pub live is_under_way = not @history.steps.is_empty() and not @game.is_boiled
