@@ -45,15 +45,16 @@ pub fn undo() {
 
 pub live is_under_way = not @history.steps.is_empty() and not @game.is_boiled
 
-pub fn begin(design: Design, computer: Computer?, opener: Side) {
+// Returns false if this tab had fallen behind, and so hadn't shown the game that would be lost.
+pub fn begin(design: Design, computer: Computer?, opener: Side) -> Bool {
   seed = u32(Random.below(1_000_000))
   var baths: List<Dye> = Dye.all, rng = random.new(seed)
   rng.shuffle(edit baths)
-  @saved.set(History { setup: Setup { design, baths, opener, computer, seed } })
+  save(History { setup: Setup { design, baths, opener, computer, seed } })
 }
 
 // The same players go on to the next design, and the other one opens.
 pub fn play_again() {
   design = Design.all[(Int(@setup.design) + 1) % Design.all.size]
-  begin(design, @setup.computer, @setup.opener.other())
+  _ = begin(design, @setup.computer, @setup.opener.other())
 }

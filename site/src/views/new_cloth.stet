@@ -16,8 +16,7 @@ pub view NewCloth(on.close) {
 
   fn begin() {
     computer = @skill.map(skill => Computer { side: @side.other(), skill })
-    session.begin(@design, computer, @side)
-    on.close()
+    if session.begin(@design, computer, @side) { on.close() }
   }
 
   <dialog.Dialog aria-label="A new cloth" on.close={on.close()}>
