@@ -1,3 +1,4 @@
+import ../players { step_of }
 import ./designs { Design }
 import ./grid
 import ./helpers { play_at_random, random_game }
@@ -95,6 +96,21 @@ test "the master's last move scores as well as any" {
   chosen = choose_move(game, :master, 0) else panic("it's the last move")
   expect lead_after(game, chosen, side)
     == game.legal_moves().map(move => lead_after(game, move, side)).max()
+}
+
+test "the master doesn't lose by a thread where its last move could draw" {
+  lines: List<Text> = [
+    "Scrape Bird B2 2", "Scrape Boat I4", "Scrape Flower C4 3", "Wax Leaf C6 2", "Wax Reed E9 3",
+    "Wax Wave G4", "Scrape Bud E5 3", "Wax Fern C2 1", "Dip",
+    "Scrape Fern I3 2", "Scrape Boat G3", "Scrape Hook C4", "Wax Bud C9", "Scrape Bird C2",
+    "Scrape Wave C5 3", "Dip",
+    "Scrape Bud E8 2", "Scrape Boat G7 3", "Wax Wave H3 1",
+  ]
+
+  game = Game([:turmeric, :madder, :indigo], :pure, Design.kawung.wax())
+    .after(lines.map(line => step_of(line)))
+  chosen = choose_move(game, :master, 0) else panic("it's the last move")
+  expect score.tally(game.after([:press(chosen)]).forecast()).leader() is none
 }
 
 // Returns how many of `games` the first skill wins, taking each side and each turn by rotation.
