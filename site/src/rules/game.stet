@@ -98,6 +98,12 @@ pub fn Game.standing_of(self, spot: Spot) -> Patch {
   Patch { ..patch, is_pinned: patch.is_pinned or @moves_left() == 0 }
 }
 
+pub fn Game.standing(self) -> Cloth {
+  claim every spot: Spot { result[spot] == @standing_of(spot) }
+
+  List.filled_by(grid.patch_count, spot => @standing_of(spot))
+}
+
 // Whether some way of playing on, by both players, would leave this patch with this color.
 pub fn Game.can_reach(self, spot: Spot, target: Color) -> Bool {
   // After the last bath, a patch can reach its own color and no other.

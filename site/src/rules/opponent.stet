@@ -82,8 +82,9 @@ fn Prices.worth_of_areas(self, cloth: Cloth) -> Int {
 
 spec fn is_allowed(move: Move, game: Game) -> Bool { game.refusal_of(:press(move)) is none }
 
+// A move is judged by what each patch can really reach in the game that it leads to.
 spec fn worth_after(move: Move, game: Game, prices: Prices) -> Int {
-  prices.worth_of(cloth.stamped(game.cloth, move.tool, move.footprint()))
+  prices.worth_of(game.after([:press(move)]).standing())
 }
 
 // Of the moves that change the same patches with the same stamp, this keeps one.

@@ -27,7 +27,7 @@ fn plain_worth(side: Side, game: Game) -> Int {
   grid.spots.sum(spot => {
     is_in_area = tally.largest_area(dipped[spot].color).has(spot)
     Side.all.sum(player => {
-      alone = hope_for(player, game.cloth[spot], baths)
+      alone = hope_for(player, game.standing_of(spot), baths)
       joined = if is_in_area { weight * hope_for(player, dipped[spot], baths[1..]) } else { 0 }
       if player == side { alone + joined } else { -alone - joined }
     })
@@ -64,7 +64,8 @@ test "second thoughts play on for three moves, each the best for whoever makes i
     :working(mover) = ahead.phase() else break
     own = Prices(mover, ahead.baths_to_come())
     replies = ahead.legal_moves().map(reply => ahead.after([:press(reply)]))
-    ahead = replies.max_by(reply => own.worth_of(reply.cloth)) else panic("there's always a move")
+    ahead =
+      replies.max_by(reply => own.worth_of(reply.standing())) else panic("there's always a move")
   }
 
   expect lasting_worth(game, move, prices) == plain_worth(side, ahead)
@@ -82,12 +83,14 @@ test "the master plays out the twelve moves that look best, and makes the one th
     == best_looking.max_by(move => lasting_worth(game, move, prices))
 }
 
-fn lead_after(game: Game, move: Move, side: Side) -> Int {
+// The lead in the score, and then in the patches that settle a tie.
+fn lead_after(game: Game, move: Move, side: Side) -> (Int, Int) {
   tally = score.tally(game.after([:press(move)]).forecast())
-  tally.score(side) - tally.score(side.other())
+  other = side.other()
+  (tally.score(side) - tally.score(other), tally.coverage(side) - tally.coverage(other))
 }
 
-test "the master's last move scores as well as any" {
+test "the master's last move does as well as any, in the score and in the tie-break" {
   set_time_limit(120s)
   var rng = random.new(each(0..6))
   var game = random_game(edit rng)
