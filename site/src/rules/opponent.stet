@@ -84,6 +84,7 @@ spec fn is_allowed(move: Move, game: Game) -> Bool { game.refusal_of(:press(move
 
 // A move is judged by what each patch can really reach in the game that it leads to.
 spec fn worth_after(move: Move, game: Game, prices: Prices) -> Int {
+  opaque
   prices.worth_of(game.after([:press(move)]).standing())
 }
 
@@ -113,11 +114,10 @@ fn options_in(game: Game, prices: Prices) -> List<Option> {
 
     invariant every earlier in moves[..at] { tried.has(effect_of(earlier, game)) }
 
-    effect = effect_of(move, game)
-    if not tried.add(effect) { continue }
-    after = cloth.stamped(game.cloth, move.tool, effect.1)
-    prove after == cloth.stamped(game.cloth, move.tool, move.footprint())
-    options.push(Option { move, worth: prices.worth_of(after) })
+    if not tried.add(effect_of(move, game)) { continue }
+    worth = prices.worth_of(game.after([:press(move)]).standing())
+    prove worth == worth_after(move, game, prices)
+    options.push(Option { move, worth })
   }
 
   prove every move in moves {
@@ -153,6 +153,13 @@ proof fn same_effect_is_alike(a: Move, b: Move, game: Game) {
   claim if effect_of(a, game) == effect_of(b, game) { is_alike(a, b, game) }
 }
 
+proof fn alike_is_worth_the_same(a: Move, b: Move, game: Game, prices: Prices) {
+  require is_allowed(a, game) and is_allowed(b, game) and is_alike(a, b, game)
+  claim worth_after(a, game, prices) == worth_after(b, game, prices)
+
+  prove game.after([:press(a)]).standing() == game.after([:press(b)]).standing()
+}
+
 // What a move comes to once both players have gone on greedily for a while.
 fn lasting_worth(game: Game, move: Move, prices: Prices) -> Int {
   var ahead = game.after([:press(move)])
@@ -162,7 +169,7 @@ fn lasting_worth(game: Game, move: Move, prices: Prices) -> Int {
     ahead = ahead.after([:press(best.move)])
   }
 
-  prices.worth_of(ahead.cloth)
+  prices.worth_of(ahead.standing())
 }
 
 fn whim_of(skill: Skill, game: Game) -> Int {
@@ -194,6 +201,16 @@ pub fn choose_move(game: Game, skill: Skill, seed: Int) -> Move? {
   proof is_never_stuck(game)
   prices = Prices(side, game.baths_to_come())
   options = ranked(game, prices, whim_of(skill, game), seed)
+  prove every move: Move {
+    every option in options {
+      if is_allowed(move, game) and is_alike(option.move, move, game) {
+        worth_after(option.move, game, prices) == worth_after(move, game, prices)
+      }
+    }
+  } by {
+    alike_is_worth_the_same(option.move, move, game, prices)
+  }
+
   shortlist = options[..min(skill.second_thoughts, options.size)]
   lasting = shortlist.max_by(option => lasting_worth(game, option.move, prices))
   (lasting else try options.first()).move
