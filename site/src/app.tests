@@ -79,6 +79,16 @@ test "a double click makes one move" {
   expect saved(tab).steps.size == 1
 }
 
+test "a double click makes one move, even if the mouse slips between its halves" {
+  tab = open_game(0)
+  click_patch(tab, "D4")
+  (x, y) = place_in(tab, "D4")
+  tab.point_at(css("#marks"), x + 1.0, y)
+  tab.pointer_down()
+  tab.pointer_up()
+  expect saved(tab).steps.size == 1
+}
+
 test "a press that slides off its patch is called off, and the right button only turns the stamp" {
   tab = open_game(0)
   line_up(tab, "Wax Hook D1")

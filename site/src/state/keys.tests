@@ -31,6 +31,17 @@ test "Enter presses a hint, dips the cloth, and presses again in the next round"
   expect saved(tab).steps.size == 10
 }
 
+test "Space that's held down for a round's last move doesn't dip the cloth too" {
+  tab = open_game(7)
+  type_keys(tab, "h")
+  wait(1s)
+  tab.key_down("space")
+  tab.key_repeat("space")
+  tab.key_up("space")
+  wait(3s)
+  expect saved(tab).steps.size == 8 and tab.is_enabled("Undo")
+}
+
 test "the keys do nothing behind a dialog" {
   tab = open_game(5)
   tab.click("New cloth")
