@@ -40,6 +40,8 @@ test "Space that's held down for a round's last move doesn't dip the cloth too" 
   tab.key_up("space")
   wait(3s)
   expect saved(tab).steps.size == 8 and tab.is_enabled("Undo")
+  type_keys(tab, "space")
+  expect prompt(tab) == "In the turmeric bath…"
 }
 
 test "the keys do nothing behind a dialog" {

@@ -15,7 +15,13 @@ import ./rack { Stamps, Tools }
 live outcome = verdict(session.setup, score.tally(session.game.forecast()))
 
 pub view Bench() {
-  <section class="panel bench" aria-label="Workbench" tabindex="-1">
+  <section
+    class="panel bench"
+    aria-label="Workbench"
+    tabindex="-1"
+    // Dip takes the focus after a round's last move, for which Space may still be down.
+    on.keydown={if event.key == " " and event.repeat { event.prevent_default() }}
+  >
     <h2 aria-live="polite">{headline()}</h2>
     match session.phase {
       _ if vat.is_busy => {}

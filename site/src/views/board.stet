@@ -16,8 +16,12 @@ import ../state/viewing
 
 const resolution = 1400
 
+// How many pixels a mouse may slip between the halves of a double click.
+const slip = 8.0
+
 pub view Board() {
   var pressed_on: Spot? = none
+  var clicked_at: Point? = none
 
   live aimed = if computer.intended is some(move) { some(move) } else { hand.move }
   live latest_change = session.history.latest_change()
@@ -60,7 +64,21 @@ pub view Board() {
   fn release(event: PointerEvent) {
     spot = replace(edit @pressed_on, none) else return
     if spot_under(event) != spot { return }
+    @clicked_at = Point { x: event.x, y: event.y }
     if hand.cursor == spot { hand.press() } else { hand.rest_on(spot) }
+  }
+
+  // A slip doesn't aim the next stamp, or a double click would press that too.
+  fn hover(event: PointerEvent) {
+    here = Point { x: event.x, y: event.y }
+    if @clicked_at is some(click) and click.distance_to(here) < slip { return }
+    @clicked_at = none
+    hand.hover_over(spot_under(event))
+  }
+
+  fn leave() {
+    @clicked_at = none
+    hand.lift()
   }
 
   <div class="board">
@@ -76,12 +94,12 @@ pub view Board() {
       on.pointerdown={
         @pressed_on = if event.button == 0 and not event.ctrl { spot_under(event) } else { none }
       }
-      on.pointermove={if not event.touch { hand.hover_over(spot_under(event)) }}
-      on.pointerleave={if not event.touch and not event.pen { hand.lift() }}
+      on.pointermove={if not event.touch { hover(event) }}
+      on.pointerleave={if not event.touch and not event.pen { leave() }}
       on.pointerup={release(event)}
       on.contextmenu.prevent={hand.turn()}
-      on.keydown.enter.prevent={hand.press()}
-      on.keydown.space.prevent={hand.press()}
+      on.keydown.enter.prevent={if not event.repeat { hand.press() }}
+      on.keydown.space.prevent={if not event.repeat { hand.press() }}
     ></canvas>
   </div>
 }
