@@ -1,5 +1,5 @@
 import test_tabs { BrowserTab, wait }
-import ../players { open_game, prompt, saved }
+import ../players { against, colors_on, open_game, prompt, saved }
 import ../rules/game { Move }
 import ../rules/helpers { at }
 
@@ -42,6 +42,27 @@ test "Space that's held down for a round's last move doesn't dip the cloth too" 
   expect saved(tab).steps.size == 8 and tab.is_enabled("Undo")
   type_keys(tab, "space")
   expect prompt(tab) == "In the turmeric bath…"
+}
+
+test "Enter presses a stamp that was aimed during the computer's turn" {
+  tab = open_game(8, setup: against(:pure))
+  type_keys(tab, "enter")
+  wait(3s)
+  expect prompt(tab) == "The apprentice's move"
+  type_keys(tab, "up up up up up")
+  wait(3s)
+  type_keys(tab, "enter")
+  expect saved(tab).steps.size == 11
+}
+
+test "Escape lifts the stamp, so that the forecast is of the cloth as it is" {
+  set_time_limit(120s)
+  tab = open_game(18)
+  forecast = colors_on(tab, "#forecast")
+  type_keys(tab, "up")
+  expect colors_on(tab, "#forecast") != forecast
+  type_keys(tab, "escape")
+  expect colors_on(tab, "#forecast") == forecast
 }
 
 test "the keys do nothing behind a dialog" {
