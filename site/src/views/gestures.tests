@@ -1,5 +1,7 @@
 import test_tabs { BrowserTab, css, wait }
-import ../players { line_up, open_game, place_in, point_at, saved, script, scripted, tap_patch }
+import ../players {
+  against, line_up, open_game, place_in, point_at, saved, script, scripted, tap_patch,
+}
 
 with test_tabs
 
@@ -50,4 +52,52 @@ test "however the stamp is pressed, that takes one step, at the start of a round
   make(tab, each(gestures), script[done].words().list()[2])
   wait(3s)
   expect saved(tab).steps[done..] == scripted(done + 1).steps[done..]
+}
+
+type Device = mouse | finger | keyboard
+
+// Aims at E5, where the stamp starts.
+fn aim(tab: BrowserTab, device: Device) {
+  match device {
+    :mouse => point_at(tab, "E5")
+    :finger => tap_patch(tab, "E5")
+    :keyboard => tab.press("up")
+  }
+}
+
+test "whatever can aim the stamp can lift it again" {
+  set_time_limit(120s)
+  tab = open_game(18)
+  device = each(Device.all)
+  before = tab.screen()
+  aim(tab, device)
+  expect tab.texts(css(".change")) == ["+5", "−1"]
+  match device {
+    :mouse => tab.point_at(css("#marks"), 10.0, 10.0)
+    :finger => {
+      tab.finger_down(css("#marks"), 10.0, 10.0)
+      tab.finger_up()
+    }
+    :keyboard => tab.press("escape")
+  }
+
+  expect tab.screen() == before
+}
+
+test "whatever aims the stamp, during a bath or the computer's turn, can press it afterward" {
+  set_time_limit(120s)
+  is_bath = each(true, false)
+  tab = open_game(if is_bath { 15 } else { 17 }, setup: against(:blend))
+  device = each(Device.all)
+  if is_bath { tab.click("Dip in madder") } else { tab.focus("Undo") }
+  aim(tab, device)
+  wait(3s)
+  done = saved(tab).steps.size
+  match device {
+    :mouse => tab.click(css("#marks"))
+    :finger => tap_patch(tab, "E5")
+    :keyboard => tab.press("enter")
+  }
+
+  expect saved(tab).steps.get(done) == players.step_of("Wax Flower E5")
 }
