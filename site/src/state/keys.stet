@@ -4,13 +4,14 @@ import ./hand
 import ./session
 import ./vat
 
-pub type Action = wax | scrape | next_stamp | turn | hint | undo
+pub type Action = wax | scrape | next_stamp | turn | lift | hint | undo
 
 pub const commands: List<Command<Action>> = [
   Command { id: :wax, label: "Wax", keys: "w" },
   Command { id: :scrape, label: "Scrape", keys: "s" },
   Command { id: :next_stamp, label: "Next stamp", keys: "n" },
   Command { id: :turn, label: "Turn the stamp", keys: "t" },
+  Command { id: :lift, label: "Lift the stamp", keys: "escape" },
   Command { id: :hint, label: "Hint", keys: "h" },
   Command { id: :undo, label: "Undo", keys: "u" },
 ]
@@ -29,9 +30,10 @@ pub fn press(event: KeyEvent) {
   }
 }
 
-// Enter then presses the stamp, and not whichever button was last clicked.
+// Enter then presses the stamp, and not whichever button was last clicked. While the cloth waits to
+// be dipped or boiled, that button keeps the focus.
 fn focus_cloth() {
-  if session.mover is not none { Window.focus("marks") }
+  if session.phase is :working(_) or vat.is_busy { Window.focus("marks") }
 }
 
 table direction_of(key: Str) -> (Int, Int)? {
@@ -48,6 +50,7 @@ fn run(action: Action) {
     :scrape => hand.choose_tool(:scrape)
     :next_stamp => hand.take_next_motif()
     :turn => hand.turn()
+    :lift => hand.lift()
     :hint => hand.suggest()
     :undo => if not vat.is_busy { session.undo() }
   }

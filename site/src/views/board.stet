@@ -93,6 +93,7 @@ pub view Board() {
       tabindex="0"
       on.pointerdown={
         @pressed_on = if event.button == 0 and not event.ctrl { spot_under(event) } else { none }
+        if spot_under(event) is none { hand.lift() }
       }
       on.pointermove={if not event.touch { hover(event) }}
       on.pointerleave={if not event.touch and not event.pen { leave() }}

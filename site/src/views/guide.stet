@@ -31,7 +31,7 @@ pub view Guide(on.close) {
       <details>
         <summary>"Controls and keys"</summary>
         <p>
-          "Click the cloth to press the stamp, and right-click to turn it. With a finger, tap once to aim and again to press. "
+          "Click the cloth to press the stamp, and right-click to turn it. With a finger, tap once to aim and again to press, or tap the hem to lift it. "
           "The arrow keys move the stamp, and Enter presses it."
         </p>
         <shortcuts.Sheet commands={keys.commands}/>
