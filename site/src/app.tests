@@ -166,6 +166,13 @@ test "the page fits every width, and a phone shows the cloth and the stamps toge
   expect stamps.y + stamps.height <= 800.0
 }
 
+test "a small phone shows what an aimed move would do to the computer's score" {
+  tab = open_game(18, setup: players.against(:blend))
+  tab.resize(320, 640)
+  tap_patch(tab, "E5")
+  expect not tab.overflows_horizontally(css("html"))
+}
+
 test "the game goes on when the browser won't save it" {
   tab = open_tab("/")
   tab.set_storage_full(true)
