@@ -1,5 +1,5 @@
 import test_tabs { BrowserTab, css }
-import ../players { colors_on, line_up, open_game, play }
+import ../players { against, colors_on, line_up, open_game, play }
 import ../rules/history { Setup }
 
 with test_tabs
@@ -34,4 +34,15 @@ test "the beads count down the moves before each bath" {
   expect tab.texts(css(".baths [aria-current] b")) == ["Madder"]
   expect tab.count(css(".beads i")) == 18 and tab.count(css(".beads .spent")) == 10
   expect tab.attribute(css("[aria-current] .beads"), "aria-label") == "4 of 6 moves left"
+}
+
+test "no panel spills out, at any width or stage, whichever side the computer has" {
+  set_time_limit(120s)
+  side = each(Side.all)
+  tab = open_game(each(18, 20, 22), setup: Setup { ..against(side), opener: side.other() })
+  tab.press("up")
+  for width in [320, 360, 390, 703, 704, 1087, 1088, 1280] {
+    tab.resize(width, 800)
+    expect not tab.overflows_horizontally(css("html, .panel, .baths"))
+  }
 }
