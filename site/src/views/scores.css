@@ -1,5 +1,6 @@
 .score {
   display: grid;
+  grid-template-columns: minmax(0, 1fr);
   gap: 0.5rem;
   transition: border-color 0.3s, box-shadow 0.3s;
 }
