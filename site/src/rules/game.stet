@@ -113,6 +113,14 @@ pub fn Game.can_reach(self, spot: Spot, target: Color) -> Bool {
 }
 
 pub fn Game.forecast(self) -> List<Color> {
+  claim result.size == grid.patch_count
+  claim every spot: Spot { @can_reach(spot, result[spot]) }
+
+  // The page scores the forecast, so in the end that has to be the cloth itself.
+  claim if @baths_done() == bath_count {
+    every spot: Spot { result[spot] == @cloth[spot].color }
+  }
+
   @cloth.map(patch => reach.forecast(patch, @baths_to_come()))
 }
 
