@@ -80,7 +80,7 @@ pub fn paint_lens(pen: Pen, game: Game, held: Lens) {
   :reaching(color) = held else return
   if game.baths_to_come().is_empty() { return }
   for spot in shown {
-    distance = lens.distance(game, spot, color) else continue
+    distance = lens.distance(game, spot, color) else panic("the lens shows only what's in reach")
     if distance == 0 {
       paint_bead(pen, spot, color)
     } else {

@@ -17,7 +17,7 @@ task take_turn {
   seed = session.history.seed_for_next_move()
   await sleep(500ms)
   @intended = await think(game, computer.skill, seed)
-  move = @intended else return
+  move = @intended else panic("there's always a move")
   await sleep(900ms)
   session.take_step(:press(move))
 }

@@ -25,7 +25,7 @@ pub live is_resting = @grip == :resting
 pub live motif = if session.game.has_stamp(@preferred) {
   @preferred
 } else {
-  Motif.all.first_where(motif => session.game.has_stamp(motif)) else @preferred
+  Motif.all.first_where(motif => session.game.has_stamp(motif)) else panic("a stamp is always left")
 }
 
 pub live move = if session.mover is not none and not vat.is_busy and @cursor is some(spot) {
@@ -39,7 +39,8 @@ pub fn choose_motif(motif: Motif) { @preferred = motif }
 
 pub fn take_next_motif() {
   left = Motif.all.filter(motif => session.game.has_stamp(motif))
-  @preferred = left[((left.find(@motif) else 0) + 1) % left.size]
+  held = left.find(@motif) else panic("the stamp in hand is unused")
+  @preferred = left[(held + 1) % left.size]
 }
 
 pub fn turn() { @turns = (@turns + 1) % 4 }
@@ -84,7 +85,7 @@ pub action suggest() {
 
   if session.mover is none { return }
   asked = session.history
-  hint = (await computer.think(asked.game(), :master, 0)) else return
+  hint = (await computer.think(asked.game(), :master, 0)) else panic("there's always a move")
   if session.history != asked { return }
   (@tool, @preferred, @turns) = (hint.tool, hint.motif, hint.turns)
   rest_on(hint.spot)
