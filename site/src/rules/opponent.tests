@@ -1,7 +1,9 @@
 import ../players { step_of }
 import ./designs { Design }
+import ./game { Step }
 import ./grid
 import ./helpers { play_at_random, random_game }
+import ./history { History, Setup }
 
 test "the opponent has a legal move whenever it's someone's turn" (seed: u32, is_careful: Bool) {
   var rng = random.new(seed)
@@ -139,4 +141,52 @@ test "the artisan usually beats the apprentice" {
 test "the master usually beats the artisan" {
   set_time_limit(240s)
   expect wins(:master, :artisan, 4) >= 3
+}
+
+// What each level played against itself before there were drafts.
+const old_games: List<(Skill, List<Text>)> = [
+  (
+    :apprentice,
+    [
+      "Scrape Wave F5 1", "Wax Flower D5", "Scrape Fern C3", "Wax Boat E4 1",
+      "Scrape Hook C7 1", "Wax Leaf G5", "Scrape Reed F3", "Wax Bird E6 1", "Dip",
+      "Scrape Wave D4 3", "Wax Leaf G2 2", "Scrape Hook H6 1",
+      "Wax Boat C7", "Scrape Bird E3", "Wax Reed C1 1", "Dip",
+      "Scrape Reed G1 1", "Wax Wave D5 1", "Wax Fern I8 1", "Scrape Leaf H2", "Dip",
+    ],
+  ),
+  (
+    :artisan,
+    [
+      "Scrape Wave G4 1", "Wax Leaf E3", "Scrape Hook D4", "Wax Boat C5",
+      "Scrape Flower D7", "Wax Bud F5", "Scrape Fern H7 1", "Wax Reed H6 1", "Dip",
+      "Scrape Wave D4 3", "Wax Leaf C6 1", "Scrape Boat E2 1",
+      "Wax Hook F7 1", "Scrape Bird C4 3", "Wax Reed G4", "Dip",
+      "Scrape Leaf D7 3", "Wax Boat D4", "Wax Wave C2 1", "Wax Hook E2", "Dip",
+    ],
+  ),
+  (
+    :master,
+    [
+      "Scrape Wave F4 3", "Wax Leaf D4", "Scrape Flower D7", "Wax Boat G5 2",
+      "Scrape Bud C3", "Wax Hook D8 3", "Scrape Fern E2 1", "Wax Bird B6 1", "Dip",
+      "Scrape Flower E8", "Wax Boat F2", "Scrape Hook B7",
+      "Wax Wave C2 1", "Scrape Leaf G7", "Wax Bud F3", "Dip",
+      "Scrape Leaf F3", "Wax Boat F8", "Scrape Hook D2 3", "Wax Reed C8", "Dip",
+    ],
+  ),
+]
+
+test "with Pure and Blend, each level makes the moves that it always has" {
+  set_time_limit(120s)
+  (skill, lines) = old_games[each(0..3)]
+  var history = History {
+    setup: Setup { design: :parang, baths: [:madder, :indigo, :turmeric], opener: :blend, seed: 7 },
+  }
+
+  for line in lines {
+    chosen = choose_move(history.game(), skill, history.seed_for_next_move())
+    expect (chosen.map(move => Step.press(move)) else :dip) == step_of(line)
+    history.steps.push(step_of(line))
+  }
 }

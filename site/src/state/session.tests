@@ -49,3 +49,32 @@ test "a save that repeats a bath, or has a move off the cloth, gives way to a ne
   expect tab.texts(css(".baths b")) == ["Turmeric", "Madder", "Indigo", "Boil"]
   expect prompt(tab) == "Your move" and tab.count(css(".beads .spent")) == 0
 }
+
+const saved_before_drafts = """
+  \{"setup":\{"design":"ceplok","baths":["turmeric","madder","indigo"],"opener":"pure",
+  "computer":null,"seed":0},"steps":[
+  \{"press":\{"tool":"wax","motif":"flower","turns":0,"spot":40}},
+  \{"press":\{"tool":"scrape","motif":"bud","turns":0,"spot":0}},
+  \{"press":\{"tool":"wax","motif":"bird","turns":0,"spot":19}},
+  \{"press":\{"tool":"scrape","motif":"reed","turns":0,"spot":67}},
+  \{"press":\{"tool":"wax","motif":"fern","turns":0,"spot":6}},
+  \{"press":\{"tool":"scrape","motif":"hook","turns":0,"spot":35}},
+  \{"press":\{"tool":"wax","motif":"leaf","turns":0,"spot":55}},
+  \{"press":\{"tool":"scrape","motif":"boat","turns":0,"spot":13}},"dip",
+  \{"press":\{"tool":"wax","motif":"bud","turns":0,"spot":61}},
+  \{"press":\{"tool":"scrape","motif":"flower","turns":0,"spot":40}},
+  \{"press":\{"tool":"wax","motif":"boat","turns":0,"spot":10}},
+  \{"press":\{"tool":"scrape","motif":"leaf","turns":0,"spot":46}},
+  \{"press":\{"tool":"wax","motif":"hook","turns":0,"spot":69}},
+  \{"press":\{"tool":"scrape","motif":"bird","turns":0,"spot":24}},"dip",
+  \{"press":\{"tool":"scrape","motif":"bud","turns":0,"spot":28}},
+  \{"press":\{"tool":"wax","motif":"reed","turns":0,"spot":67}},
+  \{"press":\{"tool":"wax","motif":"fern","turns":0,"spot":40}},
+  \{"press":\{"tool":"scrape","motif":"hook","turns":0,"spot":61}},"dip","boil"]}
+  """
+
+test "a game that was saved before there were drafts opens as it was" {
+  tab = open_saved(saved_before_drafts)
+  expect prompt(tab) == "Blend wins, 9 to 8"
+  expect tab.texts(css(".score h2")) == ["Pure", "Blend"]
+}
