@@ -1,4 +1,4 @@
-// The three dyes, the eight colors that they make, and who wants which.
+// The three dyes, the eight colors that they make, and the two sides that want them.
 import json { Json }
 
 pub table Dye | label: Str {
@@ -27,6 +27,9 @@ claim every a: Color {
     a == b or (any dye: Dye { a.has(dye) != b.has(dye) })
   }
 }
+
+// Cream and black are nobody's.
+pub fn Color.is_target(self) -> Bool { self != :cream and self != :black }
 
 pub fn Color.has(self, dye: Dye) -> Bool {
   match dye {

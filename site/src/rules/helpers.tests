@@ -1,8 +1,19 @@
 import random
-import ./colors { Dye }
+import ./colors { Color, Dye, Side }
 import ./game { Baths, Game, Move, Step }
 import ./grid { Spot }
 import ./motifs
+import ./shares { Shares }
+
+pub const sun = Side.pure
+pub const moon = Side.blend
+
+// Sun opens, so Moon picks first.
+pub fn drafted(picks: [Color]) -> Shares {
+  var shares = Shares(:drafted, sun)
+  for color in picks { shares = shares.with_pick(color) }
+  shares
+}
 
 pub const bath_orders: List<Baths> = [
   [:turmeric, :madder, :indigo],

@@ -1,0 +1,31 @@
+import ./helpers { drafted, moon, sun }
+
+test "the other side picks one, the opener two and the other two, and the opener gets the last" {
+  opener = each(Side.all)
+  var shares = Shares(:drafted, opener), pickers = List<Side?>()
+  for color in [Color.purple, :yellow, :orange, :red, :blue] {
+    expect shares.owner(:green) is none
+    pickers.push(shares.picker())
+    shares = shares.with_pick(color)
+  }
+
+  other = opener.other()
+  expect pickers == [some(other), some(opener), some(opener), some(other), some(other)]
+  expect shares.picker() is none and shares.on_offer().is_empty()
+  expect shares.targets(opener) == [:yellow, :orange, :green]
+  expect shares.targets(other) == [:red, :blue, :purple]
+}
+
+test "a color is on offer until it's picked, and cream and black never are" {
+  expect drafted([]).on_offer() == [:yellow, :red, :blue, :orange, :green, :purple]
+  begun = drafted([:purple, :yellow])
+  expect begun.on_offer() == [:red, :blue, :orange, :green]
+  expect begun.targets(sun) == [:yellow] and begun.targets(moon) == [:purple]
+}
+
+test "Pure and Blend have their colors from the start, whichever opens" {
+  shares = Shares(:fixed, each(Side.all))
+  expect shares.picker() is none and shares.on_offer().is_empty()
+  expect shares.targets(:pure) == [:yellow, :red, :blue]
+  expect shares.targets(:blend) == [:orange, :green, :purple]
+}
