@@ -11,7 +11,7 @@ import ./fabric
 import ./outline { Point }
 import ./pens { Pen, apart, circle, fill, path_round, stroke }
 
-const targets = Color.all.filter(color => color.owner() is not none)
+const targets = Color.all.filter(color => color.is_target())
 
 // A pale line with a dark edge shows on every color.
 pub fn paint_outline(pen: Pen, path: Path2D, width: F64) {

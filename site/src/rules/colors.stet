@@ -63,22 +63,20 @@ table mix(turmeric: Bool, madder: Bool, indigo: Bool) -> Color {
 // The color that a dye gives to undyed cloth.
 pub fn Dye.color(self) -> Color { Color.cream.dyed(self) }
 
-// One player wants the colors of a single dye, and the other wants those of two.
-pub table Side | label: Str | targets: [Color; 3] {
-  pure         | "Pure"     | [:yellow, :red, :blue]
-  blend        | "Blend"    | [:orange, :green, :purple]
+// Without a draft, one player wants the colors of a single dye, and the other wants those of two.
+// In a draft the same two sides have other names, and the game's Shares say which colors they want.
+pub table Side | fixed_name: Str | fixed_targets: [Color; 3]  | drafted_name: Str {
+  pure         | "Pure"          | [:yellow, :red, :blue]     | "Sun"
+  blend        | "Blend"         | [:orange, :green, :purple] | "Moon"
 }
 
 pub Side is Json
 
 claim every color: Color {
-  Side.pure.targets.has(color) == (Dye.all.count(dye => color.has(dye)) == 1)
-    and Side.blend.targets.has(color) == (Dye.all.count(dye => color.has(dye)) == 2)
+  Side.pure.fixed_targets.has(color) == (Dye.all.count(dye => color.has(dye)) == 1)
+    and Side.blend.fixed_targets.has(color) == (Dye.all.count(dye => color.has(dye)) == 2)
 }
 
 pub fn Side.other(self) -> Side {
   if self == :pure { :blend } else { :pure }
 }
-
-// Cream and black are nobody's.
-pub fn Color.owner(self) -> Side? { Side.all.first_where(side => side.targets.has(self)) }

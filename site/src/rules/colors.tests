@@ -1,3 +1,5 @@
+import ./helpers { fixed }
+
 test "dyes mix as paints do" {
   expect Color.yellow.dyed(:madder) == :orange
   expect Color.yellow.dyed(:indigo) == :green
@@ -7,6 +9,6 @@ test "dyes mix as paints do" {
 }
 
 test "cream and black belong to nobody" {
-  expect Color.all.filter(color => color.owner() is none) == [:cream, :black]
-  expect Color.red.owner() == :pure and Color.green.owner() == :blend
+  expect Color.all.filter(color => fixed.owner(color) is none) == [:cream, :black]
+  expect fixed.owner(:red) == :pure and fixed.owner(:green) == :blend
 }

@@ -5,6 +5,7 @@ import ./colors { Color, Dye, Side }
 import ./grid { Spot }
 import ./motifs { Motif, Turns }
 import ./reach
+import ./shares { Shares }
 
 part proofs/game
 
@@ -37,6 +38,7 @@ pub type Refusal = out_of_order | stamp_is_used | changes_nothing
 pub type Game {
   pub readonly baths: Baths,
   pub readonly opener: Side,
+  pub readonly shares: Shares,
   pub readonly cloth: Cloth,
   // Where the wax was during each bath so far.
   pub readonly resists: List<Mask>,
@@ -62,7 +64,15 @@ pub fn Game.new(baths: Baths, opener: Side, wax: Mask) -> Game {
     result.cloth[spot] == Patch { color: :cream, is_waxed: wax[spot], is_pinned: false }
   }
 
-  Game { baths, opener, cloth: cloth.undyed(wax), resists: [], moves: [], is_boiled: false }
+  Game {
+    baths,
+    opener,
+    shares: Shares(:fixed, opener),
+    cloth: cloth.undyed(wax),
+    resists: [],
+    moves: [],
+    is_boiled: false,
+  }
 }
 
 pub fn Game.baths_done(self) -> Int { @resists.size }

@@ -5,6 +5,8 @@ import ./grid { Spot }
 import ./motifs
 import ./shares { Shares }
 
+pub const fixed = Shares(:fixed, :pure)
+
 pub const sun = Side.pure
 pub const moon = Side.blend
 

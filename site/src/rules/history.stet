@@ -6,11 +6,13 @@ import ./designs { Design }
 import ./game { Baths, Game, Step, only_baths_dye }
 import ./grid { Spot }
 import ./opponent { Skill }
+import ./shares { Kind }
 
 pub data Computer { side: Side, skill: Skill }
 
 // The defaults are the game that a newcomer gets.
 pub data Setup {
+  kind: Kind = :fixed,
   design: Design = :ceplok,
   baths: Baths = [:turmeric, :madder, :indigo],
   opener: Side = :pure,
@@ -29,9 +31,11 @@ pub fn Setup.new_game(self) -> Game { Game(@baths, @opener, @design.wax()) }
 
 pub fn Setup.is_person(self, side: Side) -> Bool { @computer?.side != side }
 
+pub fn Setup.name_of(self, side: Side) -> Str { @kind.name_of(side) }
+
 // How a side's player is named in the middle of a sentence.
 pub fn Setup.player_of(self, side: Side) -> Text {
-  computer = @computer else return side.label
+  computer = @computer else return @name_of(side)
   if computer.side == side { "the {computer.skill.name}" } else { "you" }
 }
 

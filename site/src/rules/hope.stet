@@ -4,6 +4,7 @@ import ./colors { Color, Dye, Side }
 import ./game { Game, Step }
 import ./grid { Spot }
 import ./reach
+import ./shares { Shares }
 
 // The hope for a target that a patch will reach if it's left alone.
 pub const on_course = 20
@@ -22,17 +23,21 @@ fn hope_of(patch: Patch, baths: [Dye], target: Color) -> Int {
 }
 
 // What a patch is worth to a side, when `baths` are still to come.
-pub fn hope_for(side: Side, patch: Patch, baths: [Dye]) -> Int {
+pub fn hope_for(side: Side, shares: Shares, patch: Patch, baths: [Dye]) -> Int {
   claim result >= 0
-  claim (result == 0) == every target in side.targets { not reach.can_reach(patch, baths, target) }
+  claim (result == 0) == every target: Color {
+    if shares.owner(target) == side { not reach.can_reach(patch, baths, target) }
+  }
 
-  side.targets.sum(target => hope_of(patch, baths, target))
+  Color.all.sum(color => if shares.owner(color) == side { hope_of(patch, baths, color) } else { 0 })
 }
 
 pub fn has_given_up(side: Side, game: Game, spot: Spot) -> Bool {
-  claim result == every target in side.targets { not game.can_reach(spot, target) }
+  claim result == every target: Color {
+    if game.shares.owner(target) == side { not game.can_reach(spot, target) }
+  }
 
-  hope_for(side, game.standing_of(spot), game.baths_to_come()) == 0
+  hope_for(side, game.shares, game.standing_of(spot), game.baths_to_come()) == 0
 }
 
 // No way of playing on would have won a patch that was given up.
@@ -40,5 +45,5 @@ pub proof fn loses_nothing_by_giving_up(side: Side, game: Game, spot: Spot, step
   require has_given_up(side, game, spot)
 
   spec ending = game.after(steps)
-  claim if ending.is_boiled { not side.targets.has(ending.cloth[spot].color) }
+  claim if ending.is_boiled { ending.shares.owner(ending.cloth[spot].color) != side }
 }

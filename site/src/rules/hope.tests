@@ -1,10 +1,10 @@
 import ./game { Move }
-import ./helpers { at, game_with_wax }
+import ./helpers { at, fixed, game_with_wax }
 
 test "a long shot is worth less than a sure thing, and more than nothing" {
-  expect hope_for(:pure, Patch { color: :yellow, is_waxed: true }, [:madder, :indigo]) == 20
-  expect hope_for(:pure, Patch { color: :yellow }, [:madder, :indigo]) == 12
-  expect hope_for(:pure, Patch { color: :orange }, [:indigo]) == 0
+  expect hope_for(:pure, fixed, Patch { color: :yellow, is_waxed: true }, [:madder, :indigo]) == 20
+  expect hope_for(:pure, fixed, Patch { color: :yellow }, [:madder, :indigo]) == 12
+  expect hope_for(:pure, fixed, Patch { color: :orange }, [:indigo]) == 0
 }
 
 test "nothing is given up in the first round, even under a pin" (side: Side, spot: Spot) {

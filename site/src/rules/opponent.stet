@@ -8,6 +8,7 @@ import ./grid { Spot }
 import ./hope { hope_for }
 import ./motifs { Motif }
 import ./score
+import ./shares { Shares }
 
 // `whim` is the most that chance adds to a move's worth, counted in patches of a scoring area. The
 // best `second_thoughts` moves are then played out a little way, to see which of them lasts.
@@ -32,9 +33,17 @@ data Option { move: Move, worth: Int }
 
 // What each kind of patch is worth to a side in this round, less what it's worth to the other.
 // A search looks these up millions of times, so they're worked out once.
-type Prices { side: Side, baths: List<Dye>, of_patch: List<Int>, in_area: List<Int> }
+type Prices {
+  side: Side,
+  shares: Shares,
+  baths: List<Dye>,
+  of_patch: List<Int>,
+  in_area: List<Int>,
+}
   claim @of_patch.size == Color.all.size * 4
-  claim every patch: Patch { @of_patch[kind_of(patch)] == advantage(@side, patch, @baths) }
+  claim every patch: Patch {
+    @of_patch[kind_of(patch)] == advantage(@side, @shares, patch, @baths)
+  }
 
 fn kind_of(patch: Patch) -> Int {
   Int(patch.color) * 4
@@ -46,20 +55,24 @@ fn patch_of(kind: Int) -> Patch {
   Patch { color: Color.all[kind / 4], is_waxed: kind % 4 >= 2, is_pinned: kind % 2 == 1 }
 }
 
-fn advantage(side: Side, patch: Patch, baths: [Dye]) -> Int {
-  hope_for(side, patch, baths) - hope_for(side.other(), patch, baths)
+fn advantage(side: Side, shares: Shares, patch: Patch, baths: [Dye]) -> Int {
+  hope_for(side, shares, patch, baths) - hope_for(side.other(), shares, patch, baths)
 }
 
-fn Prices.new(side: Side, baths: [Dye]) -> Prices {
-  claim result.side == side and result.baths == baths
+fn Prices.new(side: Side, shares: Shares, baths: [Dye]) -> Prices {
+  claim result.side == side and result.shares == shares and result.baths == baths
 
   Prices {
     side,
+    shares,
     baths,
-    of_patch: List.filled_by(Color.all.size * 4, kind => advantage(side, patch_of(kind), baths)),
+    of_patch: List.filled_by(
+      Color.all.size * 4,
+      kind => advantage(side, shares, patch_of(kind), baths),
+    ),
     in_area: Color.all.map(color => {
       dipped = Patch { color, is_waxed: not color.has(baths[0]) }
-      area_weight(baths.size) * advantage(side, dipped, baths[1..])
+      area_weight(baths.size) * advantage(side, shares, dipped, baths[1..])
     }),
   }
 }
@@ -68,8 +81,10 @@ fn Prices.new(side: Side, baths: [Dye]) -> Prices {
 fn Prices.worth_of(self, cloth: Cloth) -> Int {
   // No patch is left out, and each counts for just the hope that the two sides have for it.
   claim result
-    == cloth.sum(patch => hope_for(@side, patch, @baths) - hope_for(@side.other(), patch, @baths))
-      + @worth_of_areas(cloth)
+    == cloth.sum(
+      patch => hope_for(@side, @shares, patch, @baths)
+        - hope_for(@side.other(), @shares, patch, @baths)
+    ) + @worth_of_areas(cloth)
 
   cloth.sum(patch => @of_patch[kind_of(patch)]) + @worth_of_areas(cloth)
 }
@@ -184,7 +199,7 @@ pub fn choose_move(game: Game, skill: Skill, seed: Int) -> Move? {
   // It passes over a move that's worth more, by more than its whim, only on second thoughts: it
   // played that move out, and its own choice lasted at least as well.
   claim if result is some(chosen) and game.phase() is :working(side) {
-    prices = Prices(side, game.baths_to_come())
+    prices = Prices(side, game.shares, game.baths_to_come())
     every move: Move {
       if is_allowed(move, game)
           and worth_after(move, game, prices)
@@ -199,7 +214,7 @@ pub fn choose_move(game: Game, skill: Skill, seed: Int) -> Move? {
 
   :working(side) = game.phase() else return none
   proof is_never_stuck(game)
-  prices = Prices(side, game.baths_to_come())
+  prices = Prices(side, game.shares, game.baths_to_come())
   options = ranked(game, prices, whim_of(skill, game), seed)
   prove every move: Move {
     every option in options {

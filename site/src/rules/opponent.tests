@@ -2,7 +2,7 @@ import ../players { step_of }
 import ./designs { Design }
 import ./game { Step }
 import ./grid
-import ./helpers { play_at_random, random_game }
+import ./helpers { fixed, play_at_random, random_game }
 import ./history { History, Setup }
 
 test "the opponent has a legal move whenever it's someone's turn" (seed: u32, is_careful: Bool) {
@@ -16,8 +16,8 @@ test "the opponent has a legal move whenever it's someone's turn" (seed: u32, is
 
 test "the search prices a patch by the hope that each side has for it" (patch: Patch, side: Side) {
   baths = [Dye.madder, :indigo, :turmeric][each(0..3)..]
-  expect Prices(side, baths).of_patch[kind_of(patch)]
-    == hope_for(side, patch, baths) - hope_for(side.other(), patch, baths)
+  expect Prices(side, fixed, baths).of_patch[kind_of(patch)]
+    == hope_for(side, fixed, patch, baths) - hope_for(side.other(), fixed, patch, baths)
 }
 
 // What a game's cloth is worth, with no table of prices.
@@ -29,8 +29,13 @@ fn plain_worth(side: Side, game: Game) -> Int {
   grid.spots.sum(spot => {
     is_in_area = tally.largest_area(dipped[spot].color).has(spot)
     Side.all.sum(player => {
-      alone = hope_for(player, game.standing_of(spot), baths)
-      joined = if is_in_area { weight * hope_for(player, dipped[spot], baths[1..]) } else { 0 }
+      alone = hope_for(player, game.shares, game.standing_of(spot), baths)
+      joined = if is_in_area {
+        weight * hope_for(player, game.shares, dipped[spot], baths[1..])
+      } else {
+        0
+      }
+
       if player == side { alone + joined } else { -alone - joined }
     })
   })
@@ -50,7 +55,8 @@ test "every patch of a largest area adds the hope that it will have after the ba
   var rng = random.new(seed)
   for round in 0..3 {
     game = game_in_round(round, edit rng)
-    expect Prices(side, game.baths_to_come()).worth_of(game.cloth) == plain_worth(side, game)
+    expect Prices(side, game.shares, game.baths_to_come()).worth_of(game.cloth)
+      == plain_worth(side, game)
   }
 }
 
@@ -59,12 +65,12 @@ test "second thoughts play on for three moves, each the best for whoever makes i
   var rng = random.new(each(0..2))
   game = game_in_round(each(0..3), edit rng)
   :working(side) = game.phase() else panic("someone is to move")
-  prices = Prices(side, game.baths_to_come())
+  prices = Prices(side, game.shares, game.baths_to_come())
   move = rng.choice(game.legal_moves()) else panic("there's always a move")
   var ahead = game.after([:press(move)])
   for _ in 0..3 {
     :working(mover) = ahead.phase() else break
-    own = Prices(mover, ahead.baths_to_come())
+    own = Prices(mover, ahead.shares, ahead.baths_to_come())
     replies = ahead.legal_moves().map(reply => ahead.after([:press(reply)]))
     ahead =
       replies.max_by(reply => own.worth_of(reply.standing())) else panic("there's always a move")
@@ -78,7 +84,7 @@ test "the master plays out the twelve moves that look best, and makes the one th
   var rng = random.new(4)
   game = game_in_round(each(0..3), edit rng)
   :working(side) = game.phase() else panic("someone is to move")
-  prices = Prices(side, game.baths_to_come())
+  prices = Prices(side, game.shares, game.baths_to_come())
   best_looking =
     options_in(game, prices).sorted_by(option => -option.worth)[..12].map(option => option.move)
   expect choose_move(game, :master, 0)
@@ -89,7 +95,10 @@ test "the master plays out the twelve moves that look best, and makes the one th
 fn lead_after(game: Game, move: Move, side: Side) -> (Int, Int) {
   tally = score.tally(game.after([:press(move)]).forecast())
   other = side.other()
-  (tally.score(side) - tally.score(other), tally.coverage(side) - tally.coverage(other))
+  (
+    tally.score(side, game.shares) - tally.score(other, game.shares),
+    tally.coverage(side, game.shares) - tally.coverage(other, game.shares),
+  )
 }
 
 test "the master's last move does as well as any, in the score and in the tie-break" {
@@ -115,7 +124,7 @@ test "the master doesn't lose by a thread where its last move could draw" {
   game = Game([:turmeric, :madder, :indigo], :pure, Design.kawung.wax())
     .after(lines.map(line => step_of(line)))
   chosen = choose_move(game, :master, 0) else panic("it's the last move")
-  expect score.tally(game.after([:press(chosen)]).forecast()).leader() is none
+  expect score.tally(game.after([:press(chosen)]).forecast()).leader(game.shares) is none
 }
 
 // Returns how many of `games` the first skill wins, taking each side and each turn by rotation.
@@ -129,7 +138,7 @@ fn wins(skill: Skill, other: Skill, games: Int) -> Int {
       game = game.after([if chosen is some(move) { :press(move) } else { :dip }])
     }
 
-    score.tally(game.forecast()).leader() == side
+    score.tally(game.forecast()).leader(game.shares) == side
   })
 }
 

@@ -1,6 +1,7 @@
 // A side scores the largest connected area of each of its three colors.
 import ./colors { Color, Side }
 import ./grid { Spot, patch_count }
+import ./shares { Shares }
 
 part proofs/score
 
@@ -100,34 +101,37 @@ fn area_around(start: Spot, picture: [Color], edit is_seen: [Bool; patch_count])
 
 pub fn Tally.largest_area(self, color: Color) -> [Spot] { @areas[Int(color)] }
 
-pub fn Tally.score(self, side: Side) -> Int {
-  claim result
-    == Color.all.sum(color => if color.owner() == side { @largest_area(color).size } else { 0 })
+pub fn Tally.score(self, side: Side, shares: Shares) -> Int {
+  claim result == Color.all.sum(color => if shares.owner(color) == side {
+    @largest_area(color).size
+  } else {
+    0
+  })
 
-  side.targets.sum(color => @largest_area(color).size)
+  shares.targets(side).sum(color => @largest_area(color).size)
 }
 
 // All the patches in a side's colors, joined or not.
-pub fn Tally.coverage(self, side: Side) -> Int {
+pub fn Tally.coverage(self, side: Side, shares: Shares) -> Int {
   claim result
-    == Color.all.sum(color => if color.owner() == side { @counts[Int(color)] } else { 0 })
+    == Color.all.sum(color => if shares.owner(color) == side { @counts[Int(color)] } else { 0 })
 
-  side.targets.sum(color => @counts[Int(color)])
+  shares.targets(side).sum(color => @counts[Int(color)])
 }
 
 // Coverage settles a tie in the score. This is none if that's tied too.
-pub fn Tally.leader(self) -> Side? {
+pub fn Tally.leader(self, shares: Shares) -> Side? {
   claim every side: Side {
-    if @score(side) > @score(side.other()) { result == side }
+    if @score(side, shares) > @score(side.other(), shares) { result == side }
   }
 
-  claim if @score(:pure) == @score(:blend) {
+  claim if @score(:pure, shares) == @score(:blend, shares) {
     every side: Side {
-      (result == side) == (@coverage(side) > @coverage(side.other()))
+      (result == side) == (@coverage(side, shares) > @coverage(side.other(), shares))
     }
   }
 
-  pure = (@score(:pure), @coverage(:pure))
-  blend = (@score(:blend), @coverage(:blend))
+  pure = (@score(:pure, shares), @coverage(:pure, shares))
+  blend = (@score(:blend, shares), @coverage(:blend, shares))
   if pure > blend { :pure } else if blend > pure { :blend } else { none }
 }

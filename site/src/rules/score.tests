@@ -1,4 +1,5 @@
 import random
+import ./helpers { drafted, fixed, moon, sun }
 
 // Each color is its first letter, and cream is a dot.
 fn picture_of(rows: Str) -> List<Color> {
@@ -21,17 +22,30 @@ const sampler = """
 test "only the largest area of a color counts, and corners and far edges don't join" {
   found = tally(picture_of(sampler))
   expect Color.all[1..].map(color => found.largest_area(color).size) == [4, 1, 3, 4, 0, 1, 9]
-  expect found.score(:pure) == 8 and found.score(:blend) == 5
-  expect found.leader() == :pure
+  expect found.score(:pure, fixed) == 8 and found.score(:blend, fixed) == 5
+  expect found.leader(fixed) == :pure
+}
+
+test "the score and the tie-break go by the colors that were drafted" {
+  shares = drafted([:yellow, :purple, :red, :green, :blue])
+  found = tally(picture_of(sampler))
+  expect found.score(sun, shares) == 6 and found.score(moon, shares) == 7
+  expect found.coverage(sun, shares) == 10 and found.coverage(moon, shares) == 11
+  expect tally(picture_of("yy.rr.o" + ".".repeat(74))).leader(shares) == sun
+  expect tally(picture_of("gg.pp.y" + ".".repeat(74))).leader(shares) == moon
 }
 
 test "coverage settles a tie, but doesn't outweigh the score" {
   tied = tally(picture_of("yy.oo.o" + ".".repeat(74)))
-  expect tied.coverage(:pure) == 2 and tied.coverage(:blend) == 3 and tied.leader() == :blend
-  expect tally(picture_of("yy.o.o.o" + ".".repeat(73))).leader() == :pure
+  expect tied.coverage(:pure, fixed) == 2
+    and tied.coverage(:blend, fixed) == 3
+    and tied.leader(fixed) == :blend
+  expect tally(picture_of("yy.o.o.o" + ".".repeat(73))).leader(fixed) == :pure
 }
 
-test "an undyed cloth is a tie" { expect tally(List.filled(81, Color.cream)).leader() is none }
+test "an undyed cloth is a tie" {
+  expect tally(List.filled(81, Color.cream)).leader(fixed) is none
+}
 
 // Every patch starts with its own label, and takes a like neighbor's lower one until none can.
 fn labels_of(picture: [Color]) -> List<Int> {

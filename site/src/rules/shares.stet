@@ -9,6 +9,10 @@ pub table Kind | label: Str {
 
 pub Kind is Json
 
+pub fn Kind.name_of(self, side: Side) -> Str {
+  if self == :fixed { side.fixed_name } else { side.drafted_name }
+}
+
 // The sixth color needs no pick.
 pub const pick_count = 5
 
@@ -44,7 +48,10 @@ pub fn Shares.picker(self) -> Side? {
 pub fn Shares.owner(self, color: Color) -> Side? {
   claim if color == :cream or color == :black { result is none }
 
-  if @kind == :fixed { return Side.all.first_where(side => side.targets.has(color)) }
+  if @kind == :fixed {
+    return Side.all.first_where(side => side.fixed_targets.has(color))
+  }
+
   if @picks.find(color) is some(number) { return @side_of_pick(number) }
   if @is_settled() and color.is_target() { @opener } else { none }
 }

@@ -12,7 +12,7 @@ import ../state/session
 import ../state/vat
 import ./rack { Stamps, Tools }
 
-live outcome = verdict(session.setup, score.tally(session.game.forecast()))
+live outcome = verdict(session.setup, session.game.shares, score.tally(session.game.forecast()))
 
 pub view Bench() {
   <section
@@ -47,7 +47,7 @@ fn headline() -> Text {
 }
 
 fn whose_move(side: Side) -> Text {
-  computer = session.setup.computer else return "{side.label} to move"
+  computer = session.setup.computer else return "{session.setup.name_of(side)} to move"
   if computer.side == side { "The {computer.skill.name}'s move" } else { "Your move" }
 }
 

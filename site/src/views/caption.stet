@@ -22,7 +22,8 @@ fn explain(held: Lens) -> Text {
   match held {
     :reaching(color) if session.game.baths_to_come().is_empty() => "{count} ended {color.name}."
     :reaching(color) => "{count} can still end {color.name}. A number counts the waxings and scrapings that it would take."
-    :given_up_by(side) => "{count} can no longer reach any of {side.label}'s colors."
+    :given_up_by(side) =>
+      "{count} can no longer reach any of {session.setup.name_of(side)}'s colors."
   }
 }
 

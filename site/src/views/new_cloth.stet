@@ -50,12 +50,12 @@ pub view NewCloth(on.close) {
         for choice in Side.all {
           <Choice
             group="side"
-            label={choice.label}
+            label={choice.fixed_name}
             is_chosen={@side == choice}
             on.choose={@side = choice}
           >
             <span class="targets">
-              for color in choice.targets { <Swatch color={color}/> }
+              for color in choice.fixed_targets { <Swatch color={color}/> }
             </span>
           </Choice>
         }

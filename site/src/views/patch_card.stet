@@ -58,11 +58,13 @@ view Futures(spot: Spot) {
     }
   </ul>
   <ul class="plans">
-    for color in session.advised.targets.filter(color => game.can_reach(spot, color)) {
+    for color in game.shares.targets(session.advised).filter(color => game.can_reach(spot, color)) {
       <li><b>"{color.label}: "</b>{lens.directions(game, spot, color)}</li>
     }
     for side in Side.all.filter(side => hope.has_given_up(side, game, spot)) {
-      <li class="given-up">"None of {side.label}'s colors can be reached here."</li>
+      <li class="given-up">
+        "None of {session.setup.name_of(side)}'s colors can be reached here."
+      </li>
     }
   </ul>
 }

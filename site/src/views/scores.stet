@@ -18,18 +18,18 @@ live aimed_forecast =
 live aimed_tally = score.tally(@aimed_forecast)
 
 pub view ScoreCard(side: Side) {
-  points = @tally.score(side)
-  change = @aimed_tally.score(side) - points
+  points = @tally.score(side, session.game.shares)
+  change = @aimed_tally.score(side, session.game.shares) - points
 
   <section
     class="panel score {side.name}"
     class.moving={session.phase == :working(side)}
-    aria-label={side.label}
+    aria-label={session.setup.name_of(side)}
   >
     <header>
       <div>
         <h2>
-          {side.label} if session.setup.computer is not none {
+          {session.setup.name_of(side)} if session.setup.computer is not none {
             <small>" · {session.setup.player_of(side)}"</small>
           }
         </h2>
@@ -45,7 +45,7 @@ pub view ScoreCard(side: Side) {
       }
     </header>
     <ul>
-      for color in side.targets {
+      for color in session.game.shares.targets(side) {
         <li><Target color={color}/></li>
       }
     </ul>

@@ -61,8 +61,8 @@ test "the choice of a side shows the swatches of its targets" {
   tab = open_game(0)
   tab.click("New cloth")
   for side in Side.all {
-    for i, color in side.targets {
-      expect color_of(tab, "[aria-label={side.label}] ~ .targets .swatch:nth-child({i + 1})")
+    for i, color in side.fixed_targets {
+      expect color_of(tab, "[aria-label={side.fixed_name}] ~ .targets .swatch:nth-child({i + 1})")
         == color
     }
   }
