@@ -21,6 +21,8 @@ pub table Color | label: Str | has_turmeric: Bool | has_madder: Bool | has_indig
   black         | "Black"    | true               | true             | true
 }
 
+pub Color is Json
+
 // No two colors are made from the same dyes.
 claim every a: Color {
   every b: Color {

@@ -5,7 +5,7 @@ import ./colors { Color, Dye, Side }
 import ./grid { Spot }
 import ./motifs { Motif, Turns }
 import ./reach
-import ./shares { Shares }
+import ./shares { Kind, Shares }
 
 part proofs/game
 
@@ -27,13 +27,21 @@ pub data Move { tool: Tool, motif: Motif, turns: Turns, spot: Spot }
 
 pub Move is Json
 
-pub type Step = press(Move) | dip | boil
+pub type Step = pick(Color) | press(Move) | dip | boil
 
 pub Step is Json
 
-pub type Phase = working(Side) | ready_to_dip(Dye) | ready_to_boil | boiled
+pub type Phase = picking(Side) | working(Side) | ready_to_dip(Dye) | ready_to_boil | boiled
 
-pub type Refusal = out_of_order | stamp_is_used | changes_nothing
+// The side that's to pick or to move, if either is.
+pub fn Phase.turn(self) -> Side? {
+  match self {
+    :picking(side) | :working(side) => side
+    else => none
+  }
+}
+
+pub type Refusal = out_of_order | not_on_offer | stamp_is_used | changes_nothing
 
 pub type Game {
   pub readonly baths: Baths,
@@ -48,6 +56,9 @@ pub type Game {
 }
   claim @resists.size <= bath_count and @moves.size <= moves_in_round(@resists.size)
   claim if @is_boiled { @resists.size == bath_count }
+  claim @shares.opener == @opener
+  // Nothing is done to the cloth until the draft is over.
+  claim @shares.is_settled() or (@resists.is_empty() and @moves.is_empty())
   // No stamp pins more than five patches, so there's always room to move.
   claim @cloth.count(patch => patch.is_pinned) <= 5 * @moves.size
   // A patch records exactly the baths that it met while unwaxed.
@@ -57,8 +68,10 @@ pub type Game {
     }
   }
 
-pub fn Game.new(baths: Baths, opener: Side, wax: Mask) -> Game {
-  claim result.baths == baths and result.phase() == :working(opener)
+pub fn Game.new(baths: Baths, opener: Side, wax: Mask, kind: Kind = :fixed) -> Game {
+  claim result.baths == baths and result.opener == opener
+  claim result.shares.kind == kind and result.shares.picks.is_empty()
+  claim result.phase() == if kind == :fixed { :working(opener) } else { :picking(opener.other()) }
   claim result.resists.is_empty() and result.moves.is_empty()
   claim every spot: Spot {
     result.cloth[spot] == Patch { color: :cream, is_waxed: wax[spot], is_pinned: false }
@@ -67,7 +80,7 @@ pub fn Game.new(baths: Baths, opener: Side, wax: Mask) -> Game {
   Game {
     baths,
     opener,
-    shares: Shares(:fixed, opener),
+    shares: Shares(kind, opener),
     cloth: cloth.undyed(wax),
     resists: [],
     moves: [],
@@ -82,12 +95,15 @@ pub fn Game.baths_to_come(self) -> [Dye] { @baths[@resists.size..] }
 pub fn Game.moves_left(self) -> Int { moves_in_round(@resists.size) - @moves.size }
 
 pub fn Game.phase(self) -> Phase {
-  claim (result is :working(_)) == (@resists.size < 3 and @moves.size < [8, 6, 4][@resists.size])
+  claim every side: Side { (result == :picking(side)) == (@shares.picker() == side) }
+  claim (result is :working(_))
+    == (@shares.is_settled() and @resists.size < 3 and @moves.size < [8, 6, 4][@resists.size])
   claim if result is :working(side) { (side == @opener) == (@moves.size % 2 == 0) }
   claim if result is :ready_to_dip(dye) { dye == @baths[@resists.size] }
   claim (result == :ready_to_boil) == (@resists.size == 3 and not @is_boiled)
   claim (result == :boiled) == @is_boiled
 
+  if @shares.picker() is some(side) { return :picking(side) }
   if @is_boiled { return :boiled }
   if @baths_done() == bath_count { return :ready_to_boil }
   if @moves_left() == 0 { return :ready_to_dip(@baths[@baths_done()]) }
@@ -146,6 +162,18 @@ pub fn Game.changed_by(self, move: Move) -> List<Spot> {
 
 // This is none if the step is allowed.
 pub fn Game.refusal_of(self, step: Step) -> Refusal? {
+  // A pick needs a draft that isn't over, and one of the six colors that nobody holds.
+  claim if step is :pick(color) {
+    (result is none)
+      == (@phase() is :picking(_)
+        and color != :cream
+        and color != :black
+        and @shares.owner(color) is none)
+  }
+
+  // Nobody can wax, scrape, dip or boil until it's over.
+  claim if result is none and step is not :pick(_) { @shares.is_settled() }
+
   // A move needs a turn, a stamp that's unused in this round, and a patch that it would change.
   claim if step is :press(move) {
     (result is none)
@@ -161,6 +189,7 @@ pub fn Game.refusal_of(self, step: Step) -> Refusal? {
   claim if step == :boil { (result is none) == (@phase() == :ready_to_boil) }
 
   match (step, @phase()) {
+    (:pick(color), :picking(_)) => if @shares.offers(color) { none } else { :not_on_offer }
     (:press(move), :working(_)) if not @has_stamp(move.motif) => :stamp_is_used
     (:press(move), :working(_)) if @changed_by(move).is_empty() => :changes_nothing
     (:press(_), :working(_)) | (:dip, :ready_to_dip(_)) | (:boil, :ready_to_boil) => none
@@ -174,6 +203,16 @@ pub fn Game.play(edit self, step: Step) {
 
   // The order of the baths never changes.
   claim @baths == old @baths
+
+  // Once the draft is over, no step changes whose a color is.
+  claim if old @shares.is_settled() { @shares == old @shares }
+
+  // A pick gives the color to the side whose pick it was, and uses up no move.
+  claim if succeeds and step is :pick(color) {
+    @shares.picks == old @shares.picks + [color]
+      and @shares.owner(color) == old @shares.picker()
+      and identical(self, Game { ..old self, shares: @shares })
+  }
 
   // Only a bath changes a color, so scraping never removes dye, and nor does boiling.
   claim if step != :dip {
@@ -243,6 +282,7 @@ pub fn Game.play(edit self, step: Step) {
 
   if @refusal_of(step) is some(refusal) { fail refusal }
   match step {
+    :pick(color) => @shares.pick(color)
     :press(move) => {
       @cloth = cloth.stamped(@cloth, move.tool, move.footprint())
       @moves.push(move)
@@ -319,9 +359,13 @@ pub fn Game.after(self, steps: [Step]) -> Game {
     every spot: Spot { @can_reach(spot, result.cloth[spot].color) }
   }
 
+  // Nor does any color change hands after the draft.
+  claim if @shares.is_settled() { result.shares == @shares }
+
   var game = copy self
   for done, step in steps {
     invariant game == @replayed(steps[..done])
+    invariant if @shares.is_settled() { game.shares == @shares }
 
     // What's in reach only ever shrinks.
     invariant every spot: Spot {

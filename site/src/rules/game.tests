@@ -1,5 +1,7 @@
 import random
-import ./helpers { at, game_with_wax, play_at_random, random_game, random_step }
+import ./helpers {
+  at, game_with_wax, picks, play_at_random, random_draft, random_game, random_step, sun,
+}
 
 fn press(tool: Tool, motif: Motif, name: Str) -> Step {
   :press(Move { tool, motif, turns: 0, spot: at(name) })
@@ -83,4 +85,34 @@ test "the list of legal moves has just those that are accepted" (seed: u32, move
   var game = random_game(edit rng)
   play_at_random(edit game, edit rng, rng.below(23))
   expect game.legal_moves().has(move) == (game.refusal_of(:press(move)) is none)
+}
+
+fn draft_after(picked: [Color]) -> Game {
+  Game([:turmeric, :madder, :indigo], sun, List.filled(81, false), kind: :drafted)
+    .after(picked.map(color => Step.pick(color)))
+}
+
+test "a draft takes nothing but a pick of a color that's on offer" {
+  var game = draft_after(picks[..each(1..5)])
+  expect game.play(:pick(each(Color.purple, :cream, :black))) fails Refusal.not_on_offer
+  for step in [press(:wax, :flower, "E5"), :dip, :boil] {
+    expect game.play(step) fails Refusal.out_of_order
+  }
+}
+
+test "after the fifth pick the opener has all eight moves, and there are no more picks" {
+  var game = draft_after(picks)
+  expect game.phase() == :working(sun) and game.moves_left() == 8
+  expect game.play(:pick(:green)) fails Refusal.out_of_order
+  var undrafted = game_with_wax("")
+  expect undrafted.play(:pick(:green)) fails Refusal.out_of_order
+}
+
+test "each side keeps the three colors that it drafted, to the end" (seed: u32) {
+  var rng = random.new(seed)
+  var game = random_draft(edit rng)
+  held = Side.all.map(side => game.shares.targets(side))
+  expect held[0].size == 3 and Set.of(held[0] + held[1]).size == 6
+  play_at_random(edit game, edit rng, 22)
+  expect game.is_boiled and Side.all.map(side => game.shares.targets(side)) == held
 }

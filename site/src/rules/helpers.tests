@@ -1,4 +1,5 @@
 import random
+import ./cloth
 import ./colors { Color, Dye, Side }
 import ./game { Baths, Game, Move, Step }
 import ./grid { Spot }
@@ -10,10 +11,13 @@ pub const fixed = Shares(:fixed, :pure)
 pub const sun = Side.pure
 pub const moon = Side.blend
 
+// Sun gets yellow, orange and green, and Moon gets red, blue and purple.
+pub const picks: List<Color> = [:purple, :yellow, :orange, :red, :blue]
+
 // Sun opens, so Moon picks first.
-pub fn drafted(picks: [Color]) -> Shares {
+pub fn drafted(picked: [Color]) -> Shares {
   var shares = Shares(:drafted, sun)
-  for color in picks { shares = shares.with_pick(color) }
+  for color in picked { shares.pick(color) }
   shares
 }
 
@@ -45,8 +49,20 @@ pub fn random_game(edit rng: random.Rng) -> Game {
   )
 }
 
+// A game whose colors have just been drafted at random.
+pub fn random_draft(edit rng: random.Rng) -> Game {
+  plain = random_game(edit rng)
+  var game = Game(plain.baths, plain.opener, cloth.wax_on(plain.cloth), kind: :drafted)
+  play_at_random(edit game, edit rng, 5)
+  game
+}
+
 // Any step that the game allows and, if it's a move, that `is_wanted` accepts.
 pub fn random_step(game: Game, edit rng: random.Rng, is_wanted: fn(Move) -> Bool) -> Step {
+  if game.phase() is :picking(_) {
+    return :pick(rng.choice(game.shares.on_offer()) else panic("a color is left"))
+  }
+
   if game.phase() is :ready_to_dip(_) { return :dip }
   if game.phase() is not :working(_) { return :boil }
   for _ in 0..100_000 {

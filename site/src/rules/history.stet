@@ -27,7 +27,7 @@ pub Computer is Json
 pub Setup is Json
 pub History is Json
 
-pub fn Setup.new_game(self) -> Game { Game(@baths, @opener, @design.wax()) }
+pub fn Setup.new_game(self) -> Game { Game(@baths, @opener, @design.wax(), kind: @kind) }
 
 pub fn Setup.is_person(self, side: Side) -> Bool { @computer?.side != side }
 
@@ -56,7 +56,8 @@ pub fn History.latest_change(self) -> List<Spot> {
 // The same position always gets the same answer, whichever tab asks.
 pub fn History.seed_for_next_move(self) -> Int { Int(@setup.seed) * 100 + @steps.size }
 
-// Goes back to before the last move that a person made in this round. A bath can't be undone.
+// Goes back to before the last move or pick that a person has made since the last bath, which can't
+// be undone.
 pub fn History.undone(self) -> History? {
   claim if result is some(earlier) {
     earlier.setup == @setup
@@ -76,8 +77,8 @@ pub fn History.undone(self) -> History? {
     earlier = History { setup: @setup, steps: @steps[..size] }
     game = earlier.game()
     if game.baths_done() < now.baths_done() { break }
-    if game.moves.size < now.moves.size
-        and game.phase() is :working(side)
+    if (game.moves.size < now.moves.size or game.shares.picks.size < now.shares.picks.size)
+        and game.phase().turn() is some(side)
         and @setup.is_person(side) {
       proof only_baths_dye(@setup.new_game(), @steps, size)
       return earlier

@@ -1,6 +1,6 @@
 import random
 import ./game { Move }
-import ./helpers { random_step }
+import ./helpers { moon, picks, random_step, sun }
 
 fn moves(count: Int) -> List<Step> {
   var history = History {}, rng = random.new(1)
@@ -44,4 +44,40 @@ test "a refused step at the end of a damaged save isn't shown as the last move" 
   for refused in [Step.dip, :press(Move { ..last, tool: :wax, spot: 3 })] {
     expect History { steps: steps + [refused] }.latest_change() == expected
   }
+}
+
+const draft: List<Step> = picks.map(color => Step.pick(color))
+
+fn draft_after_undo(computer: Computer?, steps: [Step]) -> Int? {
+  history = History { setup: Setup { kind: :drafted, computer }, steps }
+  (try history.undone()).steps.size
+}
+
+test "Undo goes back through the moves and then the picks, until the first bath" {
+  steps = draft + moves(8)
+  expect draft_after_undo(none, []) is none
+  for size in 1..=13 { expect draft_after_undo(none, steps[..size]) == size - 1 }
+  expect draft_after_undo(none, steps + [:dip]) is none
+  expect draft_after_undo(none, draft + moves(10)) == 14
+}
+
+test "Undo takes back a person's last pick, with all that the computer has done since" {
+  steps = draft + moves(2)
+  undone = Side.all.map(side => {
+    List.filled_by(
+      8,
+      size => draft_after_undo(Computer { side, skill: :master }, steps[..size]) else -1,
+    )
+  })
+
+  expect undone[Int(moon)] == [-1, -1, 1, 2, 2, 2, 5, 5]
+  expect undone[Int(sun)] == [-1, 0, 0, 0, 3, 4, 4, 6]
+}
+
+test "a damaged save loses only the picks that the rules refuse, and can still be undone" {
+  setup = Setup { kind: :drafted, computer: none }
+  damaged = draft[..2] + [:pick(:purple), :pick(:black), :dip] + draft[2..] + [:pick(:green)]
+  expect History { setup, steps: damaged }.game() == History { setup, steps: draft }.game()
+  expect draft_after_undo(none, damaged) == 7
+  expect History { steps: draft + moves(2) }.game() == History { steps: moves(2) }.game()
 }

@@ -32,12 +32,15 @@ pub fn hope_for(side: Side, shares: Shares, patch: Patch, baths: [Dye]) -> Int {
   Color.all.sum(color => if shares.owner(color) == side { hope_of(patch, baths, color) } else { 0 })
 }
 
+// Nothing is given up during a draft, when a side may have no color yet.
 pub fn has_given_up(side: Side, game: Game, spot: Spot) -> Bool {
-  claim result == every target: Color {
-    if game.shares.owner(target) == side { not game.can_reach(spot, target) }
-  }
+  claim result
+    == (game.shares.is_settled() and every target: Color {
+      if game.shares.owner(target) == side { not game.can_reach(spot, target) }
+    })
 
-  hope_for(side, game.shares, game.standing_of(spot), game.baths_to_come()) == 0
+  game.shares.is_settled()
+    and hope_for(side, game.shares, game.standing_of(spot), game.baths_to_come()) == 0
 }
 
 // No way of playing on would have won a patch that was given up.

@@ -1,5 +1,7 @@
+import random
 import ./game { Move }
-import ./helpers { at, fixed, game_with_wax }
+import ./helpers { at, fixed, game_with_wax, picks, play_at_random, random_draft }
+import ./history { Setup }
 
 test "a long shot is worth less than a sure thing, and more than nothing" {
   expect hope_for(:pure, fixed, Patch { color: :yellow, is_waxed: true }, [:madder, :indigo]) == 20
@@ -7,8 +9,37 @@ test "a long shot is worth less than a sure thing, and more than nothing" {
   expect hope_for(:pure, fixed, Patch { color: :orange }, [:indigo]) == 0
 }
 
-test "nothing is given up in the first round, even under a pin" (side: Side, spot: Spot) {
+test "Pure and Blend give up nothing in the first round, even under a pin" (
+  side: Side,
+  spot: Spot,
+) {
   moved = game_with_wax("A1")
     .after([:press(Move { tool: :wax, motif: :flower, turns: 0, spot: at("E5") })])
   expect not has_given_up(side, moved, spot)
+}
+
+test "nothing is given up during a draft, even by a side that has no color yet" {
+  game =
+    Setup { kind: :drafted }.new_game().after(picks[..each(0..=5)].map(color => Step.pick(color)))
+  expect not grid.spots.any(spot => Side.all.any(side => has_given_up(side, game, spot)))
+}
+
+test "after any draft, a patch is given up just when its dyes and its pin rule out all three colors" (
+  seed: u32,
+) {
+  var rng = random.new(seed)
+  var game = random_draft(edit rng)
+  play_at_random(edit game, edit rng, rng.below(21))
+  done = game.baths_done()
+  for spot, patch in game.cloth {
+    is_held = patch.is_pinned or game.moves_left() == 0
+    for side in Side.all {
+      is_open = game.shares.targets(side).any(color => {
+        game.baths[..done].all(dye => color.has(dye) == patch.color.has(dye))
+          and not (is_held and color.has(game.baths[done]) == patch.is_waxed)
+      })
+
+      expect has_given_up(side, game, spot) == not is_open
+    }
+  }
 }

@@ -12,7 +12,7 @@ pub fn spots_in(lens: Lens, game: Game) -> List<Spot> {
   claim every spot: Spot {
     result.has(spot) == match lens {
       :reaching(color) => game.can_reach(spot, color)
-      :given_up_by(side) => every target: Color {
+      :given_up_by(side) => game.shares.is_settled() and every target: Color {
         if game.shares.owner(target) == side { not game.can_reach(spot, target) }
       }
     }

@@ -72,17 +72,17 @@ pub fn Shares.on_offer(self) -> List<Color> {
   Color.all.filter(color => @offers(color))
 }
 
-pub fn Shares.with_pick(self, color: Color) -> Shares {
+pub fn Shares.pick(edit self, color: Color) {
   require @offers(color)
-  claim result.kind == @kind and result.opener == @opener and result.picks == @picks + [color]
-  claim result.owner(color) == @picker()
+  claim @kind == old @kind and @opener == old @opener and @picks == old @picks + [color]
+  claim @owner(color) == (old self).picker()
 
   // Nobody loses a color that they hold.
   claim every held: Color {
-    if @owner(held) is not none { result.owner(held) == @owner(held) }
+    if (old self).owner(held) is not none { @owner(held) == (old self).owner(held) }
   }
 
-  Shares { ..self, picks: @picks + [color] }
+  @picks.push(color)
 }
 
 // In the end each of the six colors belongs to one side, and each side has three.

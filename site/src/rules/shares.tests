@@ -6,7 +6,7 @@ test "the other side picks one, the opener two and the other two, and the opener
   for color in [Color.purple, :yellow, :orange, :red, :blue] {
     expect shares.owner(:green) is none
     pickers.push(shares.picker())
-    shares = shares.with_pick(color)
+    shares.pick(color)
   }
 
   other = opener.other()

@@ -25,6 +25,7 @@ pub view Bench() {
     <h2 aria-live="polite">{headline()}</h2>
     match session.phase {
       _ if vat.is_busy => {}
+      :picking(_) => <Extras/>
       :working(_) => <Working/>
       :ready_to_dip(dye) => <ReadyToDip dye={dye}/>
       :ready_to_boil => <ReadyToBoil/>
@@ -39,16 +40,17 @@ fn headline() -> Text {
   }
 
   match session.phase {
-    :working(side) => whose_move(side)
+    :picking(side) => whose_turn(side, "pick")
+    :working(side) => whose_turn(side, "move")
     :ready_to_dip(dye) => "Time for the {dye.name} bath"
     :ready_to_boil => "The dyeing is done"
     :boiled => @outcome.headline
   }
 }
 
-fn whose_move(side: Side) -> Text {
-  computer = session.setup.computer else return "{session.setup.name_of(side)} to move"
-  if computer.side == side { "The {computer.skill.name}'s move" } else { "Your move" }
+fn whose_turn(side: Side, deed: Str) -> Text {
+  computer = session.setup.computer else return "{session.setup.name_of(side)} to {deed}"
+  if computer.side == side { "The {computer.skill.name}'s {deed}" } else { "Your {deed}" }
 }
 
 view Working() {

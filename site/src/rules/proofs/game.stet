@@ -2,7 +2,11 @@
 part of game
 
 spec fn Game.steps_left(self) -> Int {
-  if @is_boiled { 0 } else { 1 + (bath_count - @resists.size) * 9 + 8 - @moves.size }
+  if @is_boiled {
+    0
+  } else {
+    1 + (bath_count - @resists.size) * 9 + 8 - @moves.size + @shares.picks_left()
+  }
 }
 
 // There are more stamps than moves in a round.
@@ -90,6 +94,8 @@ proof fn can_keep_in_reach(game: Game, spot: Spot, color: Color) {
         }
       }
     }
+  } else if game.phase() is :picking(_) {
+    prove keeps_in_reach(game, :pick(game.shares.on_offer()[0]), spot, color)
   } else if game.phase() == :ready_to_boil {
     prove keeps_in_reach(game, :boil, spot, color)
   } else {
