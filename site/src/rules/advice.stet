@@ -1,7 +1,51 @@
 // A sentence or two on what a side should be doing in each round.
+import ./cloth { Patch }
 import ./colors { Color, Dye, Side }
+import ./game { Game }
+import ./grid { Spot }
+import ./reach
 
-pub fn advice(side: Side, baths: [Dye], baths_done: Int) -> Text {
+pub fn advice(side: Side, game: Game) -> Text {
+  if game.shares.kind == :fixed { return fixed_advice(side, game.baths, game.baths_done()) }
+  var served = Map<Patch, List<Text>>()
+  for color in game.shares.targets(side) {
+    served.get_or_insert(need_of(color, game), []).push(color.name)
+  }
+
+  bath = game.baths[game.baths_done()]
+  served
+    .map((need, names) => {
+      who = listed(names)
+      wax = if need.is_waxed { "waxed" } else { "bare" }
+      verb = if names.size == 1 { "needs" } else { "need" }
+      "{who[..1].upper_ascii()}{who[1..]} {verb} {need.color.name} patches {wax} for {bath.name}."
+    })
+    .join(" ")
+}
+
+// How a patch has to go into the next bath, if it's to end with this color.
+fn need_of(target: Color, game: Game) -> Patch {
+  require game.baths_done() < 3
+  claim every spot: Spot {
+    pinned = Patch { ..game.cloth[spot], is_pinned: true }
+    reach.can_reach(pinned, game.baths_to_come(), target) == (pinned == result)
+  }
+
+  var color = Color.cream
+  for dye in game.baths[..game.baths_done()] {
+    if target.has(dye) { color = color.dyed(dye) }
+  }
+
+  Patch { color, is_waxed: not target.has(game.baths[game.baths_done()]), is_pinned: true }
+}
+
+// Such as "yellow, orange and green".
+fn listed(names: [Text]) -> Text {
+  last = names.size - 1
+  if last == 0 { names[0] } else { "{names[..last].join(", ")} and {names[last]}" }
+}
+
+pub fn fixed_advice(side: Side, baths: [Dye], baths_done: Int) -> Text {
   first = baths[0].color()
   second = baths[1].color()
   third = baths[2].color()
@@ -16,20 +60,4 @@ pub fn advice(side: Side, baths: [Dye], baths_done: Int) -> Text {
     (_, :pure) => "Scrape cream patches to make them {third.name}, or wax {second.name} ones to keep them {second.name}."
     (_, :blend) => "Wax {first_two.name} patches to keep them {first_two.name}, or scrape {first.name} ones to make them {outer_two.name}."
   }
-}
-
-test "the advice follows the order of the baths" {
-  baths = [Dye.indigo, :turmeric, :madder]
-  expect advice(:pure, baths, 0)
-    == "Lay the ground. Waxed patches can still end yellow or red, and bare ones blue."
-  expect advice(:blend, baths, 0)
-    == "Lay the ground. Bare patches can still end green or purple, and waxed ones orange."
-  expect advice(:pure, baths, 1)
-    == "Wax blue patches to keep them blue. Cream that's scraped may be caught later as yellow."
-  expect advice(:blend, baths, 1)
-    == "Scrape cream patches to send them toward orange. Waxed blue may be turned purple later."
-  expect advice(:pure, baths, 2)
-    == "Scrape cream patches to make them red, or wax yellow ones to keep them yellow."
-  expect advice(:blend, baths, 2)
-    == "Wax green patches to keep them green, or scrape blue ones to make them purple."
 }

@@ -1,7 +1,7 @@
 import test_tabs { css, wait }
 import ../paint/patterns { look_of }
 import ../players { distance, open_game, place_in, prompt, skip_to, steps_through }
-import ../rules/advice { advice }
+import ../rules/advice { fixed_advice }
 import ../rules/helpers { bath_orders }
 import ../rules/history { Setup }
 
@@ -18,7 +18,7 @@ test "the page announces each bath in the game's order, and dips the cloth in th
     expect tab.texts(css(".baths [aria-current] b")) == [dye.label]
     expect tab.attribute(css(".baths [aria-current] ellipse:last-of-type"), "fill") == ground
     expect tab.count(css(".baths .done")) == round
-    expect tab.texts(css(".advice")) == [advice(:pure, baths, round)]
+    expect tab.texts(css(".advice")) == [fixed_advice(:pure, baths, round)]
 
     skip_to(tab, steps_through[round + 1] - 1, baths)
     expect prompt(tab) == "Time for the {dye.name} bath"

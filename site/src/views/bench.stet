@@ -54,7 +54,7 @@ fn whose_turn(side: Side, deed: Str) -> Text {
 }
 
 view Working() {
-  <p class="advice">{advice(session.advised, session.game.baths, session.game.baths_done())}</p>
+  <p class="advice">{advice(session.advised, session.game)}</p>
   <Tools/>
   <Stamps/>
   <Extras/>
