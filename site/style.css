@@ -175,6 +175,14 @@ dialog h2 {
     display: contents;
   }
 
+  /* The cloth makes way for the colors on offer, so that they share the screen with the design. */
+  .drafting .table {
+    display: grid;
+    grid-template-columns: clamp(7.5rem, 100dvh - 27.5rem, 62%) minmax(0, 1fr);
+    align-items: center;
+    gap: 0.6rem;
+  }
+
   h1 {
     font-size: 1.45rem;
   }

@@ -6,7 +6,7 @@ import ./rules/cloth { Tool }
 import ./rules/colors { Color, Dye, Side }
 import ./rules/game { Baths, Move, Step }
 import ./rules/grid { Spot }
-import ./rules/helpers { at }
+import ./rules/helpers { at, picks }
 import ./rules/history { Computer, History, Setup }
 import ./rules/motifs { Motif }
 
@@ -74,6 +74,27 @@ pub fn scripted(steps: Int, setup: Setup = Setup { computer: none }) -> History 
 
 pub fn open_game(steps: Int, setup: Setup = Setup { computer: none }) -> BrowserTab {
   open_saved(json.encode(scripted(steps, setup: setup)))
+}
+
+// Two friends draft on Ceplok, the baths are turmeric, madder and indigo, and Sun opens.
+pub const friends_draft = Setup { kind: :drafted, computer: none }
+
+// A draft with so many steps already taken, of the five picks and then the script.
+pub fn drafting(steps: Int, setup: Setup = friends_draft, picked: [Color] = picks) -> History {
+  History { setup, steps: (picked.map(color => Step.pick(color)) + scripted(22).steps)[..steps] }
+}
+
+pub fn open_draft(steps: Int, setup: Setup = friends_draft) -> BrowserTab {
+  open_saved(json.encode(drafting(steps, setup: setup)))
+}
+
+pub fn offer(color: Color) -> Text { css("#offer-{color.name}") }
+
+pub fn on_offer(tab: BrowserTab) -> Text { tab.texts(css(".offer:not(.taken) b")).join(" ") }
+
+// The colors on a side's score card.
+pub fn held_by(tab: BrowserTab, side: Side) -> Text {
+  tab.texts(css(".score.{side.name} .name")).join(" ")
 }
 
 pub fn open_saved(text: Str) -> BrowserTab {

@@ -1,7 +1,7 @@
 // The game that's being played. It's kept in the browser, and is the same in every tab.
 import random
 import storage
-import ../rules/colors { Dye, Side }
+import ../rules/colors { Color, Dye, Side }
 import ../rules/designs { Design }
 import ../rules/game { Step }
 import ../rules/history { Computer, History, Setup }
@@ -16,9 +16,12 @@ pub live phase = @game.phase()
 // The side that someone at this screen may move now.
 pub live mover = if @phase is :working(side) and @setup.is_person(side) { some(side) } else { none }
 
-// The side that advice is for: a lone player's own, or else whichever moves next.
-pub live advised =
-  @setup.computer.map(computer => computer.side.other()) else @game.side_of_move(@game.moves.size)
+// The side that someone at this screen may pick a color for now.
+pub live picker = if @phase is :picking(side) and @setup.is_person(side) { some(side) } else { none }
+
+// The side that advice is for: a lone player's own, or else whichever picks or moves next.
+pub live advised = @setup.computer.map(computer => computer.side.other())
+  else @picker else @game.side_of_move(@game.moves.size)
 
 // If another tab has changed the game meanwhile, this only catches up with it, and returns false.
 pub fn save(next: History) -> Bool {
@@ -34,6 +37,11 @@ pub fn save(next: History) -> Bool {
 pub fn take_step(step: Step) {
   if @game.refusal_of(step) is not none { return }
   _ = save(History { setup: @setup, steps: @history.steps + [step] })
+}
+
+// Does nothing in the computer's turn.
+pub fn pick(color: Color) {
+  if @picker is not none { take_step(:pick(color)) }
 }
 
 pub live can_undo = @history.undone() is not none

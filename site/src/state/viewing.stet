@@ -10,9 +10,9 @@ pub fn toggle(chosen: Lens) {
 
 pub fn clear() { @lens = none }
 
-// A lens would hide the boiled cloth, and a new one.
+// A lens would hide the boiled cloth, a new one, and the design when Undo goes back into the draft.
 task put_away {
-  restart on session.setup, session.game.is_boiled
+  restart on session.setup, session.game.is_boiled, session.game.shares.is_settled()
 
   clear()
 }

@@ -10,6 +10,7 @@ import ../rules/verdict { verdict }
 import ../state/hand
 import ../state/session
 import ../state/vat
+import ./offers { Offers }
 import ./rack { Stamps, Tools }
 
 live outcome = verdict(session.setup, session.game.shares, score.tally(session.game.forecast()))
@@ -25,7 +26,7 @@ pub view Bench() {
     <h2 aria-live="polite">{headline()}</h2>
     match session.phase {
       _ if vat.is_busy => {}
-      :picking(_) => <Extras/>
+      :picking(_) => <Picking/>
       :working(_) => <Working/>
       :ready_to_dip(dye) => <ReadyToDip dye={dye}/>
       :ready_to_boil => <ReadyToBoil/>
@@ -51,6 +52,11 @@ fn headline() -> Text {
 fn whose_turn(side: Side, deed: Str) -> Text {
   computer = session.setup.computer else return "{session.setup.name_of(side)} to {deed}"
   if computer.side == side { "The {computer.skill.name}'s {deed}" } else { "Your {deed}" }
+}
+
+view Picking() {
+  <Offers/>
+  <Extras/>
 }
 
 view Working() {

@@ -24,6 +24,11 @@ button {
     min-height: 2.1rem;
   }
 
+  :global(.drafting) .caption {
+    flex-direction: column;
+    gap: 0.2rem;
+  }
+
   p {
     font-size: 0.75rem;
   }

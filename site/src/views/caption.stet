@@ -1,6 +1,7 @@
-// The line under the cloth, which explains the lens or else tells of the last move.
+// The line under the cloth, which explains the lens or else tells of the last move or pick.
 import ../rules/grid
 import ../rules/lens { Lens }
+import ../rules/shares { Shares }
 import ../state/session
 import ../state/viewing
 
@@ -32,6 +33,10 @@ fn latest_news() -> Text {
     return "Wherever wax kept a bath out, a little dye crept in through its cracks."
   }
 
+  if session.setup.kind == :drafted and session.game.baths_done() == 0 and session.game.moves.is_empty() {
+    return draft_news(session.game.shares)
+  }
+
   if session.history.steps.is_empty() and session.mover is not none {
     return "Choose Wax or Scrape and a stamp, and then press it onto the cloth."
   }
@@ -42,4 +47,12 @@ fn latest_news() -> Text {
   verb = if move.tool == :wax { "waxed" } else { "scraped" }
   count = patches(session.history.latest_change().size)
   "Last move: {player} {verb} {count} with the {move.motif.name} at {grid.name_of(move.spot)}."
+}
+
+fn draft_news(shares: Shares) -> Text {
+  color = shares.picks.last() else return "Read the design and the order of the baths, and pick your colors by them."
+  player = session.setup.player_of(shares.side_of_pick(shares.picks.size - 1))
+  news = "Last pick: {player} took {color.name}"
+  left = shares.targets(shares.opener).first_where(it => not shares.picks.has(it)) else return "{news}."
+  "{news}, and {left.name} went to {session.setup.player_of(shares.opener)}."
 }

@@ -56,6 +56,12 @@ li {
   margin: 0;
 }
 
+.vacant {
+  min-height: 4.9rem;
+  border: 1px dashed var(--border);
+  border-radius: 8px;
+}
+
 .target {
   --swatch-size: 2rem;
 
@@ -192,6 +198,11 @@ li {
 
   ul {
     gap: 0.2rem;
+  }
+
+  /* It's as tall as a color, so that a pick doesn't move what's below. */
+  .vacant {
+    min-height: 2.82rem;
   }
 
   .target {

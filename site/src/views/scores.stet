@@ -18,12 +18,13 @@ live aimed_forecast =
 live aimed_tally = score.tally(@aimed_forecast)
 
 pub view ScoreCard(side: Side) {
+  targets = session.game.shares.targets(side)
   points = @tally.score(side, session.game.shares)
   change = @aimed_tally.score(side, session.game.shares) - points
 
   <section
     class="panel score {side.name}"
-    class.moving={session.phase == :working(side)}
+    class.moving={session.phase.turn() == side}
     aria-label={session.setup.name_of(side)}
   >
     <header>
@@ -33,9 +34,7 @@ pub view ScoreCard(side: Side) {
             <small>" · {session.setup.player_of(side)}"</small>
           }
         </h2>
-        <p>
-          if side == :pure { "Wants one dye only" } else { "Wants exactly two dyes" }
-        </p>
+        <p>{wish_of(side)}</p>
       </div>
       <strong class="points">"{points}"</strong>
       if change != 0 {
@@ -45,12 +44,20 @@ pub view ScoreCard(side: Side) {
       }
     </header>
     <ul>
-      for color in session.game.shares.targets(side) {
+      for color in targets {
         <li><Target color={color}/></li>
       }
+      for _ in targets.size..3 { <li class="vacant" aria-hidden="true"></li> }
     </ul>
     if not session.game.is_boiled { <LostCause side={side}/> }
   </section>
+}
+
+fn wish_of(side: Side) -> Text {
+  shares = session.game.shares
+  if not shares.is_settled() { return "Holds {shares.targets(side).size} of its 3 colors" }
+  if shares.kind == :drafted { return "Wants the colors that it drafted" }
+  if side == :pure { "Wants one dye only" } else { "Wants exactly two dyes" }
 }
 
 view Target(color: Color) {

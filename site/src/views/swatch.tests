@@ -1,5 +1,5 @@
 import test_tabs { BrowserTab, css }
-import ../players { one_of_each, open_game, point_at }
+import ../players { one_of_each, open_draft, open_game, point_at }
 import ../rules/colors { Side }
 
 with test_tabs
@@ -66,4 +66,10 @@ test "the choice of a side shows the swatches of its targets" {
         == color
     }
   }
+}
+
+test "each color on offer, and each that's been picked, has its own swatch" {
+  tab = open_draft(3)
+  expect shown_in(tab, ".offer") == tab.texts(css(".offer b"))
+  expect shown_in(tab, ".score.pure li:not(.vacant)") == ["Yellow", "Orange"]
 }

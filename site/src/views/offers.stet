@@ -1,0 +1,47 @@
+// The six colors of a draft. One that's taken keeps its place, so that none moves under the
+// pointer.
+import ../rules/colors { Color }
+import ../state/session
+import ./swatch { Swatch }
+
+pub view Offers() {
+  opener = session.setup.name_of(session.setup.opener)
+  other = session.setup.name_of(session.setup.opener.other())
+
+  <p class="order">
+    "{other} picks one color, {opener} picks two, and {other} two more. {opener} gets the last, and opens."
+  </p>
+  <div class="offers" role="group" aria-label="Colors to pick">
+    for color in Color.all.filter(color => color.is_target()) { <Offer color={color}/> }
+  </div>
+}
+
+view Offer(color: Color) {
+  owner = session.game.shares.owner(color)
+
+  // It isn't `disabled`, which would drop the focus after each pick.
+  <button
+    id="offer-{color.name}"
+    class="plain offer"
+    class.taken={owner is not none}
+    aria-disabled={owner is not none or session.picker is none}
+    on.click={session.pick(color)}
+  >
+    <span class="color"><Swatch color={color}/><b>{color.label}</b></span>
+    " "
+    if owner is some(side) {
+      <span class="holder {side.name}">"Held by {session.setup.name_of(side)}"</span>
+    } else {
+      <span class="needs">
+        for dye in session.game.baths {
+          <span class.waxed={not color.has(dye)}>
+            <i>
+              if color.has(dye) { "bare" } else { "waxed" }
+            </i>
+            " for {dye.name} "
+          </span>
+        }
+      </span>
+    }
+  </button>
+}

@@ -1,0 +1,107 @@
+import json
+import test_tabs { BrowserTab, css, open_tab }
+import ../players {
+  click_patch, drafting, friends_draft, held_by, offer, on_offer, open_draft, open_saved, play,
+  prompt, saved,
+}
+import ../rules/helpers { moon, sun }
+import ../rules/history { Setup }
+
+with test_tabs
+
+fn caption(tab: BrowserTab) -> Text { tab.texts(css(".caption p")).join("") }
+
+test "two friends share out the six colors, and then the opener has all eight moves" {
+  tab = open_draft(0)
+  expect prompt(tab) == "Moon to pick" and on_offer(tab) == "Yellow Red Blue Orange Green Purple"
+  expect tab.texts(css(".order"))
+    == ["Moon picks one color, Sun picks two, and Moon two more. Sun gets the last, and opens."]
+  tab.click(offer(:purple))
+  expect tab.texts(offer(:purple)) == ["Purple Held by Moon"] and tab.is_disabled(offer(:purple))
+  expect caption(tab) == "Last pick: Moon took purple."
+  tab.press_in(offer(:purple), "enter")
+  click_patch(tab, "D1")
+  expect saved(tab) == drafting(1)
+  expect tab.texts(css(".lost-cause")) == ["Every patch is in reach", "Every patch is in reach"]
+  expect tab.count(css(".given-up, .reach .lost")) == 0
+
+  tab.click(offer(:yellow))
+  tab.reload()
+  expect prompt(tab) == "Sun to pick" and tab.texts(css(".moving h2")) == ["Sun"]
+  expect on_offer(tab) == "Red Blue Orange Green"
+  expect held_by(tab, sun) == "Yellow" and held_by(tab, moon) == "Purple"
+
+  for color in [Color.orange, :red, :blue] { tab.click(offer(color)) }
+  expect caption(tab) == "Last pick: Moon took blue, and green went to Sun."
+  expect held_by(tab, sun) == "Yellow Orange Green" and held_by(tab, moon) == "Red Blue Purple"
+  expect prompt(tab) == "Sun to move" and tab.count(css(".offer")) == 0
+  expect tab.attribute(css("[aria-current] .beads"), "aria-label") == "8 of 8 moves left"
+}
+
+test "each color on offer says what it needs from each bath, in the game's order" {
+  tab = open_draft(0, setup: Setup { ..friends_draft, baths: [:indigo, :turmeric, :madder] })
+  expect tab.texts(css(".offer")) == [
+    "Yellow waxed for indigo bare for turmeric waxed for madder",
+    "Red waxed for indigo waxed for turmeric bare for madder",
+    "Blue bare for indigo waxed for turmeric waxed for madder",
+    "Orange waxed for indigo bare for turmeric bare for madder",
+    "Green bare for indigo bare for turmeric waxed for madder",
+    "Purple bare for indigo waxed for turmeric bare for madder",
+  ]
+}
+
+test "Undo goes back through a move and then the picks, but not past the first bath" {
+  tab = open_draft(5)
+  play(tab, "Wax Flower E5")
+  tab.click(css(".lost-cause:enabled"))
+  tab.click("Undo")
+  expect prompt(tab) == "Sun to move" and tab.is_visible("Show all")
+  tab.click("Undo")
+  expect prompt(tab) == "Moon to pick" and on_offer(tab) == "Blue Green"
+  expect held_by(tab, sun) == "Yellow Orange" and not tab.is_visible("Show all")
+  expect open_draft(5 + 9).is_disabled("Undo")
+}
+
+test "a draft is shared between tabs, and one that has fallen behind only catches up" {
+  tab = open_draft(0)
+  other = open_tab("/")
+  tab.click(offer(:purple))
+  expect prompt(other) == "Sun to pick" and held_by(other, moon) == "Purple"
+  other.close()
+  tab.store(:local, "game", json.encode(drafting(3)), is_heard: false)
+  tab.click(offer(:green))
+  expect saved(tab) == drafting(3) and on_offer(tab) == "Red Blue Green"
+}
+
+test "a damaged save opens without the picks that the rules refuse, and the draft goes on" {
+  damaged = drafting(7, picked: [:purple, :purple, :cream, :yellow, :black])
+  tab = open_saved(json.encode(damaged))
+  expect prompt(tab) == "Sun to pick" and on_offer(tab) == "Red Blue Orange Green"
+  for color in [Color.orange, :red, :blue] { tab.click(offer(color)) }
+  expect saved(tab).game() == drafting(5).game()
+}
+
+test "a small phone shows the baths, the design and all six colors together, and none moves" {
+  set_time_limit(120s)
+  tab = open_draft(0)
+  tab.resize(320, 568)
+  places = tab.bounding_boxes(css(".offer"))
+  expect places.all(box => box.y + box.height <= 568.0 and box.height >= 44.0)
+  expect tab.bounding_box(css("#cloth")).width >= 120.0
+  for color in [Color.purple, :yellow, :orange, :red] {
+    tab.tap(offer(color))
+    moved = tab.bounding_boxes(css(".offer"))
+    expect List.filled_by(6, at => (moved[at].y - places[at].y).abs()).all(by => by < 1.0)
+  }
+
+  expect saved(tab) == drafting(4)
+}
+
+test "nothing spills out of a draft, at any width" {
+  set_time_limit(120s)
+  tab = open_draft(each(0, 4, 27))
+  for width in [320, 360, 390, 703, 704, 1087, 1088, 1280] {
+    tab.resize(width, 800)
+    expect not tab.overflows_horizontally(css("html, .panel, .baths, .offer, .caption"))
+  }
+}
