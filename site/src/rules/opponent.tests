@@ -2,7 +2,7 @@ import ../players { step_of }
 import ./designs { Design }
 import ./game { Step }
 import ./grid
-import ./helpers { fixed, play_at_random, random_game }
+import ./helpers { fixed, play_at_random, random_draft, random_game }
 import ./history { History, Setup }
 
 test "the opponent has a legal move whenever it's someone's turn" (seed: u32, is_careful: Bool) {
@@ -105,6 +105,28 @@ test "the master's last move does as well as any, in the score and in the tie-br
   set_time_limit(120s)
   var rng = random.new(each(0..6))
   var game = random_game(edit rng)
+  play_at_random(edit game, edit rng, 19)
+  side = game.opener.other()
+  chosen = choose_move(game, :master, 0) else panic("it's the last move")
+  expect lead_after(game, chosen, side)
+    == game.legal_moves().map(move => lead_after(game, move, side)).max()
+}
+
+test "after a draft, the search prices the cloth by the colors that were picked" (
+  seed: u32,
+  side: Side,
+) {
+  var rng = random.new(seed)
+  var game = random_draft(edit rng)
+  play_at_random(edit game, edit rng, [0, 9, 16][rng.below(3)] + rng.below(4))
+  expect Prices(side, game.shares, game.baths_to_come()).worth_of(game.cloth)
+    == plain_worth(side, game)
+}
+
+test "after a draft, the master's last move does as well as any" {
+  set_time_limit(120s)
+  var rng = random.new(each(0..10))
+  var game = random_draft(edit rng)
   play_at_random(edit game, edit rng, 19)
   side = game.opener.other()
   chosen = choose_move(game, :master, 0) else panic("it's the last move")

@@ -73,7 +73,7 @@ pub fn Shares.on_offer(self) -> List<Color> {
 }
 
 pub fn Shares.pick(edit self, color: Color) {
-  require @offers(color)
+  proved require @offers(color)
   claim @kind == old @kind and @opener == old @opener and @picks == old @picks + [color]
   claim @owner(color) == (old self).picker()
 
