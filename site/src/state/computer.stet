@@ -1,29 +1,33 @@
-// Takes the computer's turns. It shows each move for a moment first, so that it can be followed.
+// Takes the computer's turns. It shows each move or pick for a moment first, so that it can be
+// followed.
 import worker
-import ../rules/game { Game, Move }
+import ../rules/game { Game, Step }
 import ../rules/opponent { Skill }
+import ../rules/picker
 import ./session
 import ./vat
 
-pub var intended: Move? = none
+pub var intended: Step? = none
 
 task take_turn {
   restart on session.history, vat.is_busy
 
   @intended = none
   computer = session.setup.computer else return
-  if vat.is_busy or session.phase != :working(computer.side) { return }
+  if vat.is_busy or session.phase.turn() != computer.side { return }
   game = session.game
   seed = session.history.seed_for_next_move()
   await sleep(500ms)
   @intended = await think(game, computer.skill, seed)
-  move = @intended else panic("there's always a move")
+  step = @intended else panic("there's always a move or a pick")
   await sleep(900ms)
-  session.take_step(:press(move))
+  session.take_step(step)
 }
 
-// A worker keeps the page smooth meanwhile. If one can't be had, the page does the thinking itself.
-pub fn think(game: Game, skill: Skill, seed: Int) -> Move? {
+// A pick is quick. For a move, a worker keeps the page smooth meanwhile. If one can't be had, the
+// page does the thinking itself.
+pub fn think(game: Game, skill: Skill, seed: Int) -> Step? {
+  if game.phase() is :picking(_) { return :pick(try picker.choose_pick(game, skill, seed)) }
   answer = await worker.run(() => opponent.choose_move(game, skill, seed))
-  answer else opponent.choose_move(game, skill, seed)
+  :press(try (answer else opponent.choose_move(game, skill, seed)))
 }

@@ -1,5 +1,9 @@
 import test_tabs { BrowserTab, css, open_tab, wait }
-import ../players { against, click_patch, open_game, play, prompt, saved, scripted }
+import ../players {
+  against, click_patch, drafting, held_by, offer, on_offer, open_draft, open_game, play, prompt,
+  saved, scripted,
+}
+import ../rules/helpers { moon, sun }
 import ../rules/history { Computer, Setup }
 
 with test_tabs
@@ -90,4 +94,71 @@ test "someone who follows every hint beats the apprentice" {
   tab.click("Boil the cloth")
   wait(3s)
   expect prompt(tab).starts_with("You win") and saved(tab).steps.size == 22
+}
+
+// A person has Sun, and opens.
+const against_master = Setup { kind: :drafted, computer: Computer { side: moon, skill: :master } }
+
+fn pick_first_on_offer(tab: BrowserTab) { tab.click(offer(saved(tab).game().shares.on_offer()[0])) }
+
+test "the master picks one color and then two, and the same two after Undo" {
+  tab = open_draft(0, setup: against_master)
+  expect prompt(tab) == "The master's pick" and tab.is_disabled("Hint")
+  tab.press_in(offer(:blue), "enter")
+  wait(1s)
+  expect saved(tab).steps.is_empty() and tab.texts(css(".offer:has(.flag) b")) == ["Yellow"]
+  wait(1s)
+  expect held_by(tab, moon) == "Yellow" and tab.count(css(".flag")) == 0
+  expect prompt(tab) == "Your pick" and tab.is_disabled("Undo")
+
+  for _ in 0..2 { pick_first_on_offer(tab) }
+  wait(2s)
+  expect saved(tab).steps.size == 4
+  wait(2s)
+  drafted = saved(tab)
+  expect held_by(tab, sun) == "Red Blue Orange" and prompt(tab) == "Your move"
+
+  tab.click("Undo")
+  expect prompt(tab) == "Your pick" and on_offer(tab) == "Blue Orange Green Purple"
+  pick_first_on_offer(tab)
+  tab.reload()
+  wait(4s)
+  expect saved(tab) == drafted
+}
+
+test "with a draft open in three tabs, the computer makes just its two picks, at its own level" {
+  setup = Setup {
+    kind: :drafted,
+    computer: Computer { side: sun, skill: each(Skill.all) },
+    seed: 3,
+  }
+
+  skill = setup.computer?.skill else panic("it was set")
+  var expected = drafting(1, setup: setup)
+  for _ in 0..2 {
+    chosen = picker.choose_pick(expected.game(), skill, expected.seed_for_next_move())
+    expected.steps.push(:pick(chosen else panic("it's a pick")))
+  }
+
+  tabs = [open_draft(1, setup: setup), open_tab("/"), open_tab("/")]
+  wait(10s)
+  expect saved(tabs[0]) == expected and tabs.all(tab => prompt(tab) == "Your pick")
+}
+
+test "Undo stops a pick that the computer was about to make" {
+  tab = open_draft(3, setup: against_master)
+  wait(1s)
+  tab.click("Undo")
+  wait(5s)
+  expect saved(tab).steps.size == 2 and tab.count(css(".flag")) == 0
+}
+
+test "a hint marks the master's pick, and waits to be pressed" {
+  tab = open_draft(2)
+  tab.click("Hint")
+  wait(1s)
+  expect tab.texts(css(".offer:has(.flag) b")) == ["Red"] and tab.texts(css(".flag")) == ["Hint"]
+  expect saved(tab).steps.size == 2
+  tab.press("enter")
+  expect held_by(tab, sun) == "Yellow Red" and tab.count(css(".flag")) == 0
 }

@@ -1,6 +1,7 @@
 // The move that a player is lining up: the tool, the stamp and where it's held.
 import widgets/toasts
 import ../rules/cloth { Patch, Tool }
+import ../rules/colors { Color }
 import ../rules/game { Move }
 import ../rules/grid { Spot }
 import ../rules/motifs { Motif, Turns }
@@ -17,6 +18,15 @@ pub var turns: Turns = 0
 var preferred = Motif.flower
 pub var last_spot = grid.middle
 var grip = Grip.lifted
+
+// The pick that Hint has suggested.
+pub var hinted: Color? = none
+
+task forget_hint {
+  restart on session.history
+
+  @hinted = none
+}
 
 pub live cursor = if @grip == :lifted { none } else { some(@last_spot) }
 pub live is_resting = @grip == :resting
@@ -79,16 +89,25 @@ pub fn press() {
   lift()
 }
 
-// Lines up the move that the master would make.
+// Lines up the move or the pick that the master would make.
 pub action suggest() {
   skip if running
 
-  if session.mover is none { return }
+  if not session.is_persons_turn { return }
   asked = session.history
-  hint = (await computer.think(asked.game(), :master, 0)) else panic("there's always a move")
+  hint = (await computer.think(asked.game(), :master, 0)) else panic("it's someone's turn")
   if session.history != asked { return }
-  (@tool, @preferred, @turns) = (hint.tool, hint.motif, hint.turns)
-  rest_on(hint.spot)
+  match hint {
+    :pick(color) => {
+      @hinted = color
+      Window.focus("offer-{color.name}")
+    }
+    :press(move) => {
+      (@tool, @preferred, @turns) = (move.tool, move.motif, move.turns)
+      rest_on(move.spot)
+    }
+    :dip | :boil => panic("the master only picks and moves")
+  }
 }
 
 fn why_nothing_changes(move: Move) -> Str {

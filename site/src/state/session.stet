@@ -19,6 +19,8 @@ pub live mover = if @phase is :working(side) and @setup.is_person(side) { some(s
 // The side that someone at this screen may pick a color for now.
 pub live picker = if @phase is :picking(side) and @setup.is_person(side) { some(side) } else { none }
 
+pub live is_persons_turn = @mover is not none or @picker is not none
+
 // The side that advice is for: a lone player's own, or else whichever picks or moves next.
 pub live advised = @setup.computer.map(computer => computer.side.other())
   else @picker else @game.side_of_move(@game.moves.size)

@@ -71,7 +71,7 @@ view Extras() {
     <Undo/>
     <button
       class="ghost small"
-      disabled={session.mover is none}
+      disabled={not session.is_persons_turn}
       aria-busy={hand.suggest.running}
       on.click={hand.suggest()}
     >

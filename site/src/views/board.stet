@@ -23,7 +23,7 @@ pub view Board() {
   var pressed_on: Spot? = none
   var clicked_at: Point? = none
 
-  live aimed = if computer.intended is some(move) { some(move) } else { hand.move }
+  live aimed = if computer.intended is some(:press(move)) { some(move) } else { hand.move }
   live latest_change = session.history.latest_change()
 
   task paint_cloth {

@@ -37,6 +37,22 @@
   box-shadow: inset 0 0 0 1px var(--line);
 }
 
+.offer:has(.flag) {
+  box-shadow: inset 0 0 0 2px var(--wax);
+}
+
+.flag {
+  position: absolute;
+  top: -0.45rem;
+  right: 0.4rem;
+  padding: 0 0.4rem;
+  border-radius: 1rem;
+  background: var(--wax);
+  color: var(--night);
+  font-size: 0.9em;
+  font-weight: 700;
+}
+
 .color {
   display: flex;
   align-items: center;

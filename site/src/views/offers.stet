@@ -1,6 +1,8 @@
 // The six colors of a draft. One that's taken keeps its place, so that none moves under the
 // pointer.
 import ../rules/colors { Color }
+import ../state/computer
+import ../state/hand
 import ../state/session
 import ./swatch { Swatch }
 
@@ -29,6 +31,11 @@ view Offer(color: Color) {
   >
     <span class="color"><Swatch color={color}/><b>{color.label}</b></span>
     " "
+    if computer.intended == :pick(color) {
+      <span class="flag">"Picking "</span>
+    } else if hand.hinted == color {
+      <span class="flag">"Hint "</span>
+    }
     if owner is some(side) {
       <span class="holder {side.name}">"Held by {session.setup.name_of(side)}"</span>
     } else {
