@@ -5,6 +5,7 @@ import ../rules/colors { Color, Dye, Side }
 import ../rules/designs { Design }
 import ../rules/game { Step }
 import ../rules/history { Computer, History, Setup }
+import ../rules/shares { Kind }
 
 live saved = storage.slot("game", History {})
 
@@ -17,13 +18,18 @@ pub live phase = @game.phase()
 pub live mover = if @phase is :working(side) and @setup.is_person(side) { some(side) } else { none }
 
 // The side that someone at this screen may pick a color for now.
-pub live picker = if @phase is :picking(side) and @setup.is_person(side) { some(side) } else { none }
+pub live picker = if @phase is :picking(side) and @setup.is_person(side) {
+  some(side)
+} else {
+  none
+}
 
 pub live is_persons_turn = @mover is not none or @picker is not none
 
 // The side that advice is for: a lone player's own, or else whichever picks or moves next.
 pub live advised = @setup.computer.map(computer => computer.side.other())
-  else @picker else @game.side_of_move(@game.moves.size)
+  else @picker
+  else @game.side_of_move(@game.moves.size)
 
 // If another tab has changed the game meanwhile, this only catches up with it, and returns false.
 pub fn save(next: History) -> Bool {
@@ -56,15 +62,15 @@ pub fn undo() {
 pub live is_under_way = not @history.steps.is_empty() and not @game.is_boiled
 
 // Returns false if this tab had fallen behind, and so hadn't shown the game that would be lost.
-pub fn begin(design: Design, computer: Computer?, opener: Side) -> Bool {
+pub fn begin(kind: Kind, design: Design, computer: Computer?, opener: Side) -> Bool {
   seed = u32(Random.below(1_000_000))
   var baths: List<Dye> = Dye.all, rng = random.new(seed)
   rng.shuffle(edit baths)
-  save(History { setup: Setup { design, baths, opener, computer, seed } })
+  save(History { setup: Setup { kind, design, baths, opener, computer, seed } })
 }
 
 // The same players go on to the next design, and the other one opens.
 pub fn play_again() {
   design = Design.all[(Int(@setup.design) + 1) % Design.all.size]
-  _ = begin(design, @setup.computer, @setup.opener.other())
+  _ = begin(@setup.kind, design, @setup.computer, @setup.opener.other())
 }

@@ -1,6 +1,13 @@
 form {
   width: 31rem;
   max-width: 100%;
+  gap: 0.7rem;
+}
+
+.sides {
+  display: grid;
+  grid-template-columns: repeat(auto-fit, minmax(14.5rem, 1fr));
+  gap: 0.7rem 1rem;
 }
 
 fieldset {
@@ -17,13 +24,15 @@ fieldset.designs {
 }
 
 legend {
-  margin-bottom: 0.4rem;
+  margin-bottom: 0.3rem;
+  padding: 0;
 }
 
 .choice {
   position: relative;
   display: grid;
   grid-template-columns: 1fr;
+  place-content: center;
   justify-items: center;
   gap: 0.25rem;
   margin: 0;

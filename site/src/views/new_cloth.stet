@@ -5,23 +5,41 @@ import ../rules/designs { Design }
 import ../rules/grid
 import ../rules/history { Computer }
 import ../rules/opponent { Skill }
+import ../rules/shares { Kind }
 import ../state/session
 import ./swatch { Swatch }
 
 pub view NewCloth(on.close) {
+  var kind = session.setup.kind
+
   // This is none for a game against a friend.
   var skill = session.setup.computer?.skill
   var side = if session.setup.is_person(:pure) { Side.pure } else { Side.blend }
+  var computer_opens = false
   var design = session.setup.design
 
   fn begin() {
     computer = @skill.map(skill => Computer { side: @side.other(), skill })
-    if session.begin(@design, computer, @side) { on.close() }
+    opener = if computer is not none and @computer_opens { @side.other() } else { @side }
+    if session.begin(@kind, @design, computer, opener) { on.close() }
   }
 
   <dialog.Dialog aria-label="A new cloth" on.close={on.close()}>
     <form on.submit={begin()}>
       <h2>"A new cloth"</h2>
+      <fieldset>
+        <legend>"The colors"</legend>
+        for choice in Kind.all {
+          <Choice
+            group="kind"
+            label={choice.label}
+            is_chosen={@kind == choice}
+            on.choose={@kind = choice}
+          >
+            <small>{gist_of(choice)}</small>
+          </Choice>
+        }
+      </fieldset>
       <fieldset>
         <legend>"Play against"</legend>
         for choice in Skill.all {
@@ -43,23 +61,48 @@ pub view NewCloth(on.close) {
           <small>"On this screen"</small>
         </Choice>
       </fieldset>
-      <fieldset>
-        <legend>
-          if @skill is none { "The side that moves first" } else { "Your side" }
-        </legend>
-        for choice in Side.all {
-          <Choice
-            group="side"
-            label={choice.fixed_name}
-            is_chosen={@side == choice}
-            on.choose={@side = choice}
-          >
-            <span class="targets">
-              for color in choice.fixed_targets { <Swatch color={color}/> }
-            </span>
-          </Choice>
+      <div class="sides">
+        <fieldset>
+          <legend>
+            if @skill is none { "The side that opens" } else { "Your side" }
+          </legend>
+          for choice in Side.all {
+            <Choice
+              group="side"
+              label={@kind.name_of(choice)}
+              is_chosen={@side == choice}
+              on.choose={@side = choice}
+            >
+              if @kind == :fixed {
+                <span class="targets">
+                  for color in choice.fixed_targets { <Swatch color={color}/> }
+                </span>
+              } else if @skill is none {
+                <small>"{@kind.name_of(choice.other())} picks first"</small>
+              }
+            </Choice>
+          }
+        </fieldset>
+        if @skill is not none {
+          <fieldset>
+            <legend>"Who opens"</legend>
+            for choice in [false, true] {
+              <Choice
+                group="opener"
+                label={if choice { "The computer" } else { "You" }}
+                is_chosen={@computer_opens == choice}
+                on.choose={@computer_opens = choice}
+              >
+                if @kind == :drafted {
+                  <small>
+                    if choice { "You pick first" } else { "It picks first" }
+                  </small>
+                }
+              </Choice>
+            }
+          </fieldset>
         }
-      </fieldset>
+      </div>
       <fieldset class="designs">
         <legend>"The design that's already in wax"</legend>
         for choice in Design.all {
@@ -84,6 +127,11 @@ pub view NewCloth(on.close) {
       </footer>
     </form>
   </dialog.Dialog>
+}
+
+table gist_of(kind: Kind) -> Str {
+  :fixed   => "One dye against two"
+  :drafted => "Pick your own three"
 }
 
 table temper_of(skill: Skill) -> Str {

@@ -1,5 +1,5 @@
-import test_tabs { css, wait }
-import ../players { against, open_game, prompt, saved }
+import test_tabs { BrowserTab, css, open_tab, wait }
+import ../players { against, on_offer, open_draft, open_game, prompt, saved }
 
 with test_tabs
 
@@ -58,4 +58,63 @@ test "each new cloth draws its order of the baths afresh" {
   }
 
   expect first_baths.size == 3
+}
+
+fn begin_with(tab: BrowserTab, choices: [Str]) {
+  tab.click("New cloth")
+  for choice in choices { tab.click(css("input[aria-label='{choice}']")) }
+  tab.click("Begin")
+}
+
+test "a newcomer gets Pure and Blend, and is offered it first" {
+  tab = open_tab("/")
+  tab.click("To the cloth")
+  expect tab.texts(css(".score h2")) == ["Pure · you", "Blend · the apprentice"]
+  tab.click("New cloth")
+  expect tab.is_checked("Pure and Blend") and tab.is_checked("You") and not tab.is_checked("Draft")
+}
+
+test "against the computer, either side of either kind can open, and the other picks first" {
+  set_time_limit(120s)
+  tab = open_game(0)
+  games = [
+    ("Pure and Blend", "Pure", "You", "Your move"),
+    ("Pure and Blend", "Blend", "The computer", "The master's move"),
+    ("Draft", "Sun", "You", "The master's pick"),
+    ("Draft", "Sun", "The computer", "Your pick"),
+    ("Draft", "Moon", "You", "The master's pick"),
+    ("Draft", "Moon", "The computer", "Your pick"),
+  ]
+  for (kind, side, opener, first) in games {
+    begin_with(tab, [kind, "Master", side, opener])
+    expect prompt(tab) == first and tab.texts(css(".score h2")).has("{side} · you")
+  }
+}
+
+test "between friends the side that's chosen opens, though the computer was to" {
+  tab = open_game(0)
+  begin_with(tab, ["Draft", "Master", "The computer", "A friend", "Moon"])
+  expect prompt(tab) == "Sun to pick" and saved(tab).setup.opener == :blend
+}
+
+test "a new cloth warns of a draft that's under way, and offers another" {
+  tab = open_draft(1)
+  tab.click("New cloth")
+  expect tab.has_text(css("dialog"), "will be lost") and tab.is_checked("Draft")
+}
+
+test "Play again starts a fresh draft, with the other side opening" {
+  tab = open_draft(27)
+  tab.click("Play again")
+  expect prompt(tab) == "Sun to pick" and on_offer(tab) == "Yellow Red Blue Orange Green Purple"
+}
+
+test "the whole form fits a laptop's screen, and is no wider than a small phone's" {
+  tab = open_game(0, setup: against(:blend))
+  tab.resize(1280, 720)
+  tab.click("New cloth")
+  begin = tab.bounding_box("Begin")
+  expect begin.y + begin.height <= 700.0
+  tab.resize(320, 640)
+  expect not tab.overflows_horizontally(css("dialog, .choice"))
 }
