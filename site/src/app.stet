@@ -12,6 +12,7 @@ import ./views/board { Board }
 import ./views/caption { Caption }
 import ./views/guide { Guide }
 import ./views/new_cloth { NewCloth }
+import ./views/offers { ClickShield }
 import ./views/patch_card { PatchCard }
 import ./views/scores { Forecast, ScoreCard }
 
@@ -52,6 +53,7 @@ view Page() {
     <div class="right"><Bench/><PatchCard spot={hand.last_spot}/></div>
     if @is_setting_up { <NewCloth on.close={@is_setting_up = false}/> }
     if @is_reading_guide or not @has_read_guide.value { <Guide on.close={close_guide()}/> }
+    <ClickShield/>
     <toasts.ToastList/>
     <tooltips.Tooltips/>
   </main>

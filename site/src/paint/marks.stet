@@ -1,7 +1,7 @@
 // Marks that are laid over the cloth to help the players, and aren't part of it.
 import browser
 import ../rules/cloth { Tool }
-import ../rules/colors { Color }
+import ../rules/colors { Color, targets }
 import ../rules/game { Game, Move }
 import ../rules/grid { Spot }
 import ../rules/lens { Lens }
@@ -10,8 +10,6 @@ import ../rules/score { Tally }
 import ./fabric
 import ./outline { Point }
 import ./pens { Pen, apart, circle, fill, path_round, stroke }
-
-const targets = Color.all.filter(color => color.is_target())
 
 // A pale line with a dark edge shows on every color.
 pub fn paint_outline(pen: Pen, path: Path2D, width: F64) {

@@ -33,6 +33,8 @@ claim every a: Color {
 // Cream and black are nobody's.
 pub fn Color.is_target(self) -> Bool { self != :cream and self != :black }
 
+pub const targets = Color.all.filter(color => color.is_target())
+
 pub fn Color.has(self, dye: Dye) -> Bool {
   match dye {
     :turmeric => @has_turmeric

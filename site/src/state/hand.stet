@@ -1,11 +1,11 @@
 // The move that a player is lining up: the tool, the stamp and where it's held.
 import widgets/toasts
 import ../rules/cloth { Patch, Tool }
-import ../rules/colors { Color }
 import ../rules/game { Move }
 import ../rules/grid { Spot }
 import ../rules/motifs { Motif, Turns }
 import ./computer
+import ./picking
 import ./session
 import ./vat
 
@@ -18,15 +18,6 @@ pub var turns: Turns = 0
 var preferred = Motif.flower
 pub var last_spot = grid.middle
 var grip = Grip.lifted
-
-// The pick that Hint has suggested.
-pub var hinted: Color? = none
-
-task forget_hint {
-  restart on session.history
-
-  @hinted = none
-}
 
 pub live cursor = if @grip == :lifted { none } else { some(@last_spot) }
 pub live is_resting = @grip == :resting
@@ -98,10 +89,7 @@ pub action suggest() {
   hint = (await computer.think(asked.game(), :master, 0)) else panic("it's someone's turn")
   if session.history != asked { return }
   match hint {
-    :pick(color) => {
-      @hinted = color
-      Window.focus("offer-{color.name}")
-    }
+    :pick(color) => picking.suggest(color)
     :press(move) => {
       (@tool, @preferred, @turns) = (move.tool, move.motif, move.turns)
       rest_on(move.spot)

@@ -1,6 +1,7 @@
 // The keyboard. These work wherever the focus is, except in a dialog.
 import widgets/shortcuts { Command }
 import ./hand
+import ./picking
 import ./session
 import ./vat
 
@@ -22,7 +23,7 @@ pub fn press(event: KeyEvent) {
   if direction_of(event.key) is some((right, down))
       and not (event.alt or event.ctrl or event.meta) {
     event.prevent_default()
-    hand.nudge(right, down)
+    if session.phase is :picking(_) { picking.nudge(right, down) } else { hand.nudge(right, down) }
     focus_cloth()
   } else if @listener.press(event, commands) is some(action) {
     run(action)

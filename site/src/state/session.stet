@@ -1,7 +1,7 @@
 // The game that's being played. It's kept in the browser, and is the same in every tab.
 import random
 import storage
-import ../rules/colors { Color, Dye, Side }
+import ../rules/colors { Dye, Side }
 import ../rules/designs { Design }
 import ../rules/game { Step }
 import ../rules/history { Computer, History, Setup }
@@ -45,11 +45,6 @@ pub fn save(next: History) -> Bool {
 pub fn take_step(step: Step) {
   if @game.refusal_of(step) is not none { return }
   _ = save(History { setup: @setup, steps: @history.steps + [step] })
-}
-
-// Does nothing in the computer's turn.
-pub fn pick(color: Color) {
-  if @picker is not none { take_step(:pick(color)) }
 }
 
 pub live can_undo = @history.undone() is not none

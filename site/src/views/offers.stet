@@ -1,8 +1,8 @@
 // The six colors of a draft. One that's taken keeps its place, so that none moves under the
 // pointer.
-import ../rules/colors { Color }
+import ../rules/colors { Color, targets }
 import ../state/computer
-import ../state/hand
+import ../state/picking
 import ../state/session
 import ./swatch { Swatch }
 
@@ -14,7 +14,7 @@ pub view Offers() {
     "{other} picks one color, {opener} picks two, and {other} two more. {opener} gets the last, and opens."
   </p>
   <div class="offers" role="group" aria-label="Colors to pick">
-    for color in Color.all.filter(color => color.is_target()) { <Offer color={color}/> }
+    for color in targets { <Offer color={color}/> }
   </div>
 }
 
@@ -23,17 +23,21 @@ view Offer(color: Color) {
 
   // It isn't `disabled`, which would drop the focus after each pick.
   <button
-    id="offer-{color.name}"
+    id={picking.id_of(color)}
     class="plain offer"
     class.taken={owner is not none}
     aria-disabled={owner is not none or session.picker is none}
-    on.click={session.pick(color)}
+    on.click={picking.click(color, event)}
+    on.focus={picking.note_focus(color)}
+    on.blur={picking.note_focus(none)}
+    // A key that's held may have been pressed on another color, or on Hint.
+    on.keydown={if event.key == "Enter" and event.repeat { event.prevent_default() }}
   >
     <span class="color"><Swatch color={color}/><b>{color.label}</b></span>
     " "
     if computer.intended == :pick(color) {
       <span class="flag">"Picking "</span>
-    } else if hand.hinted == color {
+    } else if picking.hinted == color {
       <span class="flag">"Hint "</span>
     }
     if owner is some(side) {
@@ -51,4 +55,11 @@ view Offer(color: Color) {
       </span>
     }
   </button>
+}
+
+// The last pick brings the stamps, Undo or the cloth under the pointer. This takes the second half of a double click, which would press them.
+pub view ClickShield() {
+  if picking.last_click is some(place) {
+    <div class="shield" style.left="{place.x}px" style.top="{place.y}px"></div>
+  }
 }

@@ -1,0 +1,61 @@
+// The pick that a player is lining up.
+import ../paint/outline { Point }
+import ../rules/colors { Color, targets }
+import ./session
+
+// As views/offers.css lays them out.
+const columns = 2
+
+// The longest that a double click takes.
+const double_click_time = 500ms
+
+// The color that has the focus.
+var focused: Color? = none
+
+// The pick that Hint has suggested.
+pub var hinted: Color? = none
+
+// Where in the window the draft's last pick has just been clicked.
+pub var last_click: Point? = none
+
+task forget_hint {
+  restart on session.history
+
+  @hinted = none
+}
+
+pub fn id_of(color: Color) -> HtmlName { "offer-{color.name}" }
+
+pub fn note_focus(color: Color?) { @focused = color }
+
+pub fn suggest(color: Color) {
+  @hinted = color
+  Window.focus(id_of(color))
+}
+
+// The first nudge only brings the focus to a color that's on offer.
+pub fn nudge(right: Int, down: Int) {
+  color = @focused else return Window.focus(id_of(session.game.shares.on_offer()[0]))
+  at = targets.find(color) else panic("only targets are shown")
+  if 0 <= at % columns + right < columns
+      and targets.get(at + right + columns * down) is some(next) {
+    Window.focus(id_of(next))
+  }
+}
+
+// The first half of a double click may have been on what was here before, such as "Play again".
+pub fn click(color: Color, event: PointerEvent) {
+  if event.click_count > 1 or session.picker is none { return }
+  session.take_step(:pick(color))
+  if event.click_count == 1 and session.game.shares.is_settled() {
+    remember_click(Point { x: event.client_x, y: event.client_y })
+  }
+}
+
+action remember_click(place: Point) {
+  restart if running
+
+  @last_click = place
+  await sleep(double_click_time)
+  @last_click = none
+}

@@ -1,0 +1,85 @@
+import json
+import test_tabs { BrowserTab, css, wait }
+import ../players { drafting, offer, open_draft, saved }
+
+with test_tabs
+
+test "a whole draft and the first move can be made by keys alone" {
+  tab = open_draft(0)
+  for key in "up right right down down down enter".words() { tab.press(key) }
+  expect saved(tab) == drafting(1)
+  for key in "left left up up up space right down enter up enter left down enter".words() {
+    tab.press(key)
+  }
+
+  expect saved(tab) == drafting(5)
+  for key in "up enter".words() { tab.press(key) }
+  expect saved(tab) == drafting(6)
+}
+
+test "the keys undo a pick, ask for a hint, and take it" {
+  tab = open_draft(5)
+  for key in "u u u h".words() { tab.press(key) }
+  wait(1s)
+  tab.press("enter")
+  expect saved(tab).steps[2..] == [:pick(:red)]
+}
+
+type Gesture = double_click | double_tap | hold(key: Text)
+
+const gestures: List<Gesture> = [:double_click, :double_tap, :hold("enter"), :hold("space")]
+
+fn make(tab: BrowserTab, gesture: Gesture, target: Str) {
+  match gesture {
+    :double_click => tab.double_click(target)
+    :double_tap => {
+      box = tab.bounding_box(target)
+      for _ in 0..2 {
+        tab.finger_down(css("main"), box.x + box.width / 2.0, box.y + box.height / 2.0)
+        tab.finger_up()
+      }
+    }
+    :hold(key) => {
+      tab.focus(target)
+      tab.key_down(key)
+      for _ in 0..3 { tab.key_repeat(key) }
+      tab.key_up(key)
+    }
+  }
+}
+
+test "a double click or a held key picks once, though the same side picks next" {
+  set_time_limit(120s)
+  tab = open_draft(1)
+  make(tab, each(gestures), offer(:yellow))
+  wait(1s)
+  expect saved(tab) == drafting(2)
+}
+
+test "nor does it press what the last pick brings under it, wherever that color is" {
+  set_time_limit(240s)
+  (width, height) = each((320, 568), (1280, 800))
+  gesture = each(gestures)
+  tab = open_draft(0)
+  tab.resize(width, height)
+  for last in targets {
+    order = targets.filter(color => color != last)[..4] + [last]
+    tab.store(:local, "game", json.encode(drafting(4, picked: order)))
+    wait(200ms)
+    make(tab, gesture, offer(last))
+    wait(1s)
+    expect saved(tab) == drafting(5, picked: order)
+    expect tab.texts(css(".bench [aria-pressed=true]")) == ["Wax", "Flower"]
+    expect tab.attribute(css(".stamps button:last-child rect:first-child"), "y") == "-1.46"
+    expect tab.count(css(".confirm, .shield")) == 0
+  }
+}
+
+test "a double click or a held key on Play again or Hint picks nothing" {
+  set_time_limit(120s)
+  (steps, button) = each((27, "Play again"), (0, "Hint"))
+  tab = open_draft(steps)
+  make(tab, each(Gesture.double_click, :hold("enter"), :hold("space")), button)
+  wait(1s)
+  expect saved(tab).steps.is_empty()
+}
