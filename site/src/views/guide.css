@@ -45,6 +45,10 @@ p {
   line-height: 1.4;
 }
 
+.draft b {
+  color: var(--wax);
+}
+
 ul li {
   --swatch-size: 2.2rem;
 

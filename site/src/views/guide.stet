@@ -28,11 +28,18 @@ pub view Guide(on.close) {
         <Palette title="Blend wants exactly two" colors={Side.blend.fixed_targets}/>
         <Palette title="Nobody wants none, or all" colors={[Color.cream, :black]}/>
       </ul>
+      <p class="draft">
+        <b>"Or draft your colors. "</b>
+        "Choose Draft in New cloth, and Sun and Moon share out those six colors, with the design and the baths in view. "
+        "The side that doesn't open picks one, the opener picks two, and the other picks two. The last goes to the opener. "
+        "Each color shows whether it needs a patch bare or waxed for each bath. Picks use up no moves."
+      </p>
       <details>
         <summary>"Controls and keys"</summary>
         <p>
           "Click the cloth to press the stamp, and right-click to turn it. With a finger, tap once to aim and again to press, or tap the hem to lift it. "
-          "The arrow keys move the stamp, and Enter presses it."
+          "The arrow keys move the stamp, and Enter presses it. "
+          "In a draft, click or tap a color to pick it, or go to it with the arrow keys and press Enter."
         </p>
         <shortcuts.Sheet commands={keys.commands}/>
       </details>

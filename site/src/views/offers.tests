@@ -105,3 +105,12 @@ test "nothing spills out of a draft, at any width" {
     expect not tab.overflows_horizontally(css("html, .panel, .baths, .offer, .caption"))
   }
 }
+
+test "the guide explains drafting" {
+  tab = open_draft(0)
+  tab.click("How to play")
+  expect tab.has_text(
+    css(".guide .draft"),
+    "The side that doesn't open picks one, the opener picks two, and the other picks two. The last goes to the opener.",
+  )
+}
