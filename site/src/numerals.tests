@@ -16,15 +16,15 @@ const digit_rows = [
 // A place where there's ink, counted in samples.
 data Dot { x: Int, y: Int }
 
-// The number on a patch's badge, or none if it has no badge.
-pub fn number_on(eye: Eye, spot: Spot) -> Int? {
-  rim = eye.pixel(spot, 50, 29)
+// The number on a patch's badge, or none if it has no badge. `shift` looks up and to the right.
+pub fn number_on(eye: Eye, spot: Spot, shift: Int = 0) -> Int? {
+  rim = eye.pixel(spot, 50 + shift, 29 - shift)
   if rim.a < 255 or brightness(rim) < 240 { return none }
   var number = 0, digit = List<Dot>()
   for x in 27..=74 {
     column = List.filled_by(15, y => Dot { x, y }).filter(dot => {
       y = 37 + 2 * dot.y
-      (x - 50).pow(2) + (y - 50).pow(2) < 24 * 24 and brightness(eye.pixel(spot, x, y)) < 128
+      (x - 50).pow(2) + (y - 50).pow(2) < 24 * 24 and brightness(eye.pixel(spot, x + shift, y - shift)) < 128
     })
 
     digit.extend(column)

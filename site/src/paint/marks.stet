@@ -61,7 +61,10 @@ pub fn paint_area_sizes(pen: Pen, tally: Tally) {
   for color in targets {
     area = tally.largest_area(color)
     center = outline.center_of(area.get(area.size / 2) else continue)
-    paint_badge(pen, center, "{area.size}")
+
+    // A lone patch has no neighbor to show its pattern, so its badge moves to the corner.
+    shift = if area.size == 1 { 44.0 } else { 0.0 }
+    paint_badge(pen, Point { x: center.x + shift, y: center.y - shift }, "{area.size}")
   }
 }
 

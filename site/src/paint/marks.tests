@@ -1,14 +1,15 @@
 import json
-import test_tabs { css }
+import test_tabs { BrowserTab, css }
 import ../eyes { Eye, eye_on, patches_where }
 import ../numerals { number_on }
-import ../players { color_after, is_bare_for, line_up, open_game, open_saved, step_of }
+import ../players { color_after, is_bare_for, line_up, open_game, open_saved, saved, step_of }
 import ../rules/helpers { at, bath_orders }
 import ../rules/history { History, Setup }
+import ../rules/score
 
 with test_tabs
 
-// Every number on the cloth, with the color of the patch that it's on.
+// Every number in the middle of a patch, with that patch's color.
 fn badges(eye: Eye, picture: [Color]) -> List<Text> {
   grid.spots.filter_map(spot => "{picture[spot].name} {try number_on(eye, spot)}").sorted()
 }
@@ -29,17 +30,37 @@ const lopsided_game: List<Text> = [
   "Scrape Wave E7 1", "Wax Boat B6", "Scrape Leaf B8", "Wax Reed D3 1", "Dip", "Boil",
 ]
 
-test "a size may have two digits, and a color that's missing has none" {
-  set_time_limit(120s)
+fn open_lopsided_game() -> BrowserTab {
   history = History {
     setup: Setup { design: :parang, opener: :blend, computer: none },
     steps: lopsided_game.map(line => step_of(line)),
   }
 
-  tab = open_saved(json.encode(history))
+  open_saved(json.encode(history))
+}
+
+test "a size may have two digits, and a color that's missing has none" {
+  set_time_limit(120s)
+  tab = open_lopsided_game()
   expect tab.texts(css(".target b")) == ["4", "9", "0", "0", "10", "1"]
-  expect badges(eye_on(tab, "#marks"), history.game().forecast())
-    == ["green 10", "purple 1", "red 9", "yellow 4"]
+  picture = saved(tab).game().forecast()
+  eye = eye_on(tab, "#marks")
+  expect badges(eye, picture) == ["green 10", "red 9", "yellow 4"]
+  lone = score.tally(picture).largest_area(:purple)[0]
+  expect number_on(eye, lone, shift: 44) == 1
+}
+
+test "a one-patch area's badge leaves its pattern in sight" {
+  set_time_limit(120s)
+  tab = open_lopsided_game()
+  lone = score.tally(saved(tab).game().forecast()).largest_area(:purple)[0]
+  marks = eye_on(tab, "#marks")
+
+  // These are every tenth unit of the patch, inside its outline.
+  places = List.filled_by(64, at => (15 + at % 8 * 10, 15 + at / 8 * 10))
+  covered = places.filter(((x, y)) => marks.pixel(lone, x, y).a > 0)
+  expect covered.size <= 4 and covered.all(((x, y)) => x > 70 and y < 30)
+  expect eye_on(tab, "#cloth").makes_out(:petals, lone)
 }
 
 test "a color's lens numbers each patch with the waxings and scrapings that it would take" {
