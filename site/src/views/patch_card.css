@@ -54,6 +54,11 @@ li {
   background: none;
 }
 
+h3 {
+  margin: 0 0 -0.1rem;
+  font: 600 0.8rem / 1.2 var(--font-sans);
+}
+
 .reach {
   --swatch-size: 1.75rem;
 
@@ -61,14 +66,36 @@ li {
   justify-content: space-between;
 }
 
+/* There's always room for "lost", so that the card keeps its height from patch to patch. */
 .reach li {
-  display: flex;
-  transition: opacity 0.15s, scale 0.15s;
+  position: relative;
+  display: grid;
+  grid-template-rows: auto 0.85rem;
+  justify-items: center;
 }
 
-.reach .lost {
-  opacity: 0.16;
-  scale: 0.7;
+.reach small {
+  color: var(--muted-foreground);
+  font-size: 0.68rem;
+  line-height: 1.4;
+}
+
+/* The cross keeps to a corner, where it neither hides a pattern nor looks like part of one. */
+.reach small :global(svg) {
+  position: absolute;
+  top: -0.25rem;
+  right: -0.2rem;
+  width: 0.85rem;
+  height: 0.85rem;
+  padding: 1px;
+  border-radius: 50%;
+  background: var(--foreground);
+  color: var(--night);
+  stroke-width: 4;
+}
+
+.lost :global(.swatch) {
+  opacity: 0.85;
 }
 
 .plans {

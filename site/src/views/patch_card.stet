@@ -1,4 +1,5 @@
 // One patch's past, and the futures that are still open to it.
+import icons { Icon }
 import ../rules/cloth { Patch }
 import ../rules/colors { Color, Dye, Side }
 import ../rules/grid { Spot }
@@ -48,12 +49,14 @@ fn fate_in(round: Int, dye: Dye, patch: Patch) -> Fate {
 view Futures(spot: Spot) {
   game = session.game
 
-  <ul class="reach" aria-label="The colors that it can still reach">
+  <h3 id="reach-heading">"Colors that it can still reach"</h3>
+  <ul class="reach" aria-labelledby="reach-heading">
     for color in Color.all {
       can_reach = game.can_reach(spot, color)
-      <li class.lost={not can_reach} aria-hidden={not can_reach} data-tip={color.label}>
+      <li class.lost={not can_reach} data-tip={color.label}>
         <Swatch color={color}/>
         <span class="sr-only">{color.label}</span>
+        if not can_reach { " " <small><Icon name={icons.x}/>"lost"</small> }
       </li>
     }
   </ul>

@@ -17,6 +17,16 @@ test "a patch's card gives its record, and the way to each of the mover's colors
     == ["Red: scrape now, wax before indigo", "Blue: scrape before indigo"]
 }
 
+test "the row of colors has a heading, and shows those that are lost at full size, marked as lost" {
+  tab = open_game(9)
+  point_at(tab, "B2")
+  expect tab.texts(css(".patch h3")) == ["Colors that it can still reach"]
+  expect tab.texts(css(".reach li"))
+    == ["Cream", "Yellow lost", "Red", "Blue", "Orange lost", "Green lost", "Purple", "Black lost"]
+  expect tab.bounding_boxes(css(".reach .swatch")).all(box => box.width >= 28.0)
+  expect tab.bounding_boxes(css(".lost small svg")).size == 4
+}
+
 test "a pin closes off the colors that the next bath decides" {
   tab = open_game(10)
   point_at(tab, "H7")

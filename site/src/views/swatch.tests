@@ -29,7 +29,7 @@ test "each swatch beside the cloth has the ground and the pattern of the color t
   tab = open_game(9)
   expect shown_in(tab, ".score.pure li") == ["Yellow", "Red", "Blue"]
   expect shown_in(tab, ".score.blend li") == ["Orange", "Green", "Purple"]
-  expect shown_in(tab, ".reach li") == tab.texts(css(".reach li"))
+  expect shown_in(tab, ".reach li") == tab.texts(css(".reach li .sr-only"))
   expect color_of(tab, ".patch header .swatch") == :cream
 
   // That's all of them.
