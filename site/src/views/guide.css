@@ -77,6 +77,9 @@ figcaption {
 }
 
 button {
+  position: sticky;
+  bottom: 0;
+  box-shadow: 0 0 0 0.75rem var(--popover);
   justify-self: center;
   min-width: 14rem;
   min-height: 2.75rem;
@@ -115,9 +118,6 @@ button {
   }
 
   button {
-    position: sticky;
-    bottom: 0;
     width: 100%;
-    box-shadow: 0 0 0 0.75rem var(--popover);
   }
 }

@@ -106,9 +106,12 @@ test "nothing spills out of a draft, at any width" {
   }
 }
 
-test "the guide explains drafting" {
+test "the guide explains drafting, and keeps its way out in sight" {
   tab = open_draft(0)
+  tab.resize(1280, 720)
   tab.click("How to play")
+  button = tab.bounding_box("To the cloth")
+  expect button.y + button.height <= 700.0
   expect tab.has_text(
     css(".guide .draft"),
     "The side that doesn't open picks one, the opener picks two, and the other picks two. The last goes to the opener.",
