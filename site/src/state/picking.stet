@@ -24,6 +24,13 @@ task forget_hint {
   @hinted = none
 }
 
+// A color that's removed while it has the focus isn't told that it has lost it.
+task forget_focus {
+  run while session.game.shares.is_settled()
+
+  @focused = none
+}
+
 pub fn id_of(color: Color) -> HtmlName { "offer-{color.name}" }
 
 pub fn note_focus(color: Color?) { @focused = color }

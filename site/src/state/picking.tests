@@ -83,3 +83,10 @@ test "a double click or a held key on Play again or Hint picks nothing" {
   wait(1s)
   expect saved(tab).steps.is_empty()
 }
+
+test "an arrow key finds the colors again after Undo, though the focus was last at their edge" {
+  tab = open_draft(4)
+  tab.press_in(offer(:blue), "enter")
+  for key in "u left".words() { tab.press(key) }
+  expect tab.is_focused(offer(:blue))
+}
