@@ -32,7 +32,11 @@ view Page() {
     remember_guide()
   }
 
-  <main class="dark workshop" class.drafting={session.phase is :picking(_)} on.keydown={keys.press(event)}>
+  <main
+    class="dark workshop"
+    class.drafting={session.phase is :picking(_)}
+    on.keydown={keys.press(event)}
+  >
     <header class="masthead">
       <h1>"Wax " <i>"before the"</i> " Dye"</h1>
     </header>

@@ -24,7 +24,8 @@ pub fn number_on(eye: Eye, spot: Spot, shift: Int = 0) -> Int? {
   for x in 27..=74 {
     column = List.filled_by(15, y => Dot { x, y }).filter(dot => {
       y = 37 + 2 * dot.y
-      (x - 50).pow(2) + (y - 50).pow(2) < 24 * 24 and brightness(eye.pixel(spot, x + shift, y - shift)) < 128
+      (x - 50).pow(2) + (y - 50).pow(2) < 24 * 24
+        and brightness(eye.pixel(spot, x + shift, y - shift)) < 128
     })
 
     digit.extend(column)

@@ -18,6 +18,8 @@ pub fn spots_in(lens: Lens, game: Game) -> List<Spot> {
     }
   }
 
+  // No patch is left out of the search.
+  prove every spot: Spot { grid.spots.has(spot) }
   grid.spots.filter(spot => match lens {
     :reaching(color) => game.can_reach(spot, color)
     :given_up_by(side) => hope.has_given_up(side, game, spot)

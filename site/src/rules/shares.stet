@@ -1,6 +1,6 @@
 // Whose each color is. That's either fixed, or settled by a draft.
 import json { Json }
-import ./colors { Color, Side }
+import ./colors { Color, Dye, Side }
 
 pub table Kind | label: Str {
   fixed        | "Pure and Blend"
@@ -42,11 +42,20 @@ pub fn Shares.side_of_pick(self, number: Int) -> Side {
 
 // This is none once the colors are settled.
 pub fn Shares.picker(self) -> Side? {
+  claim (result is none) == (@kind == :fixed or @picks.size == 5)
+  claim if result is some(side) {
+    (side == @opener) == [false, true, true, false, false][@picks.size]
+  }
+
   if @is_settled() { none } else { @side_of_pick(@picks.size) }
 }
 
 pub fn Shares.owner(self, color: Color) -> Side? {
   claim if color == :cream or color == :black { result is none }
+  claim if @kind == :fixed {
+    dyes = Dye.all.count(dye => color.has(dye))
+    (result == Side.pure) == (dyes == 1) and (result == Side.blend) == (dyes == 2)
+  }
 
   if @kind == :fixed {
     return Side.all.first_where(side => side.fixed_targets.has(color))

@@ -33,7 +33,9 @@ fn latest_news() -> Text {
     return "Wherever wax kept a bath out, a little dye crept in through its cracks."
   }
 
-  if session.setup.kind == :drafted and session.game.baths_done() == 0 and session.game.moves.is_empty() {
+  if session.setup.kind == :drafted
+      and session.game.baths_done() == 0
+      and session.game.moves.is_empty() {
     return draft_news(session.game.shares)
   }
 
@@ -50,9 +52,11 @@ fn latest_news() -> Text {
 }
 
 fn draft_news(shares: Shares) -> Text {
-  color = shares.picks.last() else return "Read the design and the order of the baths, and pick your colors by them."
+  color = shares.picks.last()
+    else return "Read the design and the order of the baths, and pick your colors by them."
   player = session.setup.player_of(shares.side_of_pick(shares.picks.size - 1))
   news = "Last pick: {player} took {color.name}"
-  left = shares.targets(shares.opener).first_where(it => not shares.picks.has(it)) else return "{news}."
+  left =
+    shares.targets(shares.opener).first_where(it => not shares.picks.has(it)) else return "{news}."
   "{news}, and {left.name} went to {session.setup.player_of(shares.opener)}."
 }
