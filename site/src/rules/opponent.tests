@@ -221,3 +221,55 @@ test "with Pure and Blend, each level makes the moves that it always has" {
     history.steps.push(step_of(line))
   }
 }
+
+// What each level picked and played against itself before there were short pins.
+const old_drafts: List<(Skill, List<Color>, List<Text>)> = [
+  (
+    :apprentice,
+    [:orange, :purple, :blue, :yellow, :red],
+    [
+      "Scrape Wave F8 3", "Wax Boat C5 1", "Scrape Flower C2", "Wax Leaf G5",
+      "Scrape Fern E5", "Wax Hook E5", "Scrape Bird G2 1", "Wax Bud E2", "Dip",
+      "Scrape Fern D5 3", "Scrape Leaf G5", "Wax Boat C2 2",
+      "Scrape Hook E5", "Wax Wave B4 1", "Scrape Reed C5 1", "Dip",
+      "Wax Wave E7", "Scrape Reed B9", "Wax Leaf G7", "Wax Bird G4 1", "Dip",
+    ],
+  ),
+  (
+    :artisan,
+    [:orange, :yellow, :blue, :green, :purple],
+    [
+      "Wax Boat C5 1", "Scrape Wave B6 2", "Wax Reed F6", "Scrape Leaf C2",
+      "Wax Flower E3", "Scrape Fern G8 3", "Wax Bird B7 3", "Scrape Bud B8", "Dip",
+      "Wax Leaf B8 1", "Scrape Reed E4 1", "Wax Hook D7 1",
+      "Scrape Boat E2 2", "Wax Wave C3 1", "Scrape Fern C5 3", "Dip",
+      "Wax Boat E4 3", "Scrape Leaf C8 2", "Scrape Wave H2 1", "Wax Fern A5 3", "Dip",
+    ],
+  ),
+  (
+    :master,
+    [:blue, :orange, :purple, :yellow, :red],
+    [
+      "Scrape Leaf C2", "Wax Boat F5 1", "Scrape Wave F8 3", "Wax Reed B6",
+      "Scrape Fern E5", "Wax Flower E7", "Scrape Hook G2 3", "Wax Bud D2", "Dip",
+      "Scrape Leaf D7 2", "Wax Wave C3 1", "Scrape Boat B6",
+      "Wax Hook D4 1", "Scrape Reed B9", "Wax Flower A3", "Dip",
+      "Scrape Wave B3", "Wax Boat C8 1", "Scrape Hook C3", "Wax Leaf B6 3", "Dip",
+    ],
+  ),
+]
+
+test "after a draft with long pins, each level makes the moves that it always has" {
+  set_time_limit(120s)
+  (skill, picked, lines) = old_drafts[each(0..3)]
+  var history = History {
+    setup: Setup { kind: :drafted, design: :tumpal, baths: [:indigo, :turmeric, :madder], seed: 5 },
+    steps: picked.map(color => Step.pick(color)),
+  }
+
+  for line in lines {
+    chosen = choose_move(history.game(), skill, history.seed_for_next_move())
+    expect (chosen.map(move => Step.press(move)) else :dip) == step_of(line)
+    history.steps.push(step_of(line))
+  }
+}
