@@ -10,8 +10,8 @@ pub table Tool | label: Str {
 
 pub Tool is Json
 
-// A patch that has been waxed or scraped is pinned until the next bath, so that the other player
-// can't simply undo the move.
+// A patch that has been waxed or scraped is pinned, so that the other player can't simply undo the
+// move.
 pub data Patch { color: Color = :cream, is_waxed: Bool = false, is_pinned: Bool = false }
 
 pub type Cloth = List<Patch> where it.size == patch_count
@@ -36,6 +36,8 @@ pub fn wax_on(cloth: Cloth) -> Mask {
 
   cloth.map(patch => patch.is_waxed)
 }
+
+pub fn unpinned(cloth: Cloth) -> Cloth { cloth.map(patch => Patch { ..patch, is_pinned: false }) }
 
 // Uses the tool on each of these patches that will take it.
 pub fn stamped(cloth: Cloth, tool: Tool, spots: [Spot]) -> Cloth {

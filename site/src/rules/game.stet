@@ -23,6 +23,12 @@ pub table moves_in_round(baths_done: Int) -> Int {
 pub type Baths = List<Dye>
   where it.size == bath_count and it[0] != it[1] and it[0] != it[2] and it[1] != it[2]
 
+// Long pins hold until the bath. Short ones hold only against the reply, except in the last round.
+pub table Pins | label: Str {
+  long         | "Long pins"
+  short        | "Short pins"
+}
+
 pub data Move { tool: Tool, motif: Motif, turns: Turns, spot: Spot }
 
 pub Move is Json
@@ -47,6 +53,7 @@ pub type Game {
   pub readonly baths: Baths,
   pub readonly opener: Side,
   pub readonly shares: Shares,
+  pub readonly pins: Pins,
   pub readonly cloth: Cloth,
   // Where the wax was during each bath so far.
   pub readonly resists: List<Mask>,
@@ -68,8 +75,14 @@ pub type Game {
     }
   }
 
-pub fn Game.new(baths: Baths, opener: Side, wax: Mask, kind: Kind = :fixed) -> Game {
-  claim result.baths == baths and result.opener == opener
+pub fn Game.new(
+  baths: Baths,
+  opener: Side,
+  wax: Mask,
+  kind: Kind = :fixed,
+  pins: Pins = :long,
+) -> Game {
+  claim result.baths == baths and result.opener == opener and result.pins == pins
   claim result.shares.kind == kind and result.shares.picks.is_empty()
   claim result.phase() == if kind == :fixed { :working(opener) } else { :picking(opener.other()) }
   claim result.resists.is_empty() and result.moves.is_empty()
@@ -81,6 +94,7 @@ pub fn Game.new(baths: Baths, opener: Side, wax: Mask, kind: Kind = :fixed) -> G
     baths,
     opener,
     shares: Shares(kind, opener),
+    pins,
     cloth: cloth.undyed(wax),
     resists: [],
     moves: [],
@@ -118,10 +132,17 @@ pub fn Game.side_of_move(self, number: Int) -> Side {
 // Each stamp can be used once between baths, by whoever takes it first.
 pub fn Game.has_stamp(self, motif: Motif) -> Bool { not @moves.any(move => move.motif == motif) }
 
-// Once a round's moves are used up, every patch is as good as pinned.
+// Whether, in this round, each move takes out the pins of the one before.
+pub fn Game.replies_lift_pins(self) -> Bool { @pins == :short and @baths_done() < bath_count - 1 }
+
+// Whether what's pinned now can be worked again before the bath. That takes a move after the reply.
+pub fn Game.pins_lift_in_time(self) -> Bool { @replies_lift_pins() and @moves_left() > 1 }
+
+// Here a patch counts as pinned if nobody can change it before the bath. So a pin that will lift in
+// time is as good as none, and once a round's moves are used up, every patch is as good as pinned.
 pub fn Game.standing_of(self, spot: Spot) -> Patch {
   patch = @cloth[spot]
-  Patch { ..patch, is_pinned: patch.is_pinned or @moves_left() == 0 }
+  Patch { ..patch, is_pinned: (patch.is_pinned and not @pins_lift_in_time()) or @moves_left() == 0 }
 }
 
 pub fn Game.standing(self) -> Cloth {
@@ -201,8 +222,8 @@ pub fn Game.play(edit self, step: Step) {
   claim fails == ((old self).refusal_of(step) is not none)
   claim if fails { identical(self, old self) }
 
-  // The order of the baths never changes.
-  claim @baths == old @baths
+  // The order of the baths never changes, and nor does the kind of pins.
+  claim @baths == old @baths and @pins == old @pins
 
   // Once the draft is over, no step changes whose a color is.
   claim if old @shares.is_settled() { @shares == old @shares }
@@ -241,11 +262,18 @@ pub fn Game.play(edit self, step: Step) {
     }
   }
 
-  // A move leaves alone whatever is pinned or isn't under its stamp.
+  // A move leaves alone whatever is pinned or isn't under its stamp, except that in the first two
+  // rounds it takes short pins out.
   claim if step is :press(move) {
+    lifts_pins = succeeds and @pins == :short and @resists.size < 2
     every spot: Spot {
       if old @cloth[spot].is_pinned or not move.footprint().has(spot) {
-        @cloth[spot] == old @cloth[spot]
+        @cloth[spot]
+          == if lifts_pins {
+            Patch { ..old @cloth[spot], is_pinned: false }
+          } else {
+            old @cloth[spot]
+          }
       }
     }
   }
@@ -284,7 +312,12 @@ pub fn Game.play(edit self, step: Step) {
   match step {
     :pick(color) => @shares.pick(color)
     :press(move) => {
-      @cloth = cloth.stamped(@cloth, move.tool, move.footprint())
+      @cloth = if @replies_lift_pins() {
+        cloth.stamped(cloth.unpinned(@cloth), move.tool, @changed_by(move))
+      } else {
+        cloth.stamped(@cloth, move.tool, move.footprint())
+      }
+
       @moves.push(move)
     }
     :dip => {

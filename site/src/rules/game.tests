@@ -23,7 +23,7 @@ test "a stamp changes and pins only the patches that need it" {
   expect names_where(game, patch => patch.is_pinned) == "A1 B1 E4 D5 F5 E6"
 }
 
-test "a move can't be undone until the next bath" {
+test "with long pins, a move can't be undone until the next bath" {
   var game = game_with_wax("")
   game.play(press(:wax, :flower, "E5"))
   expect game.play(press(:scrape, :bud, "E5")) fails Refusal.changes_nothing
@@ -31,6 +31,40 @@ test "a move can't be undone until the next bath" {
   play_at_random(edit game, edit rng, 8)
   game.play(press(:scrape, :flower, "E5"))
   expect game.cloth[at("E5")] == Patch { color: :cream, is_waxed: false, is_pinned: true }
+}
+
+test "a short pin holds against the reply, even a refused one, and then comes out" {
+  var game = game_with_wax("A1", pins: :short)
+  game.play(press(:wax, :flower, "E5"))
+  expect game.play(press(:scrape, :bud, "E5")) fails Refusal.changes_nothing
+  expect names_where(game, patch => patch.is_pinned) == "E4 D5 E5 F5 E6"
+  game.play(press(:scrape, :bird, "A1"))
+  expect names_where(game, patch => patch.is_pinned) == "A1"
+  game.play(press(:scrape, :bud, "E5"))
+  expect names_where(game, patch => patch.is_waxed) == "E4 D5"
+  expect names_where(game, patch => patch.is_pinned) == "E5 F5 E6"
+}
+
+test "a move changes and pins what a watcher of the round would expect" (seed: u32, pins: Pins) {
+  var rng = random.new(seed)
+  var game = random_game(edit rng, pins: pins)
+  for round in 0..3 {
+    var held = List<Spot>()
+    for _ in 0..[8, 6, 4][round] {
+      // Keeping to the top rows makes the moves run into each other.
+      :press(move) = random_step(game, edit rng, move => move.spot < 45) else panic("it's a move")
+      wax = cloth.wax_on(game.cloth)
+      changed =
+        move.footprint().filter(spot => not held.has(spot) and wax[spot] != (move.tool == :wax))
+      held = if pins == :short and round < 2 { changed } else { held + changed }
+      game.play(:press(move))
+      expect grid.spots.filter(spot => game.cloth[spot].is_waxed != wax[spot]) == changed.sorted()
+      expect grid.spots.filter(spot => game.cloth[spot].is_pinned) == held.sorted()
+    }
+
+    game.play(:dip)
+    expect names_where(game, patch => patch.is_pinned) == ""
+  }
 }
 
 test "a stamp is used once in a round, and steps come in order" {
@@ -80,9 +114,13 @@ test "each patch ends with the dyes that a watcher saw it meet" (seed: u32) {
   }
 }
 
-test "the list of legal moves has just those that are accepted" (seed: u32, move: Move) {
+test "the list of legal moves has just those that are accepted" (
+  seed: u32,
+  move: Move,
+  pins: Pins,
+) {
   var rng = random.new(seed)
-  var game = random_game(edit rng)
+  var game = random_game(edit rng, pins: pins)
   play_at_random(edit game, edit rng, rng.below(23))
   expect game.legal_moves().has(move) == (game.refusal_of(:press(move)) is none)
 }

@@ -1,7 +1,7 @@
 import random
 import ./cloth
 import ./colors { Color, Dye, Side }
-import ./game { Baths, Game, Move, Step }
+import ./game { Baths, Game, Move, Pins, Step }
 import ./grid { Spot }
 import ./motifs
 import ./shares { Shares }
@@ -34,25 +34,26 @@ pub const bath_orders: List<Baths> = [
 pub fn at(name: Str) -> Spot { (Int(name[1]) - Int('1')) * 9 + Int(name[0]) - Int('A') }
 
 // The baths are turmeric, madder and indigo, and Pure opens.
-pub fn game_with_wax(names: Str) -> Game {
+pub fn game_with_wax(names: Str, pins: Pins = :long) -> Game {
   waxed = names.words().list().map(name => at(name))
-  Game([:turmeric, :madder, :indigo], :pure, List.filled_by(81, spot => waxed.has(spot)))
+  Game([:turmeric, :madder, :indigo], :pure, List.filled_by(81, spot => waxed.has(spot)), pins: pins)
 }
 
-pub fn random_game(edit rng: random.Rng) -> Game {
+pub fn random_game(edit rng: random.Rng, pins: Pins = :long) -> Game {
   var baths: List<Dye> = [:turmeric, :madder, :indigo]
   rng.shuffle(edit baths)
   Game(
     baths,
     if rng.chance(0.5) { :pure } else { :blend },
     List.filled_by(81, _ => rng.chance(0.5)),
+    pins: pins,
   )
 }
 
 // A game whose colors have just been drafted at random.
-pub fn random_draft(edit rng: random.Rng) -> Game {
+pub fn random_draft(edit rng: random.Rng, pins: Pins = :long) -> Game {
   plain = random_game(edit rng)
-  var game = Game(plain.baths, plain.opener, cloth.wax_on(plain.cloth), kind: :drafted)
+  var game = Game(plain.baths, plain.opener, cloth.wax_on(plain.cloth), kind: :drafted, pins: pins)
   play_at_random(edit game, edit rng, 5)
   game
 }

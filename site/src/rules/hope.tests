@@ -1,5 +1,5 @@
 import random
-import ./game { Move }
+import ./game { Move, Pins }
 import ./helpers { at, fixed, game_with_wax, picks, play_at_random, random_draft }
 import ./history { Setup }
 
@@ -26,13 +26,15 @@ test "nothing is given up during a draft, even by a side that has no color yet" 
 
 test "after any draft, a patch is given up just when its dyes and its pin rule out all three colors" (
   seed: u32,
+  pins: Pins,
 ) {
   var rng = random.new(seed)
-  var game = random_draft(edit rng)
+  var game = random_draft(edit rng, pins: pins)
   play_at_random(edit game, edit rng, rng.below(21))
   done = game.baths_done()
+  is_freed = pins == :short and done < 2 and game.moves.size + 2 <= [8, 6][done]
   for spot, patch in game.cloth {
-    is_held = patch.is_pinned or game.moves_left() == 0
+    is_held = (patch.is_pinned and not is_freed) or game.moves_left() == 0
     for side in Side.all {
       is_open = game.shares.targets(side).any(color => {
         game.baths[..done].all(dye => color.has(dye) == patch.color.has(dye))

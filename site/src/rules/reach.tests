@@ -1,5 +1,5 @@
 import random
-import ./game { Game, Move }
+import ./game { Game, Move, Pins }
 import ./grid { Spot }
 import ./helpers { bath_orders, play_at_random, random_game, random_step }
 
@@ -54,19 +54,24 @@ test "the chores bring every patch to each color in its reach, in every order of
   }
 }
 
-// Both players do the patch's chores as they fall due, and otherwise leave it alone.
+// Both players do the patch's chores as soon as it's free, and otherwise leave it alone.
 fn steer(edit game: Game, edit rng: random.Rng, spot: Spot, target: Color) {
   while not game.is_boiled {
     to_come = game.baths_to_come()
     is_due = chores(game.cloth[spot], to_come, target).any(chore => chore.before == to_come[0])
-    step = random_step(game, edit rng, move => game.changed_by(move).has(spot) == is_due)
+    is_wanted = is_due and not game.cloth[spot].is_pinned
+    step = random_step(game, edit rng, move => game.changed_by(move).has(spot) == is_wanted)
     game.play(step)
   }
 }
 
-test "every color that's called reachable is reached by real moves" (seed: u32, spot: Spot) {
+test "every color that's called reachable is reached by real moves" (
+  seed: u32,
+  spot: Spot,
+  pins: Pins,
+) {
   var rng = random.new(seed)
-  var game = random_game(edit rng)
+  var game = random_game(edit rng, pins: pins)
   play_at_random(edit game, edit rng, rng.below(23))
   targets = Color.all.filter(color => game.can_reach(spot, color))
   expect not targets.is_empty()
@@ -74,6 +79,29 @@ test "every color that's called reachable is reached by real moves" (seed: u32, 
     var steered = copy game
     steer(edit steered, edit rng, spot, target)
     expect steered.cloth[spot].color == target
+  }
+}
+
+test "a short pin decides the bath only in the last round, or when the reply ends the round" {
+  var rng = random.new(1)
+  var game = random_game(edit rng, pins: :short)
+
+  // How many colors a patch can still reach once it's pinned, by each move of each round.
+  colors_left: List<List<Int>> = [[8, 8, 8, 8, 8, 8, 4, 4], [4, 4, 4, 4, 2, 2], [1, 1, 1, 1]]
+  for counts in colors_left {
+    for count in counts {
+      play_at_random(edit game, edit rng, 1)
+      spot = game.cloth.find_where(patch => patch.is_pinned) else panic("a move pins a patch")
+      targets = Color.all.filter(color => game.can_reach(spot, color))
+      expect targets.size == count
+      for target in targets {
+        var steered = copy game
+        steer(edit steered, edit rng, spot, target)
+        expect steered.cloth[spot].color == target
+      }
+    }
+
+    game.play(:dip)
   }
 }
 
