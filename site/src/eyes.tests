@@ -78,3 +78,9 @@ pub fn Eye.sees(self, spot: Spot, color: Color, is_waxed: Bool = false) -> Bool 
 pub fn patches_where(is_wanted: fn(Spot) -> Bool) -> List<Text> {
   grid.spots.filter(spot => is_wanted(spot)).map(grid.name_of)
 }
+
+// The patches that have a pin's head drawn in them.
+pub fn pinned_on(tab: BrowserTab) -> List<Text> {
+  eye = eye_on(tab, "#cloth")
+  patches_where(spot => distance(eye.pixel(spot, 76, 31), "#4fd0c0") < 90)
+}

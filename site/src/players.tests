@@ -88,6 +88,31 @@ pub fn open_draft(steps: Int, setup: Setup = friends_draft) -> BrowserTab {
   open_saved(json.encode(drafting(steps, setup: setup)))
 }
 
+// Two friends play Pure and Blend with short pins, and the rest is as for the script.
+pub const short_pins = Setup { pins: :short, computer: none }
+
+// A game that needs short pins, since its fourth move takes back most of its first.
+pub const tug_of_war: List<Text> = [
+  "Wax Flower E5", "Scrape Reed D5", "Wax Bird B3", "Scrape Fern E5", "Wax Leaf B7",
+  "Scrape Hook I4", "Wax Boat E5", "Scrape Bud A1",
+  "Dip in turmeric",
+  "Wax Bud H7", "Scrape Flower B3", "Wax Fern G1", "Scrape Leaf H7", "Wax Hook G8",
+  "Scrape Boat E5",
+  "Dip in madder",
+  "Scrape Bud D7", "Wax Fern E5", "Scrape Bird G8", "Wax Reed G6",
+  "Dip in indigo",
+  "Boil the cloth",
+]
+
+// A game with so many steps of the tug of war already taken.
+pub fn tugged(steps: Int, setup: Setup = short_pins) -> History {
+  History { setup, steps: tug_of_war[..steps].map(line => step_of(line)) }
+}
+
+pub fn open_tug(steps: Int, setup: Setup = short_pins) -> BrowserTab {
+  open_saved(json.encode(tugged(steps, setup: setup)))
+}
+
 pub fn offer(color: Color) -> Text { css("#offer-{color.name}") }
 
 pub fn on_offer(tab: BrowserTab) -> Text { tab.texts(css(".offer:not(.taken) b")).join(" ") }

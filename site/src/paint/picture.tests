@@ -1,5 +1,5 @@
 import test_tabs { css }
-import ../eyes { Eye, eye_on, patches_where, shaded_distance }
+import ../eyes { pinned_on, Eye, eye_on, patches_where, shaded_distance }
 import ../players {
   color_after, distance, is_bare_for, line_up, one_of_each, open_game, skip_to, steps_through,
 }
@@ -88,10 +88,7 @@ test "the hem takes every bath, and its border shows their order once it's boile
 
 test "the pins are in just the patches that this round has changed" {
   set_time_limit(120s)
-  tab = open_game(11)
-  eye = eye_on(tab, "#cloth")
-  expect patches_where(spot => distance(eye.pixel(spot, 76, 31), "#4fd0c0") < 90)
-    == ["E4", "D5", "E5", "F5", "E6", "H7", "I7", "H8"]
+  expect pinned_on(open_game(11)) == ["E4", "D5", "E5", "F5", "E6", "H7", "I7", "H8"]
 }
 
 // How much red, green and blue light some patches give back, along a line through each.

@@ -29,6 +29,8 @@ pub table Pins | label: Str {
   short        | "Short pins"
 }
 
+pub Pins is Json
+
 pub data Move { tool: Tool, motif: Motif, turns: Turns, spot: Spot }
 
 pub Move is Json

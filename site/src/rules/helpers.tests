@@ -36,7 +36,12 @@ pub fn at(name: Str) -> Spot { (Int(name[1]) - Int('1')) * 9 + Int(name[0]) - In
 // The baths are turmeric, madder and indigo, and Pure opens.
 pub fn game_with_wax(names: Str, pins: Pins = :long) -> Game {
   waxed = names.words().list().map(name => at(name))
-  Game([:turmeric, :madder, :indigo], :pure, List.filled_by(81, spot => waxed.has(spot)), pins: pins)
+  Game(
+    [:turmeric, :madder, :indigo],
+    :pure,
+    List.filled_by(81, spot => waxed.has(spot)),
+    pins: pins,
+  )
 }
 
 pub fn random_game(edit rng: random.Rng, pins: Pins = :long) -> Game {

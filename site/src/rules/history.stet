@@ -3,7 +3,7 @@
 import json { Json }
 import ./colors { Side }
 import ./designs { Design }
-import ./game { Baths, Game, Step, only_baths_dye }
+import ./game { Baths, Game, Pins, Step, only_baths_dye }
 import ./grid { Spot }
 import ./opponent { Skill }
 import ./shares { Kind }
@@ -13,6 +13,7 @@ pub data Computer { side: Side, skill: Skill }
 // The defaults are the game that a newcomer gets.
 pub data Setup {
   kind: Kind = :fixed,
+  pins: Pins = :long,
   design: Design = :ceplok,
   baths: Baths = [:turmeric, :madder, :indigo],
   opener: Side = :pure,
@@ -27,7 +28,9 @@ pub Computer is Json
 pub Setup is Json
 pub History is Json
 
-pub fn Setup.new_game(self) -> Game { Game(@baths, @opener, @design.wax(), kind: @kind) }
+pub fn Setup.new_game(self) -> Game {
+  Game(@baths, @opener, @design.wax(), kind: @kind, pins: @pins)
+}
 
 pub fn Setup.is_person(self, side: Side) -> Bool { @computer?.side != side }
 

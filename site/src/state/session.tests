@@ -1,6 +1,7 @@
 import json
 import test_tabs { BrowserTab, css }
-import ../players { click_patch, open_game, open_saved, prompt, saved, scripted }
+import ../eyes { pinned_on }
+import ../players { click_patch, open_game, open_saved, prompt, saved, scripted, tugged }
 
 with test_tabs
 
@@ -77,4 +78,24 @@ test "a game that was saved before there were drafts opens as it was" {
   tab = open_saved(saved_before_drafts)
   expect prompt(tab) == "Blend wins, 9 to 8"
   expect tab.texts(css(".score h2")) == ["Pure", "Blend"]
+}
+
+const saved_before_short_pins = """
+  \{"setup":\{"kind":"fixed","design":"ceplok","baths":["turmeric","madder","indigo"],
+  "opener":"pure","computer":null,"seed":0},"steps":[
+  \{"press":\{"tool":"wax","motif":"flower","turns":0,"spot":40}},
+  \{"press":\{"tool":"scrape","motif":"reed","turns":0,"spot":39}}]}
+  """
+
+test "a game that was saved before there were short pins has long ones" {
+  set_time_limit(120s)
+  tab = open_saved(saved_before_short_pins)
+  expect pinned_on(tab) == ["E4", "D5", "E5", "F5", "E6"]
+  tab.click("New cloth")
+  expect tab.is_checked("Long pins")
+}
+
+test "a save whose pins are of no known kind gives way to a new game" {
+  tab = open_saved(json.encode(tugged(4)).replace("short", "bent"))
+  expect prompt(tab) == "Your move" and tab.count(css(".beads .spent")) == 0
 }

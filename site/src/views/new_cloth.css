@@ -4,7 +4,7 @@ form {
   gap: 0.7rem;
 }
 
-.sides {
+.pair {
   display: grid;
   grid-template-columns: repeat(auto-fit, minmax(14.5rem, 1fr));
   gap: 0.7rem 1rem;

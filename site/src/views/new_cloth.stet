@@ -2,6 +2,7 @@
 import widgets/dialog
 import ../rules/colors { Side }
 import ../rules/designs { Design }
+import ../rules/game { Pins }
 import ../rules/grid
 import ../rules/history { Computer }
 import ../rules/opponent { Skill }
@@ -11,6 +12,7 @@ import ./swatch { Swatch }
 
 pub view NewCloth(on.close) {
   var kind = session.setup.kind
+  var pins = session.setup.pins
 
   // This is none for a game against a friend.
   var skill = session.setup.computer?.skill
@@ -21,25 +23,40 @@ pub view NewCloth(on.close) {
   fn begin() {
     computer = @skill.map(skill => Computer { side: @side.other(), skill })
     opener = if computer is not none and @computer_opens { @side.other() } else { @side }
-    if session.begin(@kind, @design, computer, opener) { on.close() }
+    if session.begin(@kind, @pins, @design, computer, opener) { on.close() }
   }
 
   <dialog.Dialog aria-label="A new cloth" on.close={on.close()}>
     <form on.submit={begin()}>
       <h2>"A new cloth"</h2>
-      <fieldset>
-        <legend>"The colors"</legend>
-        for choice in Kind.all {
-          <Choice
-            group="kind"
-            label={choice.label}
-            is_chosen={@kind == choice}
-            on.choose={@kind = choice}
-          >
-            <small>{gist_of(choice)}</small>
-          </Choice>
-        }
-      </fieldset>
+      <div class="pair">
+        <fieldset>
+          <legend>"The colors"</legend>
+          for choice in Kind.all {
+            <Choice
+              group="kind"
+              label={choice.label}
+              is_chosen={@kind == choice}
+              on.choose={@kind = choice}
+            >
+              <small>{gist_of(choice)}</small>
+            </Choice>
+          }
+        </fieldset>
+        <fieldset>
+          <legend>"The pins"</legend>
+          for choice in Pins.all {
+            <Choice
+              group="pins"
+              label={choice.label}
+              is_chosen={@pins == choice}
+              on.choose={@pins = choice}
+            >
+              <small>{hold_of(choice)}</small>
+            </Choice>
+          }
+        </fieldset>
+      </div>
       <fieldset>
         <legend>"Play against"</legend>
         for choice in Skill.all {
@@ -61,7 +78,7 @@ pub view NewCloth(on.close) {
           <small>"On this screen"</small>
         </Choice>
       </fieldset>
-      <div class="sides">
+      <div class="pair">
         <fieldset>
           <legend>
             if @skill is none { "The side that opens" } else { "Your side" }
@@ -132,6 +149,11 @@ pub view NewCloth(on.close) {
 table gist_of(kind: Kind) -> Str {
   :fixed   => "One dye against two"
   :drafted => "Pick your own three"
+}
+
+table hold_of(pins: Pins) -> Str {
+  :long  => "Hold until the bath"
+  :short => "A tug of war for two rounds"
 }
 
 table temper_of(skill: Skill) -> Str {

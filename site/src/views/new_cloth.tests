@@ -1,5 +1,5 @@
 import test_tabs { BrowserTab, css, open_tab, wait }
-import ../players { against, on_offer, open_draft, open_game, prompt, saved }
+import ../players { against, on_offer, open_draft, open_game, open_tug, prompt, saved }
 
 with test_tabs
 
@@ -72,6 +72,35 @@ test "a newcomer gets Pure and Blend, and is offered it first" {
   expect tab.texts(css(".score h2")) == ["Pure · you", "Blend · the apprentice"]
   tab.click("New cloth")
   expect tab.is_checked("Pure and Blend") and tab.is_checked("You") and not tab.is_checked("Draft")
+  expect tab.is_checked("Long pins") and not tab.is_checked("Short pins")
+}
+
+test "either kind of pins goes with any game, and the next new cloth begins with it" {
+  set_time_limit(120s)
+  tab = open_game(0)
+  for kind in Kind.all {
+    for opponent in ["A friend", "Apprentice"] {
+      for pins in [Pins.short, :long] {
+        begin_with(tab, [kind.label, pins.label, opponent])
+        game = saved(tab).game()
+        expect game.pins == pins and game.shares.kind == kind
+        tab.click("New cloth")
+        expect tab.is_checked(pins.label) and tab.is_checked(opponent)
+        tab.click("Cancel")
+      }
+    }
+  }
+}
+
+test "Play again keeps the pins" {
+  (tab, pins) = if each(false, true) {
+    (open_tug(22), Pins.short)
+  } else {
+    (open_game(22), Pins.long)
+  }
+
+  tab.click("Play again")
+  expect saved(tab).steps.is_empty() and saved(tab).game().pins == pins
 }
 
 test "against the computer, either side of either kind can open, and the other picks first" {
