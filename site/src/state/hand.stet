@@ -1,7 +1,7 @@
 // The move that a player is lining up: the tool, the stamp and where it's held.
 import widgets/toasts
 import ../rules/cloth { Patch, Tool }
-import ../rules/game { Move }
+import ../rules/game { Game, Move }
 import ../rules/grid { Spot }
 import ../rules/motifs { Motif, Turns }
 import ./computer
@@ -102,11 +102,21 @@ fn why_nothing_changes(move: Move) -> Str {
   under = move.footprint().map(spot => session.game.cloth[spot])
   is_held_by_pin = under.any(patch => Patch { ..patch, is_pinned: false }.takes(move.tool))
   if is_held_by_pin or under.all(patch => patch.is_pinned) {
-    return "Pinned patches can't be changed until after the next bath."
+    return how_long_pins_hold(session.game)
   }
 
   match move.tool {
     :wax => "There's no bare patch to wax there. Move the stamp, or choose Scrape."
     :scrape => "There's no wax to scrape there. Move the stamp, or choose Wax."
+  }
+}
+
+fn how_long_pins_hold(game: Game) -> Str {
+  if game.pins_lift_in_time() {
+    "Pinned patches can't be changed by this move. Their pins come out after it."
+  } else if game.replies_lift_pins() {
+    "Pinned patches can't be changed by this move, which is the round's last."
+  } else {
+    "Pinned patches can't be changed until after the next bath."
   }
 }
