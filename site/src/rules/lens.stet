@@ -39,8 +39,11 @@ pub fn directions(game: Game, spot: Spot, color: Color) -> Text {
   baths = game.baths_to_come()
   chores = reach.chores(game.cloth[spot], baths, color)
   if chores.is_empty() { return "leave it as it is" }
+
+  // Nobody can work a patch during a draft, or until its short pin has come out.
+  is_free = game.phase() is :working(_) and not game.cloth[spot].is_pinned
   chores
-    .map(chore => if chore.before == baths[0] {
+    .map(chore => if is_free and chore.before == baths[0] {
       "{chore.tool.name} now"
     } else {
       "{chore.tool.name} before {chore.before.name}"

@@ -1,5 +1,6 @@
-import ./game { Move }
-import ./helpers { at, game_with_wax }
+import random
+import ./game { Move, Pins }
+import ./helpers { at, game_with_wax, play_at_random, random_draft }
 
 test "a distance counts the chores, and is none where a pin has closed the way" {
   game =
@@ -8,4 +9,23 @@ test "a distance counts the chores, and is none where a pin has closed the way" 
     == [0, 1, 2, 3]
   expect distance(game, at("A1"), :yellow) == 2
   expect distance(game, at("E5"), :yellow) is none
+}
+
+test "the directions say now just when the bath needs a chore that some move could do" (
+  seed: u32,
+  pins: Pins,
+) {
+  var rng = random.new(seed)
+  var game = random_draft(edit rng, pins: pins)
+  play_at_random(edit game, edit rng, rng.below(21))
+  workable = Set.of(game.legal_moves().flat_map(move => game.changed_by(move)))
+  bath = game.baths_to_come()[0]
+  for spot, patch in game.cloth {
+    for color in Color.all.filter(color => game.can_reach(spot, color)) {
+      words = directions(game, spot, color)
+      is_due = color.has(bath) == patch.is_waxed
+      expect words.contains("now") == (is_due and workable.has(spot))
+      expect words.contains(bath.name) == (is_due and not workable.has(spot))
+    }
+  }
 }

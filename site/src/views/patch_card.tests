@@ -1,7 +1,11 @@
 import test_tabs { BrowserTab, css }
-import ../players { color_after, is_bare_for, one_of_each, open_game, point_at, skip_to }
+import ../players {
+  color_after, friends_draft, is_bare_for, offer, one_of_each, open_draft, open_game, open_tug,
+  point_at, skip_to,
+}
 import ../rules/colors { Color }
 import ../rules/helpers { at, bath_orders }
+import ../rules/history { Setup }
 
 with test_tabs
 
@@ -33,6 +37,27 @@ test "a pin closes off the colors that the next bath decides" {
   expect tab.texts(css(".patch .state")) == ["Yellow, under wax, pinned"]
   expect reachable(tab) == "Yellow Green"
   expect tab.texts(css(".plans li")) == ["Green: scrape before indigo"]
+}
+
+test "a short pin closes off no color, but what it needs has to wait" {
+  tab = open_tug(1)
+  point_at(tab, "E4")
+  expect tab.texts(css(".patch .state")) == ["Cream, under wax, pinned"]
+  expect tab.count(css(".reach .lost")) == 0
+  expect tab.texts(css(".plans li")) == [
+    "Orange: scrape before turmeric, wax before indigo",
+    "Green: scrape before turmeric, wax before madder, scrape before indigo",
+    "Purple: scrape before madder",
+  ]
+}
+
+test "during a draft the directions name the first bath, and after it they say now" {
+  tab = open_draft(1, setup: Setup { ..friends_draft, pins: each(:long, :short) })
+  tab.click(offer(:yellow))
+  expect tab.texts(css(".patch h2, .plans li"))
+    == ["Patch E5", "Yellow: scrape before turmeric, wax before madder"]
+  for color in [Color.orange, :red, :blue] { tab.click(offer(color)) }
+  expect tab.texts(css(".plans li"))[0] == "Yellow: scrape now, wax before madder"
 }
 
 test "scraping leaves the dye in, and a patch is given up only when it's lost" {
