@@ -11,6 +11,7 @@ import ./views/bench { Bench }
 import ./views/board { Board }
 import ./views/caption { Caption }
 import ./views/guide { Guide }
+import ./views/masthead { Masthead }
 import ./views/new_cloth { NewCloth }
 import ./views/offers { ClickShield }
 import ./views/patch_card { PatchCard }
@@ -37,9 +38,7 @@ view Page() {
     class.drafting={session.phase is :picking(_)}
     on.keydown={keys.press(event)}
   >
-    <header class="masthead">
-      <h1>"Wax " <i>"before the"</i> " Dye"</h1>
-    </header>
+    <Masthead/>
     <nav class="menu">
       <button class="ghost" aria-label="How to play" on.click={@is_reading_guide = true}>
         <Icon name={icons.book_open}/><span>"How to play"</span>
