@@ -1,7 +1,37 @@
+/* Only the choices scroll, so that the footer is always in sight. */
+:global(dialog[open]):has(> form) {
+  display: flex;
+  padding: 0;
+}
+
 form {
-  width: 31rem;
+  display: flex;
+  flex-direction: column;
+  width: 38rem;
   max-width: 100%;
+  gap: 0;
+}
+
+.choices {
+  display: grid;
   gap: 0.7rem;
+  padding: 1rem 1.5rem 0.7rem;
+  overflow-y: auto;
+}
+
+footer {
+  align-items: center;
+  margin: 0;
+  padding: 0.75rem 1.5rem;
+}
+
+footer p {
+  flex: 1 1 14rem;
+}
+
+h2,
+p {
+  margin: 0;
 }
 
 .pair {

@@ -28,117 +28,119 @@ pub view NewCloth(on.close) {
 
   <dialog.Dialog aria-label="A new cloth" on.close={on.close()}>
     <form on.submit={begin()}>
-      <h2>"A new cloth"</h2>
-      <div class="pair">
+      <div class="choices">
+        <h2>"A new cloth"</h2>
+        <div class="pair">
+          <fieldset>
+            <legend>"The colors"</legend>
+            for choice in Kind.all {
+              <Choice
+                group="kind"
+                label={choice.label}
+                is_chosen={@kind == choice}
+                on.choose={@kind = choice}
+              >
+                <small>{gist_of(choice)}</small>
+              </Choice>
+            }
+          </fieldset>
+          <fieldset>
+            <legend>"The pins"</legend>
+            for choice in Pins.all {
+              <Choice
+                group="pins"
+                label={choice.label}
+                is_chosen={@pins == choice}
+                on.choose={@pins = choice}
+              >
+                <small>{hold_of(choice)}</small>
+              </Choice>
+            }
+          </fieldset>
+        </div>
         <fieldset>
-          <legend>"The colors"</legend>
-          for choice in Kind.all {
+          <legend>"Play against"</legend>
+          for choice in Skill.all {
             <Choice
-              group="kind"
+              group="opponent"
               label={choice.label}
-              is_chosen={@kind == choice}
-              on.choose={@kind = choice}
+              is_chosen={@skill == choice}
+              on.choose={@skill = choice}
             >
-              <small>{gist_of(choice)}</small>
+              <small>{temper_of(choice)}</small>
             </Choice>
           }
-        </fieldset>
-        <fieldset>
-          <legend>"The pins"</legend>
-          for choice in Pins.all {
-            <Choice
-              group="pins"
-              label={choice.label}
-              is_chosen={@pins == choice}
-              on.choose={@pins = choice}
-            >
-              <small>{hold_of(choice)}</small>
-            </Choice>
-          }
-        </fieldset>
-      </div>
-      <fieldset>
-        <legend>"Play against"</legend>
-        for choice in Skill.all {
           <Choice
             group="opponent"
-            label={choice.label}
-            is_chosen={@skill == choice}
-            on.choose={@skill = choice}
+            label="A friend"
+            is_chosen={@skill is none}
+            on.choose={@skill = none}
           >
-            <small>{temper_of(choice)}</small>
+            <small>"On this screen"</small>
           </Choice>
-        }
-        <Choice
-          group="opponent"
-          label="A friend"
-          is_chosen={@skill is none}
-          on.choose={@skill = none}
-        >
-          <small>"On this screen"</small>
-        </Choice>
-      </fieldset>
-      <div class="pair">
-        <fieldset>
-          <legend>
-            if @skill is none { "The side that opens" } else { "Your side" }
-          </legend>
-          for choice in Side.all {
-            <Choice
-              group="side"
-              label={@kind.name_of(choice)}
-              is_chosen={@side == choice}
-              on.choose={@side = choice}
-            >
-              if @kind == :fixed {
-                <span class="targets">
-                  for color in choice.fixed_targets { <Swatch color={color}/> }
-                </span>
-              } else if @skill is none {
-                <small>"{@kind.name_of(choice.other())} picks first"</small>
-              }
-            </Choice>
-          }
         </fieldset>
-        if @skill is not none {
+        <div class="pair">
           <fieldset>
-            <legend>"Who opens"</legend>
-            for choice in [false, true] {
+            <legend>
+              if @skill is none { "The side that opens" } else { "Your side" }
+            </legend>
+            for choice in Side.all {
               <Choice
-                group="opener"
-                label={if choice { "The computer" } else { "You" }}
-                is_chosen={@computer_opens == choice}
-                on.choose={@computer_opens = choice}
+                group="side"
+                label={@kind.name_of(choice)}
+                is_chosen={@side == choice}
+                on.choose={@side = choice}
               >
-                if @kind == :drafted {
-                  <small>
-                    if choice { "You pick first" } else { "It picks first" }
-                  </small>
+                if @kind == :fixed {
+                  <span class="targets">
+                    for color in choice.fixed_targets { <Swatch color={color}/> }
+                  </span>
+                } else if @skill is none {
+                  <small>"{@kind.name_of(choice.other())} picks first"</small>
                 }
               </Choice>
             }
           </fieldset>
-        }
+          if @skill is not none {
+            <fieldset>
+              <legend>"Who opens"</legend>
+              for choice in [false, true] {
+                <Choice
+                  group="opener"
+                  label={if choice { "The computer" } else { "You" }}
+                  is_chosen={@computer_opens == choice}
+                  on.choose={@computer_opens = choice}
+                >
+                  if @kind == :drafted {
+                    <small>
+                      if choice { "You pick first" } else { "It picks first" }
+                    </small>
+                  }
+                </Choice>
+              }
+            </fieldset>
+          }
+        </div>
+        <fieldset class="designs">
+          <legend>"The design that's already in wax"</legend>
+          for choice in Design.all {
+            <Choice
+              group="design"
+              label={choice.label}
+              is_chosen={@design == choice}
+              on.choose={@design = choice}
+            >
+              <Thumbnail design={choice}/>
+              <small>{choice.meaning}</small>
+            </Choice>
+          }
+        </fieldset>
+        <p class="muted">"The order of the baths is drawn by lot."</p>
       </div>
-      <fieldset class="designs">
-        <legend>"The design that's already in wax"</legend>
-        for choice in Design.all {
-          <Choice
-            group="design"
-            label={choice.label}
-            is_chosen={@design == choice}
-            on.choose={@design = choice}
-          >
-            <Thumbnail design={choice}/>
-            <small>{choice.meaning}</small>
-          </Choice>
-        }
-      </fieldset>
-      <p class="muted">
-        "The order of the baths is drawn by lot."
-        if session.is_under_way { " The game that's under way will be lost." }
-      </p>
       <footer>
+        if session.is_under_way {
+          <p class="muted">"The game that's under way will be lost."</p>
+        }
         <button type="button" on.click={on.close()}>"Cancel"</button>
         <button class="primary">"Begin"</button>
       </footer>
@@ -153,7 +155,7 @@ table gist_of(kind: Kind) -> Str {
 
 table hold_of(pins: Pins) -> Str {
   :long  => "Hold until the bath"
-  :short => "A tug of war for two rounds"
+  :short => "For a tug of war"
 }
 
 table temper_of(skill: Skill) -> Str {

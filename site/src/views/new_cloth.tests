@@ -138,12 +138,37 @@ test "Play again starts a fresh draft, with the other side opening" {
   expect prompt(tab) == "Sun to pick" and on_offer(tab) == "Yellow Red Blue Orange Green Purple"
 }
 
+fn is_above_footer(tab: BrowserTab, target: Str) -> Bool {
+  box = tab.bounding_box(target)
+  box.y >= 0.0 and box.y + box.height <= tab.bounding_box(css("dialog footer")).y
+}
+
+test "on a small phone Begin, Cancel and the warning stay in sight while the choices scroll" {
+  set_time_limit(120s)
+  (width, height) = each((320, 568), (568, 320))
+  tab = open_game(2, setup: against(:blend))
+  tab.resize(width, height)
+  tab.click("New cloth")
+  frame = tab.bounding_box(css("dialog"))
+  footer = css("dialog footer > *")
+  expect tab.texts(footer) == ["The game that's under way will be lost.", "Cancel", "Begin"]
+  places = tab.bounding_boxes(footer)
+  expect frame.y + frame.height <= F64(height)
+  expect places.all(box => box.y >= frame.y and box.y + box.height <= frame.y + frame.height)
+
+  expect not is_above_footer(tab, "Poleng")
+  tab.scroll_by(css(".choices"), 0.0, 2000.0)
+  wait(1s)
+  expect is_above_footer(tab, "Poleng") and tab.bounding_boxes(footer) == places
+}
+
 test "the whole form fits a laptop's screen, and is no wider than a small phone's" {
   tab = open_game(0, setup: against(:blend))
   tab.resize(1280, 720)
   tab.click("New cloth")
   begin = tab.bounding_box("Begin")
   expect begin.y + begin.height <= 700.0
+  expect is_above_footer(tab, css(".choices > :last-child"))
   tab.resize(320, 640)
-  expect not tab.overflows_horizontally(css("dialog, .choice"))
+  expect not tab.overflows_horizontally(css("dialog, .choices, .choice"))
 }
