@@ -108,3 +108,19 @@ test "a short pin puts no patch out of reach until the reply is the round's last
   expect open_drafted_tug(5 + 7).texts(css(".lost-cause"))
     == ["5 patches out of reach", all_in_reach]
 }
+
+test "the guide explains both kinds of pins, and on a laptop its button covers none of the rules" {
+  tab = open_tug(0)
+  tab.resize(1280, 720)
+  tab.click("How to play")
+  button = tab.bounding_box("To the cloth")
+  expect tab.bounding_boxes(css(".guide > p")).all(box => box.y + box.height <= button.y)
+  for words in [
+    "Long pins hold until the next bath.",
+    "Short pins in New cloth",
+    "In the first two rounds they hold only against the reply",
+    "In the last round they hold until the bath.",
+  ] {
+    expect tab.has_text(css(".guide .pins"), words)
+  }
+}

@@ -26,9 +26,11 @@ figure {
   margin: 0;
 }
 
+/* On a laptop the pictures shrink, so that the button doesn't cover the rules. */
 canvas {
   display: block;
   width: 100%;
+  max-width: max(25dvh, 6.5rem);
   border-radius: 4px;
   box-shadow: 0 0.3rem 0.9rem rgb(0 0 0 / 0.4);
 }
@@ -45,6 +47,7 @@ p {
   line-height: 1.4;
 }
 
+.pins b,
 .draft b {
   color: var(--wax);
 }

@@ -14,7 +14,7 @@ pub view Guide(on.close) {
       <h2 tabindex="-1" autofocus>"Two players, one cloth, three baths of dye"</h2>
       <ol>
         <Stage steps={2} title="Wax or scrape">
-          "Take turns to press a small stamp. Each stamp is used once a round, and the patches that it changes are pinned until the next bath."
+          "Take turns to press a small stamp. Each stamp is used once a round, and the patches that it changes are pinned as they are for a while."
         </Stage>
         <Stage steps={16} title="Dip">
           "After each round the cloth goes into a bath. Bare patches take the dye, and waxed ones don't. Scraping never takes dye out."
@@ -28,6 +28,13 @@ pub view Guide(on.close) {
         <Palette title="Blend wants exactly two" colors={Side.blend.fixed_targets}/>
         <Palette title="Nobody wants none, or all" colors={[Color.cream, :black]}/>
       </ul>
+      <p class="pins">
+        <b>"Long pins "</b>
+        "hold until the next bath. Or choose "
+        <b>"Short pins "</b>
+        "in New cloth, for a tug of war. In the first two rounds they hold only against the reply, and then either side can work those patches again. "
+        "In the last round they hold until the bath."
+      </p>
       <p class="draft">
         <b>"Or draft your colors. "</b>
         "Choose Draft in New cloth, and Sun and Moon share out those six colors, with the design and the baths in view. "
