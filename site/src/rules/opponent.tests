@@ -1,13 +1,17 @@
 import ../players { step_of }
 import ./designs { Design }
-import ./game { Step }
+import ./game { Pins, Step }
 import ./grid
 import ./helpers { fixed, play_at_random, random_draft, random_game }
 import ./history { History, Setup }
 
-test "the opponent has a legal move whenever it's someone's turn" (seed: u32, is_careful: Bool) {
+test "the opponent has a legal move whenever it's someone's turn" (
+  seed: u32,
+  is_careful: Bool,
+  pins: Pins,
+) {
   var rng = random.new(seed)
-  var game = random_game(edit rng)
+  var game = random_game(edit rng, pins: pins)
   play_at_random(edit game, edit rng, rng.below(23))
   chosen = choose_move(game, if is_careful { :artisan } else { :apprentice }, seed)
   expect (chosen is not none) == (game.phase() is :working(_))
@@ -42,8 +46,8 @@ fn plain_worth(side: Side, game: Game) -> Int {
 }
 
 // A game in which someone is to move, in a round that's counted from 0.
-fn game_in_round(round: Int, edit rng: random.Rng) -> Game {
-  var game = random_game(edit rng)
+fn game_in_round(round: Int, edit rng: random.Rng, pins: Pins = :long) -> Game {
+  var game = random_game(edit rng, pins: pins)
   play_at_random(edit game, edit rng, [0, 9, 16][round] + rng.below([8, 6, 4][round]))
   game
 }
@@ -63,7 +67,7 @@ test "every patch of a largest area adds the hope that it will have after the ba
 test "second thoughts play on for three moves, each the best for whoever makes it" {
   set_time_limit(120s)
   var rng = random.new(each(0..2))
-  game = game_in_round(each(0..3), edit rng)
+  game = game_in_round(each(0..3), edit rng, pins: each(Pins.all))
   :working(side) = game.phase() else panic("someone is to move")
   prices = Prices(side, game.shares, game.baths_to_come())
   move = rng.choice(game.legal_moves()) else panic("there's always a move")
@@ -150,11 +154,15 @@ test "the master doesn't lose by a thread where its last move could draw" {
 }
 
 // Returns how many of `games` the first skill wins, taking each side and each turn by rotation.
-fn wins(skill: Skill, other: Skill, games: Int) -> Int {
+fn wins(skill: Skill, other: Skill, games: Int, pins: Pins) -> Int {
   List.filled_by(games, number => number).count(number => {
     side = Side.all[number % 2]
-    var game =
-      Game([:indigo, :turmeric, :madder], Side.all[number / 2 % 2], Design.all[number % 5].wax())
+    var game = Game(
+      [:indigo, :turmeric, :madder],
+      Side.all[number / 2 % 2],
+      Design.all[number % 5].wax(),
+      pins: pins,
+    )
     while game.baths_done() < 3 {
       chosen = choose_move(game, if game.phase() == :working(side) { skill } else { other }, number)
       game = game.after([if chosen is some(move) { :press(move) } else { :dip }])
@@ -166,12 +174,13 @@ fn wins(skill: Skill, other: Skill, games: Int) -> Int {
 
 test "the artisan usually beats the apprentice" {
   set_time_limit(120s)
-  expect wins(:artisan, :apprentice, 8) >= 6
+  expect wins(:artisan, :apprentice, 8, each(Pins.all)) >= 6
 }
 
+// With short pins the two are nearly level, as README.md says.
 test "the master usually beats the artisan" {
   set_time_limit(240s)
-  expect wins(:master, :artisan, 4) >= 3
+  expect wins(:master, :artisan, 4, :long) >= 3
 }
 
 // What each level played against itself before there were drafts.

@@ -1,7 +1,7 @@
 import test_tabs { BrowserTab, css, open_tab, wait }
 import ../players {
   against, click_patch, drafting, held_by, offer, on_offer, open_draft, open_game, play, prompt,
-  saved, scripted,
+  open_tug, saved, scripted, short_pins, tugged,
 }
 import ../rules/helpers { moon, sun }
 import ../rules/history { Computer, Setup }
@@ -94,6 +94,28 @@ test "someone who follows every hint beats the apprentice" {
   tab.click("Boil the cloth")
   wait(3s)
   expect prompt(tab).starts_with("You win") and saved(tab).steps.size == 22
+}
+
+test "the computer and Hint both go back for patches whose short pins have come out" {
+  set_time_limit(120s)
+  is_hint = each(false, true)
+  setup = Setup {
+    ..short_pins,
+    computer: if is_hint { none } else { Computer { side: :blend, skill: :master } },
+  }
+
+  before = tugged(12, setup: setup)
+  move = opponent.choose_move(before.game(), :master, 0) else panic("it's Blend's move")
+
+  // An earlier move of this round changed one of its patches, which a long pin would still hold.
+  worked = tugged(10).latest_change()
+  expect before.game().changed_by(move).any(spot => worked.has(spot))
+
+  tab = open_tug(12, setup: setup)
+  if is_hint { tab.click("Hint") }
+  wait(3s)
+  if is_hint { tab.click(css(".confirm")) }
+  expect saved(tab).steps == before.steps + [:press(move)]
 }
 
 // A person has Sun, and opens.
