@@ -290,6 +290,13 @@ pub fn Game.play(edit self, step: Step) {
     }
   }
 
+  // With short pins, in the first two rounds nothing is pinned but what the latest move changed.
+  claim if succeeds and step is :press(_) and @pins == :short and @resists.size < 2 {
+    every spot: Spot {
+      @cloth[spot].is_pinned == (@cloth[spot].is_waxed != old @cloth[spot].is_waxed)
+    }
+  }
+
   // A move uses up one turn and its stamp, and a bath gives the stamps back.
   claim @opener == old @opener
   claim if succeeds and step is :press(move) { @moves == old @moves + [move] }
@@ -377,6 +384,14 @@ pub proof fn is_never_stuck(game: Game) {
   claim (game.phase() is :working(_)) == any move: Move { game.refusal_of(:press(move)) is none }
 
   if game.phase() is :working(_) { can_spare(game, 0) }
+}
+
+// With either kind of pins, no move changes a patch that the move just before it changed.
+pub proof fn reply_undoes_nothing(game: Game, move: Move, reply: Move, spot: Spot) {
+  claim if game.then(:press(move)) is some(moved) and moved.then(:press(reply)) is some(replied) {
+    moved.cloth[spot].is_waxed == game.cloth[spot].is_waxed
+      or replied.cloth[spot].is_waxed == moved.cloth[spot].is_waxed
+  }
 }
 
 pub spec fn Game.replayed(self, steps: [Step]) -> Game {

@@ -29,6 +29,8 @@ pub Setup is Json
 pub History is Json
 
 pub fn Setup.new_game(self) -> Game {
+  claim result.pins == @pins
+
   Game(@baths, @opener, @design.wax(), kind: @kind, pins: @pins)
 }
 

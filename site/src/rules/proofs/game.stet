@@ -77,7 +77,9 @@ proof fn can_keep_in_reach(game: Game, spot: Spot, color: Color) {
   claim any step: Step { keeps_in_reach(game, step, spot, color) }
 
   if game.phase() is :working(_) {
-    if color.has(game.baths[game.resists.size]) == game.cloth[spot].is_waxed {
+    // A patch that needs work while it's under a short pin waits for a move elsewhere to free it.
+    if color.has(game.baths[game.resists.size]) == game.cloth[spot].is_waxed
+        and not game.cloth[spot].is_pinned {
       can_work(game, spot)
       prove every move: Move {
         if game.refusal_of(:press(move)) is none
