@@ -53,3 +53,68 @@ All but the master's trial games were in Chromium, on the built site.
   bath, and a game that ignores its saved baths and opener, both pass every proof.
 
 No screen reader, real phone or other browser was tried.
+
+## 2027-01-09, a second look (305d7dc)
+
+Four more bugs, all in the page. The first can come up in any round on a small phone, and the others
+need an unusual setting or a fault. None was found in the rules or the computer's play.
+
+### Bugs
+
+"The seven moves" are those in the first bug above: two friends, short pins, Ceplok, Pure opening.
+
+1. **On a small phone, the tap that makes a round's last move also dips the cloth, or undoes the move.**
+   - Input: on a 375 by 667 touch screen, play the seven moves and reload. Choose Scrape, and scroll
+     to the top. Tap E3 to aim, wait a second, and tap it once more to press.
+   - Right: "Time for the turmeric bath", with Undo on offer. README.md says to "tap to aim and
+     again to press", and that Undo goes back as far as the last bath. Nobody asked to dip.
+   - Seen: the page jumps down, and that same tap presses "Dip in turmeric". The move and the bath
+     are both saved, so the move can never be taken back.
+   - At 320 by 568, do the same on B4. That tap presses Undo: the move vanishes with no message, and
+     it's still "Blend to move".
+   - Scrape Bud is allowed on 73 patches there. At 375 by 667, 16 of them dipped (A3 to H4) and 2
+     were undone (A5 and B5). It was 17 and 2 at 320 by 568, and 8 and 2 at 390 by 664. It also dips
+     at 360 by 640 and 667 by 375, in the last round, with long pins, and when the computer opened.
+     It didn't happen at 390 by 844 or 412 by 732, or with a mouse.
+2. **In high-contrast mode, "New cloth" doesn't show what's chosen.**
+   - Input: turn on forced colors, as Windows' contrast themes do. Open "New cloth", and click Master.
+   - Right: the chosen colors, pins, opponent, side, opener and design can be told from the rest.
+   - Seen: no choice has any mark, before the click or after it. The beads under the baths vanish
+     too, so nothing on the screen shows how many moves are left.
+3. **If the connection stalls after the page has loaded, the computer doesn't move.**
+   - Input: open a newcomer's game. Have the server take further requests and never answer them, as
+     on a train or a poor Wi-Fi. Wax Flower E5.
+   - Right: the apprentice replies in about two seconds. The master does so when the connection is
+     dropped outright, or the server answers 404.
+   - Seen: it was still "The apprentice's move" four minutes later, with no message. After Undo,
+     Hint only spun.
+4. **After the browser resets its graphics, the cloth is blank, and so is its saved picture.**
+   - Input: finish the ticket's game, with the canvas accelerated. Restart the browser's GPU process,
+     as a driver's reset does (`Browser.crashGpuProcess` in the DevTools protocol). Wait until the
+     canvases are restored, point at the cloth, and click "Save a picture of it".
+   - Right: the cloth is drawn again, and the picture shows it.
+   - Seen: the outlines and numbers float over nothing. batik-ceplok.png is downloaded, with no
+     warning, and is empty. The saved game is unharmed.
+
+### For the owner to decide
+
+- **Enter, pressed twice on "New cloth", replaces the game that's under way.** The first press opens
+  the dialog, and the second begins, though the focus is on "Pure and Blend". The warning shows only
+  between the two, and the game can't be had back. A held Enter is safe.
+- **In a wide, short window the list of baths spills out of its column,** though README.md says that
+  no panel does. It's by 43 pixels at 1280 by 550, and at 1280 by 490 it touches "How to play".
+
+### What was tried
+
+All but the first were in Chromium, on the built site. Touch and forced colors were emulated.
+
+- 180 games with long pins, in this build and the one before short pins (16be939), at every level,
+  on every design and order of baths, with and without a draft. The picks, moves and scores were the same.
+- A round's last move by finger on every patch, at five phone sizes. Double taps on the button that
+  confirms a move, on Undo and on "New cloth", at ten sizes. A long touch.
+- "New cloth" by keys alone, and "Save a picture of it", which is right in an ordinary game.
+- A reload in each half of a dip, a tab frozen during one, and Hint on a processor slowed six times.
+- Widths from 320 to 2560, in short and tall windows, during a draft, a round and the verdict.
+- 3,353 random clicks, keys and reloads, which finished six games with no panic or error.
+
+No screen reader, real phone or other browser was tried.
