@@ -122,8 +122,9 @@ pub fn held_by(tab: BrowserTab, side: Side) -> Text {
   tab.texts(css(".score.{side.name} .name")).join(" ")
 }
 
-pub fn open_saved(text: Str) -> BrowserTab {
+pub fn open_saved(text: Str, has_touch_screen: Bool = false) -> BrowserTab {
   tab = open_blank_tab()
+  if has_touch_screen { tab.add_touch_screen() }
   tab.store(:local, "game", text)
   tab.store(:local, "has_read_guide", "true")
   tab.set_frame_rate(10)
