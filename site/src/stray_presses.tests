@@ -1,6 +1,9 @@
+// A press changes the game once at most, and only through the thing that it was aimed at.
 import json
-import test_tabs { BrowserTab, css, wait }
-import ./players { open_saved, prompt, saved, step_of, tap_patch, tugged }
+import test_tabs { BrowserTab, becomes_true, css, wait }
+import ./players {
+  against, open_saved, place_in, prompt, saved, scripted, step_of, tap_patch, tugged,
+}
 import ./rules/grid
 import ./rules/history { History }
 
@@ -43,5 +46,44 @@ test "on a small phone, the tap that makes a round's last move neither dips nor 
     expect saved(tab) == tugged(done) and prompt(tab) == "Blend to move"
   } else {
     expect saved(tab).steps[done..] == [step_of(line), :dip]
+  }
+}
+
+const screens = [(320, 568), (375, 667), (390, 664), (667, 375), (844, 390)]
+
+// Puts an open page at another point in a game, as a second tab would.
+fn switch_to(tab: BrowserTab, history: History) {
+  tab.store(:local, "game", json.encode(history))
+  wait(1s)
+}
+
+test "a tap makes just its own move, on any screen, at the end of any round, and in any row" {
+  set_time_limit(240s)
+  (width, height) = each(screens)
+  tab = open_phone(tugged(0), width, height)
+  for row, name in ["I1", "A2", "E3", "B4", "A5", "F6", "B7", "H8", "C9"] {
+    before = tugged([7, 14, 19][row % 3])
+    switch_to(tab, before)
+    stamp = tab.texts(css(".stamps [aria-pressed=true]"))[0]
+    can_wax = before.game().refusal_of(step_of("Wax {stamp} {name}")) is none
+    tool = if can_wax { "Wax" } else { "Scrape" }
+    aim_from_top(tab, tool, name)
+    tap_patch(tab, name)
+    expect saved(tab).steps == before.steps + [step_of("{tool} {stamp} {name}")]
+    expect prompt(tab).starts_with("Time for")
+  }
+}
+
+test "a finger that's on the cloth as the computer ends the round presses nothing" {
+  set_time_limit(120s)
+  tab = open_phone(scripted(0), 375, 667)
+  for row in 1..=9 {
+    switch_to(tab, scripted(7, setup: against(:blend)))
+    tab.scroll_by(css(".bench h2"), 0.0, -2000.0)
+    (x, y) = place_in(tab, "B{row}")
+    tab.finger_down(css("#marks"), x, y)
+    expect becomes_true(1s, () => saved(tab).steps.size == 8)
+    tab.finger_up()
+    expect prompt(tab) == "Time for the turmeric bath"
   }
 }
