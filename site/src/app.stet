@@ -6,6 +6,7 @@ import ./rules/colors { Side }
 import ./state/hand
 import ./state/keys
 import ./state/session
+import ./state/stray_presses
 import ./views/baths { Baths }
 import ./views/bench { Bench }
 import ./views/board { Board }
@@ -36,6 +37,7 @@ view Page() {
   <main
     class="dark workshop"
     class.drafting={session.phase is :picking(_)}
+    on.mount={stray_presses.listen()}
     on.keydown={keys.press(event)}
   >
     <Masthead/>

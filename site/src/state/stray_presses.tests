@@ -1,11 +1,11 @@
 // A press changes the game once at most, and only through the thing that it was aimed at.
 import json
 import test_tabs { BrowserTab, becomes_true, css, wait }
-import ./players {
+import ../players {
   against, open_saved, place_in, prompt, saved, scripted, step_of, tap_patch, tugged,
 }
-import ./rules/grid
-import ./rules/history { History }
+import ../rules/grid
+import ../rules/history { History }
 
 with test_tabs
 
@@ -15,10 +15,12 @@ fn open_phone(history: History, width: Int, height: Int) -> BrowserTab {
   tab
 }
 
-fn aim_from_top(tab: BrowserTab, tool: Str, name: Str) {
+// A patch that can't be seen from the top of the page is scrolled to the middle of the screen.
+fn aim_from_top(tab: BrowserTab, tool: Str, name: Str, height: Int) {
   tab.tap(tool)
   tab.scroll_by(css(".bench h2"), 0.0, -2000.0)
-  wait(1s)
+  down = tab.bounding_box(css("#marks")).y + place_in(tab, name).1
+  if down >= F64(height) { tab.scroll_by(css("h1"), 0.0, down - F64(height) / 2.0) }
   tap_patch(tab, name)
   wait(1s)
 }
@@ -33,7 +35,7 @@ test "on a small phone, the tap that makes a round's last move neither dips nor 
 
   words = line.words().list()
   tab = open_phone(tugged(done), width, height)
-  aim_from_top(tab, words[0], words[2])
+  aim_from_top(tab, words[0], words[2], height)
   tap_patch(tab, words[2])
   wait(3s)
   expect prompt(tab) == "Time for the {dye} bath" and tab.is_enabled("Undo")
@@ -67,7 +69,7 @@ test "a tap makes just its own move, on any screen, at the end of any round, and
     stamp = tab.texts(css(".stamps [aria-pressed=true]"))[0]
     can_wax = before.game().refusal_of(step_of("Wax {stamp} {name}")) is none
     tool = if can_wax { "Wax" } else { "Scrape" }
-    aim_from_top(tab, tool, name)
+    aim_from_top(tab, tool, name, height)
     tap_patch(tab, name)
     expect saved(tab).steps == before.steps + [step_of("{tool} {stamp} {name}")]
     expect prompt(tab).starts_with("Time for")
