@@ -1,7 +1,11 @@
+import json
 import test_tabs { BrowserTab, wait }
-import ../players { against, colors_on, open_game, prompt, saved }
+import ../players {
+  against, colors_on, drafting, friends_draft, open_game, open_saved, prompt, saved, tugged,
+}
 import ../rules/game { Move }
 import ../rules/helpers { at }
+import ../rules/history { History, Setup }
 
 with test_tabs
 
@@ -70,4 +74,27 @@ test "the keys do nothing behind a dialog" {
   tab.click("New cloth")
   type_keys(tab, "u")
   expect saved(tab).steps.size == 5
+}
+
+test "U takes back one move however long it's held, and another when it's pressed again" {
+  steps = drafting(5).steps + tugged(7).steps
+  tab = open_saved(json.encode(History { setup: Setup { ..friends_draft, pins: :short }, steps }))
+  tab.key_down("u")
+  for _ in 0..10 {
+    wait(200ms)
+    tab.key_repeat("u")
+  }
+
+  tab.key_up("u")
+  expect prompt(tab) == "Sun to move" and saved(tab).steps == steps[..11]
+  tab.press("u")
+  expect prompt(tab) == "Moon to move" and saved(tab).steps == steps[..10]
+}
+
+test "a held arrow key carries the stamp across the cloth" {
+  tab = open_game(0)
+  tab.key_down("right")
+  for _ in 0..4 { tab.key_repeat("right") }
+  tab.key_up("right")
+  expect tab.is_visible("Wax at I5")
 }
