@@ -1,7 +1,8 @@
 import json
 import test_tabs { BrowserTab, wait }
 import ../players {
-  against, colors_on, drafting, friends_draft, open_game, open_saved, prompt, saved, tugged,
+  against, colors_on, drafting, friends_draft, open_draft, open_game, open_saved, prompt, saved,
+  tugged,
 }
 import ../rules/game { Move }
 import ../rules/helpers { at }
@@ -97,4 +98,27 @@ test "a held arrow key carries the stamp across the cloth" {
   for _ in 0..4 { tab.key_repeat("right") }
   tab.key_up("right")
   expect tab.is_visible("Wax at I5")
+}
+
+test "whichever key is held, at any stage of a game, it changes the game once at most" {
+  set_time_limit(240s)
+
+  // In the draft, in a round, before its last move, before a bath and before the boil.
+  steps = each(3, 8, 12, 13, 26)
+  tab = open_draft(steps)
+  tab.set_reduced_motion(true)
+  for key in ["enter", "space", "left"].map(key => Text(key)) + commands.map(it => Text(it.keys)) {
+    tab.store(:local, "game", json.encode(drafting(steps)))
+    tab.press("up")
+    var seen = Set.of([saved(tab).steps])
+    tab.key_down(key)
+    for _ in 0..2 {
+      seen.add(saved(tab).steps)
+      tab.key_repeat(key)
+    }
+
+    tab.key_up(key)
+    seen.add(saved(tab).steps)
+    expect seen.size <= 2
+  }
 }
