@@ -26,7 +26,8 @@ pub fn press(event: KeyEvent) {
     if session.phase is :picking(_) { picking.nudge(right, down) } else { hand.nudge(right, down) }
     focus_cloth()
   } else if @listener.press(event, commands) is some(action) {
-    run(action)
+    // There's no redo, so a held key undoes only once.
+    if not (action == :undo and event.repeat) { run(action) }
     focus_cloth()
   }
 }
