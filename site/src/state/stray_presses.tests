@@ -1,8 +1,9 @@
 // A press changes the game once at most, and only through the thing that it was aimed at.
 import json
-import test_tabs { BrowserTab, becomes_true, css, wait }
+import test_tabs { BrowserTab, becomes_true, css, open_tab, wait }
 import ../players {
-  against, open_saved, place_in, prompt, saved, scripted, step_of, tap_patch, tugged,
+  against, click_patch, open_saved, open_tug, place_in, prompt, saved, scripted, step_of, tap_patch,
+  tugged,
 }
 import ../rules/grid
 import ../rules/history { History }
@@ -87,5 +88,44 @@ test "a finger that's on the cloth as the computer ends the round presses nothin
     expect becomes_true(1s, () => saved(tab).steps.size == 8)
     tab.finger_up()
     expect prompt(tab) == "Time for the turmeric bath"
+  }
+}
+
+fn middle_of(tab: BrowserTab, target: Str) -> (F64, F64) {
+  box = tab.bounding_box(target)
+  (box.x + box.width / 2.0, box.y + box.height / 2.0)
+}
+
+// Clicks or taps a place in the window, whatever is there.
+fn press_at(tab: BrowserTab, x: F64, y: F64, by_finger: Bool = false) {
+  front = css(if tab.count(css("dialog")) > 0 { "dialog" } else { "main" })
+  box = tab.bounding_box(front)
+  if by_finger {
+    tab.finger_down(front, x - box.x, y - box.y)
+    tab.finger_up()
+  } else {
+    tab.point_at(front, x - box.x, y - box.y)
+    tab.pointer_down()
+    tab.pointer_up()
+  }
+}
+
+test "a double click that closes a dialog makes no move, though the mouse slips" {
+  set_time_limit(120s)
+  button = each("Cancel", "Begin", "To the cloth")
+  tab = if button == "To the cloth" { open_tab("/") } else { open_tug(7) }
+  tab.resize(1440, 900)
+  if button != "To the cloth" { tab.click("New cloth") }
+  (x, y) = middle_of(tab, button)
+  for slip in [0.0, 1.0] { press_at(tab, x + slip, y) }
+  wait(1s)
+  left = if button == "Cancel" { 1 } else { 8 }
+  expect tab.count(css("dialog")) == 0
+  expect tab.name_of(css("[aria-current] .beads")) == "{left} of 8 moves left"
+  if button == "Cancel" {
+    expect prompt(tab) == "Blend to move"
+  } else {
+    click_patch(tab, "E5")
+    expect saved(tab).steps == [step_of("Wax Flower E5")]
   }
 }
