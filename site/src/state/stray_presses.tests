@@ -2,8 +2,8 @@
 import json
 import test_tabs { BrowserTab, becomes_true, css, open_tab, wait }
 import ../players {
-  against, click_patch, open_saved, open_tug, place_in, prompt, saved, scripted, step_of, tap_patch,
-  tugged,
+  against, click_patch, drafting, open_draft, open_saved, open_tug, place_in, prompt, saved,
+  scripted, step_of, tap_patch, tugged,
 }
 import ../rules/grid
 import ../rules/history { History }
@@ -127,5 +127,65 @@ test "a double click that closes a dialog makes no move, though the mouse slips"
   } else {
     click_patch(tab, "E5")
     expect saved(tab).steps == [step_of("Wax Flower E5")]
+  }
+}
+
+test "wherever a double press closes a dialog, it leaves the page as a single one does" {
+  set_time_limit(240s)
+  (menu, by_finger) = each(("New cloth", false), ("New cloth", true), ("How to play", false))
+  tab = open_draft(0)
+  tab.resize(1920, 1080)
+  covered = [
+    (1, "#offer-yellow"), (8, "#marks"), (8, ".extras > :first-child"),
+    (8, ".pure li:first-child .target"), (13, ".next"), (27, ".next"),
+  ]
+  for (steps, control) in covered {
+    switch_to(tab, drafting(steps))
+    shown = tab.texts(css(".bench, .caption"))
+    box = tab.bounding_box(css(control))
+    tab.click(menu)
+    for slip in [0.0, 3.0] {
+      press_at(
+        tab,
+        box.x + box.width * 0.052 + slip,
+        box.y + box.height / 2.0,
+        by_finger: by_finger,
+      )
+    }
+
+    expect tab.count(css("dialog")) == 0 and saved(tab) == drafting(steps)
+    expect tab.texts(css(".bench, .caption")) == shown
+  }
+}
+
+test "a double press for a round's last move doesn't press what the page scrolls under it" {
+  set_time_limit(240s)
+  by_finger = each(false, true)
+  tab = open_phone(tugged(7), 375, 667)
+  for name in ["A2", "E3", "B4", "A5"] {
+    switch_to(tab, tugged(7))
+    aim_from_top(tab, "Scrape", name, 667)
+    box = tab.bounding_box(css("#marks"))
+    (x, y) = place_in(tab, name)
+    for slip in [0.0, 3.0] {
+      press_at(tab, box.x + x + slip, box.y + y, by_finger: by_finger)
+    }
+
+    expect prompt(tab) == "Time for the turmeric bath"
+  }
+}
+
+test "a double click on any button of the workbench changes the game as a single one does" {
+  set_time_limit(240s)
+  tab = open_draft(0)
+  tab.set_reduced_motion(true)
+  buttons = [
+    (3, "Undo", 2), (5, "Undo", 4), (8, "Undo", 7), (13, "Undo", 12), (13, "Dip in turmeric", 14),
+    (25, "Dip in indigo", 26), (26, "Boil the cloth", 27),
+  ]
+  for (before, button, after) in buttons {
+    switch_to(tab, drafting(before))
+    tab.double_click(button)
+    expect saved(tab) == drafting(after)
   }
 }
