@@ -189,3 +189,24 @@ test "a double click on any button of the workbench changes the game as a single
     expect saved(tab) == drafting(after)
   }
 }
+
+test "a click is the rest of a double one only within 24 pixels and half a second" {
+  set_time_limit(120s)
+  (slip, pause, moves) = each((23.0, 450ms, 0), (25.0, 0ms, 1), (1.0, 550ms, 1))
+  tab = open_tug(0)
+  tab.resize(1440, 900)
+  tab.click("How to play")
+  (x, y) = middle_of(tab, "To the cloth")
+  press_at(tab, x, y)
+  wait(pause)
+  press_at(tab, x + slip, y)
+  expect saved(tab).steps.size == moves
+}
+
+test "a key presses Dip straight after the tap that brought it" {
+  tab = open_phone(tugged(7), 375, 667)
+  aim_from_top(tab, "Scrape", "E3", 667)
+  tap_patch(tab, "E3")
+  tab.press("enter")
+  expect prompt(tab) == "In the turmeric bath…"
+}

@@ -87,7 +87,12 @@ view Extras() {
 }
 
 view Undo() {
-  <button class="ghost small" disabled={not session.can_undo} on.click={session.undo()}>
+  <button
+    class="ghost small"
+    disabled={not session.can_undo}
+    // There's no redo, so a double click undoes only once.
+    on.click={if event.click_count <= 1 { session.undo() }}
+  >
     <Icon name={icons.undo_2}/>"Undo"
   </button>
 }
