@@ -14,7 +14,6 @@ import ./views/caption { Caption }
 import ./views/guide { Guide }
 import ./views/masthead { Masthead }
 import ./views/new_cloth { NewCloth }
-import ./views/offers { ClickShield }
 import ./views/patch_card { PatchCard }
 import ./views/scores { Forecast, ScoreCard }
 
@@ -58,7 +57,6 @@ view Page() {
     <div class="right"><Bench/><PatchCard spot={hand.last_spot}/></div>
     if @is_setting_up { <NewCloth on.close={@is_setting_up = false}/> }
     if @is_reading_guide or not @has_read_guide.value { <Guide on.close={close_guide()}/> }
-    <ClickShield/>
     <toasts.ToastList/>
     <tooltips.Tooltips/>
   </main>

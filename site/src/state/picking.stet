@@ -1,22 +1,15 @@
 // The pick that a player is lining up.
-import ../paint/outline { Point }
 import ../rules/colors { Color, targets }
 import ./session
 
 // As views/offers.css lays them out.
 const columns = 2
 
-// The longest that a double click takes.
-const double_click_time = 500ms
-
 // The color that has the focus.
 var focused: Color? = none
 
 // The pick that Hint has suggested.
 pub var hinted: Color? = none
-
-// Where in the window the draft's last pick has just been clicked.
-pub var last_click: Point? = none
 
 task forget_hint {
   restart on session.history
@@ -54,15 +47,4 @@ pub fn nudge(right: Int, down: Int) {
 pub fn click(color: Color, event: PointerEvent) {
   if event.click_count > 1 or session.picker is none { return }
   session.take_step(:pick(color))
-  if event.click_count == 1 and session.game.shares.is_settled() {
-    remember_click(Point { x: event.client_x, y: event.client_y })
-  }
-}
-
-action remember_click(place: Point) {
-  restart if running
-
-  @last_click = place
-  await sleep(double_click_time)
-  @last_click = none
 }

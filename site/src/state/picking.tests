@@ -71,7 +71,7 @@ test "nor does it press what the last pick brings under it, wherever that color 
     expect saved(tab) == drafting(5, picked: order)
     expect tab.texts(css(".bench [aria-pressed=true]")) == ["Wax", "Flower"]
     expect tab.attribute(css(".stamps button:last-child rect:first-child"), "y") == "-1.46"
-    expect tab.count(css(".confirm, .shield")) == 0
+    expect tab.count(css(".confirm")) == 0
   }
 }
 

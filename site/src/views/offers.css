@@ -85,16 +85,6 @@
   color: var(--wax);
 }
 
-.shield {
-  position: fixed;
-  z-index: 1;
-  width: 2rem;
-  height: 2rem;
-  translate: -50% -50%;
-  touch-action: manipulation;
-  user-select: none;
-}
-
 @media (width < 44rem) {
   .order {
     order: 1;

@@ -56,11 +56,3 @@ view Offer(color: Color) {
     }
   </button>
 }
-
-// The last pick brings the stamps, Undo or the cloth under the pointer. This takes the second half
-// of a double click, which would press them.
-pub view ClickShield() {
-  if picking.last_click is some(place) {
-    <div class="shield" style.left="{place.x}px" style.top="{place.y}px"></div>
-  }
-}
