@@ -1,7 +1,6 @@
 // Keeps a press, single or double, from reaching anything but the control that it was aimed at. The
 // page can change under the pointer meanwhile: a dialog closes, the last pick brings out the
-// stamps, or a round's last move scrolls Dip under a finger before the browser has sent that tap's
-// click.
+// stamps, or a round's last move scrolls Dip under a finger before that tap's click is sent.
 import browser
 import ../paint/outline { Point }
 
@@ -27,7 +26,7 @@ pub fn listen() {
 fn press(event: browser.MouseEvent) {
   place = Point { x: event.client_x, y: event.client_y }
   is_near = @aim is some(aim) and aim.place.distance_to(place) <= double_press_pixels
-  if not (is_near and is_stray(event)) { @aim = Aim { place, control: control_at(place) } }
+  if not (is_near and is_stray()) { @aim = Aim { place, control: control_at(place) } }
   expect_more()
   drop_if_stray(event)
 }
@@ -44,12 +43,12 @@ action expect_more() {
   await sleep(double_press_time)
 }
 
-fn is_stray(event: browser.MouseEvent) -> Bool {
+fn is_stray() -> Bool {
   expect_more.running and @aim is some(aim) and control_at(aim.place) != aim.control
 }
 
 fn drop_if_stray(event: browser.MouseEvent) {
-  if is_stray(event) {
+  if is_stray() {
     event.prevent_default()
     event.stop_propagation()
   }
