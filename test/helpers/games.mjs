@@ -1,0 +1,19 @@
+// The start of `tug_of_war` in site/src/players.tests.
+const tugOfWar = [
+  "wax flower E5", "scrape reed D5", "wax bird B3", "scrape fern E5", "wax leaf B7",
+  "scrape hook I4", "wax boat E5", "scrape bud A1", "dip", "wax bud H7", "scrape flower B3",
+]
+
+function stepOf(line) {
+  if (line === "dip") return line
+  const [tool, motif, [column, row]] = line.split(" ")
+  return { press: { tool, motif, turns: 0, spot: (row - 1) * 9 + "ABCDEFGHI".indexOf(column) } }
+}
+
+// A saved game with so many of those steps taken, by two friends unless `setup` says otherwise.
+export function tugged(steps, setup = {}) {
+  return {
+    setup: { pins: "short", computer: null, ...setup },
+    steps: tugOfWar.slice(0, steps).map(stepOf),
+  }
+}
