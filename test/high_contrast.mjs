@@ -52,6 +52,32 @@ async function beadsAndChoicesShow(tab, theme) {
   )
 }
 
+// Whatever is chosen or current has to look different once it isn't, by as many pixels as there are
+// in a line around a small button.
+async function everyStateShows(tab, scope) {
+  const names = await tab.run(scope => {
+    const states = "[aria-pressed=true], [aria-current], .moving, label:has(:checked)"
+    const elements = [...document.querySelector(scope).querySelectorAll(states)]
+    for (const element of elements) element.dataset.watched = scope
+    return elements.map(element => element.textContent)
+  }, scope)
+
+  const watched = `[data-watched=${scope}]`
+  const marked = await picturesOf(tab, watched)
+  await tab.run(watched => {
+    for (const element of document.querySelectorAll(watched)) {
+      element.ariaPressed = element.ariaCurrent = null
+      element.classList.remove("moving")
+      if (element.control) element.control.checked = false
+    }
+  }, watched)
+
+  const plain = await picturesOf(tab, watched)
+  const changed = marked.map((pixels, i) => pixels.filter((pixel, at) => contrasts(pixel, plain[i][at])))
+  assert(names.length > 0)
+  assert.deepEqual(names.filter((_, i) => changed[i].length < 200), [])
+}
+
 await withTab(async tab => {
   for (const theme of ["dark", "light"]) {
     await tab.send("Emulation.setEmulatedMedia", {
@@ -62,5 +88,11 @@ await withTab(async tab => {
     })
 
     await beadsAndChoicesShow(tab, theme)
+    await everyStateShows(tab, "dialog")
+    for (const lens of [".target", ".lost-cause:enabled"]) {
+      await tab.open(tugged(17))
+      await tab.click(lens)
+      await everyStateShows(tab, "main")
+    }
   }
 })

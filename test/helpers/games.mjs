@@ -2,6 +2,7 @@
 const tugOfWar = [
   "wax flower E5", "scrape reed D5", "wax bird B3", "scrape fern E5", "wax leaf B7",
   "scrape hook I4", "wax boat E5", "scrape bud A1", "dip", "wax bud H7", "scrape flower B3",
+  "wax fern G1", "scrape leaf H7", "wax hook G8", "scrape boat E5", "dip", "scrape bud D7",
 ]
 
 function stepOf(line) {
