@@ -195,3 +195,25 @@ dialog h2 {
     padding: 0.5rem 0.6rem;
   }
 }
+
+/* Forced colors take away the shadows and tints that mark what's chosen and what's current. These
+   marks have to outrank each view's own. */
+@media (forced-colors: active) {
+  [aria-pressed="true"],
+  label:has(:checked) {
+    --muted-foreground: HighlightText;
+
+    forced-color-adjust: none;
+    background: Highlight !important;
+    color: HighlightText !important;
+    box-shadow: none !important;
+    outline-color: CanvasText !important;
+    outline-offset: 2px;
+  }
+
+  [aria-current],
+  .moving {
+    outline: 3px solid Highlight;
+    outline-offset: -3px;
+  }
+}

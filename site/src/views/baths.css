@@ -103,3 +103,16 @@ b {
     width: 1rem;
   }
 }
+
+/* A bead's shape says whose it is, and one that's spent is hollow. */
+@media (forced-colors: active) {
+  .beads i {
+    border: 1px solid CanvasText;
+    background: CanvasText;
+  }
+
+  .beads .spent {
+    background: none;
+    opacity: 1;
+  }
+}

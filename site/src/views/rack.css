@@ -74,3 +74,10 @@
     height: 2.1rem;
   }
 }
+
+@media (forced-colors: active) {
+  .stamps button[aria-pressed="true"] {
+    --wax: HighlightText;
+    --night: Highlight;
+  }
+}

@@ -225,3 +225,20 @@ li {
     margin-block: 0;
   }
 }
+
+/* A side has no color to match with its beads, so its name has their shape. */
+@media (forced-colors: active) {
+  .score h2::before {
+    content: "";
+    display: inline-block;
+    width: 0.65em;
+    height: 0.65em;
+    margin-inline-end: 0.3em;
+    background: CanvasText;
+    clip-path: circle();
+  }
+
+  .score.blend h2::before {
+    clip-path: polygon(50% 0, 100% 50%, 50% 100%, 0 50%);
+  }
+}
