@@ -1,0 +1,51 @@
+#!/usr/bin/env node
+// The computer and Hint think in a worker, whose script is fetched after the page has loaded.
+import assert from "node:assert/strict"
+import { setTimeout as sleep } from "node:timers/promises"
+import { serveFile, withTab } from "./helpers/chromium.mjs"
+import { tugged } from "./helpers/games.mjs"
+
+const hint = ".extras > :nth-child(2)"
+
+const savedSteps = tab => tab.run(() => JSON.parse(localStorage.game).steps)
+
+// The server leaves each request unanswered until the steps are over, and then answers them all.
+async function whileStalled(tab, steps) {
+  const held = []
+  tab.answer = (request, response) => held.push([request, response])
+  await steps()
+  assert(held.some(([request]) => request.url.endsWith(".js")), "no script was held up")
+  tab.answer = serveFile
+  for (const [request, response] of held) serveFile(request, response)
+  await sleep(2000)
+}
+
+async function apprenticeReplies(tab) {
+  await tab.open({})
+  await whileStalled(tab, async () => {
+    await tab.click("#marks")
+    await tab.within(10, "the apprentice moves", async () => (await savedSteps(tab)).length > 1)
+  })
+
+  const news = "Last move: the apprentice scraped 5 patches with the boat at H5."
+  assert.equal(await tab.text(".caption"), news)
+  assert.equal(await tab.text(".bench h2"), "Your move")
+  assert.equal((await savedSteps(tab)).length, 2)
+}
+
+async function hintAnswers(tab) {
+  await tab.open(tugged(3))
+  await whileStalled(tab, async () => {
+    await tab.click(hint)
+    await tab.within(10, "a hint is lined up", () => tab.text(".confirm"))
+  })
+
+  assert.equal(await tab.text(".confirm"), "Scrape at E7")
+  assert.equal(await tab.text(".stamps [aria-pressed=true]"), "Boat")
+  assert.deepEqual(await savedSteps(tab), tugged(3).steps)
+}
+
+await withTab(async tab => {
+  await apprenticeReplies(tab)
+  await hintAnswers(tab)
+})
