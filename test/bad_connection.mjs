@@ -45,7 +45,46 @@ async function hintAnswers(tab) {
   assert.deepEqual(await savedSteps(tab), tugged(3).steps)
 }
 
+const script = { "content-type": "text/javascript" }
+
+const faults = {
+  "never answers": () => {},
+  "stops halfway": (_, response) => response.writeHead(200, script).write("// The start"),
+  "hangs up": request => request.socket.destroy(),
+  "has no such file": (_, response) => response.writeHead(404).end(),
+  "sends an empty script": (_, response) => response.writeHead(200, script).end(),
+  "sends a sign-in page": (_, response) => response.writeHead(200, script).end("<h1>Wi-Fi</h1>"),
+}
+
+// The fourth move, as it's made by the computer at this level, or by following Hint.
+async function moveOf(tab, thinker, fault) {
+  const isHint = thinker === "Hint"
+  tab.answer = serveFile
+  await tab.open(isHint ? tugged(3) : tugged(2, { computer: { side: "blend", skill: thinker } }))
+  if (fault) tab.answer = faults[fault]
+  const what = `${thinker} answers when the server ${fault ?? "works"}`
+  await tab.click(isHint ? hint : "#marks")
+  if (isHint) {
+    await tab.within(10, what, () => tab.text(".confirm"))
+    await tab.click(".confirm")
+  }
+
+  await tab.within(10, what, async () => (await savedSteps(tab)).length > 3)
+  return (await savedSteps(tab)).slice(3)
+}
+
+// Hint is the quickest, so it meets every fault.
+async function noFaultChangesAMove(tab) {
+  for (const thinker of ["apprentice", "artisan", "master", "Hint"]) {
+    const usual = await moveOf(tab, thinker)
+    for (const fault of thinker === "Hint" ? Object.keys(faults) : ["never answers"]) {
+      assert.deepEqual([thinker, fault, await moveOf(tab, thinker, fault)], [thinker, fault, usual])
+    }
+  }
+}
+
 await withTab(async tab => {
   await apprenticeReplies(tab)
   await hintAnswers(tab)
+  await noFaultChangesAMove(tab)
 })

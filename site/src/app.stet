@@ -2,7 +2,9 @@ import icons { Icon }
 import storage
 import widgets/toasts
 import widgets/tooltips
+import worker
 import ./rules/colors { Side }
+import ./state/computer
 import ./state/hand
 import ./state/keys
 import ./state/session
@@ -19,6 +21,9 @@ import ./views/scores { Forecast, ScoreCard }
 
 // No handler can write over a game that its tab hasn't seen, by going around `session.save`.
 claim never uses Storage.set except [session.save, remember_guide]
+
+// A worker's script may never arrive, so nothing waits for one but `computer.think`.
+claim never uses worker.Workers except [computer.think]
 
 live has_read_guide = storage.slot("has_read_guide", false)
 

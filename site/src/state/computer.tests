@@ -76,6 +76,13 @@ test "a hint lines up a move that gains, and waits to be pressed" {
   expect saved(tab).steps.size == 17 and tab.texts(css(".pure .points")) != before
 }
 
+test "a hint that's still awaited when the game changes doesn't hold up the next" {
+  tab = open_tug(4)
+  for key in ["h", "u", "h"] { tab.press(key) }
+  wait(1s)
+  expect tab.texts(css(".confirm")) == ["Scrape at E7"]
+}
+
 test "someone who follows every hint beats the apprentice" {
   set_time_limit(180s)
   tab = open_game(0, setup: against(:blend))
