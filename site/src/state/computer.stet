@@ -7,6 +7,9 @@ import ../rules/picker
 import ./session
 import ./vat
 
+// This leaves the page most of ten seconds in which to think and to show the move.
+const patience_with_worker = 2s
+
 pub var intended: Step? = none
 
 task take_turn {
@@ -24,10 +27,17 @@ task take_turn {
   session.take_step(step)
 }
 
-// A pick is quick. For a move, a worker keeps the page smooth meanwhile. If one can't be had, the
-// page does the thinking itself.
+// A pick is quick. For a move, a worker keeps the page smooth meanwhile. If one can't be had in
+// time, as when the connection has stalled, it's stopped and the page does the thinking itself.
 pub fn think(game: Game, skill: Skill, seed: Int) -> Step? {
   if game.phase() is :picking(_) { return :pick(try picker.choose_pick(game, skill, seed)) }
-  answer = await worker.run(() => opponent.choose_move(game, skill, seed))
+  answer = await race(
+    () => await worker.run(() => opponent.choose_move(game, skill, seed)),
+    () => {
+      await sleep(patience_with_worker)
+      none
+    },
+  )
+
   :press(try (answer else opponent.choose_move(game, skill, seed)))
 }

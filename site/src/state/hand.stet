@@ -98,6 +98,13 @@ pub action suggest() {
   }
 }
 
+// A hint that's still awaited for an earlier position would hold up the next.
+task drop_hint {
+  restart on session.history
+
+  suggest.stop()
+}
+
 fn why_nothing_changes(move: Move) -> Str {
   under = move.footprint().map(spot => session.game.cloth[spot])
   is_held_by_pin = under.any(patch => Patch { ..patch, is_pinned: false }.takes(move.tool))
