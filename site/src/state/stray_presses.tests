@@ -167,7 +167,7 @@ test "a double press for a round's last move doesn't press what the page scrolls
     aim_from_top(tab, "Scrape", name, 667)
     box = tab.bounding_box(css("#marks"))
     (x, y) = place_in(tab, name)
-    for slip in [0.0, 3.0] {
+    for slip in [0.0, if by_finger { 47.0 } else { 23.0 }] {
       press_at(tab, box.x + x + slip, box.y + y, by_finger: by_finger)
     }
 

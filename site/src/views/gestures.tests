@@ -8,8 +8,8 @@ with test_tabs
 type Gesture = double_click(slip: F64) | double_tap | double_click_button | hold(key: Text)
 
 const gestures: List<Gesture> = [
-  :double_click(0.0), :double_click(4.0), :double_tap, :double_click_button, :hold("enter"),
-  :hold("space"),
+  :double_click(0.0), :double_click(4.0), :double_click(16.0), :double_tap, :double_click_button,
+  :hold("enter"), :hold("space"),
 ]
 
 // The mouse has already aimed the stamp at this patch.
