@@ -1,8 +1,8 @@
 import icons { Icon }
 import storage
+import worker
 import widgets/toasts
 import widgets/tooltips
-import worker
 import ./rules/colors { Side }
 import ./state/computer
 import ./state/hand

@@ -3,13 +3,16 @@
 // stamps, or a round's last move scrolls Dip under a finger before that tap's click is sent.
 import browser
 import ../paint/outline { Point }
+import ../rules/history { History }
+import ./session
 
 // A press is the rest of a double one if it's this near to the first, and comes this soon after.
-const double_press_pixels = 24.0
+const double_click_pixels = 24.0
+const double_tap_pixels = 48.0
 const double_press_time = 500ms
 
-// Where in the window a press began, and the control that was there then.
-data Aim { place: Point, control: Element? }
+// Where in the window a press began, with the control that was there and the game as it was then.
+data Aim { place: Point, control: Element?, history: History }
 
 var aim: Aim? = none
 
@@ -19,14 +22,29 @@ pub fn listen() {
   window.on_pointerup(event => release(event), capture: true)
   window.on_mousedown(event => drop_if_stray(event), capture: true)
 
+  // Two clicks with a key between them aren't a double one.
+  window.on_keydown(event => if not event.repeat { expect_more.stop() }, capture: true)
+
   // A click that a key makes has no count.
   window.on_click(event => if event.detail > 0 { drop_if_stray(event) }, capture: true)
 }
 
-fn press(event: browser.MouseEvent) {
+// Whether the game has changed since this press began, or the first half of it did.
+pub fn has_game_changed() -> Bool { @aim is some(aim) and session.history != aim.history }
+
+fn press(event: browser.PointerEvent) {
   place = Point { x: event.client_x, y: event.client_y }
-  is_near = @aim is some(aim) and aim.place.distance_to(place) <= double_press_pixels
-  if not (is_near and is_stray()) { @aim = Aim { place, control: control_at(place) } }
+  slip = if event.pointer_type == "touch" { double_tap_pixels } else { double_click_pixels }
+
+  // The second half keeps the first's aim, if the game has changed or that control has gone.
+  keeps_aim = expect_more.running
+    and @aim is some(aim)
+    and aim.place.distance_to(place) <= slip
+    and (has_game_changed() or aim.control?.is_connected == false)
+  if not keeps_aim {
+    @aim = Aim { place, control: control_at(place), history: session.history }
+  }
+
   expect_more()
   drop_if_stray(event)
 }
@@ -43,12 +61,8 @@ action expect_more() {
   await sleep(double_press_time)
 }
 
-fn is_stray() -> Bool {
-  expect_more.running and @aim is some(aim) and control_at(aim.place) != aim.control
-}
-
 fn drop_if_stray(event: browser.MouseEvent) {
-  if is_stray() {
+  if expect_more.running and @aim is some(aim) and control_at(aim.place) != aim.control {
     event.prevent_default()
     event.stop_propagation()
   }

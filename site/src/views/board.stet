@@ -11,6 +11,7 @@ import ../rules/score
 import ../state/computer
 import ../state/hand
 import ../state/session
+import ../state/stray_presses
 import ../state/vat
 import ../state/viewing
 
@@ -92,7 +93,8 @@ pub view Board() {
       aria-description="The arrow keys move the stamp, and Enter presses it."
       tabindex="0"
       on.pointerdown={
-        @pressed_on = if event.button == 0 and not event.ctrl { spot_under(event) } else { none }
+        counts = event.button == 0 and not event.ctrl and not is_second_click(event)
+        @pressed_on = if counts { spot_under(event) } else { none }
         if spot_under(event) is none { hand.lift() }
       }
       on.pointermove={if not event.touch { hover(event) }}
@@ -103,6 +105,11 @@ pub view Board() {
       on.keydown.space.prevent={if not event.repeat { hand.press() }}
     ></canvas>
   </div>
+}
+
+// A mouse that slips after a move aims the next stamp. A finger's second tap can only aim it.
+fn is_second_click(event: PointerEvent) -> Bool {
+  not event.touch and stray_presses.has_game_changed()
 }
 
 fn spot_under(event: PointerEvent) -> Spot? {
