@@ -203,6 +203,19 @@ test "a click is the rest of a double one only within 24 pixels and half a secon
   expect saved(tab).steps.size == moves
 }
 
+test "on the cloth a third quick click makes no move, but a third quick tap presses the next stamp" {
+  by_finger = each(false, true)
+  tab = open_tug(0)
+  if by_finger { tap_patch(tab, "E5") }
+  wait(1s)
+  for _ in 0..3 {
+    if by_finger { tap_patch(tab, "E5") } else { click_patch(tab, "E5") }
+  }
+
+  moves: List<Text> = if by_finger { ["Wax Flower E5", "Wax Leaf E5"] } else { ["Wax Flower E5"] }
+  expect saved(tab).steps == moves.map(line => step_of(line))
+}
+
 test "a key presses Dip straight after the tap that brought it" {
   tab = open_phone(tugged(7), 375, 667)
   aim_from_top(tab, "Scrape", "E3", 667)
