@@ -1,19 +1,20 @@
 import test_tabs { BrowserTab, css, open_tab, wait }
-import ./players {
-  click_patch, colors_on, line_up, open_game, place_in, play, point_at, prompt, saved, tap_patch,
-}
-import ./paint/patterns
+import ./paint/patterns { look_of }
 import ./rules/colors { Color }
 import ./rules/game { Move }
 import ./rules/helpers { at }
+import ./testing/eyes { colors_on, distance }
+import ./testing/gestures { click_patch, line_up, place_in, play, point_at, tap_patch }
+import ./testing/samples { against, finished_cloth, open_game, script }
+import ./testing/tabs { prompt, saved }
 
 with test_tabs
 
 test "a whole game by mouse ends with the cloth that was worked out for it" {
   set_time_limit(120s)
   tab = open_game(0)
-  for line in players.script { play(tab, line) }
-  expect colors_on(tab, "#cloth") == players.finished_cloth
+  for line in script { play(tab, line) }
+  expect colors_on(tab, "#cloth") == finished_cloth
 }
 
 test "each color is drawn with its pattern" {
@@ -31,8 +32,8 @@ test "each color is drawn with its pattern" {
   for (color, name, across, down) in lines {
     (x, y) = place_in(tab, name, across: across, down: down)
     pixel = tab.color_at(css("#cloth"), x, y)
-    look = patterns.look_of(color)
-    expect players.distance(pixel, look.ink) < players.distance(pixel, look.ground)
+    look = look_of(color)
+    expect distance(pixel, look.ink) < distance(pixel, look.ground)
   }
 }
 
@@ -155,7 +156,7 @@ test "a newcomer gets the guide once, and then a game against the apprentice" {
 }
 
 test "the page fits every width, and a phone shows the cloth and the stamps together" {
-  tab = open_game(12, setup: players.against(:blend))
+  tab = open_game(12, setup: against(:blend))
   for width in [320, 390, 720, 1100, 1280] {
     tab.resize(width, 800)
     expect not tab.overflows_horizontally(css("html"))
@@ -167,7 +168,7 @@ test "the page fits every width, and a phone shows the cloth and the stamps toge
 }
 
 test "a small phone shows what an aimed move would do to the computer's score" {
-  tab = open_game(18, setup: players.against(:blend))
+  tab = open_game(18, setup: against(:blend))
   tab.resize(320, 640)
   tap_patch(tab, "E5")
   expect not tab.overflows_horizontally(css("html"))
@@ -183,5 +184,5 @@ test "the game goes on when the browser won't save it" {
 
 test "random clicking never breaks the page" {
   set_time_limit(120s)
-  open_game(each(0, 19), setup: players.against(:blend)).run_random_steps(40)
+  open_game(each(0, 19), setup: against(:blend)).run_random_steps(40)
 }

@@ -1,12 +1,12 @@
 // What the page shows of a game once its colors have been drafted.
 import json
 import test_tabs { BrowserTab, css, wait }
-import ./eyes { eye_on, patches_where }
-import ./players {
-  drafting, friends_draft, line_up, open_draft, open_saved, play, point_at, prompt, saved,
-}
 import ./rules/helpers { moon }
 import ./rules/history { Computer, Setup }
+import ./testing/eyes { unshaded_on }
+import ./testing/gestures { line_up, play, point_at }
+import ./testing/samples { drafting, friends_draft, open_draft }
+import ./testing/tabs { open_saved, prompt, saved, switch_to }
 
 with test_tabs
 
@@ -15,8 +15,7 @@ fn out_of_reach(tab: BrowserTab) -> List<Text> { tab.texts(css(".lost-cause")) }
 // The patches that a side's lens leaves unshaded.
 fn lost_by(tab: BrowserTab, side: Str) -> List<Text> {
   tab.click(css("[aria-label={side}] .lost-cause"))
-  eye = eye_on(tab, "#marks")
-  patches_where(spot => eye.pixel(spot, 20, 80).a < 150)
+  unshaded_on(tab)
 }
 
 test "patches go out of reach from the first move" {
@@ -68,12 +67,7 @@ test "drafted sides are never called Pure or Blend" {
   computer = each(none, some(Computer { side: moon, skill: :artisan }))
   tab = open_draft(0)
   for steps in [0, 2, 5, 6, 13, 15, 22, 26, 27] {
-    tab.store(:local, "game", json.encode(drafting(steps, setup: Setup {
-      ..friends_draft,
-      computer,
-    })))
-
-    wait(200ms)
+    switch_to(tab, drafting(steps, setup: Setup { ..friends_draft, computer }))
     screen = tab.screen()
     expect screen.contains("Sun") and not screen.contains("Pure") and not screen.contains("Blend")
   }

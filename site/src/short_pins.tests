@@ -1,13 +1,13 @@
 // What the page shows of a game with short pins.
 import json
 import test_tabs { BrowserTab, css }
-import ./eyes { pinned_on }
-import ./players {
-  friends_draft, open_saved, open_tug, play, point_at, prompt, saved, tug_of_war, tugged,
-}
 import ./rules/game { Step }
 import ./rules/helpers { picks }
 import ./rules/history { History, Setup }
+import ./testing/eyes { pinned_on }
+import ./testing/gestures { play, point_at }
+import ./testing/samples { friends_draft, open_tug, tug_of_war, tugged }
+import ./testing/tabs { open_saved, prompt, saved }
 
 with test_tabs
 

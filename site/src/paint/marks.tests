@@ -1,11 +1,12 @@
 import json
 import test_tabs { BrowserTab, css }
-import ../eyes { Eye, eye_on, patches_where }
-import ../numerals { number_on }
-import ../players { color_after, is_bare_for, line_up, open_game, open_saved, saved, step_of }
 import ../rules/helpers { at, bath_orders }
 import ../rules/history { History, Setup }
-import ../rules/score
+import ../testing/eyes { Eye, eye_on, patches_where, unshaded_on }
+import ../testing/gestures { line_up }
+import ../testing/numerals { number_on }
+import ../testing/samples { color_after, is_bare_for, open_game, step_of }
+import ../testing/tabs { open_saved, saved }
 
 with test_tabs
 
@@ -79,8 +80,7 @@ test "before the last bath, a color's lens leaves just the patches that met the 
   set_time_limit(120s)
   tab = open_game(16, setup: Setup { baths: [:indigo, :turmeric, :madder], computer: none })
   tab.click(css(".target", showing: "Purple"))
-  eye = eye_on(tab, "#marks")
-  expect patches_where(spot => eye.pixel(spot, 20, 80).a < 150)
+  expect unshaded_on(tab)
     == patches_where(spot => is_bare_for(0, spot) and not is_bare_for(1, spot))
 }
 

@@ -1,11 +1,13 @@
 import test_tabs { css }
-import ../eyes { pinned_on, Eye, eye_on, patches_where, shaded_distance }
-import ../players {
-  color_after, distance, is_bare_for, line_up, one_of_each, open_game, skip_to, steps_through,
-}
 import ../rules/designs { Design }
 import ../rules/helpers { at, bath_orders }
 import ../rules/history { Setup }
+import ../testing/eyes { Eye, eye_on, patches_where, pinned_on, shaded_distance }
+import ../testing/gestures { line_up }
+import ../testing/samples {
+  color_after, is_bare_for, one_of_each, open_game, scripted, steps_through,
+}
+import ../testing/tabs { switch_to }
 import ./patterns { Pattern, look_of }
 
 with test_tabs
@@ -51,7 +53,7 @@ test "a bead has the color and the pattern of the target that its patch is headi
   }
 
   tab.click("Show all")
-  skip_to(tab, 19, bath_orders[0])
+  switch_to(tab, scripted(19))
   line_up(tab, "Scrape Hook H7")
   expect beads.sees(at("H6"), :blue) and beads.sees(at("H7"), :green)
 }
@@ -75,7 +77,7 @@ test "the hem takes every bath, and its border shows their order once it's boile
   tab = open_game(0)
   eye = eye_on(tab, "#cloth")
   for (steps, done) in [(0, 0), (8, 0), (9, 1), (16, 2), (21, 3), (22, 3)] {
-    skip_to(tab, steps, baths)
+    switch_to(tab, scripted(steps, setup: Setup { baths, computer: none }))
 
     // E2 is bare for every bath, as the hem is.
     for (x, y) in [(25, 25), (975, 25), (25, 975), (975, 975)] {
@@ -108,7 +110,7 @@ test "the crackle has the dye of a bath that was kept out, and spares patches th
   // All of these are bare for the last bath, so the boil changes only their crackle.
   groups = ["B5 B6 C6 B7 G2 G3", "H7 H8", "D2 E2 F2"]
   before = groups.map(names => light_from(eye, names))
-  skip_to(tab, 22, baths)
+  switch_to(tab, scripted(22, setup: Setup { baths, computer: none }))
   after = groups.map(names => light_from(eye, names))
   for bath in 0..2 {
     (was, now) = (before[bath], after[bath])

@@ -1,6 +1,6 @@
 import random
-import ./helpers { moon, picks, play_at_random, random_draft, sun }
 import ./game { Step }
+import ./helpers { moon, picks, play_at_random, random_draft, sun }
 import ./history { Setup }
 
 test "the advice follows the order of the baths" {

@@ -1,7 +1,6 @@
-import ../players { step_of }
+import ../testing/samples { step_of }
 import ./designs { Design }
 import ./game { Pins, Step }
-import ./grid
 import ./helpers { fixed, play_at_random, random_draft, random_game }
 import ./history { History, Setup }
 

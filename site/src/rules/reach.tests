@@ -1,5 +1,5 @@
 import random
-import ./game { Game, Move, Pins }
+import ./game { Game, Pins }
 import ./grid { Spot }
 import ./helpers { bath_orders, play_at_random, random_game, random_step }
 

@@ -1,10 +1,11 @@
 import test_tabs { BrowserTab, css, open_tab, wait }
-import ../players {
-  against, click_patch, drafting, held_by, offer, on_offer, open_draft, open_game, play, prompt,
-  open_tug, saved, scripted, short_pins, tugged,
-}
 import ../rules/helpers { moon, sun }
 import ../rules/history { Computer, Setup }
+import ../testing/gestures { click_patch, play }
+import ../testing/samples {
+  against, drafting, open_draft, open_game, open_tug, scripted, short_pins, tugged,
+}
+import ../testing/tabs { held_by, offer, on_offer, prompt, saved }
 
 with test_tabs
 

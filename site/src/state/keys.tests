@@ -1,12 +1,11 @@
 import json
 import test_tabs { BrowserTab, wait }
-import ../players {
-  against, colors_on, drafting, friends_draft, open_draft, open_game, open_saved, prompt, saved,
-  tugged,
-}
 import ../rules/game { Move }
 import ../rules/helpers { at }
 import ../rules/history { History, Setup }
+import ../testing/eyes { colors_on }
+import ../testing/samples { against, drafting, friends_draft, open_draft, open_game, tugged }
+import ../testing/tabs { open_saved, prompt, saved, switch_to }
 
 with test_tabs
 
@@ -108,7 +107,7 @@ test "whichever key is held, at any stage of a game, it changes the game once at
   tab = open_draft(steps)
   tab.set_reduced_motion(true)
   for key in ["enter", "space", "left"].map(key => Text(key)) + commands.map(it => Text(it.keys)) {
-    tab.store(:local, "game", json.encode(drafting(steps)))
+    switch_to(tab, drafting(steps))
     tab.press("up")
     var seen = Set.of([saved(tab).steps])
     tab.key_down(key)

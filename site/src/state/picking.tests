@@ -1,6 +1,6 @@
-import json
 import test_tabs { BrowserTab, css, wait }
-import ../players { drafting, offer, open_draft, saved }
+import ../testing/samples { drafting, open_draft }
+import ../testing/tabs { offer, saved, switch_to }
 
 with test_tabs
 
@@ -27,7 +27,7 @@ test "the keys undo a pick, ask for a hint, and take it" {
 
 type Gesture = double_click | double_tap | hold(key: Text)
 
-const gestures: List<Gesture> = [:double_click, :double_tap, :hold("enter"), :hold("space")]
+const repeated_presses: List<Gesture> = [:double_click, :double_tap, :hold("enter"), :hold("space")]
 
 fn make(tab: BrowserTab, gesture: Gesture, target: Str) {
   match gesture {
@@ -51,7 +51,7 @@ fn make(tab: BrowserTab, gesture: Gesture, target: Str) {
 test "a double click or a held key picks once, though the same side picks next" {
   set_time_limit(120s)
   tab = open_draft(1)
-  make(tab, each(gestures), offer(:yellow))
+  make(tab, each(repeated_presses), offer(:yellow))
   wait(1s)
   expect saved(tab) == drafting(2)
 }
@@ -59,13 +59,12 @@ test "a double click or a held key picks once, though the same side picks next" 
 test "nor does it press what the last pick brings under it, wherever that color is" {
   set_time_limit(240s)
   (width, height) = each((320, 568), (1280, 800))
-  gesture = each(gestures)
+  gesture = each(repeated_presses)
   tab = open_draft(0)
   tab.resize(width, height)
   for last in targets {
     order = targets.filter(color => color != last)[..4] + [last]
-    tab.store(:local, "game", json.encode(drafting(4, picked: order)))
-    wait(200ms)
+    switch_to(tab, drafting(4, picked: order))
     make(tab, gesture, offer(last))
     wait(1s)
     expect saved(tab) == drafting(5, picked: order)

@@ -1,18 +1,15 @@
 import json
-import test_tabs { BrowserTab, css }
-import ../eyes { pinned_on }
-import ../players { click_patch, open_game, open_saved, prompt, saved, scripted, tugged }
+import test_tabs { css }
+import ../testing/eyes { pinned_on }
+import ../testing/gestures { click_patch }
+import ../testing/samples { open_game, scripted, tugged }
+import ../testing/tabs { open_saved, prompt, saved, switch_to }
 
 with test_tabs
 
-// A tab that's frozen doesn't hear what the others save.
-fn move_on_unheard(tab: BrowserTab, steps: Int) {
-  tab.store(:local, "game", json.encode(scripted(steps)), is_heard: false)
-}
-
 test "Undo in a tab that has fallen behind can't take back a bath" {
   tab = open_game(7)
-  move_on_unheard(tab, 11)
+  switch_to(tab, scripted(11), is_heard: false)
   tab.click("Undo")
   expect saved(tab) == scripted(11)
   expect tab.texts(css(".baths [aria-current] b")) == ["Madder"]
@@ -20,7 +17,7 @@ test "Undo in a tab that has fallen behind can't take back a bath" {
 
 test "a move in a tab that has fallen behind isn't made on the newer cloth" {
   tab = open_game(0)
-  move_on_unheard(tab, 9)
+  switch_to(tab, scripted(9), is_heard: false)
   click_patch(tab, "D2")
   expect saved(tab) == scripted(9)
   expect tab.texts(css(".baths [aria-current] b")) == ["Madder"]
@@ -28,7 +25,7 @@ test "a move in a tab that has fallen behind isn't made on the newer cloth" {
 
 test "Play again in a tab that has fallen behind doesn't wipe the game that's under way" {
   tab = open_game(22)
-  move_on_unheard(tab, 11)
+  switch_to(tab, scripted(11), is_heard: false)
   tab.click("Play again")
   expect saved(tab) == scripted(11)
 }
@@ -36,7 +33,7 @@ test "Play again in a tab that has fallen behind doesn't wipe the game that's un
 test "a new cloth in a tab that has fallen behind warns before it replaces a game" {
   tab = open_game(0)
   tab.click("New cloth")
-  move_on_unheard(tab, 11)
+  switch_to(tab, scripted(11), is_heard: false)
   tab.click("Begin")
   expect saved(tab) == scripted(11) and tab.has_text(css("dialog"), "will be lost")
   tab.click("Begin")

@@ -1,12 +1,10 @@
 // A press changes the game once at most, and only through the thing that it was aimed at.
 import json
 import test_tabs { BrowserTab, becomes_true, css, open_tab, wait }
-import ../players {
-  against, click_patch, drafting, open_draft, open_saved, open_tug, place_in, prompt, saved,
-  scripted, step_of, tap_patch, tugged,
-}
 import ../rules/grid
-import ../rules/history { History }
+import ../testing/gestures { click_patch, place_in, tap_patch }
+import ../testing/samples { against, drafting, open_draft, open_tug, scripted, step_of, tugged }
+import ../testing/tabs { open_saved, prompt, saved, switch_to }
 
 with test_tabs
 
@@ -53,12 +51,6 @@ test "on a small phone, the tap that makes a round's last move neither dips nor 
 }
 
 const screens = [(320, 568), (375, 667), (390, 664), (667, 375), (844, 390)]
-
-// Puts an open page at another point in a game, as a second tab would.
-fn switch_to(tab: BrowserTab, history: History) {
-  tab.store(:local, "game", json.encode(history))
-  wait(1s)
-}
 
 test "a tap makes just its own move, on any screen, at the end of any round, and in any row" {
   set_time_limit(240s)

@@ -1,5 +1,7 @@
 import test_tabs { css, open_tab, wait }
-import ../players { against, click_patch, open_game, place_in, prompt, saved }
+import ../testing/gestures { click_patch, place_in }
+import ../testing/samples { against, open_game }
+import ../testing/tabs { prompt, saved }
 
 with test_tabs
 

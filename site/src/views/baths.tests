@@ -1,9 +1,11 @@
 import test_tabs { css, wait }
-import ../paint/patterns { look_of }
-import ../players { distance, open_game, place_in, prompt, skip_to, steps_through }
 import ../rules/advice { fixed_advice }
 import ../rules/helpers { bath_orders }
 import ../rules/history { Setup }
+import ../testing/eyes { distance }
+import ../testing/gestures { place_in }
+import ../testing/samples { open_game, scripted, steps_through }
+import ../testing/tabs { prompt, switch_to }
 
 with test_tabs
 
@@ -13,14 +15,14 @@ test "the page announces each bath in the game's order, and dips the cloth in th
   tab = open_game(0)
   for round, dye in baths {
     ground = look_of(dye.color()).ground
-    skip_to(tab, steps_through[round], baths)
+    switch_to(tab, scripted(steps_through[round], setup: Setup { baths, computer: none }))
     expect tab.texts(css(".baths b")) == baths.map(bath => Text(bath.label)) + ["Boil"]
     expect tab.texts(css(".baths [aria-current] b")) == [dye.label]
     expect tab.attribute(css(".baths [aria-current] ellipse:last-of-type"), "fill") == ground
     expect tab.count(css(".baths .done")) == round
     expect tab.texts(css(".advice")) == [fixed_advice(:pure, baths, round)]
 
-    skip_to(tab, steps_through[round + 1] - 1, baths)
+    switch_to(tab, scripted(steps_through[round + 1] - 1, setup: Setup { baths, computer: none }))
     expect prompt(tab) == "Time for the {dye.name} bath"
     tab.click("Dip in {dye.name}")
     wait(1300ms)

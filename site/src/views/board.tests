@@ -1,32 +1,23 @@
-import test_tabs { BrowserTab, css }
+import test_tabs { css }
 import ../paint/patterns { look_of }
-import ../players { distance, line_up, open_game, place_in }
+import ../rules/helpers { at }
+import ../testing/eyes { distance, eye_on, pinned_on }
+import ../testing/gestures { line_up, place_in }
+import ../testing/samples { open_game }
 
 with test_tabs
 
-fn is_near(tab: BrowserTab, canvas: Str, place: (F64, F64), hex: Str) -> Bool {
-  distance(tab.color_at(css(canvas), place.0, place.1), hex) < 90
-}
-
 test "a pin is drawn in each patch that has been worked this round" {
-  tab = open_game(2)
-  pinned = ["A1", "B2", "E1", "E4", "E5"].filter(name => {
-    is_near(tab, "#cloth", place_in(tab, name, across: 0.76, down: 0.31), "#4fd0c0")
-  })
-
-  expect pinned == ["A1", "E4"]
+  set_time_limit(120s)
+  expect pinned_on(open_game(2)) == ["A1", "B1", "A2", "E4", "D5", "F5", "E6"]
 }
 
 test "a bead under the stamp has the color that the move would lead to" {
   tab = open_game(19)
   line_up(tab, "Scrape Hook H7")
-  expect is_near(tab, "#marks", place_in(tab, "H6", down: 0.39), look_of(:blue).ground)
-  expect is_near(
-    tab,
-    "#marks",
-    place_in(tab, "H7", across: 0.34, down: 0.42),
-    look_of(:green).ground,
-  )
+  eye = eye_on(tab, "#marks")
+  expect distance(eye.pixel(at("H6"), 50, 39), look_of(:blue).ground) < 90
+  expect distance(eye.pixel(at("H7"), 34, 42), look_of(:green).ground) < 90
 }
 
 test "cloth that was under wax is crackled" {

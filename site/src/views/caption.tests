@@ -1,14 +1,12 @@
 import test_tabs { BrowserTab, css }
-import ../players { against, open_game, place_in }
+import ../rules/helpers { at }
+import ../testing/eyes { eye_on }
+import ../testing/samples { against, open_game }
+import ../testing/tabs { caption }
 
 with test_tabs
 
-fn caption(tab: BrowserTab) -> Text { tab.texts(css(".caption p")).join("") }
-
-fn is_shaded(tab: BrowserTab, name: Str) -> Bool {
-  (x, y) = place_in(tab, name, across: 0.2, down: 0.8)
-  tab.color_at(css("#marks"), x, y).a > 150
-}
+fn is_shaded(tab: BrowserTab, name: Str) -> Bool { eye_on(tab, "#marks").sees_shade(at(name)) }
 
 test "the last move is told with the patches that it really changed" {
   expect caption(open_game(1)) == "Last move: Pure waxed 4 patches with the flower at E5."

@@ -1,13 +1,13 @@
 import test_tabs { BrowserTab, css, wait }
-import ../players {
-  against, line_up, open_game, place_in, point_at, saved, script, scripted, tap_patch,
-}
+import ../testing/gestures { line_up, place_in, point_at, tap_patch }
+import ../testing/samples { against, open_game, script, scripted, step_of }
+import ../testing/tabs { saved }
 
 with test_tabs
 
 type Gesture = double_click(slip: F64) | double_tap | double_click_button | hold(key: Text)
 
-const gestures: List<Gesture> = [
+const repeated_presses: List<Gesture> = [
   :double_click(0.0), :double_click(4.0), :double_click(16.0), :double_tap, :double_click_button,
   :hold("enter"), :hold("space"),
 ]
@@ -49,7 +49,7 @@ test "however the stamp is pressed, that takes one step, at the start of a round
   done = each(0, 19)
   tab = open_game(done)
   line_up(tab, script[done])
-  make(tab, each(gestures), script[done].words().list()[2])
+  make(tab, each(repeated_presses), script[done].words().list()[2])
   wait(3s)
   expect saved(tab).steps[done..] == scripted(done + 1).steps[done..]
 }
@@ -99,5 +99,5 @@ test "whatever aims the stamp, during a bath or the computer's turn, can press i
     :keyboard => tab.press("enter")
   }
 
-  expect saved(tab).steps.get(done) == players.step_of("Wax Flower E5")
+  expect saved(tab).steps.get(done) == step_of("Wax Flower E5")
 }

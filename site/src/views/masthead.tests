@@ -1,7 +1,7 @@
-import json
-import test_tabs { BrowserTab, css, wait }
-import ../players { friends_draft, open_draft, open_game, tugged }
+import test_tabs { BrowserTab, css }
 import ../rules/history { Setup }
+import ../testing/samples { friends_draft, open_draft, open_game, tugged }
+import ../testing/tabs { switch_to }
 
 with test_tabs
 
@@ -18,8 +18,7 @@ test "a game says that its pins are short, and how long they hold in each round"
     (22, "Short pins"),
   ]
   for (steps, line) in lines {
-    tab.store(:local, "game", json.encode(tugged(steps)))
-    wait(200ms)
+    switch_to(tab, tugged(steps))
     expect house_rule(tab) == line
   }
 }

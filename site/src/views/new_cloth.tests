@@ -1,5 +1,6 @@
 import test_tabs { BrowserTab, css, open_tab, wait }
-import ../players { against, on_offer, open_draft, open_game, open_tug, prompt, saved }
+import ../testing/samples { against, open_draft, open_game, open_tug }
+import ../testing/tabs { on_offer, prompt, saved }
 
 with test_tabs
 

@@ -1,15 +1,12 @@
 import json
-import test_tabs { BrowserTab, css, open_tab }
-import ../players {
-  click_patch, drafting, friends_draft, held_by, offer, on_offer, open_draft, open_saved, play,
-  prompt, saved,
-}
+import test_tabs { css, open_tab }
 import ../rules/helpers { moon, sun }
 import ../rules/history { Setup }
+import ../testing/gestures { click_patch, play }
+import ../testing/samples { drafting, friends_draft, open_draft }
+import ../testing/tabs { caption, held_by, offer, on_offer, open_saved, prompt, saved, switch_to }
 
 with test_tabs
-
-fn caption(tab: BrowserTab) -> Text { tab.texts(css(".caption p")).join("") }
 
 test "two friends share out the six colors, and then the opener has all eight moves" {
   tab = open_draft(0)
@@ -68,7 +65,7 @@ test "a draft is shared between tabs, and one that has fallen behind only catche
   tab.click(offer(:purple))
   expect prompt(other) == "Sun to pick" and held_by(other, moon) == "Purple"
   other.close()
-  tab.store(:local, "game", json.encode(drafting(3)), is_heard: false)
+  switch_to(tab, drafting(3), is_heard: false)
   tab.click(offer(:green))
   expect saved(tab) == drafting(3) and on_offer(tab) == "Red Blue Green"
 }

@@ -1,11 +1,11 @@
 import test_tabs { BrowserTab, css }
-import ../players {
-  color_after, friends_draft, is_bare_for, offer, one_of_each, open_draft, open_game, open_tug,
-  point_at, skip_to,
-}
-import ../rules/colors { Color }
 import ../rules/helpers { at, bath_orders }
 import ../rules/history { Setup }
+import ../testing/gestures { point_at }
+import ../testing/samples {
+  color_after, friends_draft, is_bare_for, one_of_each, open_draft, open_game, open_tug, scripted,
+}
+import ../testing/tabs { offer, switch_to }
 
 with test_tabs
 
@@ -80,7 +80,7 @@ test "a patch's record and futures follow the baths that it met bare, in every o
   baths = each(bath_orders)
   tab = open_game(0)
   for (steps, done) in [(0, 0), (9, 1), (16, 2), (21, 3), (22, 3)] {
-    skip_to(tab, steps, baths)
+    switch_to(tab, scripted(steps, setup: Setup { baths, computer: none }))
     for name in one_of_each {
       point_at(tab, name)
       now = color_after(baths[..done], at(name))
@@ -99,8 +99,7 @@ test "a patch's record and futures follow the baths that it met bare, in every o
 }
 
 test "the directions name the baths in the order that they come" {
-  tab = open_game(0)
-  skip_to(tab, 0, [:indigo, :turmeric, :madder])
+  tab = open_game(0, setup: Setup { baths: [:indigo, :turmeric, :madder], computer: none })
   point_at(tab, "D1")
   expect tab.texts(css(".plans li")) == [
     "Yellow: wax now, scrape before turmeric, wax before madder",

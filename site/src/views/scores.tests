@@ -1,6 +1,8 @@
 import test_tabs { BrowserTab, css }
-import ../players { against, colors_on, line_up, open_game, play }
 import ../rules/history { Setup }
+import ../testing/eyes { colors_on }
+import ../testing/gestures { line_up }
+import ../testing/samples { against, finished_cloth, open_game }
 
 with test_tabs
 
@@ -26,7 +28,7 @@ test "the forecast follows the stamp, and says what a move would gain and cost" 
   expect tab.texts(css(".points")) == ["11", "7"] and tab.count(css(".change")) == 0
   line_up(tab, "Scrape Hook H7")
   expect tab.texts(css(".change")) == ["−3", "+2"]
-  expect colors_on(tab, "#forecast") == players.finished_cloth
+  expect colors_on(tab, "#forecast") == finished_cloth
 }
 
 test "the beads count down the moves before each bath" {

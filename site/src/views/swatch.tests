@@ -1,6 +1,7 @@
 import test_tabs { BrowserTab, css }
-import ../players { one_of_each, open_draft, open_game, point_at }
 import ../rules/colors { Side }
+import ../testing/gestures { point_at }
+import ../testing/samples { one_of_each, open_draft, open_game }
 
 with test_tabs
 

@@ -1,14 +1,14 @@
-// What the page tests do at the table, and one whole game whose outcome was worked out separately.
+// The games that the tests play, whose outcomes were worked out separately.
 import json
-import test_tabs { BrowserTab, css, open_blank_tab, wait }
-import ./paint/patterns
-import ./rules/cloth { Tool }
-import ./rules/colors { Color, Dye, Side }
-import ./rules/game { Baths, Move, Step }
-import ./rules/grid { Spot }
-import ./rules/helpers { at, picks }
-import ./rules/history { Computer, History, Setup }
-import ./rules/motifs { Motif }
+import test_tabs { BrowserTab }
+import ../rules/cloth { Tool }
+import ../rules/colors { Color, Dye, Side }
+import ../rules/game { Move, Step }
+import ../rules/grid { Spot }
+import ../rules/helpers { at, picks }
+import ../rules/history { Computer, History, Setup }
+import ../rules/motifs { Motif }
+import ./tabs { open_saved }
 
 // It's played on the Ceplok design, with turmeric, madder and indigo, and Pure opens.
 pub const script: List<Text> = [
@@ -113,105 +113,4 @@ pub fn open_tug(steps: Int, setup: Setup = short_pins) -> BrowserTab {
   open_saved(json.encode(tugged(steps, setup: setup)))
 }
 
-pub fn offer(color: Color) -> Text { css("#offer-{color.name}") }
-
-pub fn on_offer(tab: BrowserTab) -> Text { tab.texts(css(".offer:not(.taken) b")).join(" ") }
-
-// The colors on a side's score card.
-pub fn held_by(tab: BrowserTab, side: Side) -> Text {
-  tab.texts(css(".score.{side.name} .name")).join(" ")
-}
-
-pub fn open_saved(text: Str, has_touch_screen: Bool = false) -> BrowserTab {
-  tab = open_blank_tab()
-  if has_touch_screen { tab.add_touch_screen() }
-  tab.store(:local, "game", text)
-  tab.store(:local, "has_read_guide", "true")
-  tab.set_frame_rate(10)
-  tab.visit("/")
-  tab
-}
-
-// Moves an open page to another point in the script, as a second tab would.
-pub fn skip_to(tab: BrowserTab, steps: Int, baths: Baths) {
-  tab.store(:local, "game", json.encode(scripted(steps, setup: Setup { baths, computer: none })))
-  wait(200ms)
-}
-
 pub fn against(side: Side) -> Setup { Setup { computer: Computer { side, skill: :apprentice } } }
-
-pub fn prompt(tab: BrowserTab) -> Text { tab.texts(css(".bench h2")).join("") }
-
-pub fn saved(tab: BrowserTab) -> History {
-  json.try_decode<History>(tab.stored(:local, "game") else "") else panic("no game is saved")
-}
-
-// Where a place in a patch is on the canvas. `across` and `down` run from 0 to 1.
-pub fn place_in(tab: BrowserTab, name: Str, across: F64 = 0.5, down: F64 = 0.5) -> (F64, F64) {
-  place_on(tab.bounding_box(css("#cloth")).width, at(name), across, down)
-}
-
-fn place_on(width: F64, spot: Spot, across: F64, down: F64) -> (F64, F64) {
-  (width * (0.5 + F64(spot % 9) + across) / 10.0, width * (0.5 + F64(spot / 9) + down) / 10.0)
-}
-
-pub fn point_at(tab: BrowserTab, name: Str) {
-  (x, y) = place_in(tab, name)
-  tab.point_at(css("#marks"), x, y)
-}
-
-pub fn click_patch(tab: BrowserTab, name: Str) {
-  point_at(tab, name)
-  tab.pointer_down()
-  tab.pointer_up()
-}
-
-pub fn tap_patch(tab: BrowserTab, name: Str) {
-  (x, y) = place_in(tab, name)
-  tab.finger_down(css("#marks"), x, y)
-  tab.finger_up()
-}
-
-// Lines up a move such as "Wax Flower E5", without making it.
-pub fn line_up(tab: BrowserTab, line: Str) {
-  words = line.words().list()
-  tab.click(words[0])
-  if tab.attribute(words[1], "aria-pressed") != "true" { tab.click(words[1]) }
-  point_at(tab, words[2])
-}
-
-pub fn play(tab: BrowserTab, line: Str) {
-  if step_of(line) is :press(_) {
-    line_up(tab, line)
-    tab.pointer_down()
-    tab.pointer_up()
-  } else {
-    tab.click(line)
-    wait(3s)
-  }
-}
-
-// Reads a canvas that has no wax on it back into letters. Every pattern, and the crackle, leaves
-// some of these places clear, so the pixel that's nearest to any color's ground decides.
-pub fn colors_on(tab: BrowserTab, canvas: Str) -> Text {
-  width = tab.bounding_box(css(canvas)).width
-  letters = grid.spots.map(spot => {
-    guesses = [(0.33, 0.5), (0.2, 0.35), (0.8, 0.65)].map(((across, down)) => {
-      (x, y) = place_on(width, spot, across, down)
-      pixel = tab.color_at(css(canvas), x, y)
-      Color.all.map(color => (distance(pixel, patterns.look_of(color).ground), Int(color))).min()
-        else panic("no colors")
-    })
-
-    (_, nearest) = guesses.min() else panic("no guesses")
-    Text(".yrbogpk"[nearest..nearest + 1])
-  })
-
-  letters.chunks(9).map(row => row.join("")).join("\n")
-}
-
-// How far a pixel is from a color such as "#b02f2c".
-pub fn distance(pixel: test_tabs.TestColor, hex: Str) -> Int {
-  rgb = hex[1..].parse_digits(16) else panic("it isn't in hex")
-  (pixel.r - rgb / 65536).abs() + (pixel.g - rgb / 256 % 256).abs() + (pixel.b - rgb % 256).abs()
-}

@@ -1,10 +1,9 @@
 // Reads colors, patterns and wax back from a canvas, as someone looking at it would. Each pixel is
 // a round trip to the browser, so it reads few.
 import test_tabs { BrowserTab, TestColor, css }
-import ./paint/patterns { Pattern, look_of }
-import ./players { distance }
-import ./rules/colors { Color }
-import ./rules/grid { Spot }
+import ../paint/patterns { Pattern, look_of }
+import ../rules/colors { Color }
+import ../rules/grid { Spot }
 
 // `width` is the canvas's on the screen. A bead is drawn at a smaller `scale` than a patch.
 pub data Eye { tab: BrowserTab, canvas: Text, width: F64, scale: F64 }
@@ -21,6 +20,12 @@ pub fn Eye.pixel(self, spot: Spot, x: Int, y: Int) -> TestColor {
 }
 
 pub fn brightness(pixel: TestColor) -> Int { (3 * pixel.r + 6 * pixel.g + pixel.b) / 10 }
+
+// How far a pixel is from a color such as "#b02f2c".
+pub fn distance(pixel: TestColor, hex: Str) -> Int {
+  rgb = hex[1..].parse_digits(16) else panic("it isn't in hex")
+  (pixel.r - rgb / 65536).abs() + (pixel.g - rgb / 256 % 256).abs() + (pixel.b - rgb % 256).abs()
+}
 
 // The x and y of a place on one of a pattern's lines, and then of a clear place beside it. They
 // keep away from the rim of the wax and its gleam, and no other pattern passes a whole row.
@@ -74,6 +79,25 @@ pub fn Eye.sees(self, spot: Spot, color: Color, is_waxed: Bool = false) -> Bool 
   (nearest.1, nearest.2) == (color, is_waxed) and @makes_out(pattern, spot)
 }
 
+pub fn Eye.sees_shade(self, spot: Spot) -> Bool { @pixel(spot, 20, 80).a >= 150 }
+
+// Reads a canvas that has no wax on it back into letters. Every pattern, and the crackle, leaves
+// some of these places clear, so the pixel that's nearest to any color's ground decides.
+pub fn colors_on(tab: BrowserTab, canvas: Str) -> Text {
+  eye = eye_on(tab, canvas)
+  letters = grid.spots.map(spot => {
+    guesses = [(33, 50), (20, 35), (80, 65)].flat_map(((x, y)) => {
+      pixel = eye.pixel(spot, x, y)
+      Color.all.map(color => (distance(pixel, look_of(color).ground), Int(color)))
+    })
+
+    (_, nearest) = guesses.min() else panic("no guesses")
+    Text(".yrbogpk"[nearest..nearest + 1])
+  })
+
+  letters.chunks(9).map(row => row.join("")).join("\n")
+}
+
 // The names of the patches for which this is true.
 pub fn patches_where(is_wanted: fn(Spot) -> Bool) -> List<Text> {
   grid.spots.filter(spot => is_wanted(spot)).map(grid.name_of)
@@ -83,4 +107,10 @@ pub fn patches_where(is_wanted: fn(Spot) -> Bool) -> List<Text> {
 pub fn pinned_on(tab: BrowserTab) -> List<Text> {
   eye = eye_on(tab, "#cloth")
   patches_where(spot => distance(eye.pixel(spot, 76, 31), "#4fd0c0") < 90)
+}
+
+// The patches that no lens has shaded.
+pub fn unshaded_on(tab: BrowserTab) -> List<Text> {
+  eye = eye_on(tab, "#marks")
+  patches_where(spot => not eye.sees_shade(spot))
 }

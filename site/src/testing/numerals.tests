@@ -1,6 +1,6 @@
 // Reads the numbers that are painted on the cloth, by comparing their ink with plain digits.
+import ../rules/grid { Spot }
 import ./eyes { Eye, brightness }
-import ./rules/grid { Spot }
 
 // Each digit is five cells wide and seven tall.
 const digit_rows = [
