@@ -5,20 +5,21 @@ import ./rules/game { Move }
 import ./rules/helpers { at }
 import ./testing/eyes { colors_on, distance }
 import ./testing/gestures { click_patch, line_up, place_in, play, point_at, tap_patch }
-import ./testing/samples { against, finished_cloth, open_game, script }
-import ./testing/tabs { prompt, saved }
+import ./testing/positions { Position }
+import ./testing/samples { finished_cloth, plain }
+import ./testing/tabs { is_at, open_game, prompt, saved }
 
 with test_tabs
 
 test "a whole game by mouse ends with the cloth that was worked out for it" {
   set_time_limit(120s)
-  tab = open_game(0)
-  for line in script { play(tab, line) }
+  tab = open_game(plain.at(:start))
+  for line in plain.lines { play(tab, line) }
   expect colors_on(tab, "#cloth") == finished_cloth
 }
 
 test "each color is drawn with its pattern" {
-  tab = open_game(22)
+  tab = open_game(plain.at(:boiled))
   lines = [
     (Color.cream, "B2", 0.27, 0.27),
     (:yellow, "C1", 0.5, 0.5),
@@ -38,7 +39,7 @@ test "each color is drawn with its pattern" {
 }
 
 test "the boiled cloth has each largest area marked, and no other" {
-  tab = open_game(22)
+  tab = open_game(plain.at(:boiled))
   marked = ["A2", "C2", "B4", "C4", "E8", "G3", "H6", "I8"].filter(name => {
     (x, y) = place_in(tab, name, across: 0.5, down: 0.99)
     tab.color_at(css("#marks"), x, y).a > 200
@@ -54,7 +55,7 @@ fn looks_waxed(tab: BrowserTab, name: Str) -> Bool {
 }
 
 test "wax is drawn where it's put, and goes where it's scraped" {
-  tab = open_game(0)
+  tab = open_game(plain.at(:start))
   expect looks_waxed(tab, "A2") and not looks_waxed(tab, "F5")
   play(tab, "Wax Flower E5")
   expect prompt(tab) == "Blend to move" and tab.is_disabled("Flower")
@@ -63,7 +64,7 @@ test "wax is drawn where it's put, and goes where it's scraped" {
 }
 
 test "a move that would change nothing is explained, and costs no turn" {
-  tab = open_game(1)
+  tab = open_game(plain.at(:in_round(1, moves_made: 1)))
   play(tab, "Scrape Bird C1")
   expect tab.is_visible("There's no wax to scrape there. Move the stamp, or choose Wax.")
   play(tab, "Scrape Bird F5")
@@ -74,14 +75,14 @@ test "a move that would change nothing is explained, and costs no turn" {
 }
 
 test "a double click makes one move" {
-  tab = open_game(0)
+  tab = open_game(plain.at(:start))
   point_at(tab, "D1")
   tab.double_click(css("#marks"))
   expect saved(tab).steps.size == 1
 }
 
 test "a double click makes one move, even if the mouse slips between its halves" {
-  tab = open_game(0)
+  tab = open_game(plain.at(:start))
   click_patch(tab, "D4")
   (x, y) = place_in(tab, "D4")
   tab.point_at(css("#marks"), x + 1.0, y)
@@ -91,7 +92,7 @@ test "a double click makes one move, even if the mouse slips between its halves"
 }
 
 test "a press that slides off its patch is called off, and the right button only turns the stamp" {
-  tab = open_game(0)
+  tab = open_game(plain.at(:start))
   line_up(tab, "Wax Hook D1")
   tab.pointer_down()
   point_at(tab, "E5")
@@ -103,7 +104,7 @@ test "a press that slides off its patch is called off, and the right button only
 }
 
 test "a finger aims with one tap and presses with another" {
-  tab = open_game(0)
+  tab = open_game(plain.at(:start))
   tap_patch(tab, "D1")
   tap_patch(tab, "E4")
   expect saved(tab).steps.is_empty()
@@ -112,7 +113,7 @@ test "a finger aims with one tap and presses with another" {
 }
 
 test "the arrow keys stop at the cloth's edge, and Enter presses" {
-  tab = open_game(0)
+  tab = open_game(plain.at(:start))
   tab.focus("The cloth")
   for _ in 0..7 { tab.press("left") }
   tab.press("up")
@@ -121,14 +122,14 @@ test "the arrow keys stop at the cloth's edge, and Enter presses" {
 }
 
 test "the cloth takes no move while it waits for a bath" {
-  tab = open_game(8)
+  tab = open_game(plain.at(:before_bath(1)))
   click_patch(tab, "D1")
-  expect prompt(tab) == "Time for the turmeric bath" and saved(tab).steps.size == 8
+  expect prompt(tab) == "Time for the turmeric bath" and is_at(tab, :before_bath(1))
   expect tab.is_visible("39 bare patches will take the dye. The wax keeps it out of the rest.")
 }
 
 test "a game survives a reload, and is the same in a second tab" {
-  tab = open_game(0)
+  tab = open_game(plain.at(:start))
   other = open_tab("/")
   play(tab, "Wax Flower E5")
   tab.reload()
@@ -137,7 +138,7 @@ test "a game survives a reload, and is the same in a second tab" {
 
 test "the boiled cloth can be saved as a picture" {
   set_time_limit(120s)
-  tab = open_game(22)
+  tab = open_game(plain.at(:boiled))
   tab.click("Save a picture of it")
 
   // The browser encodes it in real time, which the test's clock doesn't wait for.
@@ -156,7 +157,7 @@ test "a newcomer gets the guide once, and then a game against the apprentice" {
 }
 
 test "the page fits every width, and a phone shows the cloth and the stamps together" {
-  tab = open_game(12, setup: against(:blend))
+  tab = open_game(plain.against(:blend).at(:in_round(2, moves_made: 3)))
   for width in [320, 390, 720, 1100, 1280] {
     tab.resize(width, 800)
     expect not tab.overflows_horizontally(css("html"))
@@ -168,7 +169,7 @@ test "the page fits every width, and a phone shows the cloth and the stamps toge
 }
 
 test "a small phone shows what an aimed move would do to the computer's score" {
-  tab = open_game(18, setup: against(:blend))
+  tab = open_game(plain.against(:blend).at(:in_round(3, moves_made: 2)))
   tab.resize(320, 640)
   tap_patch(tab, "E5")
   expect not tab.overflows_horizontally(css("html"))
@@ -184,5 +185,6 @@ test "the game goes on when the browser won't save it" {
 
 test "random clicking never breaks the page" {
   set_time_limit(120s)
-  open_game(each(0, 19), setup: against(:blend)).run_random_steps(40)
+  open_game(plain.against(:blend).at(each<Position>(:start, :before_last_move(round: 3))))
+    .run_random_steps(40)
 }

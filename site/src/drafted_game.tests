@@ -1,12 +1,11 @@
 // What the page shows of a game once its colors have been drafted.
-import json
 import test_tabs { BrowserTab, css, wait }
 import ./rules/helpers { moon }
-import ./rules/history { Computer, Setup }
 import ./testing/eyes { unshaded_on }
 import ./testing/gestures { line_up, play, point_at }
-import ./testing/samples { drafting, friends_draft, open_draft }
-import ./testing/tabs { open_saved, prompt, saved, switch_to }
+import ./testing/positions { Position }
+import ./testing/samples { draft, plain }
+import ./testing/tabs { is_at, open_game, prompt, saved, switch_to }
 
 with test_tabs
 
@@ -20,7 +19,7 @@ fn lost_by(tab: BrowserTab, side: Str) -> List<Text> {
 
 test "patches go out of reach from the first move" {
   set_time_limit(120s)
-  tab = open_draft(5)
+  tab = open_game(draft.at(:start_of_round(1)))
   play(tab, "Wax Flower E5")
   expect out_of_reach(tab) == ["4 patches out of reach", "Every patch is in reach"]
   expect lost_by(tab, "Sun") == ["E4", "D5", "F5", "E6"]
@@ -28,11 +27,12 @@ test "patches go out of reach from the first move" {
   play(tab, "Scrape Bud A1")
   expect out_of_reach(tab) == ["4 patches out of reach", "3 patches out of reach"]
   expect lost_by(tab, "Moon") == ["A1", "B1", "A2"]
-  expect out_of_reach(open_draft(5 + 8)) == ["42 patches out of reach", "39 patches out of reach"]
+  expect out_of_reach(open_game(draft.at(:before_bath(1))))
+    == ["42 patches out of reach", "39 patches out of reach"]
 }
 
 test "the advice and the directions are for the mover's own colors" {
-  tab = open_draft(6)
+  tab = open_game(draft.at(:in_round(1, moves_made: 1)))
   expect tab.texts(css(".advice"))
     == ["Red, blue and purple need cream patches waxed for turmeric."]
   point_at(tab, "E4")
@@ -45,16 +45,16 @@ test "the advice and the directions are for the mover's own colors" {
 }
 
 test "the same cloth scores by the picks" {
-  tab = open_draft(27)
+  tab = open_game(draft.at(:boiled))
   expect tab.texts(css(".target .name")) == ["Yellow", "Orange", "Green", "Red", "Blue", "Purple"]
   expect tab.texts(css(".target b")) == ["2", "3", "2", "4", "2", "4"]
   expect tab.texts(css(".points")) == ["7", "10"] and prompt(tab) == "Moon wins, 10 to 7"
-  other = open_saved(json.encode(drafting(27, picked: [:yellow, :purple, :red, :green, :blue])))
+  other = open_game(plain.after_draft([:yellow, :purple, :red, :green, :blue]).at(:boiled))
   expect prompt(other) == "Sun wins, 11 to 6"
 }
 
 test "a move's gains and the tie-break go by the picks" {
-  tab = open_draft(24)
+  tab = open_game(draft.at(:before_last_move(round: 3)))
   line_up(tab, "Scrape Hook H7")
   expect tab.texts(css(".points")) == ["8", "10"] and tab.texts(css(".change")) == ["−1"]
   for line in ["Scrape Flower A1", "Dip in indigo", "Boil the cloth"] { play(tab, line) }
@@ -64,10 +64,14 @@ test "a move's gains and the tie-break go by the picks" {
 
 test "drafted sides are never called Pure or Blend" {
   set_time_limit(120s)
-  computer = each(none, some(Computer { side: moon, skill: :artisan }))
-  tab = open_draft(0)
-  for steps in [0, 2, 5, 6, 13, 15, 22, 26, 27] {
-    switch_to(tab, drafting(steps, setup: Setup { ..friends_draft, computer }))
+  sample = each(draft, draft.against(moon, skill: :artisan))
+  tab = open_game(draft.at(:start))
+  positions: List<Position> = [
+    :start, :after_picks(2), :start_of_round(1), :in_round(1, moves_made: 1), :before_bath(1),
+    :in_round(2, moves_made: 1), :in_round(3, moves_made: 1), :before_boil, :boiled,
+  ]
+  for position in positions {
+    switch_to(tab, sample.at(position))
     screen = tab.screen()
     expect screen.contains("Sun") and not screen.contains("Pure") and not screen.contains("Blend")
   }
@@ -75,7 +79,7 @@ test "drafted sides are never called Pure or Blend" {
 
 test "someone who follows every hint drafts, plays and beats the apprentice" {
   set_time_limit(180s)
-  tab = open_draft(0, setup: Setup { kind: :drafted })
+  tab = open_game(draft.against(moon).at(:start))
   while not saved(tab).game().is_boiled {
     if prompt(tab) is "Your pick" | "Your move" {
       tab.press("h")
@@ -88,10 +92,10 @@ test "someone who follows every hint drafts, plays and beats the apprentice" {
     wait(3s)
   }
 
-  expect prompt(tab).starts_with("You win") and saved(tab).steps.size == 27
+  expect prompt(tab).starts_with("You win") and is_at(tab, :boiled)
 }
 
 test "random clicking never breaks a draft" {
   set_time_limit(120s)
-  open_draft(each(0, 4), setup: Setup { kind: :drafted }).run_random_steps(40)
+  open_game(draft.against(moon).at(each<Position>(:start, :after_picks(4)))).run_random_steps(40)
 }

@@ -1,4 +1,4 @@
-// The start of `tug_of_war` in site/src/players.tests.
+// The start of `tug` in site/src/testing/samples.tests.
 const tugOfWar = [
   "wax flower E5", "scrape reed D5", "wax bird B3", "scrape fern E5", "wax leaf B7",
   "scrape hook I4", "wax boat E5", "scrape bud A1", "dip", "wax bud H7", "scrape flower B3",

@@ -1,12 +1,10 @@
-import json
-import test_tabs { BrowserTab, css }
+import test_tabs { css }
 import ../rules/helpers { at, bath_orders }
-import ../rules/history { History, Setup }
 import ../testing/eyes { Eye, eye_on, patches_where, unshaded_on }
 import ../testing/gestures { line_up }
 import ../testing/numerals { number_on }
-import ../testing/samples { color_after, is_bare_for, open_game, step_of }
-import ../testing/tabs { open_saved, saved }
+import ../testing/samples { color_after, is_bare_for, lopsided, plain }
+import ../testing/tabs { open_game, saved }
 
 with test_tabs
 
@@ -18,31 +16,13 @@ fn badges(eye: Eye, picture: [Color]) -> List<Text> {
 test "the boiled cloth has each largest area's size painted on it" {
   set_time_limit(120s)
   picture = grid.spots.map(spot => color_after(bath_orders[0], spot))
-  expect badges(eye_on(open_game(22), "#marks"), picture)
+  expect badges(eye_on(open_game(plain.at(:boiled)), "#marks"), picture)
     == ["blue 2", "green 2", "orange 3", "purple 4", "red 4", "yellow 2"]
-}
-
-// It's played on the Parang design, and Blend opens.
-const lopsided_game: List<Text> = [
-  "Scrape Wave C8 1", "Wax Hook B6 1", "Scrape Boat C5 1", "Wax Bud C4", "Scrape Fern E5",
-  "Wax Leaf F4 1", "Scrape Bird G4 3", "Wax Flower F2", "Dip",
-  "Scrape Boat D3 1", "Wax Wave E7 1", "Scrape Flower C5", "Wax Leaf B8", "Scrape Fern A6 3",
-  "Wax Hook G4 1", "Dip",
-  "Scrape Wave E7 1", "Wax Boat B6", "Scrape Leaf B8", "Wax Reed D3 1", "Dip", "Boil",
-]
-
-fn open_lopsided_game() -> BrowserTab {
-  history = History {
-    setup: Setup { design: :parang, opener: :blend, computer: none },
-    steps: lopsided_game.map(line => step_of(line)),
-  }
-
-  open_saved(json.encode(history))
 }
 
 test "a size may have two digits, and a color that's missing has none" {
   set_time_limit(120s)
-  tab = open_lopsided_game()
+  tab = open_game(lopsided.at(:boiled))
   expect tab.texts(css(".target b")) == ["4", "9", "0", "0", "10", "1"]
   picture = saved(tab).game().forecast()
   eye = eye_on(tab, "#marks")
@@ -53,7 +33,7 @@ test "a size may have two digits, and a color that's missing has none" {
 
 test "a one-patch area's badge leaves its pattern in sight" {
   set_time_limit(120s)
-  tab = open_lopsided_game()
+  tab = open_game(lopsided.at(:boiled))
   lone = score.tally(saved(tab).game().forecast()).largest_area(:purple)[0]
   marks = eye_on(tab, "#marks")
 
@@ -66,7 +46,7 @@ test "a one-patch area's badge leaves its pattern in sight" {
 
 test "a color's lens numbers each patch with the waxings and scrapings that it would take" {
   set_time_limit(120s)
-  tab = open_game(1)
+  tab = open_game(plain.at(:in_round(1, moves_made: 1)))
   tab.click(css(".target", showing: "Red"))
   eye = eye_on(tab, "#marks")
 
@@ -78,7 +58,7 @@ test "a color's lens numbers each patch with the waxings and scrapings that it w
 
 test "before the last bath, a color's lens leaves just the patches that met the right two" {
   set_time_limit(120s)
-  tab = open_game(16, setup: Setup { baths: [:indigo, :turmeric, :madder], computer: none })
+  tab = open_game(plain.in_baths([:indigo, :turmeric, :madder]).at(:start_of_round(3)))
   tab.click(css(".target", showing: "Purple"))
   expect unshaded_on(tab)
     == patches_where(spot => is_bare_for(0, spot) and not is_bare_for(1, spot))
@@ -86,7 +66,7 @@ test "before the last bath, a color's lens leaves just the patches that met the 
 
 test "the stamp lights the patches that it would change, and dims the rest of its shape" {
   set_time_limit(120s)
-  tab = open_game(0)
+  tab = open_game(plain.at(:start))
   tab.click("Turn")
   line_up(tab, "Wax Hook E3")
   eye = eye_on(tab, "#marks")

@@ -1,13 +1,11 @@
 import test_tabs { css }
 import ../rules/designs { Design }
 import ../rules/helpers { at, bath_orders }
-import ../rules/history { Setup }
 import ../testing/eyes { Eye, eye_on, patches_where, pinned_on, shaded_distance }
 import ../testing/gestures { line_up }
-import ../testing/samples {
-  color_after, is_bare_for, one_of_each, open_game, scripted, steps_through,
-}
-import ../testing/tabs { switch_to }
+import ../testing/positions { Position }
+import ../testing/samples { color_after, is_bare_for, one_of_each, plain }
+import ../testing/tabs { open_game, switch_to }
 import ./patterns { Pattern, look_of }
 
 with test_tabs
@@ -18,8 +16,9 @@ const rotations = [bath_orders[0], bath_orders[3], bath_orders[4]]
 test "after each bath, every patch shows its color and its pattern, bare or through the wax" {
   set_time_limit(120s)
   baths = each(rotations)
-  done = each(1..=3)
-  eye = eye_on(open_game(steps_through[done], setup: Setup { baths, computer: none }), "#cloth")
+  (position, done) =
+    each((Position.start_of_round(2), 1), (:start_of_round(3), 2), (:before_boil, 3))
+  eye = eye_on(open_game(plain.in_baths(baths).at(position)), "#cloth")
   wrong = patches_where(spot => {
     not eye.sees(spot, color_after(baths[..done], spot), is_waxed: not is_bare_for(done - 1, spot))
   })
@@ -30,13 +29,13 @@ test "after each bath, every patch shows its color and its pattern, bare or thro
 test "an undyed cloth shows cream's pattern, and wax just where its design has it" {
   set_time_limit(120s)
   wax = Design.ceplok.wax()
-  eye = eye_on(open_game(0), "#cloth")
+  eye = eye_on(open_game(plain.at(:start)), "#cloth")
   expect patches_where(spot => not eye.sees(spot, :cream, is_waxed: wax[spot])) == []
 }
 
 test "no color's pattern can be taken for another's" {
   set_time_limit(120s)
-  eye = eye_on(open_game(21), "#cloth")
+  eye = eye_on(open_game(plain.at(:before_boil)), "#cloth")
   for i, name in one_of_each {
     expect Pattern.all.filter(pattern => eye.makes_out(pattern, at(name)))
       == [look_of(Color.all[i]).pattern]
@@ -45,7 +44,7 @@ test "no color's pattern can be taken for another's" {
 
 test "a bead has the color and the pattern of the target that its patch is heading for" {
   set_time_limit(120s)
-  tab = open_game(20)
+  tab = open_game(plain.at(:before_bath(3)))
   beads = eye_on(tab, "#marks", scale: 0.64)
   for i in 1..=6 {
     tab.click(css(".target", showing: Color.all[i].label))
@@ -53,7 +52,7 @@ test "a bead has the color and the pattern of the target that its patch is headi
   }
 
   tab.click("Show all")
-  switch_to(tab, scripted(19))
+  switch_to(tab, plain.at(:before_last_move(round: 3)))
   line_up(tab, "Scrape Hook H7")
   expect beads.sees(at("H6"), :blue) and beads.sees(at("H7"), :green)
 }
@@ -61,7 +60,7 @@ test "a bead has the color and the pattern of the target that its patch is headi
 test "the forecast shows every patch with its color and its pattern" {
   set_time_limit(120s)
   baths = each(rotations)
-  eye = eye_on(open_game(20, setup: Setup { baths, computer: none }), "#forecast")
+  eye = eye_on(open_game(plain.in_baths(baths).at(:before_bath(3))), "#forecast")
   expect patches_where(spot => not eye.sees(spot, color_after(baths, spot))) == []
 }
 
@@ -74,14 +73,22 @@ fn ground_at(eye: Eye, x: Int, y: Int) -> Color? {
 test "the hem takes every bath, and its border shows their order once it's boiled" {
   set_time_limit(120s)
   baths = each(bath_orders)
-  tab = open_game(0)
+  tab = open_game(plain.at(:start))
   eye = eye_on(tab, "#cloth")
-  for (steps, done) in [(0, 0), (8, 0), (9, 1), (16, 2), (21, 3), (22, 3)] {
-    switch_to(tab, scripted(steps, setup: Setup { baths, computer: none }))
+  stages: List<(Position, Int)> = [
+    (:start, 0),
+    (:before_bath(1), 0),
+    (:start_of_round(2), 1),
+    (:start_of_round(3), 2),
+    (:before_boil, 3),
+    (:boiled, 3),
+  ]
+  for (position, baths_done) in stages {
+    switch_to(tab, plain.in_baths(baths).at(position))
 
     // E2 is bare for every bath, as the hem is.
     for (x, y) in [(25, 25), (975, 25), (25, 975), (975, 975)] {
-      expect ground_at(eye, x, y) == color_after(baths[..done], at("E2"))
+      expect ground_at(eye, x, y) == color_after(baths[..baths_done], at("E2"))
     }
   }
 
@@ -90,7 +97,8 @@ test "the hem takes every bath, and its border shows their order once it's boile
 
 test "the pins are in just the patches that this round has changed" {
   set_time_limit(120s)
-  expect pinned_on(open_game(11)) == ["E4", "D5", "E5", "F5", "E6", "H7", "I7", "H8"]
+  expect pinned_on(open_game(plain.at(:in_round(2, moves_made: 2))))
+    == ["E4", "D5", "E5", "F5", "E6", "H7", "I7", "H8"]
 }
 
 // How much red, green and blue light some patches give back, along a line through each.
@@ -104,13 +112,13 @@ fn light_from(eye: Eye, names: Str) -> (Int, Int, Int) {
 test "the crackle has the dye of a bath that was kept out, and spares patches that met them all" {
   set_time_limit(120s)
   baths = each(rotations)
-  tab = open_game(21, setup: Setup { baths, computer: none })
+  tab = open_game(plain.in_baths(baths).at(:before_boil))
   eye = eye_on(tab, "#cloth")
 
   // All of these are bare for the last bath, so the boil changes only their crackle.
   groups = ["B5 B6 C6 B7 G2 G3", "H7 H8", "D2 E2 F2"]
   before = groups.map(names => light_from(eye, names))
-  switch_to(tab, scripted(22, setup: Setup { baths, computer: none }))
+  switch_to(tab, plain.in_baths(baths).at(:boiled))
   after = groups.map(names => light_from(eye, names))
   for bath in 0..2 {
     (was, now) = (before[bath], after[bath])

@@ -1,16 +1,13 @@
 import test_tabs { BrowserTab, css, open_tab, wait }
 import ../rules/helpers { moon, sun }
-import ../rules/history { Computer, Setup }
 import ../testing/gestures { click_patch, play }
-import ../testing/samples {
-  against, drafting, open_draft, open_game, open_tug, scripted, short_pins, tugged,
-}
-import ../testing/tabs { held_by, offer, on_offer, prompt, saved }
+import ../testing/samples { draft, plain, tug }
+import ../testing/tabs { held_by, is_at, offer, on_offer, open_game, prompt, saved }
 
 with test_tabs
 
 test "the computer answers a move, and the cloth takes no click meanwhile" {
-  tab = open_game(0, setup: against(:blend))
+  tab = open_game(plain.against(:blend).at(:start))
   expect prompt(tab) == "Your move"
   play(tab, "Wax Flower E5")
   expect prompt(tab) == "The apprentice's move" and tab.is_disabled("Hint")
@@ -22,27 +19,22 @@ test "the computer answers a move, and the cloth takes no click meanwhile" {
 
 test "the page makes the move that the search chooses, at the level that was set" {
   set_time_limit(120s)
-  setup = Setup {
-    baths: [:madder, :indigo, :turmeric],
-    computer: Computer { side: :blend, skill: each(Skill.all) },
-    seed: 3,
-  }
-
-  before = scripted(3, setup: setup)
+  level = each(Skill.all)
+  sample = plain.in_baths([:madder, :indigo, :turmeric]).against(:blend, skill: level, seed: 3)
+  before = sample.at(:in_round(1, moves_made: 3))
   moves = Skill.all.filter_map(
     skill => opponent.choose_move(before.game(), skill, before.seed_for_next_move())
   )
 
   // Each level would make a different move here.
   expect moves[0] != moves[1] and moves[1] != moves[2] and moves[0] != moves[2]
-  tab = open_game(3, setup: setup)
+  tab = open_game(before)
   wait(3s)
-  skill = setup.computer?.skill else panic("it was set")
-  expect saved(tab).steps == before.steps + [:press(moves[Int(skill)])]
+  expect saved(tab).steps == before.steps + [:press(moves[Int(level)])]
 }
 
 test "Undo stops a move that the computer was about to make" {
-  tab = open_game(0, setup: against(:blend))
+  tab = open_game(plain.against(:blend).at(:start))
   expect tab.is_disabled("Undo")
   play(tab, "Wax Flower E5")
   wait(1s)
@@ -52,14 +44,14 @@ test "Undo stops a move that the computer was about to make" {
 }
 
 test "with the game open in three tabs, the computer still moves once" {
-  tabs = [open_game(0, setup: against(:pure)), open_tab("/"), open_tab("/")]
+  tabs = [open_game(plain.against(:pure).at(:start)), open_tab("/"), open_tab("/")]
   wait(5s)
   expect saved(tabs[0]).steps.size == 1
   expect tabs.all(tab => prompt(tab) == "Your move")
 }
 
 test "the computer picks up its turn after a reload" {
-  tab = open_game(1, setup: against(:blend))
+  tab = open_game(plain.against(:blend).at(:in_round(1, moves_made: 1)))
   wait(1s)
   tab.reload()
   wait(2s)
@@ -67,18 +59,18 @@ test "the computer picks up its turn after a reload" {
 }
 
 test "a hint lines up a move that gains, and waits to be pressed" {
-  tab = open_game(16, setup: against(:blend))
+  tab = open_game(plain.against(:blend).at(:start_of_round(3)))
   before = tab.texts(css(".pure .points"))
   tab.click("Hint")
   wait(1s)
-  expect saved(tab).steps.size == 16
+  expect is_at(tab, :start_of_round(3))
   expect tab.texts(css(".pure .change")).any(change => change.starts_with("+"))
   tab.click(css(".confirm"))
-  expect saved(tab).steps.size == 17 and tab.texts(css(".pure .points")) != before
+  expect is_at(tab, :in_round(3, moves_made: 1)) and tab.texts(css(".pure .points")) != before
 }
 
 test "a hint that's still awaited when the game changes doesn't hold up the next" {
-  tab = open_tug(4)
+  tab = open_game(tug.at(:in_round(1, moves_made: 4)))
   for key in ["h", "u", "h"] { tab.press(key) }
   wait(1s)
   expect tab.texts(css(".confirm")) == ["Scrape at E7"]
@@ -86,7 +78,7 @@ test "a hint that's still awaited when the game changes doesn't hold up the next
 
 test "someone who follows every hint beats the apprentice" {
   set_time_limit(180s)
-  tab = open_game(0, setup: against(:blend))
+  tab = open_game(plain.against(:blend).at(:start))
   for moves in [4, 3, 2] {
     for _ in 0..moves {
       tab.click("Hint")
@@ -101,25 +93,21 @@ test "someone who follows every hint beats the apprentice" {
 
   tab.click("Boil the cloth")
   wait(3s)
-  expect prompt(tab).starts_with("You win") and saved(tab).steps.size == 22
+  expect prompt(tab).starts_with("You win") and is_at(tab, :boiled)
 }
 
 test "the computer and Hint both go back for patches whose short pins have come out" {
   set_time_limit(120s)
   is_hint = each(false, true)
-  setup = Setup {
-    ..short_pins,
-    computer: if is_hint { none } else { Computer { side: :blend, skill: :master } },
-  }
-
-  before = tugged(12, setup: setup)
+  sample = if is_hint { tug } else { tug.against(:blend, skill: :master) }
+  before = sample.at(:in_round(2, moves_made: 3))
   move = opponent.choose_move(before.game(), :master, 0) else panic("it's Blend's move")
 
   // An earlier move of this round changed one of its patches, which a long pin would still hold.
-  worked = tugged(10).latest_change()
+  worked = tug.at(:in_round(2, moves_made: 1)).latest_change()
   expect before.game().changed_by(move).any(spot => worked.has(spot))
 
-  tab = open_tug(12, setup: setup)
+  tab = open_game(before)
   if is_hint { tab.click("Hint") }
   wait(3s)
   if is_hint { tab.click(css(".confirm")) }
@@ -127,12 +115,12 @@ test "the computer and Hint both go back for patches whose short pins have come 
 }
 
 // A person has Sun, and opens.
-const against_master = Setup { kind: :drafted, computer: Computer { side: moon, skill: :master } }
+const against_master = draft.against(moon, skill: :master)
 
 fn pick_first_on_offer(tab: BrowserTab) { tab.click(offer(saved(tab).game().shares.on_offer()[0])) }
 
 test "the master picks one color and then two, and the same two after Undo" {
-  tab = open_draft(0, setup: against_master)
+  tab = open_game(against_master.at(:start))
   expect prompt(tab) == "The master's pick" and tab.is_disabled("Hint")
   tab.press_in(offer(:blue), "enter")
   wait(1s)
@@ -143,7 +131,7 @@ test "the master picks one color and then two, and the same two after Undo" {
 
   for _ in 0..2 { pick_first_on_offer(tab) }
   wait(2s)
-  expect saved(tab).steps.size == 4
+  expect is_at(tab, :after_picks(4))
   wait(2s)
   drafted = saved(tab)
   expect held_by(tab, sun) == "Red Blue Orange" and prompt(tab) == "Your move"
@@ -157,38 +145,33 @@ test "the master picks one color and then two, and the same two after Undo" {
 }
 
 test "with a draft open in three tabs, the computer makes just its two picks, at its own level" {
-  setup = Setup {
-    kind: :drafted,
-    computer: Computer { side: sun, skill: each(Skill.all) },
-    seed: 3,
-  }
-
-  skill = setup.computer?.skill else panic("it was set")
-  var expected = drafting(1, setup: setup)
+  skill = each(Skill.all)
+  start = draft.against(sun, skill: skill, seed: 3).at(:after_picks(1))
+  var expected = copy start
   for _ in 0..2 {
     chosen = picker.choose_pick(expected.game(), skill, expected.seed_for_next_move())
     expected.steps.push(:pick(chosen else panic("it's a pick")))
   }
 
-  tabs = [open_draft(1, setup: setup), open_tab("/"), open_tab("/")]
+  tabs = [open_game(start), open_tab("/"), open_tab("/")]
   wait(10s)
   expect saved(tabs[0]) == expected and tabs.all(tab => prompt(tab) == "Your pick")
 }
 
 test "Undo stops a pick that the computer was about to make" {
-  tab = open_draft(3, setup: against_master)
+  tab = open_game(against_master.at(:after_picks(3)))
   wait(1s)
   tab.click("Undo")
   wait(5s)
-  expect saved(tab).steps.size == 2 and tab.count(css(".flag")) == 0
+  expect is_at(tab, :after_picks(2)) and tab.count(css(".flag")) == 0
 }
 
 test "a hint marks the master's pick, and waits to be pressed" {
-  tab = open_draft(2)
+  tab = open_game(draft.at(:after_picks(2)))
   tab.click("Hint")
   wait(1s)
   expect tab.texts(css(".offer:has(.flag) b")) == ["Red"] and tab.texts(css(".flag")) == ["Hint"]
-  expect saved(tab).steps.size == 2
+  expect is_at(tab, :after_picks(2))
   tab.press("enter")
   expect held_by(tab, sun) == "Yellow Red" and tab.count(css(".flag")) == 0
 }

@@ -1,11 +1,8 @@
-import json
 import test_tabs { BrowserTab, wait }
-import ../rules/game { Move }
-import ../rules/helpers { at }
-import ../rules/history { History, Setup }
 import ../testing/eyes { colors_on }
-import ../testing/samples { against, drafting, friends_draft, open_draft, open_game, tugged }
-import ../testing/tabs { open_saved, prompt, saved, switch_to }
+import ../testing/positions { Position }
+import ../testing/samples { draft, drafted_tug, plain, step_of }
+import ../testing/tabs { is_at, open_game, prompt, saved, switch_to }
 
 with test_tabs
 
@@ -14,16 +11,16 @@ fn type_keys(tab: BrowserTab, keys: Str) {
 }
 
 test "a move can be made by keys alone, and Next passes over a used stamp" {
-  tab = open_game(5)
+  start = plain.at(:in_round(1, moves_made: 5))
+  tab = open_game(start)
   type_keys(tab, "s n n n t up up up up enter")
-  expect saved(tab).steps[5..]
-    == [:press(Move { tool: :scrape, motif: :hook, turns: 1, spot: at("E2") })]
+  expect saved(tab).steps == start.steps + [step_of("Scrape Hook E2 1")]
   type_keys(tab, "u")
-  expect saved(tab).steps.size == 5
+  expect saved(tab) == start
 }
 
 test "Enter presses a hint, dips the cloth, and presses again in the next round" {
-  tab = open_game(7)
+  tab = open_game(plain.at(:before_last_move(round: 1)))
   type_keys(tab, "h")
   wait(1s)
   type_keys(tab, "enter enter")
@@ -32,36 +29,36 @@ test "Enter presses a hint, dips the cloth, and presses again in the next round"
   type_keys(tab, "h")
   wait(1s)
   type_keys(tab, "enter")
-  expect saved(tab).steps.size == 10
+  expect is_at(tab, :in_round(2, moves_made: 1))
 }
 
 test "Space that's held down for a round's last move doesn't dip the cloth too" {
-  tab = open_game(7)
+  tab = open_game(plain.at(:before_last_move(round: 1)))
   type_keys(tab, "h")
   wait(1s)
   tab.key_down("space")
   tab.key_repeat("space")
   tab.key_up("space")
   wait(3s)
-  expect saved(tab).steps.size == 8 and tab.is_enabled("Undo")
+  expect is_at(tab, :before_bath(1)) and tab.is_enabled("Undo")
   type_keys(tab, "space")
   expect prompt(tab) == "In the turmeric bath…"
 }
 
 test "Enter presses a stamp that was aimed during the computer's turn" {
-  tab = open_game(8, setup: against(:pure))
+  tab = open_game(plain.against(:pure).at(:before_bath(1)))
   type_keys(tab, "enter")
   wait(3s)
   expect prompt(tab) == "The apprentice's move"
   type_keys(tab, "up up up up up")
   wait(3s)
   type_keys(tab, "enter")
-  expect saved(tab).steps.size == 11
+  expect is_at(tab, :in_round(2, moves_made: 2))
 }
 
 test "Escape lifts the stamp, so that the forecast is of the cloth as it is" {
   set_time_limit(120s)
-  tab = open_game(18)
+  tab = open_game(plain.at(:in_round(3, moves_made: 2)))
   forecast = colors_on(tab, "#forecast")
   type_keys(tab, "up")
   expect colors_on(tab, "#forecast") != forecast
@@ -70,15 +67,14 @@ test "Escape lifts the stamp, so that the forecast is of the cloth as it is" {
 }
 
 test "the keys do nothing behind a dialog" {
-  tab = open_game(5)
+  tab = open_game(plain.at(:in_round(1, moves_made: 5)))
   tab.click("New cloth")
   type_keys(tab, "u")
-  expect saved(tab).steps.size == 5
+  expect is_at(tab, :in_round(1, moves_made: 5))
 }
 
 test "U takes back one move however long it's held, and another when it's pressed again" {
-  steps = drafting(5).steps + tugged(7).steps
-  tab = open_saved(json.encode(History { setup: Setup { ..friends_draft, pins: :short }, steps }))
+  tab = open_game(drafted_tug.at(:before_last_move(round: 1)))
   tab.key_down("u")
   for _ in 0..10 {
     wait(200ms)
@@ -86,13 +82,13 @@ test "U takes back one move however long it's held, and another when it's presse
   }
 
   tab.key_up("u")
-  expect prompt(tab) == "Sun to move" and saved(tab).steps == steps[..11]
+  expect prompt(tab) == "Sun to move" and saved(tab) == drafted_tug.at(:in_round(1, moves_made: 6))
   tab.press("u")
-  expect prompt(tab) == "Moon to move" and saved(tab).steps == steps[..10]
+  expect prompt(tab) == "Moon to move" and saved(tab) == drafted_tug.at(:in_round(1, moves_made: 5))
 }
 
 test "a held arrow key carries the stamp across the cloth" {
-  tab = open_game(0)
+  tab = open_game(plain.at(:start))
   tab.key_down("right")
   for _ in 0..4 { tab.key_repeat("right") }
   tab.key_up("right")
@@ -101,13 +97,17 @@ test "a held arrow key carries the stamp across the cloth" {
 
 test "whichever key is held, at any stage of a game, it changes the game once at most" {
   set_time_limit(240s)
-
-  // In the draft, in a round, before its last move, before a bath and before the boil.
-  steps = each(3, 8, 12, 13, 26)
-  tab = open_draft(steps)
+  position = each<Position>(
+    :after_picks(3),
+    :in_round(1, moves_made: 3),
+    :before_last_move(round: 1),
+    :before_bath(1),
+    :before_boil,
+  )
+  tab = open_game(draft.at(position))
   tab.set_reduced_motion(true)
   for key in ["enter", "space", "left"].map(key => Text(key)) + commands.map(it => Text(it.keys)) {
-    switch_to(tab, drafting(steps))
+    switch_to(tab, draft.at(position))
     tab.press("up")
     var seen = Set.of([saved(tab).steps])
     tab.key_down(key)

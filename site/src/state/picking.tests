@@ -1,28 +1,29 @@
 import test_tabs { BrowserTab, css, wait }
-import ../testing/samples { drafting, open_draft }
-import ../testing/tabs { offer, saved, switch_to }
+import ../testing/positions { Position }
+import ../testing/samples { draft, plain }
+import ../testing/tabs { offer, open_game, saved, switch_to }
 
 with test_tabs
 
 test "a whole draft and the first move can be made by keys alone" {
-  tab = open_draft(0)
+  tab = open_game(draft.at(:start))
   for key in "up right right down down down enter".words() { tab.press(key) }
-  expect saved(tab) == drafting(1)
+  expect saved(tab) == draft.at(:after_picks(1))
   for key in "left left up up up space right down enter up enter left down enter".words() {
     tab.press(key)
   }
 
-  expect saved(tab) == drafting(5)
+  expect saved(tab) == draft.at(:start_of_round(1))
   for key in "up enter".words() { tab.press(key) }
-  expect saved(tab) == drafting(6)
+  expect saved(tab) == draft.at(:in_round(1, moves_made: 1))
 }
 
 test "the keys undo a pick, ask for a hint, and take it" {
-  tab = open_draft(5)
+  tab = open_game(draft.at(:start_of_round(1)))
   for key in "u u u h".words() { tab.press(key) }
   wait(1s)
   tab.press("enter")
-  expect saved(tab).steps[2..] == [:pick(:red)]
+  expect saved(tab).steps == draft.at(:after_picks(2)).steps + [:pick(:red)]
 }
 
 type Gesture = double_click | double_tap | hold(key: Text)
@@ -50,24 +51,24 @@ fn make(tab: BrowserTab, gesture: Gesture, target: Str) {
 
 test "a double click or a held key picks once, though the same side picks next" {
   set_time_limit(120s)
-  tab = open_draft(1)
+  tab = open_game(draft.at(:after_picks(1)))
   make(tab, each(repeated_presses), offer(:yellow))
   wait(1s)
-  expect saved(tab) == drafting(2)
+  expect saved(tab) == draft.at(:after_picks(2))
 }
 
 test "nor does it press what the last pick brings under it, wherever that color is" {
   set_time_limit(240s)
   (width, height) = each((320, 568), (1280, 800))
   gesture = each(repeated_presses)
-  tab = open_draft(0)
+  tab = open_game(draft.at(:start))
   tab.resize(width, height)
   for last in targets {
-    order = targets.filter(color => color != last)[..4] + [last]
-    switch_to(tab, drafting(4, picked: order))
+    sample = plain.after_draft(targets.filter(color => color != last)[..4] + [last])
+    switch_to(tab, sample.at(:after_picks(4)))
     make(tab, gesture, offer(last))
     wait(1s)
-    expect saved(tab) == drafting(5, picked: order)
+    expect saved(tab) == sample.at(:start_of_round(1))
     expect tab.texts(css(".bench [aria-pressed=true]")) == ["Wax", "Flower"]
     expect tab.attribute(css(".stamps button:last-child rect:first-child"), "y") == "-1.46"
     expect tab.count(css(".confirm")) == 0
@@ -76,15 +77,15 @@ test "nor does it press what the last pick brings under it, wherever that color 
 
 test "a double click or a held key on Play again or Hint picks nothing" {
   set_time_limit(120s)
-  (steps, button) = each((27, "Play again"), (0, "Hint"))
-  tab = open_draft(steps)
+  (position, button) = each((Position.boiled, "Play again"), (:start, "Hint"))
+  tab = open_game(draft.at(position))
   make(tab, each(Gesture.double_click, :hold("enter"), :hold("space")), button)
   wait(1s)
   expect saved(tab).steps.is_empty()
 }
 
 test "an arrow key finds the colors again after Undo, though the focus was last at their edge" {
-  tab = open_draft(4)
+  tab = open_game(draft.at(:after_picks(4)))
   tab.press_in(offer(:blue), "enter")
   for key in "u left".words() { tab.press(key) }
   expect tab.is_focused(offer(:blue))

@@ -2,47 +2,48 @@ import json
 import test_tabs { css }
 import ../testing/eyes { pinned_on }
 import ../testing/gestures { click_patch }
-import ../testing/samples { open_game, scripted, tugged }
-import ../testing/tabs { open_saved, prompt, saved, switch_to }
+import ../testing/samples { plain, tug }
+import ../testing/tabs { open_game, open_saved, prompt, saved, switch_to }
 
 with test_tabs
 
 test "Undo in a tab that has fallen behind can't take back a bath" {
-  tab = open_game(7)
-  switch_to(tab, scripted(11), is_heard: false)
+  tab = open_game(plain.at(:before_last_move(round: 1)))
+  switch_to(tab, plain.at(:in_round(2, moves_made: 2)), is_heard: false)
   tab.click("Undo")
-  expect saved(tab) == scripted(11)
+  expect saved(tab) == plain.at(:in_round(2, moves_made: 2))
   expect tab.texts(css(".baths [aria-current] b")) == ["Madder"]
 }
 
 test "a move in a tab that has fallen behind isn't made on the newer cloth" {
-  tab = open_game(0)
-  switch_to(tab, scripted(9), is_heard: false)
+  tab = open_game(plain.at(:start))
+  switch_to(tab, plain.at(:start_of_round(2)), is_heard: false)
   click_patch(tab, "D2")
-  expect saved(tab) == scripted(9)
+  expect saved(tab) == plain.at(:start_of_round(2))
   expect tab.texts(css(".baths [aria-current] b")) == ["Madder"]
 }
 
 test "Play again in a tab that has fallen behind doesn't wipe the game that's under way" {
-  tab = open_game(22)
-  switch_to(tab, scripted(11), is_heard: false)
+  tab = open_game(plain.at(:boiled))
+  switch_to(tab, plain.at(:in_round(2, moves_made: 2)), is_heard: false)
   tab.click("Play again")
-  expect saved(tab) == scripted(11)
+  expect saved(tab) == plain.at(:in_round(2, moves_made: 2))
 }
 
 test "a new cloth in a tab that has fallen behind warns before it replaces a game" {
-  tab = open_game(0)
+  tab = open_game(plain.at(:start))
   tab.click("New cloth")
-  switch_to(tab, scripted(11), is_heard: false)
+  switch_to(tab, plain.at(:in_round(2, moves_made: 2)), is_heard: false)
   tab.click("Begin")
-  expect saved(tab) == scripted(11) and tab.has_text(css("dialog"), "will be lost")
+  expect saved(tab) == plain.at(:in_round(2, moves_made: 2))
+    and tab.has_text(css("dialog"), "will be lost")
   tab.click("Begin")
   expect saved(tab).steps.is_empty() and tab.count(css("dialog")) == 0
 }
 
 test "a save that repeats a bath, or has a move off the cloth, gives way to a new game" {
   (good, bad) = each(("madder", "turmeric"), (`"spot":40`, `"spot":81`))
-  damaged = json.encode(scripted(12)).replace(good, bad)
+  damaged = json.encode(plain.at(:in_round(2, moves_made: 3))).replace(good, bad)
   tab = open_saved(damaged)
   expect tab.texts(css(".baths b")) == ["Turmeric", "Madder", "Indigo", "Boil"]
   expect prompt(tab) == "Your move" and tab.count(css(".beads .spent")) == 0
@@ -93,6 +94,6 @@ test "a game that was saved before there were short pins has long ones" {
 }
 
 test "a save whose pins are of no known kind gives way to a new game" {
-  tab = open_saved(json.encode(tugged(4)).replace("short", "bent"))
+  tab = open_saved(json.encode(tug.at(:in_round(1, moves_made: 4))).replace("short", "bent"))
   expect prompt(tab) == "Your move" and tab.count(css(".beads .spent")) == 0
 }

@@ -1,12 +1,12 @@
 import test_tabs { css, open_tab, wait }
 import ../testing/gestures { click_patch, place_in }
-import ../testing/samples { against, open_game }
-import ../testing/tabs { prompt, saved }
+import ../testing/samples { plain }
+import ../testing/tabs { is_at, open_game, prompt, saved }
 
 with test_tabs
 
 test "the bath covers the cloth, takes no move meanwhile, and then drains away" {
-  tab = open_game(15)
+  tab = open_game(plain.at(:before_bath(2)))
   (x, y) = place_in(tab, "A1")
   tab.click("Dip in madder")
   wait(1500ms)
@@ -14,21 +14,21 @@ test "the bath covers the cloth, takes no move meanwhile, and then drains away" 
   expect prompt(tab) == "In the madder bath…" and liquid.a == 255 and liquid.r > liquid.b + 60
   click_patch(tab, "D2")
   wait(2s)
-  expect saved(tab).steps.size == 16 and prompt(tab) == "Pure to move"
+  expect is_at(tab, :start_of_round(3)) and prompt(tab) == "Pure to move"
   expect tab.color_at(css("#marks"), x, y).a == 0
 }
 
 test "the computer waits for the cloth to come out" {
-  tab = open_game(8, setup: against(:pure))
+  tab = open_game(plain.against(:pure).at(:before_bath(1)))
   tab.click("Dip in turmeric")
   wait(3500ms)
-  expect saved(tab).steps.size == 9
+  expect is_at(tab, :start_of_round(2))
   wait(2s)
-  expect saved(tab).steps.size == 10
+  expect is_at(tab, :in_round(2, moves_made: 1))
 }
 
 test "a cloth that's begun during a dip isn't dyed by it" {
-  tab = open_game(8)
+  tab = open_game(plain.at(:before_bath(1)))
   tab.click("Dip in turmeric")
   tab.click("New cloth")
   tab.click("Begin")
@@ -37,25 +37,25 @@ test "a cloth that's begun during a dip isn't dyed by it" {
 }
 
 test "Undo can't take back the last move once the cloth is going in" {
-  tab = open_game(8)
+  tab = open_game(plain.at(:before_bath(1)))
   tab.click("Dip in turmeric")
   tab.press("u")
   wait(3s)
-  expect saved(tab).steps.size == 9
+  expect is_at(tab, :start_of_round(2))
 }
 
 test "two tabs that dip at nearly the same time give the cloth one bath" {
-  tab = open_game(8)
+  tab = open_game(plain.at(:before_bath(1)))
   other = open_tab("/")
   tab.click("Dip in turmeric")
   wait(500ms)
   other.click("Dip in turmeric")
   wait(4s)
-  expect saved(tab).steps.size == 9 and prompt(other) == "Pure to move"
+  expect is_at(tab, :start_of_round(2)) and prompt(other) == "Pure to move"
 }
 
 test "with reduced motion, a dip takes no time" {
-  tab = open_game(8)
+  tab = open_game(plain.at(:before_bath(1)))
   tab.set_reduced_motion(true)
   tab.click("Dip in turmeric")
   expect prompt(tab) == "Pure to move"

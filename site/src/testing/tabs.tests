@@ -3,6 +3,11 @@ import json
 import test_tabs { BrowserTab, css, open_blank_tab, wait }
 import ../rules/colors { Color, Side }
 import ../rules/history { History }
+import ./positions { Position }
+
+pub fn open_game(history: History, has_touch_screen: Bool = false) -> BrowserTab {
+  open_saved(json.encode(history), has_touch_screen: has_touch_screen)
+}
 
 pub fn open_saved(text: Str, has_touch_screen: Bool = false) -> BrowserTab {
   tab = open_blank_tab()
@@ -23,6 +28,12 @@ pub fn switch_to(tab: BrowserTab, history: History, is_heard: Bool = true) {
 
 pub fn saved(tab: BrowserTab) -> History {
   json.try_decode<History>(tab.stored(:local, "game") else "") else panic("no game is saved")
+}
+
+// Whether the saved game has come just this far, by whatever moves.
+pub fn is_at(tab: BrowserTab, position: Position) -> Bool {
+  history = saved(tab)
+  history.steps.size == position.steps(is_drafted: history.setup.kind == :drafted)
 }
 
 pub fn prompt(tab: BrowserTab) -> Text { tab.texts(css(".bench h2")).join("") }

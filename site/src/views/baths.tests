@@ -1,28 +1,27 @@
 import test_tabs { css, wait }
 import ../rules/advice { fixed_advice }
 import ../rules/helpers { bath_orders }
-import ../rules/history { Setup }
 import ../testing/eyes { distance }
 import ../testing/gestures { place_in }
-import ../testing/samples { open_game, scripted, steps_through }
-import ../testing/tabs { prompt, switch_to }
+import ../testing/samples { plain }
+import ../testing/tabs { open_game, prompt, switch_to }
 
 with test_tabs
 
 test "the page announces each bath in the game's order, and dips the cloth in that dye" {
   set_time_limit(120s)
   baths = each(bath_orders)
-  tab = open_game(0)
+  tab = open_game(plain.at(:start))
   for round, dye in baths {
     ground = look_of(dye.color()).ground
-    switch_to(tab, scripted(steps_through[round], setup: Setup { baths, computer: none }))
+    switch_to(tab, plain.in_baths(baths).at(:start_of_round(round + 1)))
     expect tab.texts(css(".baths b")) == baths.map(bath => Text(bath.label)) + ["Boil"]
     expect tab.texts(css(".baths [aria-current] b")) == [dye.label]
     expect tab.attribute(css(".baths [aria-current] ellipse:last-of-type"), "fill") == ground
     expect tab.count(css(".baths .done")) == round
     expect tab.texts(css(".advice")) == [fixed_advice(:pure, baths, round)]
 
-    switch_to(tab, scripted(steps_through[round + 1] - 1, setup: Setup { baths, computer: none }))
+    switch_to(tab, plain.in_baths(baths).at(:before_bath(round + 1)))
     expect prompt(tab) == "Time for the {dye.name} bath"
     tab.click("Dip in {dye.name}")
     wait(1300ms)
@@ -35,7 +34,7 @@ test "the page announces each bath in the game's order, and dips the cloth in th
 }
 
 test "the beads show whose each move is, whichever side opens" {
-  tab = open_game(0, setup: Setup { opener: :blend, computer: none })
+  tab = open_game(plain.opened_by(:blend).at(:start))
   expect tab.count(css(".beads .blend:nth-child(odd)")) == 9
   expect tab.count(css(".beads .pure:nth-child(even)")) == 9
   expect prompt(tab) == "Blend to move" and tab.texts(css(".moving h2")) == ["Blend"]

@@ -3,17 +3,19 @@ import ../paint/patterns { look_of }
 import ../rules/helpers { at }
 import ../testing/eyes { distance, eye_on, pinned_on }
 import ../testing/gestures { line_up, place_in }
-import ../testing/samples { open_game }
+import ../testing/samples { plain }
+import ../testing/tabs { open_game }
 
 with test_tabs
 
 test "a pin is drawn in each patch that has been worked this round" {
   set_time_limit(120s)
-  expect pinned_on(open_game(2)) == ["A1", "B1", "A2", "E4", "D5", "F5", "E6"]
+  expect pinned_on(open_game(plain.at(:in_round(1, moves_made: 2))))
+    == ["A1", "B1", "A2", "E4", "D5", "F5", "E6"]
 }
 
 test "a bead under the stamp has the color that the move would lead to" {
-  tab = open_game(19)
+  tab = open_game(plain.at(:before_last_move(round: 3)))
   line_up(tab, "Scrape Hook H7")
   eye = eye_on(tab, "#marks")
   expect distance(eye.pixel(at("H6"), 50, 39), look_of(:blue).ground) < 90
@@ -21,7 +23,7 @@ test "a bead under the stamp has the color that the move would lead to" {
 }
 
 test "cloth that was under wax is crackled" {
-  tab = open_game(22)
+  tab = open_game(plain.at(:boiled))
   (x, y) = place_in(tab, "F1", across: 0.1)
   pixels_across = List.filled_by(200, i => F64(i))
   expect pixels_across.any(
@@ -30,7 +32,7 @@ test "cloth that was under wax is crackled" {
 }
 
 test "the stamps on the bench turn with the one in hand" {
-  tab = open_game(0)
+  tab = open_game(plain.at(:start))
   tab.click("Reed")
   reed = css(".stamps [aria-pressed=true] rect:last-of-type")
   expect tab.attribute(reed, "x") == "1.54"

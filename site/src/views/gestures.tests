@@ -1,7 +1,8 @@
 import test_tabs { BrowserTab, css, wait }
 import ../testing/gestures { line_up, place_in, point_at, tap_patch }
-import ../testing/samples { against, open_game, script, scripted, step_of }
-import ../testing/tabs { saved }
+import ../testing/positions { Position }
+import ../testing/samples { plain, step_of }
+import ../testing/tabs { open_game, saved }
 
 with test_tabs
 
@@ -46,12 +47,13 @@ fn make(tab: BrowserTab, gesture: Gesture, name: Str) {
 
 test "however the stamp is pressed, that takes one step, at the start of a round or its end" {
   set_time_limit(120s)
-  done = each(0, 19)
-  tab = open_game(done)
-  line_up(tab, script[done])
-  make(tab, each(repeated_presses), script[done].words().list()[2])
+  position = each<Position>(:start, :before_last_move(round: 3))
+  line = plain.line_at(position)
+  tab = open_game(plain.at(position))
+  line_up(tab, line)
+  make(tab, each(repeated_presses), line.words().list()[2])
   wait(3s)
-  expect saved(tab).steps[done..] == scripted(done + 1).steps[done..]
+  expect saved(tab).steps == plain.at(position).steps + [step_of(line)]
 }
 
 type Device = mouse | finger | keyboard
@@ -67,7 +69,7 @@ fn aim(tab: BrowserTab, device: Device) {
 
 test "whatever can aim the stamp can lift it again" {
   set_time_limit(120s)
-  tab = open_game(18)
+  tab = open_game(plain.at(:in_round(3, moves_made: 2)))
   device = each(Device.all)
   before = tab.screen()
   aim(tab, device)
@@ -87,7 +89,8 @@ test "whatever can aim the stamp can lift it again" {
 test "whatever aims the stamp, during a bath or the computer's turn, can press it afterward" {
   set_time_limit(120s)
   is_bath = each(true, false)
-  tab = open_game(if is_bath { 15 } else { 17 }, setup: against(:blend))
+  position: Position = if is_bath { :before_bath(2) } else { :in_round(3, moves_made: 1) }
+  tab = open_game(plain.against(:blend).at(position))
   device = each(Device.all)
   if is_bath { tab.click("Dip in madder") } else { tab.focus("Undo") }
   aim(tab, device)

@@ -1,11 +1,11 @@
 import test_tabs { BrowserTab, css, open_tab, wait }
-import ../testing/samples { against, open_draft, open_game, open_tug }
-import ../testing/tabs { on_offer, prompt, saved }
+import ../testing/samples { draft, plain, tug }
+import ../testing/tabs { on_offer, open_game, prompt, saved }
 
 with test_tabs
 
 test "a new cloth has the opponent, the side and the design that were chosen" {
-  tab = open_game(12)
+  tab = open_game(plain.at(:in_round(2, moves_made: 3)))
   tab.click("New cloth")
   expect tab.has_text(css("dialog"), "will be lost")
   for choice in ["Master", "Blend", "Parang"] { tab.click(css("input[aria-label={choice}]")) }
@@ -20,7 +20,7 @@ test "a new cloth has the opponent, the side and the design that were chosen" {
 }
 
 test "a form that's left half filled changes nothing, and starts afresh" {
-  tab = open_game(12)
+  tab = open_game(plain.at(:in_round(2, moves_made: 3)))
   before = saved(tab)
   tab.click("New cloth")
   tab.click("Kawung")
@@ -31,7 +31,7 @@ test "a form that's left half filled changes nothing, and starts afresh" {
 }
 
 test "a move that the computer was about to make doesn't land on the new cloth" {
-  tab = open_game(1, setup: against(:blend))
+  tab = open_game(plain.against(:blend).at(:in_round(1, moves_made: 1)))
   wait(1s)
   tab.click("New cloth")
   tab.click("Begin")
@@ -40,7 +40,7 @@ test "a move that the computer was about to make doesn't land on the new cloth" 
 }
 
 test "the result names the winner, and in a rematch the other side opens" {
-  tab = open_game(22, setup: against(:blend))
+  tab = open_game(plain.against(:blend).at(:boiled))
   expect prompt(tab) == "The apprentice wins, 9 to 8"
   tab.click("Play again")
   expect prompt(tab) == "The apprentice's move" and saved(tab).setup.design == :parang
@@ -48,7 +48,7 @@ test "the result names the winner, and in a rematch the other side opens" {
 
 test "each new cloth draws its order of the baths afresh" {
   set_time_limit(120s)
-  tab = open_game(0)
+  tab = open_game(plain.at(:start))
   var first_baths = Set<Text>()
   for _ in 0..10 {
     tab.click("New cloth")
@@ -78,7 +78,7 @@ test "a newcomer gets Pure and Blend, and is offered it first" {
 
 test "either kind of pins goes with any game, and the next new cloth begins with it" {
   set_time_limit(120s)
-  tab = open_game(0)
+  tab = open_game(plain.at(:start))
   for kind in Kind.all {
     for opponent in ["A friend", "Apprentice"] {
       for pins in [Pins.short, :long] {
@@ -94,19 +94,15 @@ test "either kind of pins goes with any game, and the next new cloth begins with
 }
 
 test "Play again keeps the pins" {
-  (tab, pins) = if each(false, true) {
-    (open_tug(22), Pins.short)
-  } else {
-    (open_game(22), Pins.long)
-  }
-
+  (sample, pins) = each((plain, Pins.long), (tug, Pins.short))
+  tab = open_game(sample.at(:boiled))
   tab.click("Play again")
   expect saved(tab).steps.is_empty() and saved(tab).game().pins == pins
 }
 
 test "against the computer, either side of either kind can open, and the other picks first" {
   set_time_limit(120s)
-  tab = open_game(0)
+  tab = open_game(plain.at(:start))
   games = [
     ("Pure and Blend", "Pure", "You", "Your move"),
     ("Pure and Blend", "Blend", "The computer", "The master's move"),
@@ -122,19 +118,19 @@ test "against the computer, either side of either kind can open, and the other p
 }
 
 test "between friends the side that's chosen opens, though the computer was to" {
-  tab = open_game(0)
+  tab = open_game(plain.at(:start))
   begin_with(tab, ["Draft", "Master", "The computer", "A friend", "Moon"])
   expect prompt(tab) == "Sun to pick" and saved(tab).setup.opener == :blend
 }
 
 test "a new cloth warns of a draft that's under way, and offers another" {
-  tab = open_draft(1)
+  tab = open_game(draft.at(:after_picks(1)))
   tab.click("New cloth")
   expect tab.has_text(css("dialog"), "will be lost") and tab.is_checked("Draft")
 }
 
 test "Play again starts a fresh draft, with the other side opening" {
-  tab = open_draft(27)
+  tab = open_game(draft.at(:boiled))
   tab.click("Play again")
   expect prompt(tab) == "Sun to pick" and on_offer(tab) == "Yellow Red Blue Orange Green Purple"
 }
@@ -147,7 +143,7 @@ fn is_above_footer(tab: BrowserTab, target: Str) -> Bool {
 test "on a small phone Begin, Cancel and the warning stay in sight while the choices scroll" {
   set_time_limit(120s)
   (width, height) = each((320, 568), (568, 320))
-  tab = open_game(2, setup: against(:blend))
+  tab = open_game(plain.against(:blend).at(:in_round(1, moves_made: 2)))
   tab.resize(width, height)
   tab.click("New cloth")
   frame = tab.bounding_box(css("dialog"))
@@ -164,7 +160,7 @@ test "on a small phone Begin, Cancel and the warning stay in sight while the cho
 }
 
 test "the whole form fits a laptop's screen, and is no wider than a small phone's" {
-  tab = open_game(0, setup: against(:blend))
+  tab = open_game(plain.against(:blend).at(:start))
   tab.resize(1280, 720)
   tab.click("New cloth")
   begin = tab.bounding_box("Begin")

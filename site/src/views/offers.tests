@@ -1,15 +1,14 @@
-import json
 import test_tabs { css, open_tab }
 import ../rules/helpers { moon, sun }
-import ../rules/history { Setup }
 import ../testing/gestures { click_patch, play }
-import ../testing/samples { drafting, friends_draft, open_draft }
-import ../testing/tabs { caption, held_by, offer, on_offer, open_saved, prompt, saved, switch_to }
+import ../testing/positions { Position }
+import ../testing/samples { draft, plain }
+import ../testing/tabs { caption, held_by, offer, on_offer, open_game, prompt, saved, switch_to }
 
 with test_tabs
 
 test "two friends share out the six colors, and then the opener has all eight moves" {
-  tab = open_draft(0)
+  tab = open_game(draft.at(:start))
   expect prompt(tab) == "Moon to pick" and on_offer(tab) == "Yellow Red Blue Orange Green Purple"
   expect tab.texts(css(".order"))
     == ["Moon picks one color, Sun picks two, and Moon two more. Sun gets the last, and opens."]
@@ -18,7 +17,7 @@ test "two friends share out the six colors, and then the opener has all eight mo
   expect caption(tab) == "Last pick: Moon took purple."
   tab.press_in(offer(:purple), "enter")
   click_patch(tab, "D1")
-  expect saved(tab) == drafting(1)
+  expect saved(tab) == draft.at(:after_picks(1))
   expect tab.texts(css(".lost-cause")) == ["Every patch is in reach", "Every patch is in reach"]
   expect tab.count(css(".given-up, .reach .lost")) == 0
 
@@ -36,7 +35,7 @@ test "two friends share out the six colors, and then the opener has all eight mo
 }
 
 test "each color on offer says what it needs from each bath, in the game's order" {
-  tab = open_draft(0, setup: Setup { ..friends_draft, baths: [:indigo, :turmeric, :madder] })
+  tab = open_game(draft.in_baths([:indigo, :turmeric, :madder]).at(:start))
   expect tab.texts(css(".offer")) == [
     "Yellow waxed for indigo bare for turmeric waxed for madder",
     "Red waxed for indigo waxed for turmeric bare for madder",
@@ -48,7 +47,7 @@ test "each color on offer says what it needs from each bath, in the game's order
 }
 
 test "Undo goes back through a move and then the picks, but not past the first bath" {
-  tab = open_draft(5)
+  tab = open_game(draft.at(:start_of_round(1)))
   play(tab, "Wax Flower E5")
   tab.click(css(".lost-cause:enabled"))
   tab.click("Undo")
@@ -56,31 +55,31 @@ test "Undo goes back through a move and then the picks, but not past the first b
   tab.click("Undo")
   expect prompt(tab) == "Moon to pick" and on_offer(tab) == "Blue Green"
   expect held_by(tab, sun) == "Yellow Orange" and not tab.is_visible("Show all")
-  expect open_draft(5 + 9).is_disabled("Undo")
+  expect open_game(draft.at(:start_of_round(2))).is_disabled("Undo")
 }
 
 test "a draft is shared between tabs, and one that has fallen behind only catches up" {
-  tab = open_draft(0)
+  tab = open_game(draft.at(:start))
   other = open_tab("/")
   tab.click(offer(:purple))
   expect prompt(other) == "Sun to pick" and held_by(other, moon) == "Purple"
   other.close()
-  switch_to(tab, drafting(3), is_heard: false)
+  switch_to(tab, draft.at(:after_picks(3)), is_heard: false)
   tab.click(offer(:green))
-  expect saved(tab) == drafting(3) and on_offer(tab) == "Red Blue Green"
+  expect saved(tab) == draft.at(:after_picks(3)) and on_offer(tab) == "Red Blue Green"
 }
 
 test "a damaged save opens without the picks that the rules refuse, and the draft goes on" {
-  damaged = drafting(7, picked: [:purple, :purple, :cream, :yellow, :black])
-  tab = open_saved(json.encode(damaged))
+  damaged = plain.after_draft([:purple, :purple, :cream, :yellow, :black])
+  tab = open_game(damaged.at(:in_round(1, moves_made: 2)))
   expect prompt(tab) == "Sun to pick" and on_offer(tab) == "Red Blue Orange Green"
   for color in [Color.orange, :red, :blue] { tab.click(offer(color)) }
-  expect saved(tab).game() == drafting(5).game()
+  expect saved(tab).game() == draft.at(:start_of_round(1)).game()
 }
 
 test "a small phone shows the baths, the design and all six colors together, and none moves" {
   set_time_limit(120s)
-  tab = open_draft(0)
+  tab = open_game(draft.at(:start))
   tab.resize(320, 568)
   places = tab.bounding_boxes(css(".offer"))
   expect places.all(box => box.y + box.height <= 568.0 and box.height >= 44.0)
@@ -91,12 +90,12 @@ test "a small phone shows the baths, the design and all six colors together, and
     expect List.filled_by(6, at => (moved[at].y - places[at].y).abs()).all(by => by < 1.0)
   }
 
-  expect saved(tab) == drafting(4)
+  expect saved(tab) == draft.at(:after_picks(4))
 }
 
 test "nothing spills out of a draft, at any width" {
   set_time_limit(120s)
-  tab = open_draft(each(0, 4, 27))
+  tab = open_game(draft.at(each<Position>(:start, :after_picks(4), :boiled)))
   for width in [320, 360, 390, 703, 704, 1087, 1088, 1280] {
     tab.resize(width, 800)
     expect not tab.overflows_horizontally(css("html, .panel, .baths, .offer, .caption"))
@@ -104,7 +103,7 @@ test "nothing spills out of a draft, at any width" {
 }
 
 test "the guide explains drafting, and keeps its way out in sight" {
-  tab = open_draft(0)
+  tab = open_game(draft.at(:start))
   tab.resize(1280, 720)
   tab.click("How to play")
   button = tab.bounding_box("To the cloth")

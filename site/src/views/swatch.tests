@@ -1,7 +1,8 @@
 import test_tabs { BrowserTab, css }
 import ../rules/colors { Side }
 import ../testing/gestures { point_at }
-import ../testing/samples { one_of_each, open_draft, open_game }
+import ../testing/samples { draft, one_of_each, plain }
+import ../testing/tabs { open_game }
 
 with test_tabs
 
@@ -27,7 +28,7 @@ fn shown_in(tab: BrowserTab, rows: Str) -> List<Text> {
 }
 
 test "each swatch beside the cloth has the ground and the pattern of the color that's named" {
-  tab = open_game(9)
+  tab = open_game(plain.at(:start_of_round(2)))
   expect shown_in(tab, ".score.pure li") == ["Yellow", "Red", "Blue"]
   expect shown_in(tab, ".score.blend li") == ["Orange", "Green", "Purple"]
   expect shown_in(tab, ".reach li") == tab.texts(css(".reach li .sr-only"))
@@ -38,10 +39,10 @@ test "each swatch beside the cloth has the ground and the pattern of the color t
 }
 
 test "a patch's card has the swatch of the color that the patch is now" {
-  tab = open_game(9)
+  tab = open_game(plain.at(:start_of_round(2)))
   point_at(tab, "E2")
   expect color_of(tab, ".patch header .swatch") == :yellow
-  boiled = open_game(22)
+  boiled = open_game(plain.at(:boiled))
   for i, name in one_of_each {
     point_at(boiled, name)
     expect color_of(boiled, ".patch header .swatch") == Color.all[i]
@@ -49,7 +50,7 @@ test "a patch's card has the swatch of the color that the patch is now" {
 }
 
 test "the guide shows all eight colors, each with its own swatch" {
-  tab = open_game(0)
+  tab = open_game(plain.at(:start))
   tab.click("How to play")
   for i, names in ["Yellow Red Blue", "Orange Green Purple", "Cream Black"] {
     figures = ".guide > ul > li:nth-child({i + 1}) figure"
@@ -59,7 +60,7 @@ test "the guide shows all eight colors, each with its own swatch" {
 }
 
 test "the choice of a side shows the swatches of its targets" {
-  tab = open_game(0)
+  tab = open_game(plain.at(:start))
   tab.click("New cloth")
   for side in Side.all {
     for i, color in side.fixed_targets {
@@ -70,7 +71,7 @@ test "the choice of a side shows the swatches of its targets" {
 }
 
 test "each color on offer, and each that's been picked, has its own swatch" {
-  tab = open_draft(3)
+  tab = open_game(draft.at(:after_picks(3)))
   expect shown_in(tab, ".offer") == tab.texts(css(".offer b"))
   expect shown_in(tab, ".score.pure li:not(.vacant)") == ["Yellow", "Orange"]
 }
