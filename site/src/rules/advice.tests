@@ -1,7 +1,6 @@
 import random
-import ./game { Step }
-import ./helpers { moon, picks, play_at_random, random_draft, sun }
-import ./history { Setup }
+import ../testing/samples { draft }
+import ./helpers { moon, play_until, random_game, sun }
 
 test "the advice follows the order of the baths" {
   baths = [Dye.indigo, :turmeric, :madder]
@@ -21,13 +20,13 @@ test "the advice follows the order of the baths" {
 
 test "after a draft, each round's advice is about the side's own three colors" {
   var rng = random.new(1)
-  var game = Setup { kind: :drafted }.new_game().after(picks.map(color => Step.pick(color)))
+  var game = draft.at(:start_of_round(1)).game()
   expect advice(sun, game) == "Yellow, orange and green need cream patches bare for turmeric."
   expect advice(moon, game) == "Red, blue and purple need cream patches waxed for turmeric."
-  play_at_random(edit game, edit rng, 9)
+  play_until(edit game, edit rng, :start_of_round(2))
   expect advice(sun, game)
     == "Yellow and green need yellow patches waxed for madder. Orange needs yellow patches bare for madder."
-  play_at_random(edit game, edit rng, 7)
+  play_until(edit game, edit rng, :start_of_round(3))
   expect advice(moon, game)
     == "Red needs red patches waxed for indigo. Blue needs cream patches bare for indigo. Purple needs red patches bare for indigo."
 }
@@ -36,7 +35,7 @@ test "whatever was drafted, a patch that's treated as the advice says ends with 
   seed: u32,
 ) {
   var rng = random.new(seed)
-  var game = random_draft(edit rng), patches = List.filled(Color.all.size, Patch {})
+  var game = random_game(edit rng, kind: :drafted), patches = List.filled(Color.all.size, Patch {})
   for round, dye in copy game.baths {
     for side in Side.all {
       var named = List<Color>()
@@ -53,7 +52,8 @@ test "whatever was drafted, a patch that's treated as the advice says ends with 
       expect named.sorted_by(color => Int(color)) == game.shares.targets(side)
     }
 
-    play_at_random(edit game, edit rng, [9, 7, 5][round])
+    play_until(edit game, edit rng, :before_bath(round + 1))
+    game.play(:dip)
   }
 
   expect Color.all.all(color => not color.is_target() or patches[Int(color)].color == color)

@@ -1,10 +1,8 @@
 import random
+import ../testing/samples { step_of }
 import ./helpers {
-  at, game_with_wax, picks, play_at_random, random_draft, random_game, random_step, sun,
-}
-
-fn press(tool: Tool, motif: Motif, name: Str) -> Step {
-  :press(Move { tool, motif, turns: 0, spot: at(name) })
+  at, game_with_wax, picks, play_at_random, play_part_way, play_until, random_game, random_step,
+  sun,
 }
 
 fn names_where(game: Game, is_wanted: fn(Patch) -> Bool) -> Text {
@@ -17,30 +15,30 @@ fn names_where(game: Game, is_wanted: fn(Patch) -> Bool) -> Text {
 
 test "a stamp changes and pins only the patches that need it" {
   var game = game_with_wax("E5 A1 B1")
-  game.play(press(:wax, :flower, "E5"))
-  game.play(press(:scrape, :bud, "A1"))
+  game.play(step_of("Wax Flower E5"))
+  game.play(step_of("Scrape Bud A1"))
   expect names_where(game, patch => patch.is_waxed) == "E4 D5 E5 F5 E6"
   expect names_where(game, patch => patch.is_pinned) == "A1 B1 E4 D5 F5 E6"
 }
 
 test "with long pins, a move can't be undone until the next bath" {
   var game = game_with_wax("")
-  game.play(press(:wax, :flower, "E5"))
-  expect game.play(press(:scrape, :bud, "E5")) fails Refusal.changes_nothing
+  game.play(step_of("Wax Flower E5"))
+  expect game.play(step_of("Scrape Bud E5")) fails Refusal.changes_nothing
   var rng = random.new(1)
-  play_at_random(edit game, edit rng, 8)
-  game.play(press(:scrape, :flower, "E5"))
+  play_until(edit game, edit rng, :start_of_round(2))
+  game.play(step_of("Scrape Flower E5"))
   expect game.cloth[at("E5")] == Patch { color: :cream, is_waxed: false, is_pinned: true }
 }
 
 test "a short pin holds against the reply, even a refused one, and then comes out" {
   var game = game_with_wax("A1", pins: :short)
-  game.play(press(:wax, :flower, "E5"))
-  expect game.play(press(:scrape, :bud, "E5")) fails Refusal.changes_nothing
+  game.play(step_of("Wax Flower E5"))
+  expect game.play(step_of("Scrape Bud E5")) fails Refusal.changes_nothing
   expect names_where(game, patch => patch.is_pinned) == "E4 D5 E5 F5 E6"
-  game.play(press(:scrape, :bird, "A1"))
+  game.play(step_of("Scrape Bird A1"))
   expect names_where(game, patch => patch.is_pinned) == "A1"
-  game.play(press(:scrape, :bud, "E5"))
+  game.play(step_of("Scrape Bud E5"))
   expect names_where(game, patch => patch.is_waxed) == "E4 D5"
   expect names_where(game, patch => patch.is_pinned) == "E5 F5 E6"
 }
@@ -69,8 +67,8 @@ test "a move changes and pins what a watcher of the round would expect" (seed: u
 
 test "a stamp is used once in a round, and steps come in order" {
   var game = game_with_wax("")
-  game.play(press(:wax, :reed, "B1"))
-  expect game.play(press(:wax, :reed, "B5")) fails Refusal.stamp_is_used
+  game.play(step_of("Wax Reed B1"))
+  expect game.play(step_of("Wax Reed B5")) fails Refusal.stamp_is_used
   expect game.play(:dip) fails Refusal.out_of_order
   expect game.play(:boil) fails Refusal.out_of_order
 }
@@ -121,7 +119,7 @@ test "the list of legal moves has just those that are accepted" (
 ) {
   var rng = random.new(seed)
   var game = random_game(edit rng, pins: pins)
-  play_at_random(edit game, edit rng, rng.below(23))
+  play_part_way(edit game, edit rng, :boiled)
   expect game.legal_moves().has(move) == (game.refusal_of(:press(move)) is none)
 }
 
@@ -133,7 +131,7 @@ fn draft_after(picked: [Color]) -> Game {
 test "a draft takes nothing but a pick of a color that's on offer" {
   var game = draft_after(picks[..each(1..5)])
   expect game.play(:pick(each(Color.purple, :cream, :black))) fails Refusal.not_on_offer
-  for step in [press(:wax, :flower, "E5"), :dip, :boil] {
+  for step in [step_of("Wax Flower E5"), :dip, :boil] {
     expect game.play(step) fails Refusal.out_of_order
   }
 }
@@ -148,9 +146,9 @@ test "after the fifth pick the opener has all eight moves, and there are no more
 
 test "each side keeps the three colors that it drafted, to the end" (seed: u32) {
   var rng = random.new(seed)
-  var game = random_draft(edit rng)
+  var game = random_game(edit rng, kind: :drafted)
   held = Side.all.map(side => game.shares.targets(side))
   expect held[0].size == 3 and Set.of(held[0] + held[1]).size == 6
-  play_at_random(edit game, edit rng, 22)
+  play_until(edit game, edit rng, :boiled)
   expect game.is_boiled and Side.all.map(side => game.shares.targets(side)) == held
 }

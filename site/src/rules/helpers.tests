@@ -1,10 +1,10 @@
 import random
-import ./cloth
+import ../testing/positions { Position }
 import ./colors { Color, Dye, Side }
 import ./game { Baths, Game, Move, Pins, Step }
 import ./grid { Spot }
 import ./motifs
-import ./shares { Shares }
+import ./shares { Kind, Shares }
 
 pub const fixed = Shares(:fixed, :pure)
 
@@ -44,22 +44,13 @@ pub fn game_with_wax(names: Str, pins: Pins = :long) -> Game {
   )
 }
 
-pub fn random_game(edit rng: random.Rng, pins: Pins = :long) -> Game {
+// A game before its first move. If it has a draft, the picks have been made at random.
+pub fn random_game(edit rng: random.Rng, kind: Kind = :fixed, pins: Pins = :long) -> Game {
   var baths: List<Dye> = [:turmeric, :madder, :indigo]
   rng.shuffle(edit baths)
-  Game(
-    baths,
-    if rng.chance(0.5) { :pure } else { :blend },
-    List.filled_by(81, _ => rng.chance(0.5)),
-    pins: pins,
-  )
-}
-
-// A game whose colors have just been drafted at random.
-pub fn random_draft(edit rng: random.Rng, pins: Pins = :long) -> Game {
-  plain = random_game(edit rng)
-  var game = Game(plain.baths, plain.opener, cloth.wax_on(plain.cloth), kind: :drafted, pins: pins)
-  play_at_random(edit game, edit rng, 5)
+  opener = if rng.chance(0.5) { Side.pure } else { :blend }
+  var game = Game(baths, opener, List.filled_by(81, _ => rng.chance(0.5)), kind: kind, pins: pins)
+  if kind == :drafted { play_at_random(edit game, edit rng, picks.size) }
   game
 }
 
@@ -87,4 +78,15 @@ pub fn random_step(game: Game, edit rng: random.Rng, is_wanted: fn(Move) -> Bool
 
 pub fn play_at_random(edit game: Game, edit rng: random.Rng, steps: Int) {
   for _ in 0..steps { game.play(random_step(game, edit rng, _ => true)) }
+}
+
+// Plays on at random from a point in a round.
+pub fn play_until(edit game: Game, edit rng: random.Rng, end: Position) {
+  now = Position.in_round(game.baths_done() + 1, moves_made: game.moves.size)
+  play_at_random(edit game, edit rng, end.steps() - now.steps())
+}
+
+// Plays at random from the first move, and stops anywhere up to `end`.
+pub fn play_part_way(edit game: Game, edit rng: random.Rng, end: Position) {
+  play_at_random(edit game, edit rng, rng.below(end.steps() + 1))
 }

@@ -1,15 +1,19 @@
 import random
+import ../testing/positions { Position }
 import ./game { Move }
 import ./helpers { moon, picks, random_step, sun }
 
-fn moves(count: Int) -> List<Step> {
+// The steps of one random game, as far as this position.
+fn steps_to(position: Position) -> List<Step> {
   var history = History {}, rng = random.new(1)
-  for _ in 0..count {
+  for _ in 0..position.steps() {
     history.steps.push(random_step(history.game(), edit rng, _ => true))
   }
 
   history.steps
 }
+
+fn first_moves(count: Int) -> List<Step> { steps_to(:in_round(1, moves_made: count)) }
 
 fn steps_after_undo(computer: Computer?, steps: [Step]) -> Int? {
   history = History { setup: Setup { computer }, steps }
@@ -18,26 +22,27 @@ fn steps_after_undo(computer: Computer?, steps: [Step]) -> Int? {
 
 test "Undo takes back a person's last move, with the computer's reply" {
   blend = Computer { side: :blend, skill: :master }
-  expect steps_after_undo(blend, moves(3)) == 2
-  expect steps_after_undo(blend, moves(4)) == 2
-  expect steps_after_undo(none, moves(4)) == 3
+  expect steps_after_undo(blend, first_moves(3)) == 2
+  expect steps_after_undo(blend, first_moves(4)) == 2
+  expect steps_after_undo(none, first_moves(4)) == 3
 }
 
 test "Undo can't take back the computer's opening, or a bath" {
-  expect steps_after_undo(Computer { side: :pure, skill: :master }, moves(1)) is none
+  expect steps_after_undo(Computer { side: :pure, skill: :master }, first_moves(1)) is none
   expect steps_after_undo(none, []) is none
-  expect steps_after_undo(none, moves(8)) == 7
-  expect steps_after_undo(none, moves(8) + [:dip]) is none
+  expect steps_after_undo(none, steps_to(:before_bath(1)))
+    == Position.before_last_move(round: 1).steps()
+  expect steps_after_undo(none, steps_to(:start_of_round(2))) is none
 }
 
 test "a damaged save loses only the steps that the rules refuse, and can still be undone" {
-  damaged = moves(2) + [:boil, :dip]
-  expect History { steps: damaged }.game() == History { steps: moves(2) }.game()
+  damaged = first_moves(2) + [:boil, :dip]
+  expect History { steps: damaged }.game() == History { steps: first_moves(2) }.game()
   expect steps_after_undo(none, damaged) == 1
 }
 
 test "a refused step at the end of a damaged save isn't shown as the last move" {
-  steps = moves(2)
+  steps = first_moves(2)
   :press(last) = steps[1] else panic("it's a move")
   expected = History { steps }.latest_change()
   expect expected == History { steps: steps[..1] }.game().changed_by(last)
@@ -46,7 +51,7 @@ test "a refused step at the end of a damaged save isn't shown as the last move" 
   }
 }
 
-const draft: List<Step> = picks.map(color => Step.pick(color))
+const picked: List<Step> = picks.map(color => Step.pick(color))
 
 fn draft_after_undo(computer: Computer?, steps: [Step]) -> Int? {
   history = History { setup: Setup { kind: :drafted, computer }, steps }
@@ -54,15 +59,16 @@ fn draft_after_undo(computer: Computer?, steps: [Step]) -> Int? {
 }
 
 test "Undo goes back through the moves and then the picks, until the first bath" {
-  steps = draft + moves(8)
+  steps = picked + steps_to(:before_bath(1))
   expect draft_after_undo(none, []) is none
-  for size in 1..=13 { expect draft_after_undo(none, steps[..size]) == size - 1 }
+  for size in 1..=steps.size { expect draft_after_undo(none, steps[..size]) == size - 1 }
   expect draft_after_undo(none, steps + [:dip]) is none
-  expect draft_after_undo(none, draft + moves(10)) == 14
+  expect draft_after_undo(none, picked + steps_to(:in_round(2, moves_made: 1)))
+    == Position.start_of_round(2).steps(is_drafted: true)
 }
 
 test "Undo takes back a person's last pick, with all that the computer has done since" {
-  steps = draft + moves(2)
+  steps = picked + first_moves(2)
   undone = Side.all.map(side => {
     List.filled_by(
       8,
@@ -76,8 +82,9 @@ test "Undo takes back a person's last pick, with all that the computer has done 
 
 test "a damaged save loses only the picks that the rules refuse, and can still be undone" {
   setup = Setup { kind: :drafted, computer: none }
-  damaged = draft[..2] + [:pick(:purple), :pick(:black), :dip] + draft[2..] + [:pick(:green)]
-  expect History { setup, steps: damaged }.game() == History { setup, steps: draft }.game()
-  expect draft_after_undo(none, damaged) == 7
-  expect History { steps: draft + moves(2) }.game() == History { steps: moves(2) }.game()
+  damaged = picked[..2] + [:pick(:purple), :pick(:black), :dip] + picked[2..] + [:pick(:green)]
+  expect History { setup, steps: damaged }.game() == History { setup, steps: picked }.game()
+  expect draft_after_undo(none, damaged) == damaged.find(picked[4])
+  expect History { steps: picked + first_moves(2) }.game()
+    == History { steps: first_moves(2) }.game()
 }

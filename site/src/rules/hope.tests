@@ -1,7 +1,7 @@
 import random
-import ./game { Move, Pins }
-import ./helpers { at, fixed, game_with_wax, picks, play_at_random, random_draft }
-import ./history { Setup }
+import ../testing/samples { draft, step_of }
+import ./game { Pins }
+import ./helpers { fixed, game_with_wax, play_part_way, random_game }
 
 test "a long shot is worth less than a sure thing, and more than nothing" {
   expect hope_for(:pure, fixed, Patch { color: :yellow, is_waxed: true }, [:madder, :indigo]) == 20
@@ -13,14 +13,12 @@ test "Pure and Blend give up nothing in the first round, even under a pin" (
   side: Side,
   spot: Spot,
 ) {
-  moved = game_with_wax("A1")
-    .after([:press(Move { tool: :wax, motif: :flower, turns: 0, spot: at("E5") })])
+  moved = game_with_wax("A1").after([step_of("Wax Flower E5")])
   expect not has_given_up(side, moved, spot)
 }
 
 test "nothing is given up during a draft, even by a side that has no color yet" {
-  game =
-    Setup { kind: :drafted }.new_game().after(picks[..each(0..=5)].map(color => Step.pick(color)))
+  game = draft.at(:after_picks(each(0..=5))).game()
   expect not grid.spots.any(spot => Side.all.any(side => has_given_up(side, game, spot)))
 }
 
@@ -29,8 +27,8 @@ test "after any draft, a patch is given up just when its dyes and its pin rule o
   pins: Pins,
 ) {
   var rng = random.new(seed)
-  var game = random_draft(edit rng, pins: pins)
-  play_at_random(edit game, edit rng, rng.below(21))
+  var game = random_game(edit rng, kind: :drafted, pins: pins)
+  play_part_way(edit game, edit rng, :before_bath(3))
   done = game.baths_done()
   is_freed = pins == :short and done < 2 and game.moves.size + 2 <= [8, 6][done]
   for spot, patch in game.cloth {

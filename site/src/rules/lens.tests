@@ -1,10 +1,10 @@
 import random
-import ./game { Move, Pins }
-import ./helpers { at, game_with_wax, play_at_random, random_draft }
+import ../testing/samples { step_of }
+import ./game { Pins }
+import ./helpers { at, game_with_wax, play_part_way, random_game }
 
 test "a distance counts the chores, and is none where a pin has closed the way" {
-  game =
-    game_with_wax("A1").after([:press(Move { tool: :wax, motif: :bird, turns: 0, spot: at("E5") })])
+  game = game_with_wax("A1").after([step_of("Wax Bird E5")])
   expect [Color.black, :yellow, :green, :red].map(color => distance(game, at("I9"), color) else -1)
     == [0, 1, 2, 3]
   expect distance(game, at("A1"), :yellow) == 2
@@ -16,8 +16,8 @@ test "the directions say now just when the bath needs a chore that some move cou
   pins: Pins,
 ) {
   var rng = random.new(seed)
-  var game = random_draft(edit rng, pins: pins)
-  play_at_random(edit game, edit rng, rng.below(21))
+  var game = random_game(edit rng, kind: :drafted, pins: pins)
+  play_part_way(edit game, edit rng, :before_bath(3))
   workable = Set.of(game.legal_moves().flat_map(move => game.changed_by(move)))
   bath = game.baths_to_come()[0]
   for spot, patch in game.cloth {

@@ -1,8 +1,11 @@
-import ../testing/samples { step_of }
+import ../testing/positions { round_lengths }
+import ../testing/samples { Sample, step_of }
 import ./designs { Design }
 import ./game { Pins, Step }
-import ./helpers { fixed, play_at_random, random_draft, random_game }
-import ./history { History, Setup }
+import ./helpers { fixed, play_part_way, play_until, random_game }
+import ./history { Setup }
+import ./picker { choose_pick }
+import ./shares { Kind }
 
 test "the opponent has a legal move whenever it's someone's turn" (
   seed: u32,
@@ -11,7 +14,7 @@ test "the opponent has a legal move whenever it's someone's turn" (
 ) {
   var rng = random.new(seed)
   var game = random_game(edit rng, pins: pins)
-  play_at_random(edit game, edit rng, rng.below(23))
+  play_part_way(edit game, edit rng, :boiled)
   chosen = choose_move(game, if is_careful { :artisan } else { :apprentice }, seed)
   expect (chosen is not none) == (game.phase() is :working(_))
   if chosen is some(move) { expect game.refusal_of(:press(move)) is none }
@@ -44,10 +47,15 @@ fn plain_worth(side: Side, game: Game) -> Int {
   })
 }
 
-// A game in which someone is to move, in a round that's counted from 0.
-fn game_in_round(round: Int, edit rng: random.Rng, pins: Pins = :long) -> Game {
-  var game = random_game(edit rng, pins: pins)
-  play_at_random(edit game, edit rng, [0, 9, 16][round] + rng.below([8, 6, 4][round]))
+// A game in which someone is to move, anywhere in this round.
+fn game_in_round(
+  round: Int,
+  edit rng: random.Rng,
+  kind: Kind = :fixed,
+  pins: Pins = :long,
+) -> Game {
+  var game = random_game(edit rng, kind: kind, pins: pins)
+  play_until(edit game, edit rng, :in_round(round, moves_made: rng.below(round_lengths[round - 1])))
   game
 }
 
@@ -55,9 +63,10 @@ test "every patch of a largest area adds the hope that it will have after the ba
   seed: u32,
   side: Side,
 ) {
+  kind = each(Kind.all)
   var rng = random.new(seed)
-  for round in 0..3 {
-    game = game_in_round(round, edit rng)
+  for round in 1..=3 {
+    game = game_in_round(round, edit rng, kind: kind)
     expect Prices(side, game.shares, game.baths_to_come()).worth_of(game.cloth)
       == plain_worth(side, game)
   }
@@ -66,7 +75,7 @@ test "every patch of a largest area adds the hope that it will have after the ba
 test "second thoughts play on for three moves, each the best for whoever makes it" {
   set_time_limit(120s)
   var rng = random.new(each(0..2))
-  game = game_in_round(each(0..3), edit rng, pins: each(Pins.all))
+  game = game_in_round(each(1..=3), edit rng, pins: each(Pins.all))
   :working(side) = game.phase() else panic("someone is to move")
   prices = Prices(side, game.shares, game.baths_to_come())
   move = rng.choice(game.legal_moves()) else panic("there's always a move")
@@ -85,7 +94,7 @@ test "second thoughts play on for three moves, each the best for whoever makes i
 test "the master plays out the twelve moves that look best, and makes the one that lasts" {
   set_time_limit(120s)
   var rng = random.new(4)
-  game = game_in_round(each(0..3), edit rng)
+  game = game_in_round(each(1..=3), edit rng)
   :working(side) = game.phase() else panic("someone is to move")
   prices = Prices(side, game.shares, game.baths_to_come())
   best_looking =
@@ -106,31 +115,9 @@ fn lead_after(game: Game, move: Move, side: Side) -> (Int, Int) {
 
 test "the master's last move does as well as any, in the score and in the tie-break" {
   set_time_limit(120s)
-  var rng = random.new(each(0..6))
-  var game = random_game(edit rng)
-  play_at_random(edit game, edit rng, 19)
-  side = game.opener.other()
-  chosen = choose_move(game, :master, 0) else panic("it's the last move")
-  expect lead_after(game, chosen, side)
-    == game.legal_moves().map(move => lead_after(game, move, side)).max()
-}
-
-test "after a draft, the search prices the cloth by the colors that were picked" (
-  seed: u32,
-  side: Side,
-) {
-  var rng = random.new(seed)
-  var game = random_draft(edit rng)
-  play_at_random(edit game, edit rng, [0, 9, 16][rng.below(3)] + rng.below(4))
-  expect Prices(side, game.shares, game.baths_to_come()).worth_of(game.cloth)
-    == plain_worth(side, game)
-}
-
-test "after a draft, the master's last move does as well as any" {
-  set_time_limit(120s)
   var rng = random.new(each(0..10))
-  var game = random_draft(edit rng)
-  play_at_random(edit game, edit rng, 19)
+  var game = random_game(edit rng, kind: each(Kind.all))
+  play_until(edit game, edit rng, :before_last_move(round: 3))
   side = game.opener.other()
   chosen = choose_move(game, :master, 0) else panic("it's the last move")
   expect lead_after(game, chosen, side)
@@ -182,102 +169,118 @@ test "the master usually beats the artisan" {
   expect wins(:master, :artisan, 4, :long) >= 3
 }
 
-// What each level played against itself before there were drafts.
-const old_games: List<(Skill, List<Text>)> = [
-  (
-    :apprentice,
-    [
-      "Scrape Wave F5 1", "Wax Flower D5", "Scrape Fern C3", "Wax Boat E4 1",
-      "Scrape Hook C7 1", "Wax Leaf G5", "Scrape Reed F3", "Wax Bird E6 1", "Dip",
-      "Scrape Wave D4 3", "Wax Leaf G2 2", "Scrape Hook H6 1",
-      "Wax Boat C7", "Scrape Bird E3", "Wax Reed C1 1", "Dip",
-      "Scrape Reed G1 1", "Wax Wave D5 1", "Wax Fern I8 1", "Scrape Leaf H2", "Dip",
-    ],
-  ),
-  (
-    :artisan,
-    [
-      "Scrape Wave G4 1", "Wax Leaf E3", "Scrape Hook D4", "Wax Boat C5",
-      "Scrape Flower D7", "Wax Bud F5", "Scrape Fern H7 1", "Wax Reed H6 1", "Dip",
-      "Scrape Wave D4 3", "Wax Leaf C6 1", "Scrape Boat E2 1",
-      "Wax Hook F7 1", "Scrape Bird C4 3", "Wax Reed G4", "Dip",
-      "Scrape Leaf D7 3", "Wax Boat D4", "Wax Wave C2 1", "Wax Hook E2", "Dip",
-    ],
-  ),
-  (
-    :master,
-    [
-      "Scrape Wave F4 3", "Wax Leaf D4", "Scrape Flower D7", "Wax Boat G5 2",
-      "Scrape Bud C3", "Wax Hook D8 3", "Scrape Fern E2 1", "Wax Bird B6 1", "Dip",
-      "Scrape Flower E8", "Wax Boat F2", "Scrape Hook B7",
-      "Wax Wave C2 1", "Scrape Leaf G7", "Wax Bud F3", "Dip",
-      "Scrape Leaf F3", "Wax Boat F8", "Scrape Hook D2 3", "Wax Reed C8", "Dip",
-    ],
-  ),
-]
-
-test "with Pure and Blend, each level makes the moves that it always has" {
-  set_time_limit(120s)
-  (skill, lines) = old_games[each(0..3)]
-  var history = History {
-    setup: Setup { design: :parang, baths: [:madder, :indigo, :turmeric], opener: :blend, seed: 7 },
-  }
-
-  for line in lines {
-    chosen = choose_move(history.game(), skill, history.seed_for_next_move())
-    expect (chosen.map(move => Step.press(move)) else :dip) == step_of(line)
-    history.steps.push(step_of(line))
-  }
+// Each level played itself on this before there were drafts, and on the next before there were
+// short pins.
+const old_game = Setup {
+  design: :parang,
+  baths: [:madder, :indigo, :turmeric],
+  opener: :blend,
+  seed: 7,
 }
 
-// What each level picked and played against itself before there were short pins.
-const old_drafts: List<(Skill, List<Color>, List<Text>)> = [
+const old_draft = Setup {
+  kind: :drafted,
+  design: :tumpal,
+  baths: [:indigo, :turmeric, :madder],
+  seed: 5,
+}
+
+const old_games: List<(Skill, Sample)> = [
   (
     :apprentice,
-    [:orange, :purple, :blue, :yellow, :red],
-    [
-      "Scrape Wave F8 3", "Wax Boat C5 1", "Scrape Flower C2", "Wax Leaf G5",
-      "Scrape Fern E5", "Wax Hook E5", "Scrape Bird G2 1", "Wax Bud E2", "Dip",
-      "Scrape Fern D5 3", "Scrape Leaf G5", "Wax Boat C2 2",
-      "Scrape Hook E5", "Wax Wave B4 1", "Scrape Reed C5 1", "Dip",
-      "Wax Wave E7", "Scrape Reed B9", "Wax Leaf G7", "Wax Bird G4 1", "Dip",
-    ],
+    Sample {
+      setup: old_game,
+      lines: [
+        "Scrape Wave F5 1", "Wax Flower D5", "Scrape Fern C3", "Wax Boat E4 1",
+        "Scrape Hook C7 1", "Wax Leaf G5", "Scrape Reed F3", "Wax Bird E6 1", "Dip",
+        "Scrape Wave D4 3", "Wax Leaf G2 2", "Scrape Hook H6 1",
+        "Wax Boat C7", "Scrape Bird E3", "Wax Reed C1 1", "Dip",
+        "Scrape Reed G1 1", "Wax Wave D5 1", "Wax Fern I8 1", "Scrape Leaf H2", "Dip",
+      ],
+    },
   ),
   (
     :artisan,
-    [:orange, :yellow, :blue, :green, :purple],
-    [
-      "Wax Boat C5 1", "Scrape Wave B6 2", "Wax Reed F6", "Scrape Leaf C2",
-      "Wax Flower E3", "Scrape Fern G8 3", "Wax Bird B7 3", "Scrape Bud B8", "Dip",
-      "Wax Leaf B8 1", "Scrape Reed E4 1", "Wax Hook D7 1",
-      "Scrape Boat E2 2", "Wax Wave C3 1", "Scrape Fern C5 3", "Dip",
-      "Wax Boat E4 3", "Scrape Leaf C8 2", "Scrape Wave H2 1", "Wax Fern A5 3", "Dip",
-    ],
+    Sample {
+      setup: old_game,
+      lines: [
+        "Scrape Wave G4 1", "Wax Leaf E3", "Scrape Hook D4", "Wax Boat C5",
+        "Scrape Flower D7", "Wax Bud F5", "Scrape Fern H7 1", "Wax Reed H6 1", "Dip",
+        "Scrape Wave D4 3", "Wax Leaf C6 1", "Scrape Boat E2 1",
+        "Wax Hook F7 1", "Scrape Bird C4 3", "Wax Reed G4", "Dip",
+        "Scrape Leaf D7 3", "Wax Boat D4", "Wax Wave C2 1", "Wax Hook E2", "Dip",
+      ],
+    },
   ),
   (
     :master,
-    [:blue, :orange, :purple, :yellow, :red],
-    [
-      "Scrape Leaf C2", "Wax Boat F5 1", "Scrape Wave F8 3", "Wax Reed B6",
-      "Scrape Fern E5", "Wax Flower E7", "Scrape Hook G2 3", "Wax Bud D2", "Dip",
-      "Scrape Leaf D7 2", "Wax Wave C3 1", "Scrape Boat B6",
-      "Wax Hook D4 1", "Scrape Reed B9", "Wax Flower A3", "Dip",
-      "Scrape Wave B3", "Wax Boat C8 1", "Scrape Hook C3", "Wax Leaf B6 3", "Dip",
-    ],
+    Sample {
+      setup: old_game,
+      lines: [
+        "Scrape Wave F4 3", "Wax Leaf D4", "Scrape Flower D7", "Wax Boat G5 2",
+        "Scrape Bud C3", "Wax Hook D8 3", "Scrape Fern E2 1", "Wax Bird B6 1", "Dip",
+        "Scrape Flower E8", "Wax Boat F2", "Scrape Hook B7",
+        "Wax Wave C2 1", "Scrape Leaf G7", "Wax Bud F3", "Dip",
+        "Scrape Leaf F3", "Wax Boat F8", "Scrape Hook D2 3", "Wax Reed C8", "Dip",
+      ],
+    },
+  ),
+  (
+    :apprentice,
+    Sample {
+      setup: old_draft,
+      picks: [:orange, :purple, :blue, :yellow, :red],
+      lines: [
+        "Scrape Wave F8 3", "Wax Boat C5 1", "Scrape Flower C2", "Wax Leaf G5",
+        "Scrape Fern E5", "Wax Hook E5", "Scrape Bird G2 1", "Wax Bud E2", "Dip",
+        "Scrape Fern D5 3", "Scrape Leaf G5", "Wax Boat C2 2",
+        "Scrape Hook E5", "Wax Wave B4 1", "Scrape Reed C5 1", "Dip",
+        "Wax Wave E7", "Scrape Reed B9", "Wax Leaf G7", "Wax Bird G4 1", "Dip",
+      ],
+    },
+  ),
+  (
+    :artisan,
+    Sample {
+      setup: old_draft,
+      picks: [:orange, :yellow, :blue, :green, :purple],
+      lines: [
+        "Wax Boat C5 1", "Scrape Wave B6 2", "Wax Reed F6", "Scrape Leaf C2",
+        "Wax Flower E3", "Scrape Fern G8 3", "Wax Bird B7 3", "Scrape Bud B8", "Dip",
+        "Wax Leaf B8 1", "Scrape Reed E4 1", "Wax Hook D7 1",
+        "Scrape Boat E2 2", "Wax Wave C3 1", "Scrape Fern C5 3", "Dip",
+        "Wax Boat E4 3", "Scrape Leaf C8 2", "Scrape Wave H2 1", "Wax Fern A5 3", "Dip",
+      ],
+    },
+  ),
+  (
+    :master,
+    Sample {
+      setup: old_draft,
+      picks: [:blue, :orange, :purple, :yellow, :red],
+      lines: [
+        "Scrape Leaf C2", "Wax Boat F5 1", "Scrape Wave F8 3", "Wax Reed B6",
+        "Scrape Fern E5", "Wax Flower E7", "Scrape Hook G2 3", "Wax Bud D2", "Dip",
+        "Scrape Leaf D7 2", "Wax Wave C3 1", "Scrape Boat B6",
+        "Wax Hook D4 1", "Scrape Reed B9", "Wax Flower A3", "Dip",
+        "Scrape Wave B3", "Wax Boat C8 1", "Scrape Hook C3", "Wax Leaf B6 3", "Dip",
+      ],
+    },
   ),
 ]
 
-test "after a draft with long pins, each level makes the moves that it always has" {
+test "with long pins, each level makes the picks and the moves that it always has" {
   set_time_limit(120s)
-  (skill, picked, lines) = old_drafts[each(0..3)]
-  var history = History {
-    setup: Setup { kind: :drafted, design: :tumpal, baths: [:indigo, :turmeric, :madder], seed: 5 },
-    steps: picked.map(color => Step.pick(color)),
-  }
+  (skill, sample) = each(old_games)
+  var history = sample.at(:start)
+  for step in sample.at(:before_boil).steps {
+    (game, seed) = (history.game(), history.seed_for_next_move())
+    if step is :pick(color) {
+      expect choose_pick(game, skill, seed) == color
+    } else {
+      expect (choose_move(game, skill, seed).map(move => Step.press(move)) else :dip) == step
+    }
 
-  for line in lines {
-    chosen = choose_move(history.game(), skill, history.seed_for_next_move())
-    expect (chosen.map(move => Step.press(move)) else :dip) == step_of(line)
-    history.steps.push(step_of(line))
+    history.steps.push(step)
   }
 }

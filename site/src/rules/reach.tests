@@ -1,7 +1,7 @@
 import random
 import ./game { Game, Pins }
 import ./grid { Spot }
-import ./helpers { bath_orders, play_at_random, random_game, random_step }
+import ./helpers { bath_orders, play_at_random, play_part_way, random_game, random_step }
 
 fn reachable(patch: Patch, baths: [Dye]) -> List<Color> {
   Color.all.filter(color => can_reach(patch, baths, color))
@@ -72,7 +72,7 @@ test "every color that's called reachable is reached by real moves" (
 ) {
   var rng = random.new(seed)
   var game = random_game(edit rng, pins: pins)
-  play_at_random(edit game, edit rng, rng.below(23))
+  play_part_way(edit game, edit rng, :boiled)
   targets = Color.all.filter(color => game.can_reach(spot, color))
   expect not targets.is_empty()
   for target in targets {
@@ -108,7 +108,7 @@ test "a short pin decides the bath only in the last round, or when the reply end
 test "a patch that nobody touches ends as it was forecast" (seed: u32, spot: Spot) {
   var rng = random.new(seed)
   var game = random_game(edit rng)
-  play_at_random(edit game, edit rng, rng.below(23))
+  play_part_way(edit game, edit rng, :boiled)
   expected = game.forecast()[spot]
   while not game.is_boiled {
     step = random_step(game, edit rng, move => not game.changed_by(move).has(spot))
