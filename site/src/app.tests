@@ -3,8 +3,8 @@ import ./paint/patterns { look_of }
 import ./rules/colors { Color }
 import ./rules/game { Move }
 import ./rules/helpers { at }
-import ./testing/eyes { colors_on, distance }
-import ./testing/gestures { click_patch, line_up, place_in, play, point_at, tap_patch }
+import ./testing/eyes { colors_on, distance, eye_on }
+import ./testing/gestures { click_patch, line_up, play, point_at, tap_patch }
 import ./testing/positions { Position }
 import ./testing/samples { finished_cloth, plain }
 import ./testing/tabs { is_at, open_game, prompt, saved }
@@ -19,39 +19,36 @@ test "a whole game by mouse ends with the cloth that was worked out for it" {
 }
 
 test "each color is drawn with its pattern" {
-  tab = open_game(plain.at(:boiled))
+  eye = eye_on(open_game(plain.at(:boiled)), "#cloth")
   lines = [
-    (Color.cream, "B2", 0.27, 0.27),
-    (:yellow, "C1", 0.5, 0.5),
-    (:red, "E5", 0.5, 0.5),
-    (:blue, "C4", 0.5, 0.5),
-    (:orange, "F8", 0.5, 0.25),
-    (:green, "H7", 0.25, 0.75),
-    (:purple, "G2", 0.165, 0.365),
-    (:black, "E2", 0.25, 0.25),
+    (Color.cream, "B2", 27, 27),
+    (:yellow, "C1", 50, 50),
+    (:red, "E5", 50, 50),
+    (:blue, "C4", 50, 50),
+    (:orange, "F8", 50, 25),
+    (:green, "H7", 25, 75),
+    (:purple, "G2", 17, 36),
+    (:black, "E2", 25, 25),
   ]
-  for (color, name, across, down) in lines {
-    (x, y) = place_in(tab, name, across: across, down: down)
-    pixel = tab.color_at(css("#cloth"), x, y)
+  for (color, name, x, y) in lines {
+    pixel = eye.pixel(at(name), x, y)
     look = look_of(color)
     expect distance(pixel, look.ink) < distance(pixel, look.ground)
   }
 }
 
 test "the boiled cloth has each largest area marked, and no other" {
-  tab = open_game(plain.at(:boiled))
-  marked = ["A2", "C2", "B4", "C4", "E8", "G3", "H6", "I8"].filter(name => {
-    (x, y) = place_in(tab, name, across: 0.5, down: 0.99)
-    tab.color_at(css("#marks"), x, y).a > 200
-  })
+  eye = eye_on(open_game(plain.at(:boiled)), "#marks")
+  marked = ["A2", "C2", "B4", "C4", "E8", "G3", "H6", "I8"].filter(
+    name => eye.pixel(at(name), 50, 99).a > 200
+  )
 
   // H6 is marked along its lower edge only, which is the top of the green area.
   expect marked == ["A2", "B4", "C4", "E8", "H6"]
 }
 
 fn looks_waxed(tab: BrowserTab, name: Str) -> Bool {
-  (x, y) = place_in(tab, name, across: 0.35, down: 0.65)
-  tab.color_at(css("#cloth"), x, y).b < 180
+  eye_on(tab, "#cloth").pixel(at(name), 35, 65).b < 180
 }
 
 test "wax is drawn where it's put, and goes where it's scraped" {
@@ -72,23 +69,6 @@ test "a move that would change nothing is explained, and costs no turn" {
   play(tab, "Wax Bird A1")
   expect tab.is_visible("There's no bare patch to wax there. Move the stamp, or choose Scrape.")
   expect prompt(tab) == "Blend to move" and saved(tab).steps.size == 1
-}
-
-test "a double click makes one move" {
-  tab = open_game(plain.at(:start))
-  point_at(tab, "D1")
-  tab.double_click(css("#marks"))
-  expect saved(tab).steps.size == 1
-}
-
-test "a double click makes one move, even if the mouse slips between its halves" {
-  tab = open_game(plain.at(:start))
-  click_patch(tab, "D4")
-  (x, y) = place_in(tab, "D4")
-  tab.point_at(css("#marks"), x + 1.0, y)
-  tab.pointer_down()
-  tab.pointer_up()
-  expect saved(tab).steps.size == 1
 }
 
 test "a press that slides off its patch is called off, and the right button only turns the stamp" {

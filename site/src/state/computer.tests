@@ -1,6 +1,6 @@
 import test_tabs { BrowserTab, css, open_tab, wait }
 import ../rules/helpers { moon, sun }
-import ../testing/gestures { click_patch, play }
+import ../testing/gestures { click_patch, play, type_keys }
 import ../testing/samples { draft, plain, tug }
 import ../testing/tabs { held_by, is_at, offer, on_offer, open_game, prompt, saved }
 
@@ -71,7 +71,7 @@ test "a hint lines up a move that gains, and waits to be pressed" {
 
 test "a hint that's still awaited when the game changes doesn't hold up the next" {
   tab = open_game(tug.at(:in_round(1, moves_made: 4)))
-  for key in ["h", "u", "h"] { tab.press(key) }
+  type_keys(tab, "h u h")
   wait(1s)
   expect tab.texts(css(".confirm")) == ["Scrape at E7"]
 }

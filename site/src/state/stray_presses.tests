@@ -1,12 +1,73 @@
 // A press changes the game once at most, and only through the thing that it was aimed at.
 import test_tabs { BrowserTab, becomes_true, css, open_tab, wait }
+import ../rules/colors { targets }
 import ../rules/grid
-import ../testing/gestures { click_patch, place_in, tap_patch }
+import ../testing/gestures {
+  Gesture, Place, click_patch, hold, line_up, make, on_patch, point_at, press_at, tap_patch,
+  type_keys,
+}
 import ../testing/positions { Position }
-import ../testing/samples { draft, plain, step_of, tug }
-import ../testing/tabs { is_at, open_game, prompt, saved, switch_to }
+import ../testing/samples { draft, drafted_tug, plain, step_of, tug }
+import ../testing/tabs { is_at, offer, open_game, prompt, saved, switch_to }
+import ./keys { commands }
 
 with test_tabs
+
+// Lines up the plain game's first move or its last, and expects `press` to make just that.
+fn expect_one_move(press: fn(BrowserTab, Str)) {
+  position = each<Position>(:start, :before_last_move(round: 3))
+  line = plain.line_at(position)
+  tab = open_game(plain.at(position))
+  line_up(tab, line)
+  press(tab, line.words().list()[2])
+  wait(3s)
+  expect saved(tab).steps == plain.at(position).steps + [step_of(line)]
+}
+
+test "a double click or tap on the cloth makes one move, even if the mouse slips" {
+  set_time_limit(120s)
+  gesture = each<Gesture>(
+    :double_click,
+    :two_clicks(right: 0.0, up: 0.0),
+    :two_clicks(right: 1.0, up: 0.0),
+    :two_clicks(right: 4.0, up: 4.0),
+    :two_clicks(right: 16.0, up: 16.0),
+    :two_taps(right: 0.0),
+  )
+
+  expect_one_move((tab, name) => make(tab, gesture, on_patch(name)))
+}
+
+test "a double click on the button that confirms a move makes one" {
+  set_time_limit(120s)
+  expect_one_move((tab, name) => {
+    tab.hover("Turn")
+    tap_patch(tab, name)
+    tab.double_click(css(".confirm"))
+  })
+}
+
+test "Enter or Space that's held on the cloth makes one move, though the mouse aims again" {
+  set_time_limit(120s)
+  key = each("enter", "space")
+  expect_one_move((tab, _) => {
+    tab.focus("The cloth")
+    hold(tab, key, 2, () => point_at(tab, "D4"))
+  })
+}
+
+test "on the cloth a third quick click makes no move, but a third quick tap presses the next stamp" {
+  by_finger = each(false, true)
+  tab = open_game(tug.at(:start))
+  if by_finger { tap_patch(tab, "E5") }
+  wait(1s)
+  for _ in 0..3 {
+    if by_finger { tap_patch(tab, "E5") } else { click_patch(tab, "E5") }
+  }
+
+  moves: List<Text> = if by_finger { ["Wax Flower E5", "Wax Leaf E5"] } else { ["Wax Flower E5"] }
+  expect saved(tab).steps == moves.map(line => step_of(line))
+}
 
 fn open_phone(history: History, width: Int, height: Int) -> BrowserTab {
   tab = open_game(history, has_touch_screen: true)
@@ -18,7 +79,7 @@ fn open_phone(history: History, width: Int, height: Int) -> BrowserTab {
 fn aim_from_top(tab: BrowserTab, tool: Str, name: Str, height: Int) {
   tab.tap(tool)
   tab.scroll_by(css(".bench h2"), 0.0, -2000.0)
-  down = tab.bounding_box(css("#marks")).y + place_in(tab, name).1
+  (_, down) = on_patch(name).in_window(tab)
   if down >= F64(height) { tab.scroll_by(css("h1"), 0.0, down - F64(height) / 2.0) }
   tap_patch(tab, name)
   wait(1s)
@@ -76,30 +137,11 @@ test "a finger that's on the cloth as the computer ends the round presses nothin
   for row in 1..=9 {
     switch_to(tab, plain.against(:blend).at(:before_last_move(round: 1)))
     tab.scroll_by(css(".bench h2"), 0.0, -2000.0)
-    (x, y) = place_in(tab, "B{row}")
+    (x, y) = on_patch("B{row}").in_control(tab)
     tab.finger_down(css("#marks"), x, y)
     expect becomes_true(1s, () => is_at(tab, :before_bath(1)))
     tab.finger_up()
     expect prompt(tab) == "Time for the turmeric bath"
-  }
-}
-
-fn middle_of(tab: BrowserTab, target: Str) -> (F64, F64) {
-  box = tab.bounding_box(target)
-  (box.x + box.width / 2.0, box.y + box.height / 2.0)
-}
-
-// Clicks or taps a place in the window, whatever is there.
-fn press_at(tab: BrowserTab, x: F64, y: F64, by_finger: Bool = false) {
-  front = css(if tab.count(css("dialog")) > 0 { "dialog" } else { "main" })
-  box = tab.bounding_box(front)
-  if by_finger {
-    tab.finger_down(front, x - box.x, y - box.y)
-    tab.finger_up()
-  } else {
-    tab.point_at(front, x - box.x, y - box.y)
-    tab.pointer_down()
-    tab.pointer_up()
   }
 }
 
@@ -114,8 +156,7 @@ test "a double click that closes a dialog makes no move, though the mouse slips"
 
   tab.resize(1440, 900)
   if button != "To the cloth" { tab.click("New cloth") }
-  (x, y) = middle_of(tab, button)
-  for slip in [0.0, 1.0] { press_at(tab, x + slip, y) }
+  make(tab, :two_clicks(right: 1.0, up: 0.0), Place { control: button })
   wait(1s)
   left = if button == "Cancel" { 1 } else { 8 }
   expect tab.count(css("dialog")) == 0
@@ -130,7 +171,9 @@ test "a double click that closes a dialog makes no move, though the mouse slips"
 
 test "wherever a double press closes a dialog, it leaves the page as a single one does" {
   set_time_limit(240s)
-  (menu, by_finger) = each(("New cloth", false), ("New cloth", true), ("How to play", false))
+  clicks = Gesture.two_clicks(right: 3.0, up: 0.0)
+  (menu, gesture) =
+    each(("New cloth", clicks), ("New cloth", :two_taps(right: 3.0)), ("How to play", clicks))
   tab = open_game(draft.at(:start))
   tab.resize(1920, 1080)
   covered: List<(Position, Text)> = [
@@ -144,17 +187,8 @@ test "wherever a double press closes a dialog, it leaves the page as a single on
   for (position, control) in covered {
     switch_to(tab, draft.at(position))
     shown = tab.texts(css(".bench, .caption"))
-    box = tab.bounding_box(css(control))
     tab.click(menu)
-    for slip in [0.0, 3.0] {
-      press_at(
-        tab,
-        box.x + box.width * 0.052 + slip,
-        box.y + box.height / 2.0,
-        by_finger: by_finger,
-      )
-    }
-
+    make(tab, gesture, Place { control: css(control), across: 0.052 })
     expect tab.count(css("dialog")) == 0 and saved(tab) == draft.at(position)
     expect tab.texts(css(".bench, .caption")) == shown
   }
@@ -162,17 +196,12 @@ test "wherever a double press closes a dialog, it leaves the page as a single on
 
 test "a double press for a round's last move doesn't press what the page scrolls under it" {
   set_time_limit(240s)
-  by_finger = each(false, true)
+  gesture = each<Gesture>(:two_clicks(right: 23.0, up: 0.0), :two_taps(right: 47.0))
   tab = open_phone(tug.at(:before_last_move(round: 1)), 375, 667)
   for name in ["A2", "E3", "B4", "A5"] {
     switch_to(tab, tug.at(:before_last_move(round: 1)))
     aim_from_top(tab, "Scrape", name, 667)
-    box = tab.bounding_box(css("#marks"))
-    (x, y) = place_in(tab, name)
-    for slip in [0.0, if by_finger { 47.0 } else { 23.0 }] {
-      press_at(tab, box.x + x + slip, box.y + y, by_finger: by_finger)
-    }
-
+    make(tab, gesture, on_patch(name))
     expect prompt(tab) == "Time for the turmeric bath"
   }
 }
@@ -203,24 +232,11 @@ test "a click is the rest of a double one only within 24 pixels and half a secon
   tab = open_game(tug.at(:start))
   tab.resize(1440, 900)
   tab.click("How to play")
-  (x, y) = middle_of(tab, "To the cloth")
+  (x, y) = Place { control: "To the cloth" }.in_window(tab)
   press_at(tab, x, y)
   wait(pause)
   press_at(tab, x + slip, y)
   expect saved(tab).steps.size == moves
-}
-
-test "on the cloth a third quick click makes no move, but a third quick tap presses the next stamp" {
-  by_finger = each(false, true)
-  tab = open_game(tug.at(:start))
-  if by_finger { tap_patch(tab, "E5") }
-  wait(1s)
-  for _ in 0..3 {
-    if by_finger { tap_patch(tab, "E5") } else { click_patch(tab, "E5") }
-  }
-
-  moves: List<Text> = if by_finger { ["Wax Flower E5", "Wax Leaf E5"] } else { ["Wax Flower E5"] }
-  expect saved(tab).steps == moves.map(line => step_of(line))
 }
 
 test "a key presses Dip straight after the tap that brought it" {
@@ -229,4 +245,92 @@ test "a key presses Dip straight after the tap that brought it" {
   tap_patch(tab, "E3")
   tab.press("enter")
   expect prompt(tab) == "In the turmeric bath…"
+}
+
+const draft_gestures: List<Gesture> = [
+  :double_click,
+  :two_taps(right: 0.0),
+  :hold("enter"),
+  :hold("space"),
+]
+
+test "a double click or a held key picks once, though the same side picks next" {
+  set_time_limit(120s)
+  tab = open_game(draft.at(:after_picks(1)))
+  make(tab, each(draft_gestures), Place { control: offer(:yellow) })
+  wait(1s)
+  expect saved(tab) == draft.at(:after_picks(2))
+}
+
+test "nor does it press what the last pick brings under it, wherever that color is" {
+  set_time_limit(240s)
+  (width, height) = each((320, 568), (1280, 800))
+  gesture = each(draft_gestures)
+  tab = open_game(draft.at(:start))
+  tab.resize(width, height)
+  for last in targets {
+    sample = plain.after_draft(targets.filter(color => color != last)[..4] + [last])
+    switch_to(tab, sample.at(:after_picks(4)))
+    make(tab, gesture, Place { control: offer(last) })
+    wait(1s)
+    expect saved(tab) == sample.at(:start_of_round(1))
+    expect tab.texts(css(".bench [aria-pressed=true]")) == ["Wax", "Flower"]
+    expect tab.attribute(css(".stamps button:last-child rect:first-child"), "y") == "-1.46"
+    expect tab.count(css(".confirm")) == 0
+  }
+}
+
+test "a double click or a held key on Play again or Hint picks nothing" {
+  set_time_limit(120s)
+  (position, button) = each((Position.boiled, "Play again"), (:start, "Hint"))
+  tab = open_game(draft.at(position))
+  make(tab, each(Gesture.double_click, :hold("enter"), :hold("space")), Place { control: button })
+  wait(1s)
+  expect saved(tab).steps.is_empty()
+}
+
+test "Space that's held down for a round's last move doesn't dip the cloth too" {
+  tab = open_game(plain.at(:before_last_move(round: 1)))
+  type_keys(tab, "h")
+  wait(1s)
+  hold(tab, "space", 1, () => {})
+  wait(3s)
+  expect is_at(tab, :before_bath(1)) and tab.is_enabled("Undo")
+  type_keys(tab, "space")
+  expect prompt(tab) == "In the turmeric bath…"
+}
+
+test "U takes back one move however long it's held, and another when it's pressed again" {
+  tab = open_game(drafted_tug.at(:before_last_move(round: 1)))
+  hold(tab, "u", 10, () => wait(200ms))
+  expect prompt(tab) == "Sun to move" and saved(tab) == drafted_tug.at(:in_round(1, moves_made: 6))
+  tab.press("u")
+  expect prompt(tab) == "Moon to move" and saved(tab) == drafted_tug.at(:in_round(1, moves_made: 5))
+}
+
+test "a held arrow key carries the stamp across the cloth" {
+  tab = open_game(plain.at(:start))
+  hold(tab, "right", 4, () => {})
+  expect tab.is_visible("Wax at I5")
+}
+
+test "whichever key is held, at any stage of a game, it changes the game once at most" {
+  set_time_limit(240s)
+  position = each<Position>(
+    :after_picks(3),
+    :in_round(1, moves_made: 3),
+    :before_last_move(round: 1),
+    :before_bath(1),
+    :before_boil,
+  )
+  tab = open_game(draft.at(position))
+  tab.set_reduced_motion(true)
+  for key in ["enter", "space", "left"].map(key => Text(key)) + commands.map(it => Text(it.keys)) {
+    switch_to(tab, draft.at(position))
+    tab.press("up")
+    var seen = Set.of([saved(tab).steps])
+    hold(tab, key, 2, () => _ = seen.add(saved(tab).steps))
+    seen.add(saved(tab).steps)
+    expect seen.size <= 2
+  }
 }

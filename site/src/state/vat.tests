@@ -1,5 +1,7 @@
-import test_tabs { css, open_tab, wait }
-import ../testing/gestures { click_patch, place_in }
+import test_tabs { open_tab, wait }
+import ../rules/helpers { at }
+import ../testing/eyes { eye_on }
+import ../testing/gestures { click_patch }
 import ../testing/samples { plain }
 import ../testing/tabs { is_at, open_game, prompt, saved }
 
@@ -7,15 +9,15 @@ with test_tabs
 
 test "the bath covers the cloth, takes no move meanwhile, and then drains away" {
   tab = open_game(plain.at(:before_bath(2)))
-  (x, y) = place_in(tab, "A1")
+  eye = eye_on(tab, "#marks")
   tab.click("Dip in madder")
   wait(1500ms)
-  liquid = tab.color_at(css("#marks"), x, y)
+  liquid = eye.pixel(at("A1"), 50, 50)
   expect prompt(tab) == "In the madder bath…" and liquid.a == 255 and liquid.r > liquid.b + 60
   click_patch(tab, "D2")
   wait(2s)
   expect is_at(tab, :start_of_round(3)) and prompt(tab) == "Pure to move"
-  expect tab.color_at(css("#marks"), x, y).a == 0
+  expect eye.pixel(at("A1"), 50, 50).a == 0
 }
 
 test "the computer waits for the cloth to come out" {

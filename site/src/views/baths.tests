@@ -1,8 +1,7 @@
 import test_tabs { css, wait }
 import ../rules/advice { fixed_advice }
-import ../rules/helpers { bath_orders }
-import ../testing/eyes { distance }
-import ../testing/gestures { place_in }
+import ../rules/helpers { at, bath_orders }
+import ../testing/eyes { distance, eye_on }
 import ../testing/samples { plain }
 import ../testing/tabs { open_game, prompt, switch_to }
 
@@ -26,8 +25,7 @@ test "the page announces each bath in the game's order, and dips the cloth in th
     tab.click("Dip in {dye.name}")
     wait(1300ms)
     expect prompt(tab) == "In the {dye.name} bath…"
-    (x, y) = place_in(tab, "A2")
-    liquid = tab.color_at(css("#marks"), x, y)
+    liquid = eye_on(tab, "#marks").pixel(at("A2"), 50, 50)
     expect baths.min_by(bath => distance(liquid, look_of(bath.color()).ground)) == dye
     wait(2s)
   }

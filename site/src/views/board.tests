@@ -2,7 +2,7 @@ import test_tabs { css }
 import ../paint/patterns { look_of }
 import ../rules/helpers { at }
 import ../testing/eyes { distance, eye_on, pinned_on }
-import ../testing/gestures { line_up, place_in }
+import ../testing/gestures { line_up }
 import ../testing/samples { plain }
 import ../testing/tabs { open_game }
 
@@ -23,12 +23,11 @@ test "a bead under the stamp has the color that the move would lead to" {
 }
 
 test "cloth that was under wax is crackled" {
-  tab = open_game(plain.at(:boiled))
-  (x, y) = place_in(tab, "F1", across: 0.1)
-  pixels_across = List.filled_by(200, i => F64(i))
-  expect pixels_across.any(
-    across => distance(tab.color_at(css("#cloth"), x + across, y), look_of(:cream).ground) > 220
-  )
+  eye = eye_on(open_game(plain.at(:boiled)), "#cloth")
+
+  // This line runs through F1, G1 and H1, which are cream.
+  line = List.filled_by(280, x => 10 + x)
+  expect line.any(x => distance(eye.pixel(at("F1"), x, 50), look_of(:cream).ground) > 220)
 }
 
 test "the stamps on the bench turn with the one in hand" {

@@ -1,60 +1,10 @@
 import test_tabs { BrowserTab, css, wait }
-import ../testing/gestures { line_up, place_in, point_at, tap_patch }
+import ../testing/gestures { point_at, tap_patch }
 import ../testing/positions { Position }
 import ../testing/samples { plain, step_of }
 import ../testing/tabs { open_game, saved }
 
 with test_tabs
-
-type Gesture = double_click(slip: F64) | double_tap | double_click_button | hold(key: Text)
-
-const repeated_presses: List<Gesture> = [
-  :double_click(0.0), :double_click(4.0), :double_click(16.0), :double_tap, :double_click_button,
-  :hold("enter"), :hold("space"),
-]
-
-// The mouse has already aimed the stamp at this patch.
-fn make(tab: BrowserTab, gesture: Gesture, name: Str) {
-  match gesture {
-    :double_click(slip) => {
-      (x, y) = place_in(tab, name)
-      for moved in [0.0, slip] {
-        if moved > 0.0 { tab.point_at(css("#marks"), x + moved, y - moved) }
-        tab.pointer_down()
-        tab.pointer_up()
-      }
-    }
-    :double_tap => for _ in 0..2 { tap_patch(tab, name) }
-    :double_click_button => {
-      tab.hover("Turn")
-      tap_patch(tab, name)
-      tab.double_click(css(".confirm"))
-    }
-    :hold(key) => {
-      tab.focus("The cloth")
-      tab.key_down(key)
-      for _ in 0..2 {
-        tab.key_repeat(key)
-
-        // The other hand may be moving the mouse meanwhile.
-        point_at(tab, "D4")
-      }
-
-      tab.key_up(key)
-    }
-  }
-}
-
-test "however the stamp is pressed, that takes one step, at the start of a round or its end" {
-  set_time_limit(120s)
-  position = each<Position>(:start, :before_last_move(round: 3))
-  line = plain.line_at(position)
-  tab = open_game(plain.at(position))
-  line_up(tab, line)
-  make(tab, each(repeated_presses), line.words().list()[2])
-  wait(3s)
-  expect saved(tab).steps == plain.at(position).steps + [step_of(line)]
-}
 
 type Device = mouse | finger | keyboard
 
