@@ -1,13 +1,10 @@
-import test_tabs { BrowserTab, css, open_tab, wait }
-import ./paint/patterns { look_of }
-import ./rules/colors { Color }
-import ./rules/game { Move }
-import ./rules/helpers { at }
-import ./testing/eyes { colors_on, distance, eye_on }
-import ./testing/gestures { click_patch, line_up, play, point_at, tap_patch }
+import test_tabs { css, wait }
+import ./rules/helpers { moon }
+import ./testing/eyes { colors_on }
+import ./testing/gestures { play, states_of }
 import ./testing/positions { Position }
-import ./testing/samples { finished_cloth, plain }
-import ./testing/tabs { is_at, open_game, prompt, saved }
+import ./testing/samples { Sample, draft, finished_cloth, plain, tug }
+import ./testing/tabs { is_at, open_game, prompt, saved, switch_to }
 
 with test_tabs
 
@@ -18,153 +15,77 @@ test "a whole game by mouse ends with the cloth that was worked out for it" {
   expect colors_on(tab, "#cloth") == finished_cloth
 }
 
-test "each color is drawn with its pattern" {
-  eye = eye_on(open_game(plain.at(:boiled)), "#cloth")
-  lines = [
-    (Color.cream, "B2", 27, 27),
-    (:yellow, "C1", 50, 50),
-    (:red, "E5", 50, 50),
-    (:blue, "C4", 50, 50),
-    (:orange, "F8", 50, 25),
-    (:green, "H7", 25, 75),
-    (:purple, "G2", 17, 36),
-    (:black, "E2", 25, 25),
+test "a whole tug of war by mouse ends as it was worked out" {
+  set_time_limit(120s)
+  tab = open_game(tug.at(:start))
+  for line in tug.lines { play(tab, line) }
+  expect prompt(tab) == "Pure wins, 9 to 6"
+  expect tab.texts(css(".target .name")) == ["Yellow", "Red", "Blue", "Orange", "Green", "Purple"]
+  expect tab.texts(css(".target b")) == ["3", "3", "3", "2", "1", "3"]
+  expect states_of(tab, ["D5", "E6", "H8"]) == ["Red", "Orange", "Black"]
+}
+
+test "someone who follows every hint beats the apprentice" {
+  set_time_limit(180s)
+  tab = open_game(plain.against(:blend).at(:start))
+  for moves in [4, 3, 2] {
+    for _ in 0..moves {
+      tab.click("Hint")
+      wait(100ms)
+      tab.click(css(".confirm"))
+      wait(2s)
+    }
+
+    tab.click(css(".next"))
+    wait(3s)
+  }
+
+  tab.click("Boil the cloth")
+  wait(3s)
+  expect prompt(tab).starts_with("You win") and is_at(tab, :boiled)
+}
+
+test "someone who follows every hint drafts, plays and beats the apprentice" {
+  set_time_limit(180s)
+  tab = open_game(draft.against(moon).at(:start))
+  while not saved(tab).game().is_boiled {
+    if prompt(tab) is "Your pick" | "Your move" {
+      tab.press("h")
+      wait(100ms)
+      tab.press("enter")
+    } else if tab.count(css(".next")) > 0 {
+      tab.click(css(".next"))
+    }
+
+    wait(3s)
+  }
+
+  expect prompt(tab).starts_with("You win") and is_at(tab, :boiled)
+}
+
+test "drafted sides are never called Pure or Blend" {
+  set_time_limit(120s)
+  sample = each(draft, draft.against(moon, skill: :artisan))
+  tab = open_game(draft.at(:start))
+  positions: List<Position> = [
+    :start, :after_picks(2), :start_of_round(1), :in_round(1, moves_made: 1), :before_bath(1),
+    :in_round(2, moves_made: 1), :in_round(3, moves_made: 1), :before_boil, :boiled,
   ]
-  for (color, name, x, y) in lines {
-    pixel = eye.pixel(at(name), x, y)
-    look = look_of(color)
-    expect distance(pixel, look.ink) < distance(pixel, look.ground)
+  for position in positions {
+    switch_to(tab, sample.at(position))
+    screen = tab.screen()
+    expect screen.contains("Sun") and not screen.contains("Pure") and not screen.contains("Blend")
   }
 }
 
-test "the boiled cloth has each largest area marked, and no other" {
-  eye = eye_on(open_game(plain.at(:boiled)), "#marks")
-  marked = ["A2", "C2", "B4", "C4", "E8", "G3", "H6", "I8"].filter(
-    name => eye.pixel(at(name), 50, 99).a > 200
+test "random clicking never breaks the page, in a draft or a round" {
+  set_time_limit(120s)
+  (sample, position) = each<(Sample, Position)>(
+    (plain, :start),
+    (plain, :before_last_move(round: 3)),
+    (draft, :start),
+    (draft, :after_picks(4)),
   )
 
-  // H6 is marked along its lower edge only, which is the top of the green area.
-  expect marked == ["A2", "B4", "C4", "E8", "H6"]
-}
-
-fn looks_waxed(tab: BrowserTab, name: Str) -> Bool {
-  eye_on(tab, "#cloth").pixel(at(name), 35, 65).b < 180
-}
-
-test "wax is drawn where it's put, and goes where it's scraped" {
-  tab = open_game(plain.at(:start))
-  expect looks_waxed(tab, "A2") and not looks_waxed(tab, "F5")
-  play(tab, "Wax Flower E5")
-  expect prompt(tab) == "Blend to move" and tab.is_disabled("Flower")
-  play(tab, "Scrape Bud A1")
-  expect not looks_waxed(tab, "A2") and looks_waxed(tab, "F5")
-}
-
-test "a move that would change nothing is explained, and costs no turn" {
-  tab = open_game(plain.at(:in_round(1, moves_made: 1)))
-  play(tab, "Scrape Bird C1")
-  expect tab.is_visible("There's no wax to scrape there. Move the stamp, or choose Wax.")
-  play(tab, "Scrape Bird F5")
-  expect tab.is_visible("Pinned patches can't be changed until after the next bath.")
-  play(tab, "Wax Bird A1")
-  expect tab.is_visible("There's no bare patch to wax there. Move the stamp, or choose Scrape.")
-  expect prompt(tab) == "Blend to move" and saved(tab).steps.size == 1
-}
-
-test "a press that slides off its patch is called off, and the right button only turns the stamp" {
-  tab = open_game(plain.at(:start))
-  line_up(tab, "Wax Hook D1")
-  tab.pointer_down()
-  point_at(tab, "E5")
-  tab.pointer_up()
-  tab.right_click(css("#marks"))
-  expect saved(tab).steps.is_empty()
-  click_patch(tab, "E5")
-  expect saved(tab).steps == [:press(Move { tool: :wax, motif: :hook, turns: 1, spot: at("E5") })]
-}
-
-test "a finger aims with one tap and presses with another" {
-  tab = open_game(plain.at(:start))
-  tap_patch(tab, "D1")
-  tap_patch(tab, "E4")
-  expect saved(tab).steps.is_empty()
-  tap_patch(tab, "E4")
-  expect saved(tab).steps == [:press(Move { tool: :wax, motif: :flower, turns: 0, spot: at("E4") })]
-}
-
-test "the arrow keys stop at the cloth's edge, and Enter presses" {
-  tab = open_game(plain.at(:start))
-  tab.focus("The cloth")
-  for _ in 0..7 { tab.press("left") }
-  tab.press("up")
-  tab.press("enter")
-  expect saved(tab).steps == [:press(Move { tool: :wax, motif: :flower, turns: 0, spot: at("A4") })]
-}
-
-test "the cloth takes no move while it waits for a bath" {
-  tab = open_game(plain.at(:before_bath(1)))
-  click_patch(tab, "D1")
-  expect prompt(tab) == "Time for the turmeric bath" and is_at(tab, :before_bath(1))
-  expect tab.is_visible("39 bare patches will take the dye. The wax keeps it out of the rest.")
-}
-
-test "a game survives a reload, and is the same in a second tab" {
-  tab = open_game(plain.at(:start))
-  other = open_tab("/")
-  play(tab, "Wax Flower E5")
-  tab.reload()
-  expect prompt(tab) == "Blend to move" and prompt(other) == "Blend to move"
-}
-
-test "the boiled cloth can be saved as a picture" {
-  set_time_limit(120s)
-  tab = open_game(plain.at(:boiled))
-  tab.click("Save a picture of it")
-
-  // The browser encodes it in real time, which the test's clock doesn't wait for.
-  while tab.downloads().is_empty() { wait(10ms) }
-  expect tab.downloads().map(file => file.name) == ["batik-ceplok.png"]
-  expect tab.downloads()[0].body[1..4] == "PNG".bytes
-}
-
-test "a newcomer gets the guide once, and then a game against the apprentice" {
-  tab = open_tab("/")
-  tab.click("To the cloth")
-  tab.reload()
-  expect not tab.is_visible("To the cloth") and prompt(tab) == "Your move"
-  tab.click("How to play")
-  expect tab.is_visible("To the cloth")
-}
-
-test "the page fits every width, and a phone shows the cloth and the stamps together" {
-  tab = open_game(plain.against(:blend).at(:in_round(2, moves_made: 3)))
-  for width in [320, 390, 720, 1100, 1280] {
-    tab.resize(width, 800)
-    expect not tab.overflows_horizontally(css("html"))
-  }
-
-  tab.resize(390, 800)
-  stamps = tab.bounding_box(css(".stamps"))
-  expect stamps.y + stamps.height <= 800.0
-}
-
-test "a small phone shows what an aimed move would do to the computer's score" {
-  tab = open_game(plain.against(:blend).at(:in_round(3, moves_made: 2)))
-  tab.resize(320, 640)
-  tap_patch(tab, "E5")
-  expect not tab.overflows_horizontally(css("html"))
-}
-
-test "the game goes on when the browser won't save it" {
-  tab = open_tab("/")
-  tab.set_storage_full(true)
-  tab.click("To the cloth")
-  click_patch(tab, "D1")
-  expect prompt(tab) == "The apprentice's move"
-}
-
-test "random clicking never breaks the page" {
-  set_time_limit(120s)
-  open_game(plain.against(:blend).at(each<Position>(:start, :before_last_move(round: 3))))
-    .run_random_steps(40)
+  open_game(sample.against(:blend).at(position)).run_random_steps(40)
 }

@@ -1,12 +1,23 @@
 import test_tabs { css }
 import ../rules/helpers { at, bath_orders }
-import ../testing/eyes { Eye, eye_on, patches_where, unshaded_on }
+import ../testing/eyes { Eye, distance, eye_on, patches_where, unshaded_on }
 import ../testing/gestures { line_up }
 import ../testing/numerals { number_on }
-import ../testing/samples { color_after, is_bare_for, lopsided, plain }
-import ../testing/tabs { open_game, saved }
+import ../testing/samples { color_after, is_bare_for, lopsided, one_of_each, plain }
+import ../testing/tabs { open_game, saved, switch_to }
+import ./patterns { look_of }
 
 with test_tabs
+
+test "the boiled cloth has each largest area marked, and no other" {
+  eye = eye_on(open_game(plain.at(:boiled)), "#marks")
+  marked = ["A2", "C2", "B4", "C4", "E8", "G3", "H6", "I8"].filter(
+    name => eye.pixel(at(name), 50, 99).a > 200
+  )
+
+  // H6 is marked along its lower edge only, which is the top of the green area.
+  expect marked == ["A2", "B4", "C4", "E8", "H6"]
+}
 
 // Every number in the middle of a patch, with that patch's color.
 fn badges(eye: Eye, picture: [Color]) -> List<Text> {
@@ -73,4 +84,27 @@ test "the stamp lights the patches that it would change, and dims the rest of it
   pixels = grid.spots.map(spot => eye.pixel(spot, 20, 80))
   expect patches_where(spot => pixels[spot].a > 50 and pixels[spot].r > 200) == ["E3", "D4"]
   expect patches_where(spot => pixels[spot].a > 50 and pixels[spot].r < 50) == ["D3", "F3"]
+}
+
+test "a bead under the stamp has the color that the move would lead to" {
+  tab = open_game(plain.at(:before_last_move(round: 3)))
+  line_up(tab, "Scrape Hook H7")
+  eye = eye_on(tab, "#marks")
+  expect distance(eye.pixel(at("H6"), 50, 39), look_of(:blue).ground) < 90
+  expect distance(eye.pixel(at("H7"), 34, 42), look_of(:green).ground) < 90
+}
+
+test "a bead has the color and the pattern of the target that its patch is heading for" {
+  set_time_limit(120s)
+  tab = open_game(plain.at(:before_bath(3)))
+  beads = eye_on(tab, "#marks", scale: 0.64)
+  for i in 1..=6 {
+    tab.click(css(".target", showing: Color.all[i].label))
+    expect beads.sees(at(one_of_each[i]), Color.all[i])
+  }
+
+  tab.click("Show all")
+  switch_to(tab, plain.at(:before_last_move(round: 3)))
+  line_up(tab, "Scrape Hook H7")
+  expect beads.sees(at("H6"), :blue) and beads.sees(at("H7"), :green)
 }

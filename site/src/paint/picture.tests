@@ -1,11 +1,11 @@
-import test_tabs { css }
+import test_tabs { BrowserTab }
 import ../rules/designs { Design }
 import ../rules/helpers { at, bath_orders }
-import ../testing/eyes { Eye, eye_on, patches_where, pinned_on, shaded_distance }
-import ../testing/gestures { line_up }
+import ../testing/eyes { Eye, distance, eye_on, patches_where, shaded_distance }
+import ../testing/gestures { play }
 import ../testing/positions { Position }
 import ../testing/samples { color_after, is_bare_for, one_of_each, plain }
-import ../testing/tabs { open_game, switch_to }
+import ../testing/tabs { open_game, prompt, switch_to }
 import ./patterns { Pattern, look_of }
 
 with test_tabs
@@ -33,6 +33,38 @@ test "an undyed cloth shows cream's pattern, and wax just where its design has i
   expect patches_where(spot => not eye.sees(spot, :cream, is_waxed: wax[spot])) == []
 }
 
+test "each color is drawn with its pattern" {
+  eye = eye_on(open_game(plain.at(:boiled)), "#cloth")
+  lines = [
+    (Color.cream, "B2", 27, 27),
+    (:yellow, "C1", 50, 50),
+    (:red, "E5", 50, 50),
+    (:blue, "C4", 50, 50),
+    (:orange, "F8", 50, 25),
+    (:green, "H7", 25, 75),
+    (:purple, "G2", 17, 36),
+    (:black, "E2", 25, 25),
+  ]
+  for (color, name, x, y) in lines {
+    pixel = eye.pixel(at(name), x, y)
+    look = look_of(color)
+    expect distance(pixel, look.ink) < distance(pixel, look.ground)
+  }
+}
+
+fn looks_waxed(tab: BrowserTab, name: Str) -> Bool {
+  eye_on(tab, "#cloth").pixel(at(name), 35, 65).b < 180
+}
+
+test "wax is drawn where it's put, and goes where it's scraped" {
+  tab = open_game(plain.at(:start))
+  expect looks_waxed(tab, "A2") and not looks_waxed(tab, "F5")
+  play(tab, "Wax Flower E5")
+  expect prompt(tab) == "Blend to move" and tab.is_disabled("Flower")
+  play(tab, "Scrape Bud A1")
+  expect not looks_waxed(tab, "A2") and looks_waxed(tab, "F5")
+}
+
 test "no color's pattern can be taken for another's" {
   set_time_limit(120s)
   eye = eye_on(open_game(plain.at(:before_boil)), "#cloth")
@@ -40,21 +72,6 @@ test "no color's pattern can be taken for another's" {
     expect Pattern.all.filter(pattern => eye.makes_out(pattern, at(name)))
       == [look_of(Color.all[i]).pattern]
   }
-}
-
-test "a bead has the color and the pattern of the target that its patch is heading for" {
-  set_time_limit(120s)
-  tab = open_game(plain.at(:before_bath(3)))
-  beads = eye_on(tab, "#marks", scale: 0.64)
-  for i in 1..=6 {
-    tab.click(css(".target", showing: Color.all[i].label))
-    expect beads.sees(at(one_of_each[i]), Color.all[i])
-  }
-
-  tab.click("Show all")
-  switch_to(tab, plain.at(:before_last_move(round: 3)))
-  line_up(tab, "Scrape Hook H7")
-  expect beads.sees(at("H6"), :blue) and beads.sees(at("H7"), :green)
 }
 
 test "the forecast shows every patch with its color and its pattern" {
@@ -95,10 +112,12 @@ test "the hem takes every bath, and its border shows their order once it's boile
   for i, dye in baths { expect ground_at(eye, 66 + 100 * i / 3, 32) == dye.color() }
 }
 
-test "the pins are in just the patches that this round has changed" {
-  set_time_limit(120s)
-  expect pinned_on(open_game(plain.at(:in_round(2, moves_made: 2))))
-    == ["E4", "D5", "E5", "F5", "E6", "H7", "I7", "H8"]
+test "cloth that was under wax is crackled" {
+  eye = eye_on(open_game(plain.at(:boiled)), "#cloth")
+
+  // This line runs through F1, G1 and H1, which are cream.
+  line = List.filled_by(280, x => 10 + x)
+  expect line.any(x => distance(eye.pixel(at("F1"), x, 50), look_of(:cream).ground) > 220)
 }
 
 // How much red, green and blue light some patches give back, along a line through each.

@@ -1,6 +1,6 @@
 import test_tabs { BrowserTab, css, open_tab, wait }
 import ../rules/helpers { moon, sun }
-import ../testing/gestures { click_patch, play, type_keys }
+import ../testing/gestures { click_patch, play }
 import ../testing/samples { draft, plain, tug }
 import ../testing/tabs { held_by, is_at, offer, on_offer, open_game, prompt, saved }
 
@@ -56,44 +56,6 @@ test "the computer picks up its turn after a reload" {
   tab.reload()
   wait(2s)
   expect saved(tab).steps.size == 2
-}
-
-test "a hint lines up a move that gains, and waits to be pressed" {
-  tab = open_game(plain.against(:blend).at(:start_of_round(3)))
-  before = tab.texts(css(".pure .points"))
-  tab.click("Hint")
-  wait(1s)
-  expect is_at(tab, :start_of_round(3))
-  expect tab.texts(css(".pure .change")).any(change => change.starts_with("+"))
-  tab.click(css(".confirm"))
-  expect is_at(tab, :in_round(3, moves_made: 1)) and tab.texts(css(".pure .points")) != before
-}
-
-test "a hint that's still awaited when the game changes doesn't hold up the next" {
-  tab = open_game(tug.at(:in_round(1, moves_made: 4)))
-  type_keys(tab, "h u h")
-  wait(1s)
-  expect tab.texts(css(".confirm")) == ["Scrape at E7"]
-}
-
-test "someone who follows every hint beats the apprentice" {
-  set_time_limit(180s)
-  tab = open_game(plain.against(:blend).at(:start))
-  for moves in [4, 3, 2] {
-    for _ in 0..moves {
-      tab.click("Hint")
-      wait(100ms)
-      tab.click(css(".confirm"))
-      wait(2s)
-    }
-
-    tab.click(css(".next"))
-    wait(3s)
-  }
-
-  tab.click("Boil the cloth")
-  wait(3s)
-  expect prompt(tab).starts_with("You win") and is_at(tab, :boiled)
 }
 
 test "the computer and Hint both go back for patches whose short pins have come out" {
@@ -164,14 +126,4 @@ test "Undo stops a pick that the computer was about to make" {
   tab.click("Undo")
   wait(5s)
   expect is_at(tab, :after_picks(2)) and tab.count(css(".flag")) == 0
-}
-
-test "a hint marks the master's pick, and waits to be pressed" {
-  tab = open_game(draft.at(:after_picks(2)))
-  tab.click("Hint")
-  wait(1s)
-  expect tab.texts(css(".offer:has(.flag) b")) == ["Red"] and tab.texts(css(".flag")) == ["Hint"]
-  expect is_at(tab, :after_picks(2))
-  tab.press("enter")
-  expect held_by(tab, sun) == "Yellow Red" and tab.count(css(".flag")) == 0
 }

@@ -6,6 +6,15 @@ import ../testing/tabs { is_at, open_game, prompt, saved }
 
 with test_tabs
 
+test "the arrow keys stop at the cloth's edge, and Enter presses" {
+  tab = open_game(plain.at(:start))
+  tab.focus("The cloth")
+  for _ in 0..7 { tab.press("left") }
+  tab.press("up")
+  tab.press("enter")
+  expect saved(tab).steps == [step_of("Wax Flower A4")]
+}
+
 test "a move can be made by keys alone, and Next passes over a used stamp" {
   start = plain.at(:in_round(1, moves_made: 5))
   tab = open_game(start)

@@ -1,11 +1,40 @@
 import json
-import test_tabs { css }
+import test_tabs { css, open_tab }
+import ../rules/colors { Color }
+import ../rules/helpers { moon }
 import ../testing/eyes { pinned_on }
-import ../testing/gestures { click_patch }
-import ../testing/samples { plain, tug }
-import ../testing/tabs { open_game, open_saved, prompt, saved, switch_to }
+import ../testing/gestures { click_patch, play }
+import ../testing/samples { draft, plain, tug }
+import ../testing/tabs { held_by, offer, on_offer, open_game, open_saved, prompt, saved, switch_to }
 
 with test_tabs
+
+test "a game survives a reload, and is the same in a second tab" {
+  tab = open_game(plain.at(:start))
+  other = open_tab("/")
+  play(tab, "Wax Flower E5")
+  tab.reload()
+  expect prompt(tab) == "Blend to move" and prompt(other) == "Blend to move"
+}
+
+test "the game goes on when the browser won't save it" {
+  tab = open_tab("/")
+  tab.set_storage_full(true)
+  tab.click("To the cloth")
+  click_patch(tab, "D1")
+  expect prompt(tab) == "The apprentice's move"
+}
+
+test "a draft is shared between tabs, and one that has fallen behind only catches up" {
+  tab = open_game(draft.at(:start))
+  other = open_tab("/")
+  tab.click(offer(:purple))
+  expect prompt(other) == "Sun to pick" and held_by(other, moon) == "Purple"
+  other.close()
+  switch_to(tab, draft.at(:after_picks(3)), is_heard: false)
+  tab.click(offer(:green))
+  expect saved(tab) == draft.at(:after_picks(3)) and on_offer(tab) == "Red Blue Green"
+}
 
 test "Undo in a tab that has fallen behind can't take back a bath" {
   tab = open_game(plain.at(:before_last_move(round: 1)))
@@ -46,6 +75,19 @@ test "a save that repeats a bath, or has a move off the cloth, gives way to a ne
   damaged = json.encode(plain.at(:in_round(2, moves_made: 3))).replace(good, bad)
   tab = open_saved(damaged)
   expect tab.texts(css(".baths b")) == ["Turmeric", "Madder", "Indigo", "Boil"]
+  expect prompt(tab) == "Your move" and tab.count(css(".beads .spent")) == 0
+}
+
+test "a damaged save opens without the picks that the rules refuse, and the draft goes on" {
+  damaged = plain.after_draft([:purple, :purple, :cream, :yellow, :black])
+  tab = open_game(damaged.at(:in_round(1, moves_made: 2)))
+  expect prompt(tab) == "Sun to pick" and on_offer(tab) == "Red Blue Orange Green"
+  for color in [Color.orange, :red, :blue] { tab.click(offer(color)) }
+  expect saved(tab).game() == draft.at(:start_of_round(1)).game()
+}
+
+test "a save whose pins are of no known kind gives way to a new game" {
+  tab = open_saved(json.encode(tug.at(:in_round(1, moves_made: 4))).replace("short", "bent"))
   expect prompt(tab) == "Your move" and tab.count(css(".beads .spent")) == 0
 }
 
@@ -91,9 +133,4 @@ test "a game that was saved before there were short pins has long ones" {
   expect pinned_on(tab) == ["E4", "D5", "E5", "F5", "E6"]
   tab.click("New cloth")
   expect tab.is_checked("Long pins")
-}
-
-test "a save whose pins are of no known kind gives way to a new game" {
-  tab = open_saved(json.encode(tug.at(:in_round(1, moves_made: 4))).replace("short", "bent"))
-  expect prompt(tab) == "Your move" and tab.count(css(".beads .spent")) == 0
 }

@@ -117,3 +117,11 @@ pub fn make(tab: BrowserTab, gesture: Gesture, place: Place) {
     }
   }
 }
+
+// What the card says of each patch that's pointed at.
+pub fn states_of(tab: BrowserTab, names: [Str]) -> List<Text> {
+  names.flat_map(name => {
+    point_at(tab, name)
+    tab.texts(css(".patch .state"))
+  })
+}

@@ -37,3 +37,10 @@ test "the beads show whose each move is, whichever side opens" {
   expect tab.count(css(".beads .pure:nth-child(even)")) == 9
   expect prompt(tab) == "Blend to move" and tab.texts(css(".moving h2")) == ["Blend"]
 }
+
+test "the beads count down the moves before each bath" {
+  tab = open_game(plain.at(:in_round(2, moves_made: 2)))
+  expect tab.texts(css(".baths [aria-current] b")) == ["Madder"]
+  expect tab.count(css(".beads i")) == 18 and tab.count(css(".beads .spent")) == 10
+  expect tab.attribute(css("[aria-current] .beads"), "aria-label") == "4 of 6 moves left"
+}

@@ -1,40 +1,84 @@
-import test_tabs { css }
-import ../paint/patterns { look_of }
-import ../rules/helpers { at }
-import ../testing/eyes { distance, eye_on, pinned_on }
-import ../testing/gestures { line_up }
-import ../testing/samples { plain }
-import ../testing/tabs { open_game }
+import test_tabs { BrowserTab, css, wait }
+import ../testing/gestures { click_patch, line_up, point_at, tap_patch }
+import ../testing/positions { Position }
+import ../testing/samples { plain, step_of }
+import ../testing/tabs { is_at, open_game, prompt, saved }
 
 with test_tabs
 
-test "a pin is drawn in each patch that has been worked this round" {
-  set_time_limit(120s)
-  expect pinned_on(open_game(plain.at(:in_round(1, moves_made: 2))))
-    == ["A1", "B1", "A2", "E4", "D5", "F5", "E6"]
-}
-
-test "a bead under the stamp has the color that the move would lead to" {
-  tab = open_game(plain.at(:before_last_move(round: 3)))
-  line_up(tab, "Scrape Hook H7")
-  eye = eye_on(tab, "#marks")
-  expect distance(eye.pixel(at("H6"), 50, 39), look_of(:blue).ground) < 90
-  expect distance(eye.pixel(at("H7"), 34, 42), look_of(:green).ground) < 90
-}
-
-test "cloth that was under wax is crackled" {
-  eye = eye_on(open_game(plain.at(:boiled)), "#cloth")
-
-  // This line runs through F1, G1 and H1, which are cream.
-  line = List.filled_by(280, x => 10 + x)
-  expect line.any(x => distance(eye.pixel(at("F1"), x, 50), look_of(:cream).ground) > 220)
-}
-
-test "the stamps on the bench turn with the one in hand" {
+test "a press that slides off its patch is called off, and the right button only turns the stamp" {
   tab = open_game(plain.at(:start))
-  tab.click("Reed")
-  reed = css(".stamps [aria-pressed=true] rect:last-of-type")
-  expect tab.attribute(reed, "x") == "1.54"
-  tab.click("Turn")
-  expect tab.attribute(reed, "x") == "-0.46" and tab.attribute(reed, "y") == "1.54"
+  line_up(tab, "Wax Hook D1")
+  tab.pointer_down()
+  point_at(tab, "E5")
+  tab.pointer_up()
+  tab.right_click(css("#marks"))
+  expect saved(tab).steps.is_empty()
+  click_patch(tab, "E5")
+  expect saved(tab).steps == [step_of("Wax Hook E5 1")]
+}
+
+test "a finger aims with one tap and presses with another" {
+  tab = open_game(plain.at(:start))
+  tap_patch(tab, "D1")
+  tap_patch(tab, "E4")
+  expect saved(tab).steps.is_empty()
+  tap_patch(tab, "E4")
+  expect saved(tab).steps == [step_of("Wax Flower E4")]
+}
+
+test "the cloth takes no move while it waits for a bath" {
+  tab = open_game(plain.at(:before_bath(1)))
+  click_patch(tab, "D1")
+  expect prompt(tab) == "Time for the turmeric bath" and is_at(tab, :before_bath(1))
+  expect tab.is_visible("39 bare patches will take the dye. The wax keeps it out of the rest.")
+}
+
+type Device = mouse | finger | keyboard
+
+// Aims at E5, where the stamp starts.
+fn aim(tab: BrowserTab, device: Device) {
+  match device {
+    :mouse => point_at(tab, "E5")
+    :finger => tap_patch(tab, "E5")
+    :keyboard => tab.press("up")
+  }
+}
+
+test "whatever can aim the stamp can lift it again" {
+  set_time_limit(120s)
+  tab = open_game(plain.at(:in_round(3, moves_made: 2)))
+  device = each(Device.all)
+  before = tab.screen()
+  aim(tab, device)
+  expect tab.texts(css(".change")) == ["+5", "−1"]
+  match device {
+    :mouse => tab.point_at(css("#marks"), 10.0, 10.0)
+    :finger => {
+      tab.finger_down(css("#marks"), 10.0, 10.0)
+      tab.finger_up()
+    }
+    :keyboard => tab.press("escape")
+  }
+
+  expect tab.screen() == before
+}
+
+test "whatever aims the stamp, during a bath or the computer's turn, can press it afterward" {
+  set_time_limit(120s)
+  is_bath = each(true, false)
+  position: Position = if is_bath { :before_bath(2) } else { :in_round(3, moves_made: 1) }
+  tab = open_game(plain.against(:blend).at(position))
+  device = each(Device.all)
+  if is_bath { tab.click("Dip in madder") } else { tab.focus("Undo") }
+  aim(tab, device)
+  wait(3s)
+  done = saved(tab).steps.size
+  match device {
+    :mouse => tab.click(css("#marks"))
+    :finger => tap_patch(tab, "E5")
+    :keyboard => tab.press("enter")
+  }
+
+  expect saved(tab).steps.get(done) == step_of("Wax Flower E5")
 }

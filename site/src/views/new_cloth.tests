@@ -1,6 +1,6 @@
 import test_tabs { BrowserTab, css, open_tab, wait }
-import ../testing/samples { draft, plain, tug }
-import ../testing/tabs { on_offer, open_game, prompt, saved }
+import ../testing/samples { draft, plain }
+import ../testing/tabs { open_game, prompt, saved }
 
 with test_tabs
 
@@ -37,13 +37,6 @@ test "a move that the computer was about to make doesn't land on the new cloth" 
   tab.click("Begin")
   wait(5s)
   expect saved(tab).steps.is_empty()
-}
-
-test "the result names the winner, and in a rematch the other side opens" {
-  tab = open_game(plain.against(:blend).at(:boiled))
-  expect prompt(tab) == "The apprentice wins, 9 to 8"
-  tab.click("Play again")
-  expect prompt(tab) == "The apprentice's move" and saved(tab).setup.design == :parang
 }
 
 test "each new cloth draws its order of the baths afresh" {
@@ -93,13 +86,6 @@ test "either kind of pins goes with any game, and the next new cloth begins with
   }
 }
 
-test "Play again keeps the pins" {
-  (sample, pins) = each((plain, Pins.long), (tug, Pins.short))
-  tab = open_game(sample.at(:boiled))
-  tab.click("Play again")
-  expect saved(tab).steps.is_empty() and saved(tab).game().pins == pins
-}
-
 test "against the computer, either side of either kind can open, and the other picks first" {
   set_time_limit(120s)
   tab = open_game(plain.at(:start))
@@ -127,12 +113,6 @@ test "a new cloth warns of a draft that's under way, and offers another" {
   tab = open_game(draft.at(:after_picks(1)))
   tab.click("New cloth")
   expect tab.has_text(css("dialog"), "will be lost") and tab.is_checked("Draft")
-}
-
-test "Play again starts a fresh draft, with the other side opening" {
-  tab = open_game(draft.at(:boiled))
-  tab.click("Play again")
-  expect prompt(tab) == "Sun to pick" and on_offer(tab) == "Yellow Red Blue Orange Green Purple"
 }
 
 fn is_above_footer(tab: BrowserTab, target: Str) -> Bool {

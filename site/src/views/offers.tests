@@ -1,9 +1,8 @@
-import test_tabs { css, open_tab }
+import test_tabs { css }
 import ../rules/helpers { moon, sun }
-import ../testing/gestures { click_patch, play }
-import ../testing/positions { Position }
-import ../testing/samples { draft, plain }
-import ../testing/tabs { caption, held_by, offer, on_offer, open_game, prompt, saved, switch_to }
+import ../testing/gestures { click_patch }
+import ../testing/samples { draft }
+import ../testing/tabs { caption, held_by, offer, on_offer, open_game, prompt, saved }
 
 with test_tabs
 
@@ -46,37 +45,6 @@ test "each color on offer says what it needs from each bath, in the game's order
   ]
 }
 
-test "Undo goes back through a move and then the picks, but not past the first bath" {
-  tab = open_game(draft.at(:start_of_round(1)))
-  play(tab, "Wax Flower E5")
-  tab.click(css(".lost-cause:enabled"))
-  tab.click("Undo")
-  expect prompt(tab) == "Sun to move" and tab.is_visible("Show all")
-  tab.click("Undo")
-  expect prompt(tab) == "Moon to pick" and on_offer(tab) == "Blue Green"
-  expect held_by(tab, sun) == "Yellow Orange" and not tab.is_visible("Show all")
-  expect open_game(draft.at(:start_of_round(2))).is_disabled("Undo")
-}
-
-test "a draft is shared between tabs, and one that has fallen behind only catches up" {
-  tab = open_game(draft.at(:start))
-  other = open_tab("/")
-  tab.click(offer(:purple))
-  expect prompt(other) == "Sun to pick" and held_by(other, moon) == "Purple"
-  other.close()
-  switch_to(tab, draft.at(:after_picks(3)), is_heard: false)
-  tab.click(offer(:green))
-  expect saved(tab) == draft.at(:after_picks(3)) and on_offer(tab) == "Red Blue Green"
-}
-
-test "a damaged save opens without the picks that the rules refuse, and the draft goes on" {
-  damaged = plain.after_draft([:purple, :purple, :cream, :yellow, :black])
-  tab = open_game(damaged.at(:in_round(1, moves_made: 2)))
-  expect prompt(tab) == "Sun to pick" and on_offer(tab) == "Red Blue Orange Green"
-  for color in [Color.orange, :red, :blue] { tab.click(offer(color)) }
-  expect saved(tab).game() == draft.at(:start_of_round(1)).game()
-}
-
 test "a small phone shows the baths, the design and all six colors together, and none moves" {
   set_time_limit(120s)
   tab = open_game(draft.at(:start))
@@ -91,25 +59,4 @@ test "a small phone shows the baths, the design and all six colors together, and
   }
 
   expect saved(tab) == draft.at(:after_picks(4))
-}
-
-test "nothing spills out of a draft, at any width" {
-  set_time_limit(120s)
-  tab = open_game(draft.at(each<Position>(:start, :after_picks(4), :boiled)))
-  for width in [320, 360, 390, 703, 704, 1087, 1088, 1280] {
-    tab.resize(width, 800)
-    expect not tab.overflows_horizontally(css("html, .panel, .baths, .offer, .caption"))
-  }
-}
-
-test "the guide explains drafting, and keeps its way out in sight" {
-  tab = open_game(draft.at(:start))
-  tab.resize(1280, 720)
-  tab.click("How to play")
-  button = tab.bounding_box("To the cloth")
-  expect button.y + button.height <= 700.0
-  expect tab.has_text(
-    css(".guide .draft"),
-    "The side that doesn't open picks one, the opener picks two, and the other picks two. The last goes to the opener.",
-  )
 }

@@ -58,6 +58,17 @@ test "during a draft the directions name the first bath, and after it they say n
   expect tab.texts(css(".plans li"))[0] == "Yellow: scrape now, wax before madder"
 }
 
+test "after a draft the directions are for the mover's own colors" {
+  tab = open_game(draft.at(:in_round(1, moves_made: 1)))
+  point_at(tab, "E4")
+  expect tab.texts(css(".plans li")) == [
+    "Red: scrape before madder, wax before indigo",
+    "Blue: scrape before indigo",
+    "Purple: scrape before madder",
+    "None of Sun's colors can be reached here.",
+  ]
+}
+
 test "scraping leaves the dye in, and a patch is given up only when it's lost" {
   tab = open_game(plain.at(:before_bath(3)))
   point_at(tab, "H7")

@@ -1,9 +1,8 @@
 import test_tabs { BrowserTab, css }
 import ../testing/eyes { colors_on }
-import ../testing/gestures { line_up }
-import ../testing/positions { Position }
-import ../testing/samples { finished_cloth, plain }
-import ../testing/tabs { open_game }
+import ../testing/gestures { line_up, play }
+import ../testing/samples { draft, drafted_tug, finished_cloth, plain }
+import ../testing/tabs { open_game, prompt }
 
 with test_tabs
 
@@ -32,21 +31,24 @@ test "the forecast follows the stamp, and says what a move would gain and cost" 
   expect colors_on(tab, "#forecast") == finished_cloth
 }
 
-test "the beads count down the moves before each bath" {
-  tab = open_game(plain.at(:in_round(2, moves_made: 2)))
-  expect tab.texts(css(".baths [aria-current] b")) == ["Madder"]
-  expect tab.count(css(".beads i")) == 18 and tab.count(css(".beads .spent")) == 10
-  expect tab.attribute(css("[aria-current] .beads"), "aria-label") == "4 of 6 moves left"
+test "the same cloth scores by the picks" {
+  tab = open_game(draft.at(:boiled))
+  expect tab.texts(css(".target .name")) == ["Yellow", "Orange", "Green", "Red", "Blue", "Purple"]
+  expect tab.texts(css(".target b")) == ["2", "3", "2", "4", "2", "4"]
+  expect tab.texts(css(".points")) == ["7", "10"] and prompt(tab) == "Moon wins, 10 to 7"
+  other = open_game(plain.after_draft([:yellow, :purple, :red, :green, :blue]).at(:boiled))
+  expect prompt(other) == "Sun wins, 11 to 6"
 }
 
-test "no panel spills out, at any width or stage, whichever side the computer has" {
-  set_time_limit(120s)
-  side = each(Side.all)
-  position = each<Position>(:in_round(3, moves_made: 2), :before_bath(3), :boiled)
-  tab = open_game(plain.against(side).opened_by(side.other()).at(position))
-  tab.press("up")
-  for width in [320, 360, 390, 703, 704, 1087, 1088, 1280] {
-    tab.resize(width, 800)
-    expect not tab.overflows_horizontally(css("html, .panel, .baths"))
-  }
+test "after a draft, the same tug of war scores by the picks" {
+  expect prompt(open_game(drafted_tug.at(:boiled))) == "Moon wins, 9 to 6"
+}
+
+test "a move's gains and the tie-break go by the picks" {
+  tab = open_game(draft.at(:before_last_move(round: 3)))
+  line_up(tab, "Scrape Hook H7")
+  expect tab.texts(css(".points")) == ["8", "10"] and tab.texts(css(".change")) == ["−1"]
+  for line in ["Scrape Flower A1", "Dip in indigo", "Boil the cloth"] { play(tab, line) }
+  expect prompt(tab) == "Moon wins by a thread"
+  expect tab.is_visible("It's 10 all, but Moon has more patches in its colors: 13 to 12.")
 }

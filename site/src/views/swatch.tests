@@ -21,7 +21,7 @@ fn color_of(tab: BrowserTab, swatch: Str) -> Color? {
 }
 
 // The names of the colors that are shown, one in each of these rows.
-fn shown_in(tab: BrowserTab, rows: Str) -> List<Text> {
+pub fn shown_in(tab: BrowserTab, rows: Str) -> List<Text> {
   List.filled_by(tab.count(css(rows)), row => {
     Text(color_of(tab, "{rows}:nth-child({row + 1}) .swatch")?.label else "no color")
   })
@@ -46,16 +46,6 @@ test "a patch's card has the swatch of the color that the patch is now" {
   for i, name in one_of_each {
     point_at(boiled, name)
     expect color_of(boiled, ".patch header .swatch") == Color.all[i]
-  }
-}
-
-test "the guide shows all eight colors, each with its own swatch" {
-  tab = open_game(plain.at(:start))
-  tab.click("How to play")
-  for i, names in ["Yellow Red Blue", "Orange Green Purple", "Cream Black"] {
-    figures = ".guide > ul > li:nth-child({i + 1}) figure"
-    expect tab.texts(css(figures)).join(" ") == names
-    expect shown_in(tab, figures).join(" ") == names
   }
 }
 

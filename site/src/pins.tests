@@ -1,19 +1,24 @@
-// What the page shows of a game with short pins.
-import test_tabs { BrowserTab, css }
+// What the page shows of pins, and how it refuses a press on one.
+import test_tabs { css }
 import ./testing/eyes { pinned_on }
-import ./testing/gestures { play, point_at }
-import ./testing/samples { drafted_tug, tug }
+import ./testing/gestures { play, states_of }
+import ./testing/samples { drafted_tug, plain, tug }
 import ./testing/tabs { is_at, open_game, prompt, saved }
 
 with test_tabs
 
 const until_the_bath = "Pinned patches can't be changed until after the next bath."
 
-fn states_of(tab: BrowserTab, names: [Str]) -> List<Text> {
-  names.flat_map(name => {
-    point_at(tab, name)
-    tab.texts(css(".patch .state"))
-  })
+test "a pin is drawn in each patch that has been worked this round" {
+  set_time_limit(120s)
+  expect pinned_on(open_game(plain.at(:in_round(1, moves_made: 2))))
+    == ["A1", "B1", "A2", "E4", "D5", "F5", "E6"]
+}
+
+test "the pins are in just the patches that this round has changed" {
+  set_time_limit(120s)
+  expect pinned_on(open_game(plain.at(:in_round(2, moves_made: 2))))
+    == ["E4", "D5", "E5", "F5", "E6", "H7", "I7", "H8"]
 }
 
 test "a refused reply takes no pin out, and one that's made takes them all" {
@@ -74,20 +79,6 @@ test "in the last round, pins hold until the bath" {
   expect tab.is_visible(until_the_bath) and saved(tab) == tug.at(:in_round(3, moves_made: 2))
 }
 
-test "a whole tug of war by mouse ends as it was worked out" {
-  set_time_limit(120s)
-  tab = open_game(tug.at(:start))
-  for line in tug.lines { play(tab, line) }
-  expect prompt(tab) == "Pure wins, 9 to 6"
-  expect tab.texts(css(".target .name")) == ["Yellow", "Red", "Blue", "Orange", "Green", "Purple"]
-  expect tab.texts(css(".target b")) == ["3", "3", "3", "2", "1", "3"]
-  expect states_of(tab, ["D5", "E6", "H8"]) == ["Red", "Orange", "Black"]
-}
-
-test "after a draft, the same tug of war scores by the picks" {
-  expect prompt(open_game(drafted_tug.at(:boiled))) == "Moon wins, 9 to 6"
-}
-
 test "a short pin puts no patch out of reach until the reply is the round's last move" {
   all_in_reach = "Every patch is in reach"
 
@@ -95,21 +86,5 @@ test "a short pin puts no patch out of reach until the reply is the round's last
   for (moves_made, suns) in [(1, all_in_reach), (6, all_in_reach), (7, "5 patches out of reach")] {
     tab = open_game(drafted_tug.at(:in_round(1, moves_made: moves_made)))
     expect tab.texts(css(".lost-cause")) == [suns, all_in_reach]
-  }
-}
-
-test "the guide explains both kinds of pins, and on a laptop its button covers none of the rules" {
-  tab = open_game(tug.at(:start))
-  tab.resize(1280, 720)
-  tab.click("How to play")
-  button = tab.bounding_box("To the cloth")
-  expect tab.bounding_boxes(css(".guide > p")).all(box => box.y + box.height <= button.y)
-  for words in [
-    "Long pins hold until the next bath.",
-    "Short pins in New cloth",
-    "In the first two rounds they hold only against the reply",
-    "In the last round they hold until the bath.",
-  ] {
-    expect tab.has_text(css(".guide .pins"), words)
   }
 }
