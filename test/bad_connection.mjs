@@ -3,11 +3,11 @@
 import assert from "node:assert/strict"
 import { setTimeout as sleep } from "node:timers/promises"
 import { serveFile, withTab } from "./helpers/chromium.mjs"
-import { tugged } from "./helpers/games.mjs"
+import { tugAt } from "./helpers/games.mjs"
 
 const hint = ".extras > :nth-child(2)"
 
-const savedSteps = tab => tab.run(() => JSON.parse(localStorage.game).steps)
+const beforeFourthMove = tugAt({ round: 1, movesMade: 3 })
 
 // The server leaves each request unanswered until the steps are over, and then answers them all.
 async function whileStalled(tab, steps) {
@@ -24,17 +24,17 @@ async function apprenticeReplies(tab) {
   await tab.open({})
   await whileStalled(tab, async () => {
     await tab.click("#marks")
-    await tab.within(10, "the apprentice moves", async () => (await savedSteps(tab)).length > 1)
+    await tab.within(10, "the apprentice moves", async () => (await tab.savedSteps()).length > 1)
   })
 
   const news = "Last move: the apprentice scraped 5 patches with the boat at H5."
   assert.equal(await tab.text(".caption"), news)
   assert.equal(await tab.text(".bench h2"), "Your move")
-  assert.equal((await savedSteps(tab)).length, 2)
+  assert.equal((await tab.savedSteps()).length, 2)
 }
 
 async function hintAnswers(tab) {
-  await tab.open(tugged(3))
+  await tab.open(beforeFourthMove)
   await whileStalled(tab, async () => {
     await tab.click(hint)
     await tab.within(10, "a hint is lined up", () => tab.text(".confirm"))
@@ -42,7 +42,7 @@ async function hintAnswers(tab) {
 
   assert.equal(await tab.text(".confirm"), "Scrape at E7")
   assert.equal(await tab.text(".stamps [aria-pressed=true]"), "Boat")
-  assert.deepEqual(await savedSteps(tab), tugged(3).steps)
+  assert.deepEqual(await tab.savedSteps(), beforeFourthMove.steps)
 }
 
 const script = { "content-type": "text/javascript" }
@@ -60,7 +60,8 @@ const faults = {
 async function moveOf(tab, thinker, fault) {
   const isHint = thinker === "Hint"
   tab.answer = serveFile
-  await tab.open(isHint ? tugged(3) : tugged(2, { computer: { side: "blend", skill: thinker } }))
+  const computer = { side: "blend", skill: thinker }
+  await tab.open(isHint ? beforeFourthMove : tugAt({ round: 1, movesMade: 2 }, { computer }))
   if (fault) tab.answer = faults[fault]
   const what = `${thinker} answers when the server ${fault ?? "works"}`
   await tab.click(isHint ? hint : "#marks")
@@ -69,8 +70,8 @@ async function moveOf(tab, thinker, fault) {
     await tab.click(".confirm")
   }
 
-  await tab.within(10, what, async () => (await savedSteps(tab)).length > 3)
-  return (await savedSteps(tab)).slice(3)
+  await tab.within(10, what, async () => (await tab.savedSteps()).length > 3)
+  return (await tab.savedSteps()).slice(3)
 }
 
 // Hint is the quickest, so it meets every fault.

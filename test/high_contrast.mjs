@@ -2,7 +2,7 @@
 // With forced colors, dark or light, the page's marks are read from a picture of the window.
 import assert from "node:assert/strict"
 import { withTab } from "./helpers/chromium.mjs"
-import { tugged } from "./helpers/games.mjs"
+import { tugAt } from "./helpers/games.mjs"
 
 // For each match, the brightness of its pixels, row by row, from 0 to 255. Nothing has the focus,
 // whose ring could pass for a mark.
@@ -36,7 +36,7 @@ async function inkIn(tab, theme, selector) {
 }
 
 async function beadsAndChoicesShow(tab, theme) {
-  await tab.open(tugged(11))
+  await tab.open(tugAt({ round: 2, movesMade: 2 }))
 
   // Pure's circle fills most of its box, and Blend's diamond half.
   const beads = (await inkIn(tab, theme, ".beads i")).map(ink => (ink > 0.65 ? "P" : ink > 0.35 ? "B" : "."))
@@ -90,7 +90,7 @@ await withTab(async tab => {
     await beadsAndChoicesShow(tab, theme)
     await everyStateShows(tab, "dialog")
     for (const lens of [".target", ".lost-cause:enabled"]) {
-      await tab.open(tugged(17))
+      await tab.open(tugAt({ round: 3, movesMade: 1 }))
       await tab.click(lens)
       await everyStateShows(tab, "main")
     }

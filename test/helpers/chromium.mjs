@@ -1,5 +1,5 @@
-// Serves the built site and drives Chromium, for what page tests can't have: forced colors and
-// real workers.
+// Serves the built site and drives Chromium, for what page tests can't have: forced colors,
+// real workers and triple clicks.
 import assert from "node:assert/strict"
 import { spawn } from "node:child_process"
 import { once } from "node:events"
@@ -99,8 +99,12 @@ class Tab {
     return this.run(selector => document.querySelector(selector)?.textContent, selector)
   }
 
-  // Clicks the middle of the first match.
-  async click(selector) {
+  savedSteps() {
+    return this.run(() => JSON.parse(localStorage.game).steps)
+  }
+
+  // Clicks the middle of the first match, so many times in a row.
+  async click(selector, times = 1) {
     const { x, y, width, height } = await this.run(
       selector => document.querySelector(selector).getBoundingClientRect().toJSON(),
       selector,
@@ -108,8 +112,10 @@ class Tab {
 
     const place = { x: x + width / 2, y: y + height / 2 }
     await this.send("Input.dispatchMouseEvent", { type: "mouseMoved", ...place })
-    for (const type of ["mousePressed", "mouseReleased"]) {
-      await this.send("Input.dispatchMouseEvent", { type, ...place, button: "left", clickCount: 1 })
+    for (let clickCount = 1; clickCount <= times; clickCount++) {
+      for (const type of ["mousePressed", "mouseReleased"]) {
+        await this.send("Input.dispatchMouseEvent", { type, ...place, button: "left", clickCount })
+      }
     }
   }
 

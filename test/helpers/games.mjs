@@ -11,8 +11,9 @@ function stepOf(line) {
   return { press: { tool, motif, turns: 0, spot: (row - 1) * 9 + "ABCDEFGHI".indexOf(column) } }
 }
 
-// A saved game with so many of those steps taken, by two friends unless `setup` says otherwise.
-export function tugged(steps, setup = {}) {
+// That game, saved after so many moves of a round. Two friends play, unless `setup` says otherwise.
+export function tugAt({ round, movesMade }, setup = {}) {
+  const steps = [0, 9, 16][round - 1] + movesMade
   return {
     setup: { pins: "short", computer: null, ...setup },
     steps: tugOfWar.slice(0, steps).map(stepOf),

@@ -1,7 +1,7 @@
-import test_tabs { wait }
+import test_tabs { css, wait }
 import ../testing/eyes { colors_on }
 import ../testing/gestures { type_keys }
-import ../testing/samples { plain, step_of }
+import ../testing/samples { plain, step_of, tug }
 import ../testing/tabs { is_at, open_game, prompt, saved }
 
 with test_tabs
@@ -15,6 +15,16 @@ test "the arrow keys stop at the cloth's edge, and Enter presses" {
   expect saved(tab).steps == [step_of("Wax Flower A4")]
 }
 
+test "the first arrow key brings out the stamp, and one with Ctrl doesn't move it" {
+  tab = open_game(tug.at(:start))
+  for (key, offered) in [
+    ("right", "Wax at E5"), ("ctrl+right", "Wax at E5"), ("right", "Wax at F5"),
+  ] {
+    tab.press(key)
+    expect tab.texts(css(".confirm")) == [offered]
+  }
+}
+
 test "a move can be made by keys alone, and Next passes over a used stamp" {
   start = plain.at(:in_round(1, moves_made: 5))
   tab = open_game(start)
@@ -22,6 +32,13 @@ test "a move can be made by keys alone, and Next passes over a used stamp" {
   expect saved(tab).steps == start.steps + [step_of("Scrape Hook E2 1")]
   type_keys(tab, "u")
   expect saved(tab) == start
+}
+
+test "Next goes round from the last stamp to the first that's unused" {
+  tab = open_game(tug.at(:in_round(1, moves_made: 1)))
+  tab.click("Bird")
+  tab.press("n")
+  expect tab.texts(css(".stamps [aria-pressed=true]")) == ["Leaf"]
 }
 
 test "Enter presses a hint, dips the cloth, and presses again in the next round" {

@@ -2,13 +2,14 @@
 import test_tabs { BrowserTab, becomes_true, css, open_tab, wait }
 import ../rules/colors { targets }
 import ../rules/grid
+import ../rules/helpers { at }
 import ../testing/gestures {
   Gesture, Place, click_patch, hold, line_up, make, on_patch, point_at, press_at, tap_patch,
   type_keys,
 }
 import ../testing/positions { Position }
 import ../testing/samples { draft, drafted_tug, plain, step_of, tug }
-import ../testing/tabs { is_at, offer, open_game, prompt, saved, switch_to }
+import ../testing/tabs { caption, is_at, offer, open_game, prompt, saved, switch_to }
 import ./keys { commands }
 
 with test_tabs
@@ -67,6 +68,19 @@ test "on the cloth a third quick click makes no move, but a third quick tap pres
 
   moves: List<Text> = if by_finger { ["Wax Flower E5", "Wax Leaf E5"] } else { ["Wax Flower E5"] }
   expect saved(tab).steps == moves.map(line => step_of(line))
+}
+
+test "after a move, a mouse that has barely moved only aims with its next click, however late" {
+  tab = open_game(tug.at(:start))
+  click_patch(tab, "E5")
+  (x, y) = on_patch("E5").in_window(tab)
+  wait(1s)
+  press_at(tab, x + 3.0, y)
+  expect saved(tab) == tug.at(:in_round(1, moves_made: 1)) and tab.is_visible("Wax at E5")
+  wait(1s)
+  press_at(tab, x + 3.0, y)
+  expect saved(tab).latest_change() == [at("F4")]
+  expect caption(tab) == "Last move: Blend waxed 1 patch with the leaf at E5."
 }
 
 fn open_phone(history: History, width: Int, height: Int) -> BrowserTab {
@@ -260,6 +274,13 @@ test "a double click or a held key picks once, though the same side picks next" 
   make(tab, each(draft_gestures), Place { control: offer(:yellow) })
   wait(1s)
   expect saved(tab) == draft.at(:after_picks(2))
+}
+
+test "a double click on a color only catches up, in a tab that has fallen behind" {
+  tab = open_game(draft.at(:start))
+  switch_to(tab, draft.at(:after_picks(1)), is_heard: false)
+  make(tab, :double_click, Place { control: offer(:yellow) })
+  expect saved(tab) == draft.at(:after_picks(1)) and prompt(tab) == "Sun to pick"
 }
 
 test "nor does it press what the last pick brings under it, wherever that color is" {

@@ -2,8 +2,8 @@ import test_tabs { BrowserTab, css }
 import ../rules/helpers { at }
 import ../testing/eyes { eye_on, unshaded_on }
 import ../testing/gestures { play }
-import ../testing/samples { draft, plain }
-import ../testing/tabs { caption, open_game }
+import ../testing/samples { draft, plain, tug }
+import ../testing/tabs { caption, open_game, prompt }
 
 with test_tabs
 
@@ -16,6 +16,17 @@ test "choosing a color shades the patches that can't reach it, until it's chosen
   expect is_shaded(tab, "B1") and not is_shaded(tab, "A1")
   tab.click(css(".target", showing: "Green"))
   expect not is_shaded(tab, "B1")
+}
+
+test "after the last bath a lens shows what ended in its color, and the boil puts it away" {
+  set_time_limit(120s)
+  tab = open_game(tug.at(:before_boil))
+  tab.click(css(".target", showing: "Red"))
+  expect caption(tab) == "4 patches ended red." and tab.is_visible("Show all")
+  expect unshaded_on(tab) == ["D5", "E5", "F5", "H6"]
+  play(tab, "Boil the cloth")
+  expect unshaded_on(tab).size == 81 and not tab.is_visible("Show all")
+  expect prompt(tab) == "Pure wins, 9 to 6"
 }
 
 test "the computer's card counts what it has given up, and shows where" {

@@ -1,6 +1,8 @@
+import random
 import test_tabs { css, wait }
 import ../rules/game { Pins }
-import ../rules/helpers { sun }
+import ../rules/helpers { random_step, sun }
+import ../rules/history { History, Setup }
 import ../testing/gestures { play }
 import ../testing/samples { draft, plain, tug }
 import ../testing/tabs { held_by, on_offer, open_game, prompt, saved }
@@ -30,6 +32,30 @@ test "the result names the winner, and in a rematch the other side opens" {
   expect prompt(tab) == "The apprentice wins, 9 to 8"
   tab.click("Play again")
   expect prompt(tab) == "The apprentice's move" and saved(tab).setup.design == :parang
+}
+
+test "a draw says that the patches are level too" {
+  set_time_limit(120s)
+  tab = open_game(tug.at(:in_round(3, moves_made: 2)))
+  for line in ["Scrape Leaf F2", "Wax Reed G6", "Dip in indigo", "Boil the cloth"] {
+    play(tab, line)
+  }
+
+  expect tab.texts(css(".target b")) == ["2", "3", "3", "2", "3", "3"]
+  expect prompt(tab) == "A draw, 8 all"
+  expect tab.is_visible("Both sides have the same number of patches in their colors, too.")
+}
+
+test "after the last design, Play again goes round to the first" {
+  var finished = History { setup: Setup { ..tug.setup, design: :poleng } }, rng = random.new(1)
+  while not finished.game().is_boiled {
+    finished.steps.push(random_step(finished.game(), edit rng, _ => true))
+  }
+
+  tab = open_game(finished)
+  tab.click("Play again")
+  expect saved(tab).setup.design == :ceplok and saved(tab).setup.pins == :short
+  expect prompt(tab) == "Blend to move"
 }
 
 test "Play again keeps the pins" {

@@ -1,7 +1,7 @@
 import test_tabs { BrowserTab, css, wait }
 import ../testing/gestures { click_patch, line_up, point_at, tap_patch }
 import ../testing/positions { Position }
-import ../testing/samples { plain, step_of }
+import ../testing/samples { plain, step_of, tug }
 import ../testing/tabs { is_at, open_game, prompt, saved }
 
 with test_tabs
@@ -16,6 +16,16 @@ test "a press that slides off its patch is called off, and the right button only
   expect saved(tab).steps.is_empty()
   click_patch(tab, "E5")
   expect saved(tab).steps == [step_of("Wax Hook E5 1")]
+}
+
+test "a click with Ctrl held makes no move" {
+  tab = open_game(tug.at(:start))
+  tab.key_down("ctrl")
+  click_patch(tab, "E5")
+  tab.key_up("ctrl")
+  expect saved(tab).steps.is_empty()
+  click_patch(tab, "E5")
+  expect saved(tab) == tug.at(:in_round(1, moves_made: 1))
 }
 
 test "a finger aims with one tap and presses with another" {
