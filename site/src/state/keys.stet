@@ -3,6 +3,7 @@ import widgets/shortcuts { Command }
 import ./hand
 import ./picking
 import ./session
+import ./stray_presses
 import ./vat
 
 pub type Action = wax | scrape | next_stamp | turn | lift | hint | undo
@@ -26,8 +27,7 @@ pub fn press(event: KeyEvent) {
     if session.phase is :picking(_) { picking.nudge(right, down) } else { hand.nudge(right, down) }
     focus_cloth()
   } else if @listener.press(event, commands) is some(action) {
-    // There's no redo, so a held key undoes only once.
-    if not (action == :undo and event.repeat) { run(action) }
+    if not (action == :undo and stray_presses.is_held(event)) { run(action) }
     focus_cloth()
   }
 }

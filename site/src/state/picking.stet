@@ -42,9 +42,3 @@ pub fn nudge(right: Int, down: Int) {
     Window.focus(id_of(next))
   }
 }
-
-// The first half of a double click may have been on what was here before, such as "Play again".
-pub fn click(color: Color, event: PointerEvent) {
-  if event.click_count > 1 or session.picker is none { return }
-  session.take_step(:pick(color))
-}

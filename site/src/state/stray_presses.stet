@@ -1,6 +1,12 @@
-// Keeps a press, single or double, from reaching anything but the control that it was aimed at. The
-// page can change under the pointer meanwhile: a dialog closes, the last pick brings out the
-// stamps, or a round's last move scrolls Dip under a finger before that tap's click is sent.
+// One tap, click, double click or held key changes the game once at most, and only through the
+// thing that it was aimed at. Every guard for that is here.
+//
+// `listen` guards the whole page. It drops the rest of a press if another control has come under
+// the pointer, as when a dialog closes, or a round's last move scrolls Dip under a finger before
+// that tap's click is sent. Stet itself lets a held Enter or Space press a button only once.
+//
+// That leaves the controls that stay under the pointer, and keys that the page handles or that
+// outlast a move of the focus. Those controls ask the functions below, each of which says why.
 import browser
 import ../paint/outline { Point }
 import ../rules/history { History }
@@ -11,10 +17,14 @@ const double_click_pixels = 24.0
 const double_tap_pixels = 48.0
 const double_press_time = 500ms
 
+// A mouse that's this near to its last click on the cloth hasn't been moved on purpose.
+const tremor_pixels = 8.0
+
 // Where in the window a press began, with the control that was there and the game as it was then.
 data Aim { place: Point, control: Element?, history: History }
 
 var aim: Aim? = none
+var last_click_on_cloth: Point? = none
 
 // These hear each event before any control does.
 pub fn listen() {
@@ -29,8 +39,40 @@ pub fn listen() {
   window.on_click(event => if event.detail > 0 { drop_if_stray(event) }, capture: true)
 }
 
-// Whether the game has changed since this press began, or the first half of it did.
-pub fn has_game_changed() -> Bool { @aim is some(aim) and session.history != aim.history }
+// The cloth stays under the pointer, and a mouse that slips after a move aims the next stamp, which
+// the second click would press. A finger doesn't hover, so its second tap can only aim, and is let
+// through. A third then presses.
+pub fn is_second_click_on_cloth(event: PointerEvent) -> Bool {
+  not event.touch and has_game_changed()
+}
+
+// A tremor doesn't aim the next stamp. This has no time limit, so a second click that's too slow
+// to count as a double one still only aims.
+pub fn is_tremor(event: PointerEvent) -> Bool {
+  @last_click_on_cloth is some(click) and click.distance_to(place_of(event)) < tremor_pixels
+}
+
+pub fn note_click_on_cloth(event: PointerEvent) { @last_click_on_cloth = place_of(event) }
+
+// Once the mouse has really moved, it aims wherever it goes.
+pub fn forget_click_on_cloth() { @last_click_on_cloth = none }
+
+// Undo and the colors on offer stay under the pointer too, and go by the browser's count of clicks.
+// Undo would undo again. A color would be picked if the first click had only caught up with another
+// tab, or had come just before the person's turn.
+pub fn is_repeated_click(event: PointerEvent) -> Bool { event.click_count > 1 }
+
+// U, and Enter or Space on the cloth, are handled by the page, which hears every repeat. The other
+// shortcuts and the arrow keys may repeat, since they change no game.
+pub fn is_held(event: KeyEvent) -> Bool { event.repeat }
+
+// Space makes a round's last move as it goes down, and Dip then takes the focus. A repeat would
+// start a press of Dip, which letting go would finish.
+pub fn drop_held_space(event: KeyEvent) {
+  if event.key == " " and is_held(event) { event.prevent_default() }
+}
+
+fn place_of(event: PointerEvent) -> Point { Point { x: event.x, y: event.y } }
 
 fn press(event: browser.PointerEvent) {
   place = Point { x: event.client_x, y: event.client_y }
@@ -67,6 +109,9 @@ fn drop_if_stray(event: browser.MouseEvent) {
     event.stop_propagation()
   }
 }
+
+// Whether the game has changed since this press began, or the first half of it did.
+fn has_game_changed() -> Bool { @aim is some(aim) and session.history != aim.history }
 
 fn control_at(place: Point) -> Element? {
   document.element_from_point(place.x, place.y)?.closest("button, canvas, dialog")

@@ -9,6 +9,7 @@ import ../rules/score
 import ../rules/verdict { verdict }
 import ../state/hand
 import ../state/session
+import ../state/stray_presses
 import ../state/vat
 import ./offers { Offers }
 import ./rack { Stamps, Tools }
@@ -20,8 +21,7 @@ pub view Bench() {
     class="panel bench"
     aria-label="Workbench"
     tabindex="-1"
-    // Dip takes the focus after a round's last move, for which Space may still be down.
-    on.keydown={if event.key == " " and event.repeat { event.prevent_default() }}
+    on.keydown={stray_presses.drop_held_space(event)}
   >
     <h2 aria-live="polite">{headline()}</h2>
     match session.phase {
@@ -90,8 +90,7 @@ view Undo() {
   <button
     class="ghost small"
     disabled={not session.can_undo}
-    // There's no redo, so a double click undoes only once.
-    on.click={if event.click_count <= 1 { session.undo() }}
+    on.click={if not stray_presses.is_repeated_click(event) { session.undo() }}
   >
     <Icon name={icons.undo_2}/>"Undo"
   </button>

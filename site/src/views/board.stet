@@ -17,12 +17,8 @@ import ../state/viewing
 
 const resolution = 1400
 
-// How many pixels a mouse may slip between the halves of a double click.
-const slip = 8.0
-
 pub view Board() {
   var pressed_on: Spot? = none
-  var clicked_at: Point? = none
 
   live aimed = if computer.intended is some(:press(move)) { some(move) } else { hand.move }
   live latest_change = session.history.latest_change()
@@ -65,20 +61,18 @@ pub view Board() {
   fn release(event: PointerEvent) {
     spot = replace(edit @pressed_on, none) else return
     if spot_under(event) != spot { return }
-    @clicked_at = Point { x: event.x, y: event.y }
+    stray_presses.note_click_on_cloth(event)
     if hand.cursor == spot { hand.press() } else { hand.rest_on(spot) }
   }
 
-  // A slip doesn't aim the next stamp, or a double click would press that too.
   fn hover(event: PointerEvent) {
-    here = Point { x: event.x, y: event.y }
-    if @clicked_at is some(click) and click.distance_to(here) < slip { return }
-    @clicked_at = none
+    if stray_presses.is_tremor(event) { return }
+    stray_presses.forget_click_on_cloth()
     hand.hover_over(spot_under(event))
   }
 
   fn leave() {
-    @clicked_at = none
+    stray_presses.forget_click_on_cloth()
     hand.lift()
   }
 
@@ -93,7 +87,8 @@ pub view Board() {
       aria-description="The arrow keys move the stamp, and Enter presses it."
       tabindex="0"
       on.pointerdown={
-        counts = event.button == 0 and not event.ctrl and not is_second_click(event)
+        counts =
+          event.button == 0 and not event.ctrl and not stray_presses.is_second_click_on_cloth(event)
         @pressed_on = if counts { spot_under(event) } else { none }
         if spot_under(event) is none { hand.lift() }
       }
@@ -101,15 +96,10 @@ pub view Board() {
       on.pointerleave={if not event.touch and not event.pen { leave() }}
       on.pointerup={release(event)}
       on.contextmenu.prevent={hand.turn()}
-      on.keydown.enter.prevent={if not event.repeat { hand.press() }}
-      on.keydown.space.prevent={if not event.repeat { hand.press() }}
+      on.keydown.enter.prevent={if not stray_presses.is_held(event) { hand.press() }}
+      on.keydown.space.prevent={if not stray_presses.is_held(event) { hand.press() }}
     ></canvas>
   </div>
-}
-
-// A mouse that slips after a move aims the next stamp. A finger's second tap can only aim it.
-fn is_second_click(event: PointerEvent) -> Bool {
-  not event.touch and stray_presses.has_game_changed()
 }
 
 fn spot_under(event: PointerEvent) -> Spot? {

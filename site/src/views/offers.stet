@@ -4,6 +4,7 @@ import ../rules/colors { Color, targets }
 import ../state/computer
 import ../state/picking
 import ../state/session
+import ../state/stray_presses
 import ./swatch { Swatch }
 
 pub view Offers() {
@@ -27,11 +28,9 @@ view Offer(color: Color) {
     class="plain offer"
     class.taken={owner is not none}
     aria-disabled={owner is not none or session.picker is none}
-    on.click={picking.click(color, event)}
+    on.click={if not stray_presses.is_repeated_click(event) { pick(color) }}
     on.focus={picking.note_focus(color)}
     on.blur={picking.note_focus(none)}
-    // A key that's held may have been pressed on another color, or on Hint.
-    on.keydown={if event.key == "Enter" and event.repeat { event.prevent_default() }}
   >
     <span class="color"><Swatch color={color}/><b>{color.label}</b></span>
     " "
@@ -55,4 +54,8 @@ view Offer(color: Color) {
       </span>
     }
   </button>
+}
+
+fn pick(color: Color) {
+  if session.picker is not none { session.take_step(:pick(color)) }
 }
