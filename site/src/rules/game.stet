@@ -111,7 +111,10 @@ pub fn Game.baths_to_come(self) -> [Dye] { @baths[@resists.size..] }
 pub fn Game.moves_left(self) -> Int { moves_in_round(@resists.size) - @moves.size }
 
 pub fn Game.phase(self) -> Phase {
-  claim every side: Side { (result == :picking(side)) == (@shares.picker() == side) }
+  claim every side: Side {
+    (result == :picking(side)) == (@shares.side_to_pick() == side)
+  }
+
   claim (result is :working(_))
     == (@shares.is_settled() and @resists.size < 3 and @moves.size < [8, 6, 4][@resists.size])
   claim if result is :working(side) { (side == @opener) == (@moves.size % 2 == 0) }
@@ -119,7 +122,7 @@ pub fn Game.phase(self) -> Phase {
   claim (result == :ready_to_boil) == (@resists.size == 3 and not @is_boiled)
   claim (result == :boiled) == @is_boiled
 
-  if @shares.picker() is some(side) { return :picking(side) }
+  if @shares.side_to_pick() is some(side) { return :picking(side) }
   if @is_boiled { return :boiled }
   if @baths_done() == bath_count { return :ready_to_boil }
   if @moves_left() == 0 { return :ready_to_dip(@baths[@baths_done()]) }
@@ -233,7 +236,7 @@ pub fn Game.play(edit self, step: Step) {
   // A pick gives the color to the side whose pick it was, and uses up no move.
   claim if succeeds and step is :pick(color) {
     @shares.picks == old @shares.picks + [color]
-      and @shares.owner(color) == old @shares.picker()
+      and @shares.owner(color) == old @shares.side_to_pick()
       and identical(self, Game { ..old self, shares: @shares })
   }
 

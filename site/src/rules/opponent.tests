@@ -4,7 +4,7 @@ import ./designs { Design }
 import ./game { Pins, Step }
 import ./helpers { fixed, play_part_way, play_until, random_game }
 import ./history { Setup }
-import ./picker { choose_pick }
+import ./opponent_picks { choose_pick }
 import ./shares { Kind }
 
 test "the opponent has a legal move whenever it's someone's turn" (

@@ -41,7 +41,7 @@ pub fn Shares.side_of_pick(self, number: Int) -> Side {
 }
 
 // This is none once the colors are settled.
-pub fn Shares.picker(self) -> Side? {
+pub fn Shares.side_to_pick(self) -> Side? {
   claim (result is none) == (@kind == :fixed or @picks.size == 5)
   claim if result is some(side) {
     (side == @opener) == [false, true, true, false, false][@picks.size]
@@ -84,7 +84,7 @@ pub fn Shares.on_offer(self) -> List<Color> {
 pub fn Shares.pick(edit self, color: Color) {
   proved require @offers(color)
   claim @kind == old @kind and @opener == old @opener and @picks == old @picks + [color]
-  claim @owner(color) == (old self).picker()
+  claim @owner(color) == (old self).side_to_pick()
 
   // Nobody loses a color that they hold.
   claim every held: Color {

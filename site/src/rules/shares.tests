@@ -2,16 +2,16 @@ import ./helpers { drafted, moon, sun }
 
 test "the other side picks one, the opener two and the other two, and the opener gets the last" {
   opener = each(Side.all)
-  var shares = Shares(:drafted, opener), pickers = List<Side?>()
+  var shares = Shares(:drafted, opener), turns = List<Side?>()
   for color in [Color.purple, :yellow, :orange, :red, :blue] {
     expect shares.owner(:green) is none
-    pickers.push(shares.picker())
+    turns.push(shares.side_to_pick())
     shares.pick(color)
   }
 
   other = opener.other()
-  expect pickers == [some(other), some(opener), some(opener), some(other), some(other)]
-  expect shares.picker() is none and shares.on_offer().is_empty()
+  expect turns == [some(other), some(opener), some(opener), some(other), some(other)]
+  expect shares.side_to_pick() is none and shares.on_offer().is_empty()
   expect shares.targets(opener) == [:yellow, :orange, :green]
   expect shares.targets(other) == [:red, :blue, :purple]
 }
@@ -25,7 +25,7 @@ test "a color is on offer until it's picked, and cream and black never are" {
 
 test "Pure and Blend have their colors from the start, whichever opens" {
   shares = Shares(:fixed, each(Side.all))
-  expect shares.picker() is none and shares.on_offer().is_empty()
+  expect shares.side_to_pick() is none and shares.on_offer().is_empty()
   expect shares.targets(:pure) == [:yellow, :red, :blue]
   expect shares.targets(:blend) == [:orange, :green, :purple]
 }

@@ -3,7 +3,7 @@
 import worker
 import ../rules/game { Game, Step }
 import ../rules/opponent { Skill }
-import ../rules/picker
+import ../rules/opponent_picks
 import ./session
 import ./vat
 
@@ -30,7 +30,10 @@ task take_turn {
 // A pick is quick. For a move, a worker keeps the page smooth meanwhile. If one can't be had in
 // time, as when the connection has stalled, it's stopped and the page does the thinking itself.
 pub fn think(game: Game, skill: Skill, seed: Int) -> Step? {
-  if game.phase() is :picking(_) { return :pick(try picker.choose_pick(game, skill, seed)) }
+  if game.phase() is :picking(_) {
+    return :pick(try opponent_picks.choose_pick(game, skill, seed))
+  }
+
   answer = await race(
     () => await worker.run(() => opponent.choose_move(game, skill, seed)),
     () => {

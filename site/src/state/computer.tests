@@ -111,7 +111,7 @@ test "with a draft open in three tabs, the computer makes just its two picks, at
   start = draft.against(sun, skill: skill, seed: 3).at(:after_picks(1))
   var expected = copy start
   for _ in 0..2 {
-    chosen = picker.choose_pick(expected.game(), skill, expected.seed_for_next_move())
+    chosen = opponent_picks.choose_pick(expected.game(), skill, expected.seed_for_next_move())
     expected.steps.push(:pick(chosen else panic("it's a pick")))
   }
 

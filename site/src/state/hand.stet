@@ -5,7 +5,7 @@ import ../rules/game { Game, Move }
 import ../rules/grid { Spot }
 import ../rules/motifs { Motif, Turns }
 import ./computer
-import ./picking
+import ./offer_focus
 import ./session
 import ./vat
 
@@ -29,7 +29,9 @@ pub live motif = if session.game.has_stamp(@preferred) {
   Motif.all.first_where(motif => session.game.has_stamp(motif)) else panic("a stamp is always left")
 }
 
-pub live move = if session.mover is not none and not vat.is_busy and @cursor is some(spot) {
+pub live move = if session.person_to_move is not none
+    and not vat.is_busy
+    and @cursor is some(spot) {
   some(Move { tool: @tool, motif: @motif, turns: @turns, spot })
 } else {
   none
@@ -89,7 +91,7 @@ pub action suggest() {
   hint = (await computer.think(asked.game(), :master, 0)) else panic("it's someone's turn")
   if session.history != asked { return }
   match hint {
-    :pick(color) => picking.suggest(color)
+    :pick(color) => offer_focus.suggest(color)
     :press(move) => {
       (@tool, @preferred, @turns) = (move.tool, move.motif, move.turns)
       rest_on(move.spot)

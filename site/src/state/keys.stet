@@ -1,7 +1,7 @@
 // The keyboard. These work wherever the focus is, except in a dialog.
 import widgets/shortcuts { Command }
 import ./hand
-import ./picking
+import ./offer_focus
 import ./session
 import ./stray_presses
 import ./vat
@@ -24,7 +24,12 @@ pub fn press(event: KeyEvent) {
   if direction_of(event.key) is some((right, down))
       and not (event.alt or event.ctrl or event.meta) {
     event.prevent_default()
-    if session.phase is :picking(_) { picking.nudge(right, down) } else { hand.nudge(right, down) }
+    if session.phase is :picking(_) {
+      offer_focus.nudge(right, down)
+    } else {
+      hand.nudge(right, down)
+    }
+
     focus_cloth()
   } else if @listener.press(event, commands) is some(action) {
     if not (action == :undo and stray_presses.is_held(event)) { run(action) }

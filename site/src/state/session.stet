@@ -15,20 +15,24 @@ pub live game = @history.game()
 pub live phase = @game.phase()
 
 // The side that someone at this screen may move now.
-pub live mover = if @phase is :working(side) and @setup.is_person(side) { some(side) } else { none }
-
-// The side that someone at this screen may pick a color for now.
-pub live picker = if @phase is :picking(side) and @setup.is_person(side) {
+pub live person_to_move = if @phase is :working(side) and @setup.is_person(side) {
   some(side)
 } else {
   none
 }
 
-pub live is_persons_turn = @mover is not none or @picker is not none
+// The side that someone at this screen may pick a color for now.
+pub live person_to_pick = if @phase is :picking(side) and @setup.is_person(side) {
+  some(side)
+} else {
+  none
+}
+
+pub live is_persons_turn = @person_to_move is not none or @person_to_pick is not none
 
 // The side that advice is for: a lone player's own, or else whichever picks or moves next.
 pub live advised = @setup.computer.map(computer => computer.side.other())
-  else @picker
+  else @person_to_pick
   else @game.side_of_move(@game.moves.size)
 
 // If another tab has changed the game meanwhile, this only catches up with it, and returns false.

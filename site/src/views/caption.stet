@@ -39,7 +39,7 @@ fn latest_news() -> Text {
     return draft_news(session.game.shares)
   }
 
-  if session.history.steps.is_empty() and session.mover is not none {
+  if session.history.steps.is_empty() and session.person_to_move is not none {
     return "Choose Wax or Scrape and a stamp, and then press it onto the cloth."
   }
 

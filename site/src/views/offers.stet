@@ -2,7 +2,7 @@
 // pointer.
 import ../rules/colors { Color, targets }
 import ../state/computer
-import ../state/picking
+import ../state/offer_focus
 import ../state/session
 import ../state/stray_presses
 import ./swatch { Swatch }
@@ -24,19 +24,19 @@ view Offer(color: Color) {
 
   // It isn't `disabled`, which would drop the focus after each pick.
   <button
-    id={picking.id_of(color)}
+    id={offer_focus.id_of(color)}
     class="plain offer"
     class.taken={owner is not none}
-    aria-disabled={owner is not none or session.picker is none}
+    aria-disabled={owner is not none or session.person_to_pick is none}
     on.click={if not stray_presses.is_repeated_click(event) { pick(color) }}
-    on.focus={picking.note_focus(color)}
-    on.blur={picking.note_focus(none)}
+    on.focus={offer_focus.note_focus(color)}
+    on.blur={offer_focus.note_focus(none)}
   >
     <span class="color"><Swatch color={color}/><b>{color.label}</b></span>
     " "
     if computer.intended == :pick(color) {
       <span class="flag">"Picking "</span>
-    } else if picking.hinted == color {
+    } else if offer_focus.hinted == color {
       <span class="flag">"Hint "</span>
     }
     if owner is some(side) {
@@ -57,5 +57,5 @@ view Offer(color: Color) {
 }
 
 fn pick(color: Color) {
-  if session.picker is not none { session.take_step(:pick(color)) }
+  if session.person_to_pick is not none { session.take_step(:pick(color)) }
 }

@@ -43,8 +43,8 @@ fn lead_over_chance(skill: Skill, number: Int) -> Int {
   }
 
   var game = setup.new_game(), rng = random.new(number)
-  while game.phase() is :picking(picker) {
-    if picker == side {
+  while game.phase() is :picking(turn) {
+    if turn == side {
       game.play(:pick(choose_pick(game, skill, number) else panic("it's a pick")))
     } else {
       play_at_random(edit game, edit rng, 1)

@@ -48,7 +48,7 @@ fn outlook(side: Side, color: Color, shares: Shares, baths: Baths) -> Int {
 
   var ahead = copy shares
   ahead.pick(color)
-  if ahead.picker() is some(next) {
+  if ahead.side_to_pick() is some(next) {
     best = ahead.on_offer().map(reply => outlook(next, reply, ahead, baths)).max()
       else panic("a color is left")
     return if next == side { best } else { -best }

@@ -1,4 +1,4 @@
-// The pick that a player is lining up.
+// Which of the colors on offer has the focus, as the arrow keys and Hint move it.
 import ../rules/colors { Color, targets }
 import ./session
 
