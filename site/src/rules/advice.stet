@@ -6,7 +6,7 @@ import ./grid { Spot }
 import ./reach
 
 pub fn advice(side: Side, game: Game) -> Text {
-  if game.shares.kind == :fixed { return fixed_advice(side, game.baths, game.baths_done()) }
+  if game.shares.sharing == :fixed { return fixed_advice(side, game.baths, game.baths_done()) }
   var served = Map<Patch, List<Text>>()
   for color in game.shares.targets(side) {
     served.get_or_insert(need_of(color, game), []).push(color.name)

@@ -35,7 +35,8 @@ test "whatever was drafted, a patch that's treated as the advice says ends with 
   seed: u32,
 ) {
   var rng = random.new(seed)
-  var game = random_game(edit rng, kind: :drafted), patches = List.filled(Color.all.size, Patch {})
+  var game = random_game(edit rng, sharing: :drafted)
+  var patches = List.filled(Color.all.size, Patch {})
   for round, dye in copy game.baths {
     for side in Side.all {
       var named = List<Color>()

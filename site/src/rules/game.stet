@@ -5,7 +5,7 @@ import ./colors { Color, Dye, Side }
 import ./grid { Spot }
 import ./motifs { Motif, Turns }
 import ./reach
-import ./shares { Kind, Shares }
+import ./shares { Sharing, Shares }
 
 part proofs/game
 
@@ -81,12 +81,13 @@ pub fn Game.new(
   baths: Baths,
   opener: Side,
   wax: Mask,
-  kind: Kind = :fixed,
+  sharing: Sharing = :fixed,
   pins: Pins = :long,
 ) -> Game {
   claim result.baths == baths and result.opener == opener and result.pins == pins
-  claim result.shares.kind == kind and result.shares.picks.is_empty()
-  claim result.phase() == if kind == :fixed { :working(opener) } else { :picking(opener.other()) }
+  claim result.shares.sharing == sharing and result.shares.picks.is_empty()
+  claim result.phase()
+    == if sharing == :fixed { :working(opener) } else { :picking(opener.other()) }
   claim result.resists.is_empty() and result.moves.is_empty()
   claim every spot: Spot {
     result.cloth[spot] == Patch { color: :cream, is_waxed: wax[spot], is_pinned: false }
@@ -95,7 +96,7 @@ pub fn Game.new(
   Game {
     baths,
     opener,
-    shares: Shares(kind, opener),
+    shares: Shares(sharing, opener),
     pins,
     cloth: cloth.undyed(wax),
     resists: [],

@@ -124,7 +124,7 @@ test "the list of legal moves has just those that are accepted" (
 }
 
 fn draft_after(picked: [Color]) -> Game {
-  Game([:turmeric, :madder, :indigo], sun, List.filled(81, false), kind: :drafted)
+  Game([:turmeric, :madder, :indigo], sun, List.filled(81, false), sharing: :drafted)
     .after(picked.map(color => Step.pick(color)))
 }
 
@@ -146,7 +146,7 @@ test "after the fifth pick the opener has all eight moves, and there are no more
 
 test "each side keeps the three colors that it drafted, to the end" (seed: u32) {
   var rng = random.new(seed)
-  var game = random_game(edit rng, kind: :drafted)
+  var game = random_game(edit rng, sharing: :drafted)
   held = Side.all.map(side => game.shares.targets(side))
   expect held[0].size == 3 and Set.of(held[0] + held[1]).size == 6
   play_until(edit game, edit rng, :boiled)

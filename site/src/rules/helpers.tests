@@ -4,7 +4,7 @@ import ./colors { Color, Dye, Side }
 import ./game { Baths, Game, Move, Pins, Step }
 import ./grid { Spot }
 import ./motifs
-import ./shares { Kind, Shares }
+import ./shares { Sharing, Shares }
 
 pub const fixed = Shares(:fixed, :pure)
 
@@ -45,12 +45,13 @@ pub fn game_with_wax(names: Str, pins: Pins = :long) -> Game {
 }
 
 // A game before its first move. If it has a draft, the picks have been made at random.
-pub fn random_game(edit rng: random.Rng, kind: Kind = :fixed, pins: Pins = :long) -> Game {
+pub fn random_game(edit rng: random.Rng, sharing: Sharing = :fixed, pins: Pins = :long) -> Game {
   var baths: List<Dye> = [:turmeric, :madder, :indigo]
   rng.shuffle(edit baths)
   opener = if rng.chance(0.5) { Side.pure } else { :blend }
-  var game = Game(baths, opener, List.filled_by(81, _ => rng.chance(0.5)), kind: kind, pins: pins)
-  if kind == :drafted { play_at_random(edit game, edit rng, picks.size) }
+  var game =
+    Game(baths, opener, List.filled_by(81, _ => rng.chance(0.5)), sharing: sharing, pins: pins)
+  if sharing == :drafted { play_at_random(edit game, edit rng, picks.size) }
   game
 }
 

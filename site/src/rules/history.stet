@@ -6,13 +6,13 @@ import ./designs { Design }
 import ./game { Baths, Game, Pins, Step, only_baths_dye }
 import ./grid { Spot }
 import ./opponent { Skill }
-import ./shares { Kind }
+import ./shares { Sharing }
 
 pub data Computer { side: Side, skill: Skill }
 
 // The defaults are the game that a newcomer gets.
 pub data Setup {
-  kind: Kind = :fixed,
+  sharing: Sharing = :fixed,
   pins: Pins = :long,
   design: Design = :ceplok,
   baths: Baths = [:turmeric, :madder, :indigo],
@@ -25,18 +25,18 @@ pub data Setup {
 pub data History { setup: Setup = Setup {}, steps: List<Step> = [] }
 
 pub Computer is Json
-pub Setup is Json
+pub Setup is Json { sharing as "kind" }
 pub History is Json
 
 pub fn Setup.new_game(self) -> Game {
   claim result.pins == @pins
 
-  Game(@baths, @opener, @design.wax(), kind: @kind, pins: @pins)
+  Game(@baths, @opener, @design.wax(), sharing: @sharing, pins: @pins)
 }
 
 pub fn Setup.is_person(self, side: Side) -> Bool { @computer?.side != side }
 
-pub fn Setup.name_of(self, side: Side) -> Str { @kind.name_of(side) }
+pub fn Setup.name_of(self, side: Side) -> Str { @sharing.name_of(side) }
 
 // How a side's player is named in the middle of a sentence.
 pub fn Setup.player_of(self, side: Side) -> Text {

@@ -1,5 +1,6 @@
 import random
 import ../testing/positions { Position }
+import ../testing/samples { drafted_tug }
 import ./game { Move }
 import ./helpers { moon, picks, random_step, sun }
 
@@ -54,7 +55,7 @@ test "a refused step at the end of a damaged save isn't shown as the last move" 
 const picked: List<Step> = picks.map(color => Step.pick(color))
 
 fn draft_after_undo(computer: Computer?, steps: [Step]) -> Int? {
-  history = History { setup: Setup { kind: :drafted, computer }, steps }
+  history = History { setup: Setup { sharing: :drafted, computer }, steps }
   (try history.undone()).steps.size
 }
 
@@ -81,10 +82,18 @@ test "Undo takes back a person's last pick, with all that the computer has done 
 }
 
 test "a damaged save loses only the picks that the rules refuse, and can still be undone" {
-  setup = Setup { kind: :drafted, computer: none }
+  setup = Setup { sharing: :drafted, computer: none }
   damaged = picked[..2] + [:pick(:purple), :pick(:black), :dip] + picked[2..] + [:pick(:green)]
   expect History { setup, steps: damaged }.game() == History { setup, steps: picked }.game()
   expect draft_after_undo(none, damaged) == damaged.find(picked[4])
   expect History { steps: picked + first_moves(2) }.game()
     == History { steps: first_moves(2) }.game()
+}
+
+test "a save keeps its words, whatever the code calls them" {
+  text = `{"setup":{"kind":"drafted","pins":"short","design":"ceplok",`
+    + `"baths":["turmeric","madder","indigo"],"opener":"pure",`
+    + `"computer":{"side":"blend","skill":"apprentice"},"seed":0},"steps":[{"pick":"purple"}]}`
+  history = drafted_tug.against(moon).at(:after_picks(1))
+  expect json.encode(history) == text and json.decode<History>(text) == history
 }

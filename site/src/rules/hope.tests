@@ -27,7 +27,7 @@ test "after any draft, a patch is given up just when its dyes and its pin rule o
   pins: Pins,
 ) {
   var rng = random.new(seed)
-  var game = random_game(edit rng, kind: :drafted, pins: pins)
+  var game = random_game(edit rng, sharing: :drafted, pins: pins)
   play_part_way(edit game, edit rng, :before_bath(3))
   done = game.baths_done()
   is_freed = pins == :short and done < 2 and game.moves.size + 2 <= [8, 6][done]

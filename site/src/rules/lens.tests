@@ -16,7 +16,7 @@ test "the directions say now just when the bath needs a chore that some move cou
   pins: Pins,
 ) {
   var rng = random.new(seed)
-  var game = random_game(edit rng, kind: :drafted, pins: pins)
+  var game = random_game(edit rng, sharing: :drafted, pins: pins)
   play_part_way(edit game, edit rng, :before_bath(3))
   workable = Set.of(game.legal_moves().flat_map(move => game.changed_by(move)))
   bath = game.baths_to_come()[0]

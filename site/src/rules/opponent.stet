@@ -42,17 +42,17 @@ type Prices {
 }
   claim @of_patch.size == Color.all.size * 4
   claim every patch: Patch {
-    @of_patch[kind_of(patch)] == advantage(@side, @shares, patch, @baths)
+    @of_patch[index_of(patch)] == advantage(@side, @shares, patch, @baths)
   }
 
-fn kind_of(patch: Patch) -> Int {
+fn index_of(patch: Patch) -> Int {
   Int(patch.color) * 4
     + (if patch.is_waxed { 2 } else { 0 })
     + (if patch.is_pinned { 1 } else { 0 })
 }
 
-fn patch_of(kind: Int) -> Patch {
-  Patch { color: Color.all[kind / 4], is_waxed: kind % 4 >= 2, is_pinned: kind % 2 == 1 }
+fn patch_at(index: Int) -> Patch {
+  Patch { color: Color.all[index / 4], is_waxed: index % 4 >= 2, is_pinned: index % 2 == 1 }
 }
 
 fn advantage(side: Side, shares: Shares, patch: Patch, baths: [Dye]) -> Int {
@@ -68,7 +68,7 @@ fn Prices.new(side: Side, shares: Shares, baths: [Dye]) -> Prices {
     baths,
     of_patch: List.filled_by(
       Color.all.size * 4,
-      kind => advantage(side, shares, patch_of(kind), baths),
+      index => advantage(side, shares, patch_at(index), baths),
     ),
     in_area: Color.all.map(color => {
       dipped = Patch { color, is_waxed: not color.has(baths[0]) }
@@ -86,7 +86,7 @@ fn Prices.worth_of(self, cloth: Cloth) -> Int {
         - hope_for(@side.other(), @shares, patch, @baths)
     ) + @worth_of_areas(cloth)
 
-  cloth.sum(patch => @of_patch[kind_of(patch)]) + @worth_of_areas(cloth)
+  cloth.sum(patch => @of_patch[index_of(patch)]) + @worth_of_areas(cloth)
 }
 
 fn Prices.worth_of_areas(self, cloth: Cloth) -> Int {

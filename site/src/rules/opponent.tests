@@ -5,7 +5,7 @@ import ./game { Pins, Step }
 import ./helpers { fixed, play_part_way, play_until, random_game }
 import ./history { Setup }
 import ./opponent_picks { choose_pick }
-import ./shares { Kind }
+import ./shares { Sharing }
 
 test "the opponent has a legal move whenever it's someone's turn" (
   seed: u32,
@@ -22,7 +22,7 @@ test "the opponent has a legal move whenever it's someone's turn" (
 
 test "the search prices a patch by the hope that each side has for it" (patch: Patch, side: Side) {
   baths = [Dye.madder, :indigo, :turmeric][each(0..3)..]
-  expect Prices(side, fixed, baths).of_patch[kind_of(patch)]
+  expect Prices(side, fixed, baths).of_patch[index_of(patch)]
     == hope_for(side, fixed, patch, baths) - hope_for(side.other(), fixed, patch, baths)
 }
 
@@ -51,10 +51,10 @@ fn plain_worth(side: Side, game: Game) -> Int {
 fn game_in_round(
   round: Int,
   edit rng: random.Rng,
-  kind: Kind = :fixed,
+  sharing: Sharing = :fixed,
   pins: Pins = :long,
 ) -> Game {
-  var game = random_game(edit rng, kind: kind, pins: pins)
+  var game = random_game(edit rng, sharing: sharing, pins: pins)
   play_until(edit game, edit rng, :in_round(round, moves_made: rng.below(round_lengths[round - 1])))
   game
 }
@@ -63,10 +63,10 @@ test "every patch of a largest area adds the hope that it will have after the ba
   seed: u32,
   side: Side,
 ) {
-  kind = each(Kind.all)
+  sharing = each(Sharing.all)
   var rng = random.new(seed)
   for round in 1..=3 {
-    game = game_in_round(round, edit rng, kind: kind)
+    game = game_in_round(round, edit rng, sharing: sharing)
     expect Prices(side, game.shares, game.baths_to_come()).worth_of(game.cloth)
       == plain_worth(side, game)
   }
@@ -116,7 +116,7 @@ fn lead_after(game: Game, move: Move, side: Side) -> (Int, Int) {
 test "the master's last move does as well as any, in the score and in the tie-break" {
   set_time_limit(120s)
   var rng = random.new(each(0..10))
-  var game = random_game(edit rng, kind: each(Kind.all))
+  var game = random_game(edit rng, sharing: each(Sharing.all))
   play_until(edit game, edit rng, :before_last_move(round: 3))
   side = game.opener.other()
   chosen = choose_move(game, :master, 0) else panic("it's the last move")
@@ -179,7 +179,7 @@ const old_game = Setup {
 }
 
 const old_draft = Setup {
-  kind: :drafted,
+  sharing: :drafted,
   design: :tumpal,
   baths: [:indigo, :turmeric, :madder],
   seed: 5,

@@ -9,7 +9,7 @@ test "every level has a pick whenever it's someone's, and the same one each time
   skill: Skill,
 ) {
   var rng = random.new(seed)
-  var game = Setup { kind: :drafted, baths: bath_orders[rng.below(6)] }.new_game()
+  var game = Setup { sharing: :drafted, baths: bath_orders[rng.below(6)] }.new_game()
   play_at_random(edit game, edit rng, rng.below(7))
   chosen = choose_pick(game, skill, seed)
   expect (chosen is some(color) and game.shares.offers(color)) == not game.shares.is_settled()
@@ -36,7 +36,7 @@ test "an outlook expects the other side to pick well, and follows the order of t
 fn lead_over_chance(skill: Skill, number: Int) -> Int {
   side = Side.all[number % 2]
   setup = Setup {
-    kind: :drafted,
+    sharing: :drafted,
     design: Design.all[number % 5],
     baths: bath_orders[number / 2 % 6],
     opener: Side.all[number / 2 % 2],

@@ -2,14 +2,15 @@
 import json { Json }
 import ./colors { Color, Dye, Side }
 
-pub table Kind | label: Str {
-  fixed        | "Pure and Blend"
-  drafted      | "Draft"
+// How the colors are shared out.
+pub table Sharing | label: Str {
+  fixed           | "Pure and Blend"
+  drafted         | "Draft"
 }
 
-pub Kind is Json
+pub Sharing is Json
 
-pub fn Kind.name_of(self, side: Side) -> Str {
+pub fn Sharing.name_of(self, side: Side) -> Str {
   if self == :fixed { side.fixed_name } else { side.drafted_name }
 }
 
@@ -17,20 +18,22 @@ pub fn Kind.name_of(self, side: Side) -> Str {
 pub const pick_count = 5
 
 pub type Shares {
-  pub readonly kind: Kind,
+  pub readonly sharing: Sharing,
   pub readonly opener: Side,
   pub readonly picks: List<Color>,
 }
-  claim @picks.size <= if @kind == :drafted { pick_count } else { 0 }
+  claim @picks.size <= if @sharing == :drafted { pick_count } else { 0 }
   claim every color in @picks { color.is_target() }
   claim every later in 0..@picks.size {
     every earlier in 0..later { @picks[earlier] != @picks[later] }
   }
 
-pub fn Shares.new(kind: Kind, opener: Side) -> Shares { Shares { kind, opener, picks: [] } }
+pub fn Shares.new(sharing: Sharing, opener: Side) -> Shares {
+  Shares { sharing, opener, picks: [] }
+}
 
 pub fn Shares.picks_left(self) -> Int {
-  if @kind == :drafted { pick_count - @picks.size } else { 0 }
+  if @sharing == :drafted { pick_count - @picks.size } else { 0 }
 }
 
 pub fn Shares.is_settled(self) -> Bool { @picks_left() == 0 }
@@ -42,7 +45,7 @@ pub fn Shares.side_of_pick(self, number: Int) -> Side {
 
 // This is none once the colors are settled.
 pub fn Shares.side_to_pick(self) -> Side? {
-  claim (result is none) == (@kind == :fixed or @picks.size == 5)
+  claim (result is none) == (@sharing == :fixed or @picks.size == 5)
   claim if result is some(side) {
     (side == @opener) == [false, true, true, false, false][@picks.size]
   }
@@ -52,12 +55,12 @@ pub fn Shares.side_to_pick(self) -> Side? {
 
 pub fn Shares.owner(self, color: Color) -> Side? {
   claim if color == :cream or color == :black { result is none }
-  claim if @kind == :fixed {
+  claim if @sharing == :fixed {
     dyes = Dye.all.count(dye => color.has(dye))
     (result == Side.pure) == (dyes == 1) and (result == Side.blend) == (dyes == 2)
   }
 
-  if @kind == :fixed {
+  if @sharing == :fixed {
     return Side.all.first_where(side => side.fixed_targets.has(color))
   }
 
@@ -83,7 +86,7 @@ pub fn Shares.on_offer(self) -> List<Color> {
 
 pub fn Shares.pick(edit self, color: Color) {
   proved require @offers(color)
-  claim @kind == old @kind and @opener == old @opener and @picks == old @picks + [color]
+  claim @sharing == old @sharing and @opener == old @opener and @picks == old @picks + [color]
   claim @owner(color) == (old self).side_to_pick()
 
   // Nobody loses a color that they hold.

@@ -5,7 +5,7 @@ import ../rules/colors { Dye, Side }
 import ../rules/designs { Design }
 import ../rules/game { Pins, Step }
 import ../rules/history { Computer, History, Setup }
-import ../rules/shares { Kind }
+import ../rules/shares { Sharing }
 
 live saved = storage.slot("game", History {})
 
@@ -61,15 +61,21 @@ pub fn undo() {
 pub live is_under_way = not @history.steps.is_empty() and not @game.is_boiled
 
 // Returns false if this tab had fallen behind, and so hadn't shown the game that would be lost.
-pub fn begin(kind: Kind, pins: Pins, design: Design, computer: Computer?, opener: Side) -> Bool {
+pub fn begin(
+  sharing: Sharing,
+  pins: Pins,
+  design: Design,
+  computer: Computer?,
+  opener: Side,
+) -> Bool {
   seed = u32(Random.below(1_000_000))
   var baths: List<Dye> = Dye.all, rng = random.new(seed)
   rng.shuffle(edit baths)
-  save(History { setup: Setup { kind, pins, design, baths, opener, computer, seed } })
+  save(History { setup: Setup { sharing, pins, design, baths, opener, computer, seed } })
 }
 
 // The same players go on to the next design, and the other one opens.
 pub fn play_again() {
   design = Design.all[(Int(@setup.design) + 1) % Design.all.size]
-  _ = begin(@setup.kind, @setup.pins, design, @setup.computer, @setup.opener.other())
+  _ = begin(@setup.sharing, @setup.pins, design, @setup.computer, @setup.opener.other())
 }

@@ -71,7 +71,7 @@ pub fn Sample.at(self, position: Position) -> History {
 pub fn Sample.line_at(self, position: Position) -> Text { @lines[position.steps()] }
 
 pub fn Sample.after_draft(self, picked: [Color]) -> Sample {
-  Sample { ..self, setup: Setup { ..@setup, kind: :drafted }, picks: picked }
+  Sample { ..self, setup: Setup { ..@setup, sharing: :drafted }, picks: picked }
 }
 
 // The computer takes this side.

@@ -33,7 +33,7 @@ pub fn saved(tab: BrowserTab) -> History {
 // Whether the saved game has come just this far, by whatever moves.
 pub fn is_at(tab: BrowserTab, position: Position) -> Bool {
   history = saved(tab)
-  history.steps.size == position.steps(is_drafted: history.setup.kind == :drafted)
+  history.steps.size == position.steps(is_drafted: history.setup.sharing == :drafted)
 }
 
 pub fn prompt(tab: BrowserTab) -> Text { tab.texts(css(".bench h2")).join("") }

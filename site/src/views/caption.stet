@@ -33,7 +33,7 @@ fn latest_news() -> Text {
     return "Wherever wax kept a bath out, a little dye crept in through its cracks."
   }
 
-  if session.setup.kind == :drafted
+  if session.setup.sharing == :drafted
       and session.game.baths_done() == 0
       and session.game.moves.is_empty() {
     return draft_news(session.game.shares)

@@ -6,12 +6,12 @@ import ../rules/game { Pins }
 import ../rules/grid
 import ../rules/history { Computer }
 import ../rules/opponent { Skill }
-import ../rules/shares { Kind }
+import ../rules/shares { Sharing }
 import ../state/session
 import ./swatch { Swatch }
 
 pub view NewCloth(on.close) {
-  var kind = session.setup.kind
+  var sharing = session.setup.sharing
   var pins = session.setup.pins
 
   // This is none for a game against a friend.
@@ -23,7 +23,7 @@ pub view NewCloth(on.close) {
   fn begin() {
     computer = @skill.map(skill => Computer { side: @side.other(), skill })
     opener = if computer is not none and @computer_opens { @side.other() } else { @side }
-    if session.begin(@kind, @pins, @design, computer, opener) { on.close() }
+    if session.begin(@sharing, @pins, @design, computer, opener) { on.close() }
   }
 
   <dialog.Dialog aria-label="A new cloth" on.close={on.close()}>
@@ -33,12 +33,12 @@ pub view NewCloth(on.close) {
         <div class="pair">
           <fieldset>
             <legend>"The colors"</legend>
-            for choice in Kind.all {
+            for choice in Sharing.all {
               <Choice
-                group="kind"
+                group="sharing"
                 label={choice.label}
-                is_chosen={@kind == choice}
-                on.choose={@kind = choice}
+                is_chosen={@sharing == choice}
+                on.choose={@sharing = choice}
               >
                 <small>{gist_of(choice)}</small>
               </Choice>
@@ -87,16 +87,16 @@ pub view NewCloth(on.close) {
             for choice in Side.all {
               <Choice
                 group="side"
-                label={@kind.name_of(choice)}
+                label={@sharing.name_of(choice)}
                 is_chosen={@side == choice}
                 on.choose={@side = choice}
               >
-                if @kind == :fixed {
+                if @sharing == :fixed {
                   <span class="targets">
                     for color in choice.fixed_targets { <Swatch color={color}/> }
                   </span>
                 } else if @skill is none {
-                  <small>"{@kind.name_of(choice.other())} picks first"</small>
+                  <small>"{@sharing.name_of(choice.other())} picks first"</small>
                 }
               </Choice>
             }
@@ -111,7 +111,7 @@ pub view NewCloth(on.close) {
                   is_chosen={@computer_opens == choice}
                   on.choose={@computer_opens = choice}
                 >
-                  if @kind == :drafted {
+                  if @sharing == :drafted {
                     <small>
                       if choice { "You pick first" } else { "It picks first" }
                     </small>
@@ -148,7 +148,7 @@ pub view NewCloth(on.close) {
   </dialog.Dialog>
 }
 
-table gist_of(kind: Kind) -> Str {
+table gist_of(sharing: Sharing) -> Str {
   :fixed   => "One dye against two"
   :drafted => "Pick your own three"
 }

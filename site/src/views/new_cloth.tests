@@ -72,12 +72,12 @@ test "a newcomer gets Pure and Blend, and is offered it first" {
 test "either kind of pins goes with any game, and the next new cloth begins with it" {
   set_time_limit(120s)
   tab = open_game(plain.at(:start))
-  for kind in Kind.all {
+  for sharing in Sharing.all {
     for opponent in ["A friend", "Apprentice"] {
       for pins in [Pins.short, :long] {
-        begin_with(tab, [kind.label, pins.label, opponent])
+        begin_with(tab, [sharing.label, pins.label, opponent])
         game = saved(tab).game()
-        expect game.pins == pins and game.shares.kind == kind
+        expect game.pins == pins and game.shares.sharing == sharing
         tab.click("New cloth")
         expect tab.is_checked(pins.label) and tab.is_checked(opponent)
         tab.click("Cancel")
@@ -97,8 +97,8 @@ test "against the computer, either side of either kind can open, and the other p
     ("Draft", "Moon", "You", "The master's pick"),
     ("Draft", "Moon", "The computer", "Your pick"),
   ]
-  for (kind, side, opener, first) in games {
-    begin_with(tab, [kind, "Master", side, opener])
+  for (sharing, side, opener, first) in games {
+    begin_with(tab, [sharing, "Master", side, opener])
     expect prompt(tab) == first and tab.texts(css(".score h2")).has("{side} · you")
   }
 }
