@@ -112,11 +112,11 @@ h1 i {
   line-height: 1.35;
 }
 
-.pure {
+.circle {
   --side: #f3cf85;
 }
 
-.blend {
+.diamond {
   --side: #a9d6e5;
 }
 
@@ -162,7 +162,7 @@ dialog h2 {
     grid-template:
       "masthead menu" auto
       "baths baths" auto
-      "pure blend" auto
+      "circle diamond" auto
       "table table" auto
       "right right" auto
       "forecast forecast" 1fr

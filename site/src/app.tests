@@ -27,7 +27,7 @@ test "a whole tug of war by mouse ends as it was worked out" {
 
 test "someone who follows every hint beats the apprentice" {
   set_time_limit(180s)
-  tab = open_game(plain.against(:blend).at(:start))
+  tab = open_game(plain.against(:diamond).at(:start))
   for moves in [4, 3, 2] {
     for _ in 0..moves {
       tab.click("Hint")
@@ -87,5 +87,5 @@ test "random clicking never breaks the page, in a draft or a round" {
     (draft, :after_picks(4)),
   )
 
-  open_game(sample.against(:blend).at(position)).run_random_steps(40)
+  open_game(sample.against(:diamond).at(position)).run_random_steps(40)
 }

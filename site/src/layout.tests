@@ -9,7 +9,7 @@ import ./testing/tabs { open_game }
 with test_tabs
 
 test "the page fits every width, and a phone shows the cloth and the stamps together" {
-  tab = open_game(plain.against(:blend).at(:in_round(2, moves_made: 3)))
+  tab = open_game(plain.against(:diamond).at(:in_round(2, moves_made: 3)))
   for width in [320, 390, 720, 1100, 1280] {
     tab.resize(width, 800)
     expect not tab.overflows_horizontally(css("html"))
@@ -21,7 +21,7 @@ test "the page fits every width, and a phone shows the cloth and the stamps toge
 }
 
 test "a small phone shows what an aimed move would do to the computer's score" {
-  tab = open_game(plain.against(:blend).at(:in_round(3, moves_made: 2)))
+  tab = open_game(plain.against(:diamond).at(:in_round(3, moves_made: 2)))
   tab.resize(320, 640)
   tap_patch(tab, "E5")
   expect not tab.overflows_horizontally(css("html"))

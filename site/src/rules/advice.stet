@@ -53,11 +53,11 @@ pub fn fixed_advice(side: Side, baths: [Dye], baths_done: Int) -> Text {
   outer_two = first.dyed(baths[2])
   last_two = second.dyed(baths[2])
   match (baths_done, side) {
-    (0, :pure) => "Lay the ground. Waxed patches can still end {second.name} or {third.name}, and bare ones {first.name}."
-    (0, :blend) => "Lay the ground. Bare patches can still end {first_two.name} or {outer_two.name}, and waxed ones {last_two.name}."
-    (1, :pure) => "Wax {first.name} patches to keep them {first.name}. Cream that's scraped may be caught later as {second.name}."
-    (1, :blend) => "Scrape cream patches to send them toward {last_two.name}. Waxed {first.name} may be turned {outer_two.name} later."
-    (_, :pure) => "Scrape cream patches to make them {third.name}, or wax {second.name} ones to keep them {second.name}."
-    (_, :blend) => "Wax {first_two.name} patches to keep them {first_two.name}, or scrape {first.name} ones to make them {outer_two.name}."
+    (0, :circle) => "Lay the ground. Waxed patches can still end {second.name} or {third.name}, and bare ones {first.name}."
+    (0, :diamond) => "Lay the ground. Bare patches can still end {first_two.name} or {outer_two.name}, and waxed ones {last_two.name}."
+    (1, :circle) => "Wax {first.name} patches to keep them {first.name}. Cream that's scraped may be caught later as {second.name}."
+    (1, :diamond) => "Scrape cream patches to send them toward {last_two.name}. Waxed {first.name} may be turned {outer_two.name} later."
+    (_, :circle) => "Scrape cream patches to make them {third.name}, or wax {second.name} ones to keep them {second.name}."
+    (_, :diamond) => "Wax {first_two.name} patches to keep them {first_two.name}, or scrape {first.name} ones to make them {outer_two.name}."
   }
 }

@@ -4,17 +4,17 @@ import ./helpers { moon, play_until, random_game, sun }
 
 test "the advice follows the order of the baths" {
   baths = [Dye.indigo, :turmeric, :madder]
-  expect fixed_advice(:pure, baths, 0)
+  expect fixed_advice(:circle, baths, 0)
     == "Lay the ground. Waxed patches can still end yellow or red, and bare ones blue."
-  expect fixed_advice(:blend, baths, 0)
+  expect fixed_advice(:diamond, baths, 0)
     == "Lay the ground. Bare patches can still end green or purple, and waxed ones orange."
-  expect fixed_advice(:pure, baths, 1)
+  expect fixed_advice(:circle, baths, 1)
     == "Wax blue patches to keep them blue. Cream that's scraped may be caught later as yellow."
-  expect fixed_advice(:blend, baths, 1)
+  expect fixed_advice(:diamond, baths, 1)
     == "Scrape cream patches to send them toward orange. Waxed blue may be turned purple later."
-  expect fixed_advice(:pure, baths, 2)
+  expect fixed_advice(:circle, baths, 2)
     == "Scrape cream patches to make them red, or wax yellow ones to keep them yellow."
-  expect fixed_advice(:blend, baths, 2)
+  expect fixed_advice(:diamond, baths, 2)
     == "Wax green patches to keep them green, or scrape blue ones to make them purple."
 }
 

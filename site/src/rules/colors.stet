@@ -67,20 +67,24 @@ table mix(turmeric: Bool, madder: Bool, indigo: Bool) -> Color {
 // The color that a dye gives to undyed cloth.
 pub fn Dye.color(self) -> Color { Color.cream.dyed(self) }
 
-// Without a draft, one player wants the colors of a single dye, and the other wants those of two.
-// In a draft the same two sides have other names, and the game's Shares say which colors they want.
+// A side is known here by the shape of its beads, since its name and its colors depend on the game.
+// Without a draft, one wants the colors of a single dye, and the other wants those of two. In a
+// draft, the game's Shares say which colors they want.
 pub table Side | fixed_name: Str | fixed_targets: [Color; 3]  | drafted_name: Str {
-  pure         | "Pure"          | [:yellow, :red, :blue]     | "Sun"
-  blend        | "Blend"         | [:orange, :green, :purple] | "Moon"
+  circle       | "Pure"          | [:yellow, :red, :blue]     | "Sun"
+  diamond      | "Blend"         | [:orange, :green, :purple] | "Moon"
 }
 
-pub Side is Json
+pub Side is Json {
+  circle as "pure"
+  diamond as "blend"
+}
 
 claim every color: Color {
-  Side.pure.fixed_targets.has(color) == (Dye.all.count(dye => color.has(dye)) == 1)
-    and Side.blend.fixed_targets.has(color) == (Dye.all.count(dye => color.has(dye)) == 2)
+  Side.circle.fixed_targets.has(color) == (Dye.all.count(dye => color.has(dye)) == 1)
+    and Side.diamond.fixed_targets.has(color) == (Dye.all.count(dye => color.has(dye)) == 2)
 }
 
 pub fn Side.other(self) -> Side {
-  if self == :pure { :blend } else { :pure }
+  if self == :circle { :diamond } else { :circle }
 }

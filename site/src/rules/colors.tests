@@ -10,5 +10,5 @@ test "dyes mix as paints do" {
 
 test "cream and black belong to nobody" {
   expect Color.all.filter(color => fixed.owner(color) is none) == [:cream, :black]
-  expect fixed.owner(:red) == :pure and fixed.owner(:green) == :blend
+  expect fixed.owner(:red) == :circle and fixed.owner(:green) == :diamond
 }

@@ -6,10 +6,10 @@ import ./grid { Spot }
 import ./motifs
 import ./shares { Sharing, Shares }
 
-pub const fixed = Shares(:fixed, :pure)
+pub const fixed = Shares(:fixed, :circle)
 
-pub const sun = Side.pure
-pub const moon = Side.blend
+pub const sun = Side.circle
+pub const moon = Side.diamond
 
 // Sun gets yellow, orange and green, and Moon gets red, blue and purple.
 pub const picks: List<Color> = [:purple, :yellow, :orange, :red, :blue]
@@ -38,7 +38,7 @@ pub fn game_with_wax(names: Str, pins: Pins = :long) -> Game {
   waxed = names.words().list().map(name => at(name))
   Game(
     [:turmeric, :madder, :indigo],
-    :pure,
+    :circle,
     List.filled_by(81, spot => waxed.has(spot)),
     pins: pins,
   )
@@ -48,7 +48,7 @@ pub fn game_with_wax(names: Str, pins: Pins = :long) -> Game {
 pub fn random_game(edit rng: random.Rng, sharing: Sharing = :fixed, pins: Pins = :long) -> Game {
   var baths: List<Dye> = [:turmeric, :madder, :indigo]
   rng.shuffle(edit baths)
-  opener = if rng.chance(0.5) { Side.pure } else { :blend }
+  opener = if rng.chance(0.5) { Side.circle } else { :diamond }
   var game =
     Game(baths, opener, List.filled_by(81, _ => rng.chance(0.5)), sharing: sharing, pins: pins)
   if sharing == :drafted { play_at_random(edit game, edit rng, picks.size) }

@@ -16,9 +16,9 @@ pub data Setup {
   pins: Pins = :long,
   design: Design = :ceplok,
   baths: Baths = [:turmeric, :madder, :indigo],
-  opener: Side = :pure,
+  opener: Side = :circle,
   // This is none when two people share the screen.
-  computer: Computer? = Computer { side: :blend, skill: :apprentice },
+  computer: Computer? = Computer { side: :diamond, skill: :apprentice },
   seed: u32 = 0,
 }
 

@@ -22,14 +22,14 @@ fn steps_after_undo(computer: Computer?, steps: [Step]) -> Int? {
 }
 
 test "Undo takes back a person's last move, with the computer's reply" {
-  blend = Computer { side: :blend, skill: :master }
-  expect steps_after_undo(blend, first_moves(3)) == 2
-  expect steps_after_undo(blend, first_moves(4)) == 2
+  master = Computer { side: :diamond, skill: :master }
+  expect steps_after_undo(master, first_moves(3)) == 2
+  expect steps_after_undo(master, first_moves(4)) == 2
   expect steps_after_undo(none, first_moves(4)) == 3
 }
 
 test "Undo can't take back the computer's opening, or a bath" {
-  expect steps_after_undo(Computer { side: :pure, skill: :master }, first_moves(1)) is none
+  expect steps_after_undo(Computer { side: :circle, skill: :master }, first_moves(1)) is none
   expect steps_after_undo(none, []) is none
   expect steps_after_undo(none, steps_to(:before_bath(1)))
     == Position.before_last_move(round: 1).steps()

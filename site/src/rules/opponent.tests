@@ -133,7 +133,7 @@ test "the master doesn't lose by a thread where its last move could draw" {
     "Scrape Bud E8 2", "Scrape Boat G7 3", "Wax Wave H3 1",
   ]
 
-  game = Game([:turmeric, :madder, :indigo], :pure, Design.kawung.wax())
+  game = Game([:turmeric, :madder, :indigo], :circle, Design.kawung.wax())
     .after(lines.map(line => step_of(line)))
   chosen = choose_move(game, :master, 0) else panic("it's the last move")
   expect score.tally(game.after([:press(chosen)]).forecast()).leader(game.shares) is none
@@ -174,7 +174,7 @@ test "the master usually beats the artisan" {
 const old_game = Setup {
   design: :parang,
   baths: [:madder, :indigo, :turmeric],
-  opener: :blend,
+  opener: :diamond,
   seed: 7,
 }
 

@@ -125,13 +125,13 @@ pub fn Tally.leader(self, shares: Shares) -> Side? {
     if @score(side, shares) > @score(side.other(), shares) { result == side }
   }
 
-  claim if @score(:pure, shares) == @score(:blend, shares) {
+  claim if @score(:circle, shares) == @score(:diamond, shares) {
     every side: Side {
       (result == side) == (@coverage(side, shares) > @coverage(side.other(), shares))
     }
   }
 
-  pure = (@score(:pure, shares), @coverage(:pure, shares))
-  blend = (@score(:blend, shares), @coverage(:blend, shares))
-  if pure > blend { :pure } else if blend > pure { :blend } else { none }
+  circle = (@score(:circle, shares), @coverage(:circle, shares))
+  diamond = (@score(:diamond, shares), @coverage(:diamond, shares))
+  if circle > diamond { :circle } else if diamond > circle { :diamond } else { none }
 }

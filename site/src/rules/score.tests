@@ -22,8 +22,8 @@ const sampler = """
 test "only the largest area of a color counts, and corners and far edges don't join" {
   found = tally(picture_of(sampler))
   expect Color.all[1..].map(color => found.largest_area(color).size) == [4, 1, 3, 4, 0, 1, 9]
-  expect found.score(:pure, fixed) == 8 and found.score(:blend, fixed) == 5
-  expect found.leader(fixed) == :pure
+  expect found.score(:circle, fixed) == 8 and found.score(:diamond, fixed) == 5
+  expect found.leader(fixed) == :circle
 }
 
 test "the score and the tie-break go by the colors that were drafted" {
@@ -37,10 +37,10 @@ test "the score and the tie-break go by the colors that were drafted" {
 
 test "coverage settles a tie, but doesn't outweigh the score" {
   tied = tally(picture_of("yy.oo.o" + ".".repeat(74)))
-  expect tied.coverage(:pure, fixed) == 2
-    and tied.coverage(:blend, fixed) == 3
-    and tied.leader(fixed) == :blend
-  expect tally(picture_of("yy.o.o.o" + ".".repeat(73))).leader(fixed) == :pure
+  expect tied.coverage(:circle, fixed) == 2
+    and tied.coverage(:diamond, fixed) == 3
+    and tied.leader(fixed) == :diamond
+  expect tally(picture_of("yy.o.o.o" + ".".repeat(73))).leader(fixed) == :circle
 }
 
 test "an undyed cloth is a tie" {

@@ -57,7 +57,7 @@ pub fn Shares.owner(self, color: Color) -> Side? {
   claim if color == :cream or color == :black { result is none }
   claim if @sharing == :fixed {
     dyes = Dye.all.count(dye => color.has(dye))
-    (result == Side.pure) == (dyes == 1) and (result == Side.blend) == (dyes == 2)
+    (result == Side.circle) == (dyes == 1) and (result == Side.diamond) == (dyes == 2)
   }
 
   if @sharing == :fixed {

@@ -26,6 +26,6 @@ test "a color is on offer until it's picked, and cream and black never are" {
 test "Pure and Blend have their colors from the start, whichever opens" {
   shares = Shares(:fixed, each(Side.all))
   expect shares.side_to_pick() is none and shares.on_offer().is_empty()
-  expect shares.targets(:pure) == [:yellow, :red, :blue]
-  expect shares.targets(:blend) == [:orange, :green, :purple]
+  expect shares.targets(:circle) == [:yellow, :red, :blue]
+  expect shares.targets(:diamond) == [:orange, :green, :purple]
 }

@@ -8,7 +8,7 @@ pub data Verdict { headline: Text, detail: Text }
 
 pub fn verdict(setup: Setup, shares: Shares, tally: Tally) -> Verdict {
   winner = tally.leader(shares) else return Verdict {
-    headline: "A draw, {tally.score(:pure, shares)} all",
+    headline: "A draw, {tally.score(:circle, shares)} all",
     detail: "Both sides have the same number of patches in their colors, too.",
   }
 

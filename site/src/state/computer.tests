@@ -7,7 +7,7 @@ import ../testing/tabs { held_by, is_at, offer, on_offer, open_game, prompt, sav
 with test_tabs
 
 test "the computer answers a move, and the cloth takes no click meanwhile" {
-  tab = open_game(plain.against(:blend).at(:start))
+  tab = open_game(plain.against(:diamond).at(:start))
   expect prompt(tab) == "Your move"
   play(tab, "Wax Flower E5")
   expect prompt(tab) == "The apprentice's move" and tab.is_disabled("Hint")
@@ -20,7 +20,7 @@ test "the computer answers a move, and the cloth takes no click meanwhile" {
 test "the page makes the move that the search chooses, at the level that was set" {
   set_time_limit(120s)
   level = each(Skill.all)
-  sample = plain.in_baths([:madder, :indigo, :turmeric]).against(:blend, skill: level, seed: 3)
+  sample = plain.in_baths([:madder, :indigo, :turmeric]).against(:diamond, skill: level, seed: 3)
   before = sample.at(:in_round(1, moves_made: 3))
   moves = Skill.all.filter_map(
     skill => opponent.choose_move(before.game(), skill, before.seed_for_next_move())
@@ -34,7 +34,7 @@ test "the page makes the move that the search chooses, at the level that was set
 }
 
 test "Undo stops a move that the computer was about to make" {
-  tab = open_game(plain.against(:blend).at(:start))
+  tab = open_game(plain.against(:diamond).at(:start))
   expect tab.is_disabled("Undo")
   play(tab, "Wax Flower E5")
   wait(1s)
@@ -44,14 +44,14 @@ test "Undo stops a move that the computer was about to make" {
 }
 
 test "with the game open in three tabs, the computer still moves once" {
-  tabs = [open_game(plain.against(:pure).at(:start)), open_tab("/"), open_tab("/")]
+  tabs = [open_game(plain.against(:circle).at(:start)), open_tab("/"), open_tab("/")]
   wait(5s)
   expect saved(tabs[0]).steps.size == 1
   expect tabs.all(tab => prompt(tab) == "Your move")
 }
 
 test "the computer picks up its turn after a reload" {
-  tab = open_game(plain.against(:blend).at(:in_round(1, moves_made: 1)))
+  tab = open_game(plain.against(:diamond).at(:in_round(1, moves_made: 1)))
   wait(1s)
   tab.reload()
   wait(2s)
@@ -61,7 +61,7 @@ test "the computer picks up its turn after a reload" {
 test "the computer and Hint both go back for patches whose short pins have come out" {
   set_time_limit(120s)
   is_hint = each(false, true)
-  sample = if is_hint { tug } else { tug.against(:blend, skill: :master) }
+  sample = if is_hint { tug } else { tug.against(:diamond, skill: :master) }
   before = sample.at(:in_round(2, moves_made: 3))
   move = opponent.choose_move(before.game(), :master, 0) else panic("it's Blend's move")
 

@@ -18,14 +18,14 @@ test "a move that would change nothing is explained, and costs no turn" {
 }
 
 test "a hint lines up a move that gains, and waits to be pressed" {
-  tab = open_game(plain.against(:blend).at(:start_of_round(3)))
-  before = tab.texts(css(".pure .points"))
+  tab = open_game(plain.against(:diamond).at(:start_of_round(3)))
+  before = tab.texts(css(".circle .points"))
   tab.click("Hint")
   wait(1s)
   expect is_at(tab, :start_of_round(3))
-  expect tab.texts(css(".pure .change")).any(change => change.starts_with("+"))
+  expect tab.texts(css(".circle .change")).any(change => change.starts_with("+"))
   tab.click(css(".confirm"))
-  expect is_at(tab, :in_round(3, moves_made: 1)) and tab.texts(css(".pure .points")) != before
+  expect is_at(tab, :in_round(3, moves_made: 1)) and tab.texts(css(".circle .points")) != before
 }
 
 test "a hint that's still awaited when the game changes doesn't hold up the next" {

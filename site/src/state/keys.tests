@@ -55,7 +55,7 @@ test "Enter presses a hint, dips the cloth, and presses again in the next round"
 }
 
 test "Enter presses a stamp that was aimed during the computer's turn" {
-  tab = open_game(plain.against(:pure).at(:before_bath(1)))
+  tab = open_game(plain.against(:circle).at(:before_bath(1)))
   type_keys(tab, "enter")
   wait(3s)
   expect prompt(tab) == "The apprentice's move"

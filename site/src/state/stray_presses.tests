@@ -149,7 +149,7 @@ test "a finger that's on the cloth as the computer ends the round presses nothin
   set_time_limit(120s)
   tab = open_phone(plain.at(:start), 375, 667)
   for row in 1..=9 {
-    switch_to(tab, plain.against(:blend).at(:before_last_move(round: 1)))
+    switch_to(tab, plain.against(:diamond).at(:before_last_move(round: 1)))
     tab.scroll_by(css(".bench h2"), 0.0, -2000.0)
     (x, y) = on_patch("B{row}").in_control(tab)
     tab.finger_down(css("#marks"), x, y)
@@ -194,7 +194,7 @@ test "wherever a double press closes a dialog, it leaves the page as a single on
     (:after_picks(1), "#offer-yellow"),
     (:in_round(1, moves_made: 3), "#marks"),
     (:in_round(1, moves_made: 3), ".extras > :first-child"),
-    (:in_round(1, moves_made: 3), ".pure li:first-child .target"),
+    (:in_round(1, moves_made: 3), ".circle li:first-child .target"),
     (:before_bath(1), ".next"),
     (:boiled, ".next"),
   ]

@@ -21,7 +21,7 @@ test "the bath covers the cloth, takes no move meanwhile, and then drains away" 
 }
 
 test "the computer waits for the cloth to come out" {
-  tab = open_game(plain.against(:pure).at(:before_bath(1)))
+  tab = open_game(plain.against(:circle).at(:before_bath(1)))
   tab.click("Dip in turmeric")
   wait(3500ms)
   expect is_at(tab, :start_of_round(2))

@@ -30,7 +30,7 @@ test "after the last bath a lens shows what ended in its color, and the boil put
 }
 
 test "the computer's card counts what it has given up, and shows where" {
-  tab = open_game(plain.against(:blend).at(:start_of_round(3)))
+  tab = open_game(plain.against(:diamond).at(:start_of_round(3)))
   expect tab.texts(css(".lost-cause")) == ["30 patches out of reach", "Has given up on 31 patches"]
   tab.click("Has given up on 31 patches")
   expect caption(tab) == "31 patches can no longer reach any of Blend's colors."

@@ -52,7 +52,7 @@ pub const drafted_tug = tug.after_draft(picks)
 
 // Its largest areas have from no patches to ten.
 pub const lopsided = Sample {
-  setup: Setup { design: :parang, opener: :blend, computer: none },
+  setup: Setup { design: :parang, opener: :diamond, computer: none },
   lines: [
     "Scrape Wave C8 1", "Wax Hook B6 1", "Scrape Boat C5 1", "Wax Bud C4", "Scrape Fern E5",
     "Wax Leaf F4 1", "Scrape Bird G4 3", "Wax Flower F2", "Dip",

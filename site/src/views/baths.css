@@ -63,7 +63,7 @@ b {
   transition: opacity 0.4s;
 }
 
-.beads .blend {
+.beads .diamond {
   border-radius: 1px;
   scale: 0.85;
   rotate: 45deg;

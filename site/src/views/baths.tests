@@ -18,7 +18,7 @@ test "the page announces each bath in the game's order, and dips the cloth in th
     expect tab.texts(css(".baths [aria-current] b")) == [dye.label]
     expect tab.attribute(css(".baths [aria-current] ellipse:last-of-type"), "fill") == ground
     expect tab.count(css(".baths .done")) == round
-    expect tab.texts(css(".advice")) == [fixed_advice(:pure, baths, round)]
+    expect tab.texts(css(".advice")) == [fixed_advice(:circle, baths, round)]
 
     switch_to(tab, plain.in_baths(baths).at(:before_bath(round + 1)))
     expect prompt(tab) == "Time for the {dye.name} bath"
@@ -32,9 +32,9 @@ test "the page announces each bath in the game's order, and dips the cloth in th
 }
 
 test "the beads show whose each move is, whichever side opens" {
-  tab = open_game(plain.opened_by(:blend).at(:start))
-  expect tab.count(css(".beads .blend:nth-child(odd)")) == 9
-  expect tab.count(css(".beads .pure:nth-child(even)")) == 9
+  tab = open_game(plain.opened_by(:diamond).at(:start))
+  expect tab.count(css(".beads .diamond:nth-child(odd)")) == 9
+  expect tab.count(css(".beads .circle:nth-child(even)")) == 9
   expect prompt(tab) == "Blend to move" and tab.texts(css(".moving h2")) == ["Blend"]
 }
 

@@ -28,7 +28,7 @@ test "Undo goes back through a move and then the picks, but not past the first b
 }
 
 test "the result names the winner, and in a rematch the other side opens" {
-  tab = open_game(plain.against(:blend).at(:boiled))
+  tab = open_game(plain.against(:diamond).at(:boiled))
   expect prompt(tab) == "The apprentice wins, 9 to 8"
   tab.click("Play again")
   expect prompt(tab) == "The apprentice's move" and saved(tab).setup.design == :parang

@@ -78,7 +78,7 @@ test "whatever aims the stamp, during a bath or the computer's turn, can press i
   set_time_limit(120s)
   is_bath = each(true, false)
   position: Position = if is_bath { :before_bath(2) } else { :in_round(3, moves_made: 1) }
-  tab = open_game(plain.against(:blend).at(position))
+  tab = open_game(plain.against(:diamond).at(position))
   device = each(Device.all)
   if is_bath { tab.click("Dip in madder") } else { tab.focus("Undo") }
   aim(tab, device)

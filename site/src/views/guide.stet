@@ -24,8 +24,8 @@ pub view Guide(on.close) {
         </Stage>
       </ol>
       <ul>
-        <Palette title="Pure wants one dye only" colors={Side.pure.fixed_targets}/>
-        <Palette title="Blend wants exactly two" colors={Side.blend.fixed_targets}/>
+        <Palette title="Pure wants one dye only" colors={Side.circle.fixed_targets}/>
+        <Palette title="Blend wants exactly two" colors={Side.diamond.fixed_targets}/>
         <Palette title="Nobody wants none, or all" colors={[Color.cream, :black]}/>
       </ul>
       <p class="pins">

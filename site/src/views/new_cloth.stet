@@ -16,7 +16,7 @@ pub view NewCloth(on.close) {
 
   // This is none for a game against a friend.
   var skill = session.setup.computer?.skill
-  var side = if session.setup.is_person(:pure) { Side.pure } else { Side.blend }
+  var side = if session.setup.is_person(:circle) { Side.circle } else { Side.diamond }
   var computer_opens = false
   var design = session.setup.design
 

@@ -12,7 +12,7 @@ test "a new cloth has the opponent, the side and the design that were chosen" {
   tab.click("Begin")
   history = saved(tab)
   expect history.steps.is_empty() and history.setup.design == :parang
-  expect history.setup.computer == Computer { side: :pure, skill: :master }
+  expect history.setup.computer == Computer { side: :circle, skill: :master }
   expect prompt(tab) == "Your move"
   expect tab.texts(css(".score h2")) == ["Pure · the master", "Blend · you"]
   tab.click("New cloth")
@@ -31,7 +31,7 @@ test "a form that's left half filled changes nothing, and starts afresh" {
 }
 
 test "a move that the computer was about to make doesn't land on the new cloth" {
-  tab = open_game(plain.against(:blend).at(:in_round(1, moves_made: 1)))
+  tab = open_game(plain.against(:diamond).at(:in_round(1, moves_made: 1)))
   wait(1s)
   tab.click("New cloth")
   tab.click("Begin")
@@ -106,7 +106,7 @@ test "against the computer, either side of either kind can open, and the other p
 test "between friends the side that's chosen opens, though the computer was to" {
   tab = open_game(plain.at(:start))
   begin_with(tab, ["Draft", "Master", "The computer", "A friend", "Moon"])
-  expect prompt(tab) == "Sun to pick" and saved(tab).setup.opener == :blend
+  expect prompt(tab) == "Sun to pick" and saved(tab).setup.opener == :diamond
 }
 
 test "a new cloth warns of a draft that's under way, and offers another" {
@@ -123,7 +123,7 @@ fn is_above_footer(tab: BrowserTab, target: Str) -> Bool {
 test "on a small phone Begin, Cancel and the warning stay in sight while the choices scroll" {
   set_time_limit(120s)
   (width, height) = each((320, 568), (568, 320))
-  tab = open_game(plain.against(:blend).at(:in_round(1, moves_made: 2)))
+  tab = open_game(plain.against(:diamond).at(:in_round(1, moves_made: 2)))
   tab.resize(width, height)
   tab.click("New cloth")
   frame = tab.bounding_box(css("dialog"))
@@ -140,7 +140,7 @@ test "on a small phone Begin, Cancel and the warning stay in sight while the cho
 }
 
 test "the whole form fits a laptop's screen, and is no wider than a small phone's" {
-  tab = open_game(plain.against(:blend).at(:start))
+  tab = open_game(plain.against(:diamond).at(:start))
   tab.resize(1280, 720)
   tab.click("New cloth")
   begin = tab.bounding_box("Begin")

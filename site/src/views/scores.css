@@ -154,12 +154,12 @@ li {
     padding: 0.35rem 0.45rem;
   }
 
-  .score.pure {
-    grid-area: pure;
+  .score.circle {
+    grid-area: circle;
   }
 
-  .score.blend {
-    grid-area: blend;
+  .score.diamond {
+    grid-area: diamond;
   }
 
   .forecast {
@@ -238,7 +238,7 @@ li {
     clip-path: circle();
   }
 
-  .score.blend h2::before {
+  .score.diamond h2::before {
     clip-path: polygon(50% 0, 100% 50%, 50% 100%, 0 50%);
   }
 }

@@ -57,7 +57,7 @@ fn wish_of(side: Side) -> Text {
   shares = session.game.shares
   if not shares.is_settled() { return "Holds {shares.targets(side).size} of its 3 colors" }
   if shares.sharing == :drafted { return "Wants its drafted colors" }
-  if side == :pure { "Wants one dye only" } else { "Wants exactly two dyes" }
+  if side == :circle { "Wants one dye only" } else { "Wants exactly two dyes" }
 }
 
 view Target(color: Color) {

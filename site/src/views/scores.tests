@@ -16,7 +16,7 @@ test "the cards show the largest area of each color, and their sums" {
 }
 
 test "a recipe lists its dyes in the order of the baths" {
-  tab = open_game(plain.against(:blend).in_baths([:indigo, :madder, :turmeric]).at(:start))
+  tab = open_game(plain.against(:diamond).in_baths([:indigo, :madder, :turmeric]).at(:start))
   expect tab.texts(css(".target small"))
     == ["turmeric", "madder", "indigo", "madder turmeric", "indigo turmeric", "indigo madder"]
   expect tab.texts(css(".baths b")) == ["Indigo", "Madder", "Turmeric", "Boil"]

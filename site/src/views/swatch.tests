@@ -29,8 +29,8 @@ pub fn shown_in(tab: BrowserTab, rows: Str) -> List<Text> {
 
 test "each swatch beside the cloth has the ground and the pattern of the color that's named" {
   tab = open_game(plain.at(:start_of_round(2)))
-  expect shown_in(tab, ".score.pure li") == ["Yellow", "Red", "Blue"]
-  expect shown_in(tab, ".score.blend li") == ["Orange", "Green", "Purple"]
+  expect shown_in(tab, ".score.circle li") == ["Yellow", "Red", "Blue"]
+  expect shown_in(tab, ".score.diamond li") == ["Orange", "Green", "Purple"]
   expect shown_in(tab, ".reach li") == tab.texts(css(".reach li .sr-only"))
   expect color_of(tab, ".patch header .swatch") == :cream
 
@@ -63,5 +63,5 @@ test "the choice of a side shows the swatches of its targets" {
 test "each color on offer, and each that's been picked, has its own swatch" {
   tab = open_game(draft.at(:after_picks(3)))
   expect shown_in(tab, ".offer") == tab.texts(css(".offer b"))
-  expect shown_in(tab, ".score.pure li:not(.vacant)") == ["Yellow", "Orange"]
+  expect shown_in(tab, ".score.circle li:not(.vacant)") == ["Yellow", "Orange"]
 }
