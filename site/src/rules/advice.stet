@@ -1,13 +1,12 @@
 // A sentence or two on what a side should be doing in each round.
-import ./cloth { Patch }
 import ./colors { Color, Dye, Side }
 import ./game { Game }
 import ./grid { Spot }
-import ./reach
+import ./reach { Standing }
 
 pub fn advice(side: Side, game: Game) -> Text {
   if game.shares.sharing == :fixed { return fixed_advice(side, game.baths, game.baths_done()) }
-  var served = Map<Patch, List<Text>>()
+  var served = Map<Standing, List<Text>>()
   for color in game.shares.targets(side) {
     served.get_or_insert(need_of(color, game), []).push(color.name)
   }
@@ -24,11 +23,11 @@ pub fn advice(side: Side, game: Game) -> Text {
 }
 
 // How a patch has to go into the next bath, if it's to end with this color.
-fn need_of(target: Color, game: Game) -> Patch {
+fn need_of(target: Color, game: Game) -> Standing {
   require game.baths_done() < 3
   claim every spot: Spot {
-    pinned = Patch { ..game.cloth[spot], is_pinned: true }
-    reach.can_reach(pinned, game.baths_to_come(), target) == (pinned == result)
+    locked = Standing { ..game.standing_of(spot), is_locked: true }
+    reach.can_reach(locked, game.baths_to_come(), target) == (locked == result)
   }
 
   var color = Color.cream
@@ -36,7 +35,7 @@ fn need_of(target: Color, game: Game) -> Patch {
     if target.has(dye) { color = color.dyed(dye) }
   }
 
-  Patch { color, is_waxed: not target.has(game.baths[game.baths_done()]), is_pinned: true }
+  Standing { color, is_waxed: not target.has(game.baths[game.baths_done()]), is_locked: true }
 }
 
 // Such as "yellow, orange and green".

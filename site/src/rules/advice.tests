@@ -1,4 +1,5 @@
 import random
+import ./cloth { Patch }
 import ../testing/samples { draft }
 import ./helpers { moon, play_until, random_game, sun }
 

@@ -4,7 +4,7 @@ import ./cloth { Cloth, Mask, Patch, Tool }
 import ./colors { Color, Dye, Side }
 import ./grid { Spot }
 import ./motifs { Motif, Turns }
-import ./reach
+import ./reach { Standing, Standings }
 import ./shares { Sharing, Shares }
 
 part proofs/game
@@ -144,14 +144,13 @@ pub fn Game.replies_lift_pins(self) -> Bool { @pins == :short and @baths_done() 
 // Whether what's pinned now can be worked again before the bath. That takes a move after the reply.
 pub fn Game.pins_lift_in_time(self) -> Bool { @replies_lift_pins() and @moves_left() > 1 }
 
-// Here a patch counts as pinned if nobody can change it before the bath. So a pin that will lift in
-// time is as good as none, and once a round's moves are used up, every patch is as good as pinned.
-pub fn Game.standing_of(self, spot: Spot) -> Patch {
+pub fn Game.standing_of(self, spot: Spot) -> Standing {
   patch = @cloth[spot]
-  Patch { ..patch, is_pinned: (patch.is_pinned and not @pins_lift_in_time()) or @moves_left() == 0 }
+  is_locked = (patch.is_pinned and not @pins_lift_in_time()) or @moves_left() == 0
+  Standing { color: patch.color, is_waxed: patch.is_waxed, is_locked }
 }
 
-pub fn Game.standing(self) -> Cloth {
+pub fn Game.standings(self) -> Standings {
   claim every spot: Spot { result[spot] == @standing_of(spot) }
 
   List.filled_by(grid.patch_count, spot => @standing_of(spot))

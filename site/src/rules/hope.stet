@@ -1,9 +1,8 @@
 // How much the computer player hopes for from each patch, and when it gives up on one.
-import ./cloth { Patch }
 import ./colors { Color, Dye, Side }
 import ./game { Game, Step }
 import ./grid { Spot }
-import ./reach
+import ./reach { Standing }
 import ./shares { Shares }
 
 // The hope for a target that a patch will reach if it's left alone.
@@ -17,13 +16,13 @@ table hope_after(chores: Size) -> Int {
   else => 2
 }
 
-fn hope_of(patch: Patch, baths: [Dye], target: Color) -> Int {
+fn hope_of(patch: Standing, baths: [Dye], target: Color) -> Int {
   if not reach.can_reach(patch, baths, target) { return 0 }
   hope_after(reach.chores(patch, baths, target).size)
 }
 
 // What a patch is worth to a side, when `baths` are still to come.
-pub fn hope_for(side: Side, shares: Shares, patch: Patch, baths: [Dye]) -> Int {
+pub fn hope_for(side: Side, shares: Shares, patch: Standing, baths: [Dye]) -> Int {
   claim result >= 0
   claim (result == 0) == every target: Color {
     if shares.owner(target) == side { not reach.can_reach(patch, baths, target) }

@@ -4,10 +4,10 @@ import ./game { Pins }
 import ./helpers { fixed, game_with_wax, play_part_way, random_game }
 
 test "a long shot is worth less than a sure thing, and more than nothing" {
-  expect hope_for(:circle, fixed, Patch { color: :yellow, is_waxed: true }, [:madder, :indigo])
+  expect hope_for(:circle, fixed, Standing { color: :yellow, is_waxed: true }, [:madder, :indigo])
     == 20
-  expect hope_for(:circle, fixed, Patch { color: :yellow }, [:madder, :indigo]) == 12
-  expect hope_for(:circle, fixed, Patch { color: :orange }, [:indigo]) == 0
+  expect hope_for(:circle, fixed, Standing { color: :yellow }, [:madder, :indigo]) == 12
+  expect hope_for(:circle, fixed, Standing { color: :orange }, [:indigo]) == 0
 }
 
 test "Pure and Blend give up nothing in the first round, even under a pin" (

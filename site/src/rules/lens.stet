@@ -31,13 +31,13 @@ pub fn distance(game: Game, spot: Spot, color: Color) -> Int? {
   claim (result is none) == not game.can_reach(spot, color)
 
   if not game.can_reach(spot, color) { return none }
-  reach.chores(game.cloth[spot], game.baths_to_come(), color).size
+  reach.chores(game.standing_of(spot), game.baths_to_come(), color).size
 }
 
 // Such as "wax now, scrape before indigo", for a color that the patch can reach.
 pub fn directions(game: Game, spot: Spot, color: Color) -> Text {
   baths = game.baths_to_come()
-  chores = reach.chores(game.cloth[spot], baths, color)
+  chores = reach.chores(game.standing_of(spot), baths, color)
   if chores.is_empty() { return "leave it as it is" }
 
   // Nobody can work a patch during a draft, or until its short pin has come out.

@@ -1,12 +1,13 @@
 // The computer player. It judges a cloth by what each patch can still become.
 import json { Json }
 import random
-import ./cloth { Cloth, Patch }
+import ./cloth
 import ./colors { Color, Dye, Side }
 import ./game { Game, Move, is_never_stuck }
 import ./grid { Spot }
 import ./hope { hope_for }
 import ./motifs { Motif }
+import ./reach { Standing, Standings }
 import ./score
 import ./shares { Shares }
 
@@ -31,8 +32,8 @@ const moves_played_out = 3
 
 data Option { move: Move, worth: Int }
 
-// What each kind of patch is worth to a side in this round, less what it's worth to the other.
-// A search looks these up millions of times, so they're worked out once.
+// What a patch of each standing is worth to a side in this round, less what it's worth to the
+// other. A search looks these up millions of times, so they're worked out once.
 type Prices {
   side: Side,
   shares: Shares,
@@ -41,21 +42,21 @@ type Prices {
   in_area: List<Int>,
 }
   claim @of_patch.size == Color.all.size * 4
-  claim every patch: Patch {
+  claim every patch: Standing {
     @of_patch[index_of(patch)] == advantage(@side, @shares, patch, @baths)
   }
 
-fn index_of(patch: Patch) -> Int {
+fn index_of(patch: Standing) -> Int {
   Int(patch.color) * 4
     + (if patch.is_waxed { 2 } else { 0 })
-    + (if patch.is_pinned { 1 } else { 0 })
+    + (if patch.is_locked { 1 } else { 0 })
 }
 
-fn patch_at(index: Int) -> Patch {
-  Patch { color: Color.all[index / 4], is_waxed: index % 4 >= 2, is_pinned: index % 2 == 1 }
+fn patch_at(index: Int) -> Standing {
+  Standing { color: Color.all[index / 4], is_waxed: index % 4 >= 2, is_locked: index % 2 == 1 }
 }
 
-fn advantage(side: Side, shares: Shares, patch: Patch, baths: [Dye]) -> Int {
+fn advantage(side: Side, shares: Shares, patch: Standing, baths: [Dye]) -> Int {
   hope_for(side, shares, patch, baths) - hope_for(side.other(), shares, patch, baths)
 }
 
@@ -71,27 +72,27 @@ fn Prices.new(side: Side, shares: Shares, baths: [Dye]) -> Prices {
       index => advantage(side, shares, patch_at(index), baths),
     ),
     in_area: Color.all.map(color => {
-      dipped = Patch { color, is_waxed: not color.has(baths[0]) }
+      dipped = Standing { color, is_waxed: not color.has(baths[0]) }
       area_weight(baths.size) * advantage(side, shares, dipped, baths[1..])
     }),
   }
 }
 
 // Every patch counts by itself, and so do the largest areas that the next bath would make.
-fn Prices.worth_of(self, cloth: Cloth) -> Int {
+fn Prices.worth_of(self, patches: Standings) -> Int {
   // No patch is left out, and each counts for just the hope that the two sides have for it.
   claim result
-    == cloth.sum(
+    == patches.sum(
       patch => hope_for(@side, @shares, patch, @baths)
         - hope_for(@side.other(), @shares, patch, @baths)
-    ) + @worth_of_areas(cloth)
+    ) + @worth_of_areas(patches)
 
-  cloth.sum(patch => @of_patch[index_of(patch)]) + @worth_of_areas(cloth)
+  patches.sum(patch => @of_patch[index_of(patch)]) + @worth_of_areas(patches)
 }
 
-fn Prices.worth_of_areas(self, cloth: Cloth) -> Int {
+fn Prices.worth_of_areas(self, patches: Standings) -> Int {
   next_bath = @baths[0]
-  tally = score.tally(cloth.map(patch => patch.dipped(next_bath).color))
+  tally = score.tally(patches.map(patch => patch.dipped(next_bath).color))
   Color.all.sum(color => tally.largest_area(color).size * @in_area[Int(color)])
 }
 
@@ -100,7 +101,7 @@ spec fn is_allowed(move: Move, game: Game) -> Bool { game.refusal_of(:press(move
 // A move is judged by what each patch can really reach in the game that it leads to.
 spec fn worth_after(move: Move, game: Game, prices: Prices) -> Int {
   opaque
-  prices.worth_of(game.after([:press(move)]).standing())
+  prices.worth_of(game.after([:press(move)]).standings())
 }
 
 // Of the moves that change the same patches with the same stamp, this keeps one.
@@ -130,7 +131,7 @@ fn options_in(game: Game, prices: Prices) -> List<Option> {
     invariant every earlier in moves[..at] { tried.has(effect_of(earlier, game)) }
 
     if not tried.add(effect_of(move, game)) { continue }
-    worth = prices.worth_of(game.after([:press(move)]).standing())
+    worth = prices.worth_of(game.after([:press(move)]).standings())
     prove worth == worth_after(move, game, prices)
     options.push(Option { move, worth })
   }
@@ -172,7 +173,7 @@ proof fn alike_is_worth_the_same(a: Move, b: Move, game: Game, prices: Prices) {
   require is_allowed(a, game) and is_allowed(b, game) and is_alike(a, b, game)
   claim worth_after(a, game, prices) == worth_after(b, game, prices)
 
-  prove game.after([:press(a)]).standing() == game.after([:press(b)]).standing()
+  prove game.after([:press(a)]).standings() == game.after([:press(b)]).standings()
 }
 
 // What a move comes to once both players have gone on greedily for a while.
@@ -184,7 +185,7 @@ fn lasting_worth(game: Game, move: Move, prices: Prices) -> Int {
     ahead = ahead.after([:press(best.move)])
   }
 
-  prices.worth_of(ahead.standing())
+  prices.worth_of(ahead.standings())
 }
 
 fn whim_of(skill: Skill, game: Game) -> Int {

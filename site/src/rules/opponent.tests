@@ -20,7 +20,10 @@ test "the opponent has a legal move whenever it's someone's turn" (
   if chosen is some(move) { expect game.refusal_of(:press(move)) is none }
 }
 
-test "the search prices a patch by the hope that each side has for it" (patch: Patch, side: Side) {
+test "the search prices a patch by the hope that each side has for it" (
+  patch: Standing,
+  side: Side,
+) {
   baths = [Dye.madder, :indigo, :turmeric][each(0..3)..]
   expect Prices(side, fixed, baths).of_patch[index_of(patch)]
     == hope_for(side, fixed, patch, baths) - hope_for(side.other(), fixed, patch, baths)
@@ -37,7 +40,12 @@ fn plain_worth(side: Side, game: Game) -> Int {
     Side.all.sum(player => {
       alone = hope_for(player, game.shares, game.standing_of(spot), baths)
       joined = if is_in_area {
-        weight * hope_for(player, game.shares, dipped[spot], baths[1..])
+        weight * hope_for(
+          player,
+          game.shares,
+          Standing { color: dipped[spot].color, is_waxed: dipped[spot].is_waxed },
+          baths[1..],
+        )
       } else {
         0
       }
@@ -67,7 +75,15 @@ test "every patch of a largest area adds the hope that it will have after the ba
   var rng = random.new(seed)
   for round in 1..=3 {
     game = game_in_round(round, edit rng, sharing: sharing)
-    expect Prices(side, game.shares, game.baths_to_come()).worth_of(game.cloth)
+
+    // With long pins and a move to come, just the pinned patches are locked.
+    patches = game.cloth.map(it => Standing {
+      color: it.color,
+      is_waxed: it.is_waxed,
+      is_locked: it.is_pinned,
+    })
+
+    expect Prices(side, game.shares, game.baths_to_come()).worth_of(patches)
       == plain_worth(side, game)
   }
 }
@@ -85,7 +101,7 @@ test "second thoughts play on for three moves, each the best for whoever makes i
     own = Prices(mover, ahead.shares, ahead.baths_to_come())
     replies = ahead.legal_moves().map(reply => ahead.after([:press(reply)]))
     ahead =
-      replies.max_by(reply => own.worth_of(reply.standing())) else panic("there's always a move")
+      replies.max_by(reply => own.worth_of(reply.standings())) else panic("there's always a move")
   }
 
   expect lasting_worth(game, move, prices) == plain_worth(side, ahead)

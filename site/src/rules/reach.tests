@@ -3,44 +3,46 @@ import ./game { Game, Pins }
 import ./grid { Spot }
 import ./helpers { bath_orders, play_at_random, play_part_way, random_game, random_step }
 
-fn reachable(patch: Patch, baths: [Dye]) -> List<Color> {
+fn reachable(patch: Standing, baths: [Dye]) -> List<Color> {
   Color.all.filter(color => can_reach(patch, baths, color))
 }
 
 test "dye that's in stays in, and a bath that's missed is gone" {
-  expect reachable(Patch {}, [:turmeric, :madder, :indigo]).size == 8
-  expect reachable(Patch { color: :yellow }, [:madder, :indigo])
+  expect reachable(Standing {}, [:turmeric, :madder, :indigo]).size == 8
+  expect reachable(Standing { color: :yellow }, [:madder, :indigo])
     == [:yellow, :orange, :green, :black]
-  expect reachable(Patch { is_waxed: true }, [:indigo]) == [:cream, :blue]
-  expect reachable(Patch { color: :green }, []) == [:green]
+  expect reachable(Standing { is_waxed: true }, [:indigo]) == [:cream, :blue]
+  expect reachable(Standing { color: :green }, []) == [:green]
 }
 
-test "a pin decides the next bath, and no later one" {
-  expect reachable(Patch { is_waxed: true, is_pinned: true }, [:madder, :indigo]) == [:cream, :blue]
-  expect reachable(Patch { is_pinned: true }, [:madder, :indigo]) == [:red, :purple]
+test "a locked patch has the next bath decided, and no later one" {
+  expect reachable(Standing { is_waxed: true, is_locked: true }, [:madder, :indigo])
+    == [:cream, :blue]
+  expect reachable(Standing { is_locked: true }, [:madder, :indigo]) == [:red, :purple]
 }
 
 test "red takes three chores when madder is the middle bath" {
-  expect chores(Patch {}, [:turmeric, :madder, :indigo], :red) == [
+  expect chores(Standing {}, [:turmeric, :madder, :indigo], :red) == [
     Chore { tool: :wax, before: :turmeric },
     Chore { tool: :scrape, before: :madder },
     Chore { tool: :wax, before: :indigo },
   ]
-  expect chores(Patch { color: :red }, [:indigo], :purple).is_empty()
+  expect chores(Standing { color: :red }, [:indigo], :purple).is_empty()
 }
 
 test "the chores bring every patch to each color in its reach, in every order of the baths" {
   order = each(bath_orders)
   done = each(0..=3)
-  start = Patch {
+  start = Standing {
     color: each(Color.all),
     is_waxed: each(false, true),
-    is_pinned: each(false, true),
+    is_locked: each(false, true),
   }
 
   if order[done..].any(dye => start.color.has(dye)) { return }
   for target in reachable(start, order[done..]) {
-    var patch = start, left = chores(start, order[done..], target)
+    var patch = Patch { color: start.color, is_waxed: start.is_waxed, is_pinned: start.is_locked }
+    var left = chores(start, order[done..], target)
     for dye in order[done..] {
       if left.first()?.before == dye {
         expect patch.takes(left.remove(0).tool)
@@ -58,7 +60,8 @@ test "the chores bring every patch to each color in its reach, in every order of
 fn steer(edit game: Game, edit rng: random.Rng, spot: Spot, target: Color) {
   while not game.is_boiled {
     to_come = game.baths_to_come()
-    is_due = chores(game.cloth[spot], to_come, target).any(chore => chore.before == to_come[0])
+    is_due =
+      chores(game.standing_of(spot), to_come, target).any(chore => chore.before == to_come[0])
     is_wanted = is_due and not game.cloth[spot].is_pinned
     step = random_step(game, edit rng, move => game.changed_by(move).has(spot) == is_wanted)
     game.play(step)
