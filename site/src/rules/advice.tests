@@ -1,6 +1,6 @@
 import random
-import ./cloth { Patch }
 import ../testing/samples { draft }
+import ./cloth { Patch }
 import ./helpers { moon, play_until, random_game, sun }
 
 test "the advice follows the order of the baths" {

@@ -432,52 +432,3 @@ pub fn Game.after(self, steps: [Step]) -> Game {
 
   game
 }
-
-// Every move that the player may make. Two may have the same effect.
-pub fn Game.legal_moves(self) -> List<Move> {
-  claim every move: Move { result.has(move) == (@refusal_of(:press(move)) is none) }
-
-  if @phase() is not :working(_) { return [] }
-  var moves = List<Move>()
-  for at, motif in Motif.all {
-    invariant every move: Move {
-      moves.has(move) == (Int(move.motif) < at and @has_stamp(move.motif) and changes(move, @cloth))
-    }
-
-    if @has_stamp(motif) { moves.append(moves_with(motif, @cloth)) }
-  }
-
-  moves
-}
-
-// Every way of pressing one stamp that would change the cloth.
-fn moves_with(motif: Motif, cloth: Cloth) -> List<Move> {
-  claim every move: Move {
-    result.has(move) == (move.motif == motif and changes(move, cloth))
-  }
-
-  var moves = List<Move>()
-  for turns in 0..4 {
-    for spot in 0..grid.patch_count {
-      invariant lists_up_to(moves, motif, cloth, turns, spot)
-
-      under = motif.footprint(turns, spot)
-      for tool in Tool.all {
-        if under.any(at => cloth[at].takes(tool)) { moves.push(Move { tool, motif, turns, spot }) }
-      }
-    }
-  }
-
-  moves
-}
-
-spec fn changes(move: Move, cloth: Cloth) -> Bool {
-  any spot in move.footprint() { cloth[spot].takes(move.tool) }
-}
-
-spec fn lists_up_to(moves: [Move], motif: Motif, cloth: Cloth, turns: Int, spot: Int) -> Bool {
-  every move: Move {
-    is_tried = move.turns < turns or (move.turns == turns and move.spot < spot)
-    moves.has(move) == (move.motif == motif and is_tried and changes(move, cloth))
-  }
-}

@@ -1,9 +1,9 @@
 import random
 import ../testing/samples { step_of }
 import ./helpers {
-  at, game_with_wax, picks, play_at_random, play_part_way, play_until, random_game, random_step,
-  sun,
+  at, game_with_wax, picks, play_at_random, play_until, random_game, random_step, sun,
 }
+import ./legal_moves { legal_moves }
 
 fn names_where(game: Game, is_wanted: fn(Patch) -> Bool) -> Text {
   List
@@ -84,7 +84,7 @@ test "a game is rounds of eight, six and four alternating moves, and then the bo
     }
 
     expect game.phase() == :ready_to_dip(dye)
-    expect game.legal_moves().is_empty()
+    expect legal_moves(game).is_empty()
     game.play(:dip)
   }
 
@@ -110,17 +110,6 @@ test "each patch ends with the dyes that a watcher saw it meet" (seed: u32) {
   for spot, patch in game.cloth {
     expect Dye.all.all(dye => patch.color.has(dye) == met.has((spot, dye)))
   }
-}
-
-test "the list of legal moves has just those that are accepted" (
-  seed: u32,
-  move: Move,
-  pins: Pins,
-) {
-  var rng = random.new(seed)
-  var game = random_game(edit rng, pins: pins)
-  play_part_way(edit game, edit rng, :boiled)
-  expect game.legal_moves().has(move) == (game.refusal_of(:press(move)) is none)
 }
 
 fn draft_after(picked: [Color]) -> Game {

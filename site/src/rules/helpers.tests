@@ -4,7 +4,7 @@ import ./colors { Color, Dye, Side }
 import ./game { Baths, Game, Move, Pins, Step }
 import ./grid { Spot }
 import ./motifs
-import ./shares { Sharing, Shares }
+import ./shares { Shares, Sharing }
 
 pub const fixed = Shares(:fixed, :circle)
 

@@ -2,6 +2,7 @@ import random
 import ../testing/samples { step_of }
 import ./game { Pins }
 import ./helpers { at, game_with_wax, play_part_way, random_game }
+import ./legal_moves { legal_moves }
 
 test "a distance counts the chores, and is none where a pin has closed the way" {
   game = game_with_wax("A1").after([step_of("Wax Bird E5")])
@@ -18,7 +19,7 @@ test "the directions say now just when the bath needs a chore that some move cou
   var rng = random.new(seed)
   var game = random_game(edit rng, sharing: :drafted, pins: pins)
   play_part_way(edit game, edit rng, :before_bath(3))
-  workable = Set.of(game.legal_moves().flat_map(move => game.changed_by(move)))
+  workable = Set.of(legal_moves(game).flat_map(move => game.changed_by(move)))
   bath = game.baths_to_come()[0]
   for spot, patch in game.cloth {
     for color in Color.all.filter(color => game.can_reach(spot, color)) {

@@ -6,6 +6,7 @@ import ./colors { Color, Dye, Side }
 import ./game { Game, Move, is_never_stuck }
 import ./grid { Spot }
 import ./hope { hope_for }
+import ./legal_moves { legal_moves }
 import ./motifs { Motif }
 import ./reach { Standing, Standings }
 import ./score
@@ -118,7 +119,7 @@ fn options_in(game: Game, prices: Prices) -> List<Option> {
   }
 
   var options = List<Option>(), tried = Set<(Motif, List<Spot>)>()
-  moves = game.legal_moves()
+  moves = legal_moves(game)
   for at, move in moves {
     invariant every option in options {
       is_allowed(option.move, game) and option.worth == worth_after(option.move, game, prices)

@@ -94,12 +94,12 @@ test "second thoughts play on for three moves, each the best for whoever makes i
   game = game_in_round(each(1..=3), edit rng, pins: each(Pins.all))
   :working(side) = game.phase() else panic("someone is to move")
   prices = Prices(side, game.shares, game.baths_to_come())
-  move = rng.choice(game.legal_moves()) else panic("there's always a move")
+  move = rng.choice(legal_moves(game)) else panic("there's always a move")
   var ahead = game.after([:press(move)])
   for _ in 0..3 {
     :working(mover) = ahead.phase() else break
     own = Prices(mover, ahead.shares, ahead.baths_to_come())
-    replies = ahead.legal_moves().map(reply => ahead.after([:press(reply)]))
+    replies = legal_moves(ahead).map(reply => ahead.after([:press(reply)]))
     ahead =
       replies.max_by(reply => own.worth_of(reply.standings())) else panic("there's always a move")
   }
@@ -137,7 +137,7 @@ test "the master's last move does as well as any, in the score and in the tie-br
   side = game.opener.other()
   chosen = choose_move(game, :master, 0) else panic("it's the last move")
   expect lead_after(game, chosen, side)
-    == game.legal_moves().map(move => lead_after(game, move, side)).max()
+    == legal_moves(game).map(move => lead_after(game, move, side)).max()
 }
 
 test "the master doesn't lose by a thread where its last move could draw" {
