@@ -53,7 +53,6 @@ pub type Refusal = out_of_order | not_on_offer | stamp_is_used | changes_nothing
 
 pub type Game {
   pub readonly baths: Baths,
-  pub readonly opener: Side,
   pub readonly shares: Shares,
   pub readonly pins: Pins,
   pub readonly cloth: Cloth,
@@ -65,7 +64,6 @@ pub type Game {
 }
   claim @resists.size <= bath_count and @moves.size <= moves_in_round(@resists.size)
   claim if @is_boiled { @resists.size == bath_count }
-  claim @shares.opener == @opener
   // Nothing is done to the cloth until the draft is over.
   claim @shares.is_settled() or (@resists.is_empty() and @moves.is_empty())
   // No stamp pins more than five patches, so there's always room to move.
@@ -84,7 +82,7 @@ pub fn Game.new(
   sharing: Sharing = :fixed,
   pins: Pins = :long,
 ) -> Game {
-  claim result.baths == baths and result.opener == opener and result.pins == pins
+  claim result.baths == baths and result.opener() == opener and result.pins == pins
   claim result.shares.sharing == sharing and result.shares.picks.is_empty()
   claim result.phase()
     == if sharing == :fixed { :working(opener) } else { :picking(opener.other()) }
@@ -95,7 +93,6 @@ pub fn Game.new(
 
   Game {
     baths,
-    opener,
     shares: Shares(sharing, opener),
     pins,
     cloth: cloth.undyed(wax),
@@ -104,6 +101,9 @@ pub fn Game.new(
     is_boiled: false,
   }
 }
+
+// The side that makes the first move of each round.
+pub fn Game.opener(self) -> Side { @shares.opener }
 
 pub fn Game.baths_done(self) -> Int { @resists.size }
 
@@ -118,7 +118,7 @@ pub fn Game.phase(self) -> Phase {
 
   claim (result is :working(_))
     == (@shares.is_settled() and @resists.size < 3 and @moves.size < [8, 6, 4][@resists.size])
-  claim if result is :working(side) { (side == @opener) == (@moves.size % 2 == 0) }
+  claim if result is :working(side) { (side == @opener()) == (@moves.size % 2 == 0) }
   claim if result is :ready_to_dip(dye) { dye == @baths[@resists.size] }
   claim (result == :ready_to_boil) == (@resists.size == 3 and not @is_boiled)
   claim (result == :boiled) == @is_boiled
@@ -132,7 +132,7 @@ pub fn Game.phase(self) -> Phase {
 
 // Moves are counted from 0 in each round.
 pub fn Game.side_of_move(self, number: Int) -> Side {
-  if number % 2 == 0 { @opener } else { @opener.other() }
+  if number % 2 == 0 { @opener() } else { @opener().other() }
 }
 
 // Each stamp can be used once between baths, by whoever takes it first.
@@ -301,7 +301,7 @@ pub fn Game.play(edit self, step: Step) {
   }
 
   // A move uses up one turn and its stamp, and a bath gives the stamps back.
-  claim @opener == old @opener
+  claim @shares.opener == old @shares.opener
   claim if succeeds and step is :press(move) { @moves == old @moves + [move] }
   claim if succeeds and step == :dip { @moves.is_empty() }
 
@@ -324,12 +324,10 @@ pub fn Game.play(edit self, step: Step) {
   match step {
     :pick(color) => @shares.pick(color)
     :press(move) => {
-      @cloth = if @replies_lift_pins() {
-        cloth.stamped(cloth.unpinned(@cloth), move.tool, @changed_by(move))
-      } else {
-        cloth.stamped(@cloth, move.tool, move.footprint())
-      }
-
+      // Short pins hold against this move, so what it changes is found before they come out.
+      changed = @changed_by(move)
+      if @replies_lift_pins() { @cloth = cloth.unpinned(@cloth) }
+      @cloth = cloth.stamped(@cloth, move.tool, changed)
       @moves.push(move)
     }
     :dip => {

@@ -79,7 +79,7 @@ test "a game is rounds of eight, six and four alternating moves, and then the bo
   for round, dye in copy game.baths {
     for number in 0..[8, 6, 4][round] {
       expect game.phase()
-        == :working(if number % 2 == 0 { game.opener } else { game.opener.other() })
+        == :working(if number % 2 == 0 { game.opener() } else { game.opener().other() })
       play_at_random(edit game, edit rng, 1)
     }
 

@@ -134,7 +134,7 @@ test "the master's last move does as well as any, in the score and in the tie-br
   var rng = random.new(each(0..10))
   var game = random_game(edit rng, sharing: each(Sharing.all))
   play_until(edit game, edit rng, :before_last_move(round: 3))
-  side = game.opener.other()
+  side = game.opener().other()
   chosen = choose_move(game, :master, 0) else panic("it's the last move")
   expect lead_after(game, chosen, side)
     == legal_moves(game).map(move => lead_after(game, move, side)).max()
