@@ -40,7 +40,7 @@ pub fn wax_on(cloth: Cloth) -> Mask {
 pub fn unpinned(cloth: Cloth) -> Cloth { cloth.map(patch => Patch { ..patch, is_pinned: false }) }
 
 // Uses the tool on each of these patches that will take it.
-pub fn stamped(cloth: Cloth, tool: Tool, spots: [Spot]) -> Cloth {
+pub fn stamped(take cloth: Cloth, tool: Tool, spots: [Spot]) -> Cloth {
   claim every spot: Spot {
     result[spot]
       == if spots.has(spot) and cloth[spot].takes(tool) {
@@ -54,7 +54,7 @@ pub fn stamped(cloth: Cloth, tool: Tool, spots: [Spot]) -> Cloth {
 
   var after = cloth
   for spot in spots {
-    if cloth[spot].takes(tool) { after[spot] = cloth[spot].worked() }
+    if after[spot].takes(tool) { after[spot] = after[spot].worked() }
   }
 
   after
