@@ -7,7 +7,7 @@ import ./motifs { Motif, Turns }
 import ./reach { Standing, Standings }
 import ./shares { Sharing, Shares }
 
-part proofs/game
+part laws, proofs/game
 
 pub const bath_count = 3
 
@@ -223,102 +223,10 @@ pub fn Game.refusal_of(self, step: Step) -> Refusal? {
   }
 }
 
+// laws.stet has what's proved of each step that this takes.
 pub fn Game.play(edit self, step: Step) {
   claim fails == ((old self).refusal_of(step) is not none)
   claim if fails { identical(self, old self) }
-
-  // The order of the baths never changes, and nor does the kind of pins.
-  claim @baths == old @baths and @pins == old @pins
-
-  // Once the draft is over, no step changes whose a color is.
-  claim if old @shares.is_settled() { @shares == old @shares }
-
-  // A pick gives the color to the side whose pick it was, and uses up no move.
-  claim if succeeds and step is :pick(color) {
-    @shares.picks == old @shares.picks + [color]
-      and @shares.owner(color) == old @shares.side_to_pick()
-      and identical(self, Game { ..old self, shares: @shares })
-  }
-
-  // Only a bath changes a color, so scraping never removes dye, and nor does boiling.
-  claim if step != :dip {
-    every spot: Spot { @cloth[spot].color == old @cloth[spot].color }
-  }
-
-  // No step of any kind takes a dye out.
-  claim every spot: Spot {
-    every dye: Dye {
-      if old @cloth[spot].color.has(dye) { @cloth[spot].color.has(dye) }
-    }
-  }
-
-  // What's on record for a bath is the wax that was really there, and it's never rewritten.
-  claim @resists
-    == if succeeds and step == :dip {
-      old @resists + [cloth.wax_on(old @cloth)]
-    } else {
-      old @resists
-    }
-
-  // A color that's out of reach stays out of reach.
-  claim every spot: Spot {
-    every color: Color {
-      if @can_reach(spot, color) { (old self).can_reach(spot, color) }
-    }
-  }
-
-  // A move leaves alone whatever is pinned or isn't under its stamp, except that in the first two
-  // rounds it takes short pins out.
-  claim if step is :press(move) {
-    lifts_pins = succeeds and @pins == :short and @resists.size < 2
-    every spot: Spot {
-      if old @cloth[spot].is_pinned or not move.footprint().has(spot) {
-        @cloth[spot]
-          == if lifts_pins {
-            Patch { ..old @cloth[spot], is_pinned: false }
-          } else {
-            old @cloth[spot]
-          }
-      }
-    }
-  }
-
-  // The rest of what's under the stamp ends waxed or scraped, and is pinned if that changed it.
-  claim if succeeds and step is :press(move) {
-    every spot in move.footprint() {
-      if not old @cloth[spot].is_pinned {
-        @cloth[spot].is_waxed == (move.tool == :wax)
-          and @cloth[spot].is_pinned == (@cloth[spot].is_waxed != old @cloth[spot].is_waxed)
-      }
-    }
-  }
-
-  // With short pins, in the first two rounds nothing is pinned but what the latest move changed.
-  claim if succeeds and step is :press(_) and @pins == :short and @resists.size < 2 {
-    every spot: Spot {
-      @cloth[spot].is_pinned == (@cloth[spot].is_waxed != old @cloth[spot].is_waxed)
-    }
-  }
-
-  // A move uses up one turn and its stamp, and a bath gives the stamps back.
-  claim @shares.opener == old @shares.opener
-  claim if succeeds and step is :press(move) { @moves == old @moves + [move] }
-  claim if succeeds and step == :dip { @moves.is_empty() }
-
-  // A bath takes the pins out and leaves the wax on. Only the boil melts it.
-  claim if succeeds and step == :dip {
-    every spot: Spot {
-      not @cloth[spot].is_pinned and @cloth[spot].is_waxed == old @cloth[spot].is_waxed
-    }
-  }
-
-  claim @is_boiled == (old @is_boiled or (succeeds and step == :boil))
-  claim if succeeds and step == :boil {
-    every spot: Spot { not @cloth[spot].is_waxed }
-  }
-
-  // The players alternate.
-  claim if succeeds and (old self).phase() is :working(side) { @phase() != :working(side) }
 
   if @refusal_of(step) is some(refusal) { fail refusal }
   match step {
@@ -352,47 +260,6 @@ fn Game.then(self, step: Step) -> Game? {
   var game = copy self
   game.play(step) catch _ { return none }
   game
-}
-
-// Whether some steps, all of them allowed, lead to a boiled cloth on which the patch has this
-// color.
-spec fn Game.can_end_with(self, spot: Spot, color: Color) -> Bool {
-  decreases @steps_left()
-
-  if @is_boiled { return @cloth[spot].color == color }
-  any step: Step { @then(step) is some(next) and next.can_end_with(spot, color) }
-}
-
-// The colors that are called reachable are just those that the players can really bring about.
-pub proof fn reach_is_exact(game: Game, spot: Spot, color: Color) {
-  decreases game.steps_left()
-  claim game.can_reach(spot, color) == game.can_end_with(spot, color)
-
-  if not game.is_boiled {
-    if game.can_reach(spot, color) { can_keep_in_reach(game, spot, color) }
-    prove every step: Step {
-      if game.then(step) is some(next) {
-        next.can_reach(spot, color) == next.can_end_with(spot, color)
-      }
-    } by {
-      if game.then(step) is some(next) { reach_is_exact(next, spot, color) }
-    }
-  }
-}
-
-// There's no passing, so whoever's turn it is has to have a move.
-pub proof fn is_never_stuck(game: Game) {
-  claim (game.phase() is :working(_)) == any move: Move { game.refusal_of(:press(move)) is none }
-
-  if game.phase() is :working(_) { can_spare(game, 0) }
-}
-
-// With either kind of pins, no move changes a patch that the move just before it changed.
-pub proof fn reply_undoes_nothing(game: Game, move: Move, reply: Move, spot: Spot) {
-  claim if game.then(:press(move)) is some(moved) and moved.then(:press(reply)) is some(replied) {
-    moved.cloth[spot].is_waxed == game.cloth[spot].is_waxed
-      or replied.cloth[spot].is_waxed == moved.cloth[spot].is_waxed
-  }
 }
 
 pub spec fn Game.replayed(self, steps: [Step]) -> Game {
