@@ -2,7 +2,7 @@
 import json { Json }
 import ./cloth { Mask }
 
-pub table Design | label: Str | meaning: Str {
+pub table Design | label: Str | gist: Str {
   ceplok         | "Ceplok"   | "Rosette"
   parang         | "Parang"   | "Blades"
   kawung         | "Kawung"   | "Palm fruit"

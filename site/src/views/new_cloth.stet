@@ -10,20 +10,27 @@ import ../rules/shares { Sharing }
 import ../state/session
 import ./swatch { Swatch }
 
+table Opener | label: Str     | gist_in_draft: Str {
+  you        | "You"          | "It picks first"
+  computer   | "The computer" | "You pick first"
+}
+
+// The computer's levels, and then a friend.
+const rivals: List<Skill?> = Skill.all.map(skill => some(skill)) + [none]
+
 pub view NewCloth(on.close) {
   var sharing = session.setup.sharing
   var pins = session.setup.pins
-
-  // This is none for a game against a friend.
-  var skill = session.setup.computer?.skill
-  var side = if session.setup.is_person(:circle) { Side.circle } else { Side.diamond }
-  var computer_opens = false
+  var rival = session.setup.computer?.skill
+  var your_side = if session.setup.is_person(:circle) { Side.circle } else { Side.diamond }
+  var opener = Opener.you
   var design = session.setup.design
 
   fn begin() {
-    computer = @skill.map(skill => Computer { side: @side.other(), skill })
-    opener = if computer is not none and @computer_opens { @side.other() } else { @side }
-    if session.begin(@sharing, @pins, @design, computer, opener) { on.close() }
+    computer = @rival.map(skill => Computer { side: @your_side.other(), skill })
+    you_open = @opener == :you or computer is none
+    opening_side = if you_open { @your_side } else { @your_side.other() }
+    if session.begin(@sharing, @pins, @design, computer, opening_side) { on.close() }
   }
 
   <dialog.Dialog aria-label="A new cloth" on.close={on.close()}>
@@ -31,110 +38,15 @@ pub view NewCloth(on.close) {
       <div class="choices">
         <h2>"A new cloth"</h2>
         <div class="pair">
-          <fieldset>
-            <legend>"The colors"</legend>
-            for choice in Sharing.all {
-              <Choice
-                group="sharing"
-                label={choice.label}
-                is_chosen={@sharing == choice}
-                on.choose={@sharing = choice}
-              >
-                <small>{gist_of(choice)}</small>
-              </Choice>
-            }
-          </fieldset>
-          <fieldset>
-            <legend>"The pins"</legend>
-            for choice in Pins.all {
-              <Choice
-                group="pins"
-                label={choice.label}
-                is_chosen={@pins == choice}
-                on.choose={@pins = choice}
-              >
-                <small>{hold_of(choice)}</small>
-              </Choice>
-            }
-          </fieldset>
+          <AskSharing answer={edit @sharing}/>
+          <AskPins answer={edit @pins}/>
         </div>
-        <fieldset>
-          <legend>"Play against"</legend>
-          for choice in Skill.all {
-            <Choice
-              group="opponent"
-              label={choice.label}
-              is_chosen={@skill == choice}
-              on.choose={@skill = choice}
-            >
-              <small>{temper_of(choice)}</small>
-            </Choice>
-          }
-          <Choice
-            group="opponent"
-            label="A friend"
-            is_chosen={@skill is none}
-            on.choose={@skill = none}
-          >
-            <small>"On this screen"</small>
-          </Choice>
-        </fieldset>
+        <AskRival answer={edit @rival}/>
         <div class="pair">
-          <fieldset>
-            <legend>
-              if @skill is none { "The side that opens" } else { "Your side" }
-            </legend>
-            for choice in Side.all {
-              <Choice
-                group="side"
-                label={@sharing.name_of(choice)}
-                is_chosen={@side == choice}
-                on.choose={@side = choice}
-              >
-                if @sharing == :fixed {
-                  <span class="targets">
-                    for color in choice.fixed_targets { <Swatch color={color}/> }
-                  </span>
-                } else if @skill is none {
-                  <small>"{@sharing.name_of(choice.other())} picks first"</small>
-                }
-              </Choice>
-            }
-          </fieldset>
-          if @skill is not none {
-            <fieldset>
-              <legend>"Who opens"</legend>
-              for choice in [false, true] {
-                <Choice
-                  group="opener"
-                  label={if choice { "The computer" } else { "You" }}
-                  is_chosen={@computer_opens == choice}
-                  on.choose={@computer_opens = choice}
-                >
-                  if @sharing == :drafted {
-                    <small>
-                      if choice { "You pick first" } else { "It picks first" }
-                    </small>
-                  }
-                </Choice>
-              }
-            </fieldset>
-          }
+          <AskYourSide answer={edit @your_side} sharing={@sharing} has_friend={@rival is none}/>
+          if @rival is not none { <AskOpener answer={edit @opener} sharing={@sharing}/> }
         </div>
-        <fieldset class="designs">
-          <legend>"The design that's already in wax"</legend>
-          for choice in Design.all {
-            <Choice
-              group="design"
-              label={choice.label}
-              is_chosen={@design == choice}
-              on.choose={@design = choice}
-            >
-              <Thumbnail design={choice}/>
-              <small>{choice.meaning}</small>
-            </Choice>
-          }
-        </fieldset>
+        <AskDesign answer={edit @design}/>
         <p class="muted">"The order of the baths is drawn by lot."</p>
       </div>
       <footer>
@@ -148,34 +60,121 @@ pub view NewCloth(on.close) {
   </dialog.Dialog>
 }
 
-table gist_of(sharing: Sharing) -> Str {
-  :fixed   => "One dye against two"
-  :drafted => "Pick your own three"
+view AskSharing(edit answer: Sharing) {
+  <Question
+    legend="The colors"
+    group="sharing"
+    options={Sharing.all}
+    label_of={it => it.label}
+    answer={edit @answer}
+  >
+    view detail(sharing) { <small>{sharing.gist}</small> }
+  </Question>
 }
 
-table hold_of(pins: Pins) -> Str {
-  :long  => "Hold until the bath"
-  :short => "For a tug of war"
+view AskPins(edit answer: Pins) {
+  <Question
+    legend="The pins"
+    group="pins"
+    options={Pins.all}
+    label_of={it => it.label}
+    answer={edit @answer}
+  >
+    view detail(pins) { <small>{pins.gist}</small> }
+  </Question>
 }
 
-table temper_of(skill: Skill) -> Str {
-  :apprentice => "Easygoing"
-  :artisan    => "Careful"
-  :master     => "Thinks ahead"
+view AskRival(edit answer: Skill?) {
+  <Question
+    legend="Play against"
+    group="opponent"
+    options={rivals}
+    label_of={it => it?.label else "A friend"}
+    answer={edit @answer}
+  >
+    view detail(skill) { <small>{skill?.gist else "On this screen"}</small> }
+  </Question>
 }
 
-view Choice(group: HtmlName, label: Str, is_chosen: Bool, on.choose, children: view()) {
-  <label class="choice">
-    <input
-      type="radio"
-      name={group}
-      aria-label={label}
-      checked={is_chosen}
-      on.change={on.choose()}
-    />
-    <b>{label}</b>
-    children()
-  </label>
+// Against a friend you always open, and the question is put in words that suit you both.
+view AskYourSide(edit answer: Side, sharing: Sharing, has_friend: Bool) {
+  legend = if has_friend { "The side that opens" } else { "Your side" }
+
+  <Question
+    legend={legend}
+    group="side"
+    options={Side.all}
+    label_of={side => sharing.name_of(side)}
+    answer={edit @answer}
+  >
+    view detail(side) {
+      if sharing == :fixed {
+        <span class="targets">
+          for color in side.fixed_targets { <Swatch color={color}/> }
+        </span>
+      } else if has_friend {
+        <small>"{sharing.name_of(side.other())} picks first"</small>
+      }
+    }
+  </Question>
+}
+
+view AskOpener(edit answer: Opener, sharing: Sharing) {
+  <Question
+    legend="Who opens"
+    group="opener"
+    options={Opener.all}
+    label_of={it => it.label}
+    answer={edit @answer}
+  >
+    view detail(opener) {
+      if sharing == :drafted { <small>{opener.gist_in_draft}</small> }
+    }
+  </Question>
+}
+
+view AskDesign(edit answer: Design) {
+  <Question
+    class="designs"
+    legend="The design that's already in wax"
+    group="design"
+    options={Design.all}
+    label_of={it => it.label}
+    answer={edit @answer}
+  >
+    view detail(design) {
+      <Thumbnail design={design}/>
+      <small>{design.gist}</small>
+    }
+  </Question>
+}
+
+// A card for each option, with its label above its detail.
+view Question<T: Copy + Equal + Owned>(
+  legend: Str,
+  group: HtmlName,
+  options: [T],
+  label_of: fn(T) -> Text,
+  edit answer: T,
+  detail: view(T),
+  ...fieldset,
+) {
+  <fieldset ...>
+    <legend>{legend}</legend>
+    for i, option in options key i {
+      <label class="choice">
+        <input
+          type="radio"
+          name={group}
+          aria-label={label_of(option)}
+          checked={@answer == option}
+          on.change={@answer = option}
+        />
+        <b>{label_of(option)}</b>
+        detail(option)
+      </label>
+    }
+  </fieldset>
 }
 
 view Thumbnail(design: Design) {

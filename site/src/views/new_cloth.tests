@@ -109,6 +109,32 @@ test "between friends the side that's chosen opens, though the computer was to" 
   expect prompt(tab) == "Sun to pick" and saved(tab).setup.opener == :diamond
 }
 
+test "each question has its words, and your side stays chosen when a friend takes the other" {
+  tab = open_game(plain.against(:circle).at(:before_bath(1)))
+  tab.click("New cloth")
+  tab.click("Draft")
+  expect tab.texts(css("legend")) == [
+    "The colors",
+    "The pins",
+    "Play against",
+    "Your side",
+    "Who opens",
+    "The design that's already in wax",
+  ]
+  expect tab.texts(css(".choice small")) == [
+    "One dye against two", "Pick your own three", "Hold until the bath", "For a tug of war",
+    "Easygoing", "Careful", "Thinks ahead", "On this screen", "It picks first", "You pick first",
+    "Rosette", "Blades", "Palm fruit", "Peaks", "Checks",
+  ]
+  expect tab.is_checked("Moon")
+
+  tab.click("A friend")
+  expect tab.texts(css("legend"))[3..]
+    == ["The side that opens", "The design that's already in wax"]
+  expect tab.is_checked("Moon")
+    and tab.texts(css("[name=side] ~ small")) == ["Moon picks first", "Sun picks first"]
+}
+
 test "a new cloth warns of a draft that's under way, and offers another" {
   tab = open_game(draft.at(:after_picks(1)))
   tab.click("New cloth")
