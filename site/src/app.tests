@@ -1,12 +1,27 @@
-import test_tabs { css, wait }
+import test_tabs { css, open_tab, wait }
 import ./rules/helpers { moon }
 import ./testing/eyes { colors_on }
-import ./testing/gestures { play, states_of }
+import ./testing/gestures { click_patch, play, point_at, states_of }
 import ./testing/positions { Position }
 import ./testing/samples { Sample, draft, finished_cloth, plain, tug }
-import ./testing/tabs { is_at, open_game, prompt, saved, switch_to }
+import ./testing/tabs { caption, is_at, open_game, prompt, saved, switch_to }
 
 with test_tabs
+
+test "a first visit plays as the opening in README.md does" {
+  tab = open_tab("/")
+  tab.click("To the cloth")
+  click_patch(tab, "E5")
+  expect caption(tab) == "Last move: you waxed 4 patches with the flower at E5."
+  wait(2s)
+  expect caption(tab) == "Last move: the apprentice scraped 5 patches with the boat at H5."
+  point_at(tab, "E4")
+  expect tab.texts(css(".reach .lost")).has("Yellow lost")
+  expect tab.texts(css(".plans li")).has("Blue: scrape before indigo")
+  tab.click("Bird")
+  click_patch(tab, "B3")
+  expect caption(tab) == "Last move: you waxed 2 patches with the bird at B3."
+}
 
 test "a whole game by mouse ends with the cloth that was worked out for it" {
   set_time_limit(120s)
