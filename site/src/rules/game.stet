@@ -24,8 +24,8 @@ pub type Baths = List<Dye>
   where it.size == bath_count and it[0] != it[1] and it[0] != it[2] and it[1] != it[2]
 
 // Long pins hold until the bath. Short ones hold only against the reply, except in the last round.
-pub table Pins | label: Str | gist: Str {
-  long         | "Long pins" | "Hold until the bath"
+pub table Pins | label: Str   | gist: Str {
+  long         | "Long pins"  | "Hold until the bath"
   short        | "Short pins" | "For a tug of war"
 }
 

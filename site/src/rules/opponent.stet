@@ -14,10 +14,10 @@ import ./shares { Shares }
 
 // `whim` is the most that chance adds to a move's worth, counted in patches of a scoring area. The
 // best `second_thoughts` moves are then played out a little way, to see which of them lasts.
-pub table Skill | label: Str | gist: Str | whim: Int | second_thoughts: Size {
-  apprentice    | "Apprentice" | "Easygoing" | 16        | 0
-  artisan       | "Artisan" | "Careful" | 1         | 0
-  master        | "Master" | "Thinks ahead" | 0         | 12
+pub table Skill | label: Str   | gist: Str      | whim: Int | second_thoughts: Size {
+  apprentice    | "Apprentice" | "Easygoing"    | 16        | 0
+  artisan       | "Artisan"    | "Careful"      | 1         | 0
+  master        | "Master"     | "Thinks ahead" | 0         | 12
 }
 
 pub Skill is Json

@@ -37,15 +37,11 @@ fn plain_worth(side: Side, game: Game) -> Int {
   weight = [2, 4, 12][game.baths_done()]
   grid.spots.sum(spot => {
     is_in_area = tally.largest_area(dipped[spot].color).has(spot)
+    later = Standing { color: dipped[spot].color, is_waxed: dipped[spot].is_waxed }
     Side.all.sum(player => {
       alone = hope_for(player, game.shares, game.standing_of(spot), baths)
       joined = if is_in_area {
-        weight * hope_for(
-          player,
-          game.shares,
-          Standing { color: dipped[spot].color, is_waxed: dipped[spot].is_waxed },
-          baths[1..],
-        )
+        weight * hope_for(player, game.shares, later, baths[1..])
       } else {
         0
       }

@@ -3,9 +3,9 @@ import json { Json }
 import ./colors { Color, Dye, Side }
 
 // How the colors are shared out.
-pub table Sharing | label: Str | gist: Str {
-  fixed | "Pure and Blend" | "One dye against two"
-  drafted | "Draft" | "Pick your own three"
+pub table Sharing | label: Str       | gist: Str {
+  fixed           | "Pure and Blend" | "One dye against two"
+  drafted         | "Draft"          | "Pick your own three"
 }
 
 pub Sharing is Json

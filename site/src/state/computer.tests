@@ -12,9 +12,9 @@ test "the computer answers a move, and the cloth takes no click meanwhile" {
   play(tab, "Wax Flower E5")
   expect prompt(tab) == "The apprentice's move" and tab.is_disabled("Hint")
   click_patch(tab, "D1")
-  expect saved(tab).steps.size == 1
+  expect is_at(tab, :in_round(1, moves_made: 1))
   wait(2s)
-  expect prompt(tab) == "Your move" and saved(tab).steps.size == 2
+  expect prompt(tab) == "Your move" and is_at(tab, :in_round(1, moves_made: 2))
 }
 
 test "the page makes the move that the search chooses, at the level that was set" {
@@ -46,7 +46,7 @@ test "Undo stops a move that the computer was about to make" {
 test "with the game open in three tabs, the computer still moves once" {
   tabs = [open_game(plain.against(:circle).at(:start)), open_tab("/"), open_tab("/")]
   wait(5s)
-  expect saved(tabs[0]).steps.size == 1
+  expect is_at(tabs[0], :in_round(1, moves_made: 1))
   expect tabs.all(tab => prompt(tab) == "Your move")
 }
 
@@ -55,7 +55,7 @@ test "the computer picks up its turn after a reload" {
   wait(1s)
   tab.reload()
   wait(2s)
-  expect saved(tab).steps.size == 2
+  expect is_at(tab, :in_round(1, moves_made: 2))
 }
 
 test "the computer and Hint both go back for patches whose short pins have come out" {

@@ -14,7 +14,7 @@ test "a move that would change nothing is explained, and costs no turn" {
   expect tab.is_visible("Pinned patches can't be changed until after the next bath.")
   play(tab, "Wax Bird A1")
   expect tab.is_visible("There's no bare patch to wax there. Move the stamp, or choose Scrape.")
-  expect prompt(tab) == "Blend to move" and saved(tab).steps.size == 1
+  expect prompt(tab) == "Blend to move" and is_at(tab, :in_round(1, moves_made: 1))
 }
 
 test "a hint lines up a move that gains, and waits to be pressed" {
